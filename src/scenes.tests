@@ -1,0 +1,43 @@
+// What the tests of the routes share. They run the real server beside an empty database, on a
+// simulated network and a clock that starts on 2027-03-01, just after 09:00 UTC.
+import json
+import keys { FakeKeys }
+import server/db { Schema }
+import server/scenarios { Reply, TestClient, as_user }
+import server/test_db
+import ./database
+import ./main
+
+const admin_token: Str = "the admin's token for tests"
+
+// The test database accepts any client, so its password is empty.
+pub fn server_keys() -> FakeKeys {
+  FakeKeys.with_keys([("DATABASE_URL", "".bytes), ("ADMIN_TOKEN", admin_token.bytes)])
+}
+
+pub fn with_server(scene: fn()) { test_db.run(main.main, database.Migrations.steps, scene) }
+
+fn with_token(name: Str, token: Str) -> TestClient {
+  as_user(name).with_header("authorization", "Bearer {token}")
+}
+
+pub fn admin() -> TestClient { with_token("admin", admin_token) }
+
+pub fn add_account(name: Str, role: Str) -> TestClient {
+  id = added(admin().post("/accounts", json.object().put("name", name).put("role", role).finish()))
+  with_token(name, admin().post("/accounts/{id}/token", "").text_at("token"))
+}
+
+// Returns the id of what a request has created.
+pub fn added(reply: Reply) -> Int {
+  expect reply.status() == 201
+  reply.int_at("id")
+}
+
+pub fn is_conflict(reply: Reply, code: Str) -> Bool {
+  reply.status() == 409 and reply.text_at("code") == code
+}
+
+pub fn post_tire(serial: Str, size: Str = "11R22.5") -> Reply {
+  admin().post("/tires", json.object().put("serial", serial).put("size", size).finish())
+}
