@@ -77,3 +77,21 @@ pub Tires is row_ids.Table {
 }
 
 pub fn tires_for(_: Mechanic) -> sql.Writable<Tires, sql.Everyone> { Tires.rows() }
+
+pub type Vehicles {}
+pub type VehicleId = Id<Vehicles>
+Vehicles is tables.Shared { name = "vehicle" }
+
+pub Vehicles is row_ids.Table {
+  Key = Int
+  fn column() -> row_ids.Column { Vehicles.whole().ids_in("id") }
+}
+
+pub fn vehicles() -> sql.Rows<Vehicles> { Vehicles.rows().read_only() }
+pub fn vehicles_for(_: Staff<Text>) -> sql.Writable<Vehicles, sql.Everyone> { Vehicles.rows() }
+
+pub type Positions {}
+Positions is tables.Shared { name = "position" }
+
+pub fn positions() -> sql.Rows<Positions> { Positions.rows().read_only() }
+pub fn positions_for(_: Staff<Text>) -> sql.Writable<Positions, sql.Everyone> { Positions.rows() }

@@ -34,5 +34,19 @@ pub Migrations is db.Schema {
           is_scrapped boolean not null default false)
         """,
     ),
+    db.step(
+      "create_vehicle",
+      """
+        create table vehicle (
+          id bigserial primary key,
+          name text not null unique,
+          kind text not null check (kind in ('truck', 'trailer')));
+        create table position (
+          vehicle_id bigint not null references vehicle on delete cascade,
+          name text not null,
+          is_spare boolean not null,
+          primary key (vehicle_id, name))
+        """,
+    ),
   ]
 }

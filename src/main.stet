@@ -12,10 +12,12 @@ import ./access { Role }
 import ./accounts
 import ./database
 import ./tires
+import ./vehicles
 
 fn add_routes(edit router: http.Router<Text>) {
   accounts.add_routes(edit router)
   tires.add_routes(edit router)
+  vehicles.add_routes(edit router)
   router.health("/healthz", () => true)
 }
 

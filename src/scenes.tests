@@ -41,3 +41,9 @@ pub fn is_conflict(reply: Reply, code: Str) -> Bool {
 pub fn post_tire(serial: Str, size: Str = "11R22.5") -> Reply {
   admin().post("/tires", json.object().put("serial", serial).put("size", size).finish())
 }
+
+// It has the positions 1L, 1R, 2LO, 2LI, 2RI, 2RO and S1.
+pub fn add_vehicle(name: Str, kind: Str) -> Int {
+  body = json.object().put("name", name).put("kind", kind).put("axles", ["single", "dual"])
+  added(admin().post("/vehicles", body.put("spares", 1).finish()))
+}

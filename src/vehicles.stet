@@ -1,0 +1,89 @@
+// Trucks and trailers, and the positions that they have for tires.
+import error
+import json { Json }
+import sql { Row }
+import server/db { Page, Tx }
+import server/http { Created, SignedIn, Staff }
+import server/owned
+import server/verbs { Verbs }
+import ./access { VehicleId }
+
+pub fn add_routes(edit router: http.Router<Text>) {
+  router.change("POST /vehicles", add)
+  router.read("GET /vehicles", list)
+  router.query("GET /vehicles/:id", show)
+  router.change("DELETE /vehicles/:id", remove)
+}
+
+pub type Kind = truck | trailer
+pub Kind is Json, Row
+
+pub data Vehicle is Json, Row { id: VehicleId, name: Text, kind: Kind }
+
+pub fn find(edit tx: Tx, id: VehicleId) -> Vehicle {
+  tx.find<Vehicle>(access.vehicles(), id) else fail error.new(404, "There's no vehicle {id.value}.")
+}
+
+type Axle = single | dual
+Axle is Json
+
+// Left and right, and on a dual axle outer and inner.
+table wheels(axle: Axle) -> List<Text> {
+  :single => ["L", "R"]
+  :dual   => ["LO", "LI", "RI", "RO"]
+}
+
+type Name = Text where not it.is_blank() and it.char_count() <= 100, "must have 1 to 100 characters"
+type Axles = List<Axle> where 1 <= it.size <= 50
+type Spares = Int where 0 <= it <= 50
+
+data NewVehicle is Json { name: Name, kind: Kind, axles: Axles, spares: Spares = 0 }
+data NewPosition is Row { vehicle_id: VehicleId, name: Text, is_spare: Bool }
+
+fn positions_of(vehicle_id: VehicleId, new: NewVehicle) -> List<NewPosition> {
+  var positions = List<NewPosition>()
+  for index, axle in new.axles {
+    for wheel in wheels(axle) {
+      positions.push(NewPosition { vehicle_id, name: "{index + 1}{wheel}", is_spare: false })
+    }
+  }
+
+  for number in 1..=new.spares {
+    positions.push(NewPosition { vehicle_id, name: "S{number}", is_spare: true })
+  }
+
+  positions
+}
+
+fn add(manager: Staff<Text>, edit tx: Tx, new: NewVehicle) -> Created<Vehicle> {
+  vehicle = tx.execute_one<Vehicle>("""
+    insert into {access.vehicles_for(manager)} (name, kind) values ({new.name}, {new.kind})
+    on conflict (name) do nothing returning *
+    """)
+    else fail error.conflict("Another vehicle has that name.", code: "name_taken")
+
+  _ = tx.insert_all(access.positions_for(manager), positions_of(vehicle.id, new))
+  Created(vehicle)
+}
+
+fn list(_: SignedIn<Text>, paging: owned.Wanted<500>) -> Page<Vehicle> {
+  db.page<Vehicle>(access.vehicles(), "id", paging.page())
+}
+
+data Position is Json, Row { name: Text, is_spare: Bool }
+data Layout is Json { vehicle: Vehicle, positions: List<Position> }
+
+fn show(_: SignedIn<Text>, edit tx: Tx, id: VehicleId) -> Layout {
+  vehicle = find(edit tx, id)
+  positions = tx.all<Position>("""
+    select name, is_spare from {access.positions()} where vehicle_id = {id}
+    order by is_spare, substring(name from '[0-9]+')::int, name
+    """)
+
+  Layout { vehicle, positions }
+}
+
+// This is for a vehicle that was entered wrongly. Foreign keys keep one that has a history.
+fn remove(manager: Staff<Text>, edit tx: Tx, id: VehicleId) {
+  tx.must_change("delete from {access.vehicles_for(manager)} where id = {id}")
+}
