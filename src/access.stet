@@ -76,6 +76,7 @@ pub Tires is row_ids.Table {
   fn column() -> row_ids.Column { Tires.whole().ids_in("id") }
 }
 
+pub fn tires() -> sql.Rows<Tires> { Tires.rows().read_only() }
 pub fn tires_for(_: Mechanic) -> sql.Writable<Tires, sql.Everyone> { Tires.rows() }
 
 pub type Vehicles {}

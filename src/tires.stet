@@ -2,12 +2,18 @@
 import error
 import json { Json }
 import sql { Row }
-import server/db { Tx }
-import server/http { Created }
+import server/db { Page, Tx }
+import server/http { Created, SignedIn }
+import server/owned
 import server/verbs { Verbs }
 import ./access { Mechanic, TireId }
 
-pub fn add_routes(edit router: http.Router<Text>) { router.change("POST /tires", add) }
+pub fn add_routes(edit router: http.Router<Text>) {
+  router.change("POST /tires", add)
+  router.read("GET /tires", list)
+  router.query("GET /tires/:id", show)
+  router.change("PATCH /tires/:id", amend)
+}
 
 // What's written on a sidewall: a serial number or a size.
 type Marking = Text where is_marking(it), "must be 1 to 60 printable ASCII characters"
@@ -23,6 +29,10 @@ expect standard_spelling(" 295/75 r22.5") == "295/75R22.5"
 
 pub data Tire is Json, Row { id: TireId, serial: Text, size: Text, is_scrapped: Bool }
 
+pub fn find(edit tx: Tx, id: TireId) -> Tire {
+  tx.find<Tire>(access.tires(), id) else fail error.new(404, "There's no tire {id.value}.")
+}
+
 data NewTire is Json { serial: Marking, size: Marking }
 
 fn add(mechanic: Mechanic, edit tx: Tx, new: NewTire) -> Created<Tire> {
@@ -34,4 +44,31 @@ fn add(mechanic: Mechanic, edit tx: Tx, new: NewTire) -> Created<Tire> {
       """)
       else fail error.conflict("Another tire has that serial.", code: "serial_taken")
   )
+}
+
+data Filter is http.Query { serial: Marking?, size: Marking? }
+
+fn list(_: SignedIn<Text>, filter: Filter, paging: owned.Wanted<500>) -> Page<Tire> {
+  var rows = access.tires()
+  if filter.serial is some(serial) { rows = rows.where("serial = {standard_spelling(serial)}") }
+  if filter.size is some(size) { rows = rows.where("size = {standard_spelling(size)}") }
+  db.page<Tire>(rows, "id", paging.page())
+}
+
+fn show(_: SignedIn<Text>, edit tx: Tx, id: TireId) -> Tire { find(edit tx, id) }
+
+data Changes { serial: Marking?, size: Marking?, is_scrapped: Bool? }
+Changes is Json { null_is_none = false }
+
+fn amend(mechanic: Mechanic, edit tx: Tx, id: TireId, changes: Changes) -> Tire {
+  before = find(edit tx, id)
+  after = Tire {
+    id,
+    serial: standard_spelling(changes.serial else before.serial),
+    size: standard_spelling(changes.size else before.size),
+    is_scrapped: changes.is_scrapped else before.is_scrapped,
+  }
+
+  tx.save(access.tires_for(mechanic), before, after)
+  after
 }
