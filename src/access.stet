@@ -96,3 +96,15 @@ Positions is tables.Shared { name = "position" }
 
 pub fn positions() -> sql.Rows<Positions> { Positions.rows().read_only() }
 pub fn positions_for(_: Staff<Text>) -> sql.Writable<Positions, sql.Everyone> { Positions.rows() }
+
+pub type Fittings {}
+pub type FittingId = Id<Fittings>
+Fittings is tables.Shared { name = "fitting" }
+
+pub Fittings is row_ids.Table {
+  Key = Int
+  fn column() -> row_ids.Column { Fittings.whole().ids_in("id") }
+}
+
+pub fn fittings() -> sql.Rows<Fittings> { Fittings.rows().read_only() }
+pub fn fittings_for(_: Mechanic) -> sql.Writable<Fittings, sql.Everyone> { Fittings.rows() }

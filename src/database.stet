@@ -1,5 +1,6 @@
 // The tables. `stet test` checks every statement in the program against them.
 import server/db
+import server/db_rules
 import server/idempotency_sql
 
 pub type Migrations {}
@@ -47,6 +48,32 @@ pub Migrations is db.Schema {
           is_spare boolean not null,
           primary key (vehicle_id, name))
         """,
+    ),
+    db.step("add_btree_gist", "create extension if not exists btree_gist"),
+    db.step(
+      "create_fitting",
+      """
+        create table fitting (
+          id bigserial primary key,
+          tire_id bigint not null references tire,
+          vehicle_id bigint not null,
+          position text not null,
+          fitted_at timestamptz not null,
+          removed_at timestamptz check (fitted_at < removed_at),
+          constraint vehicle_has_fittings foreign key (vehicle_id, position) references position,
+          constraint tire_in_one_position exclude using gist
+            (tire_id with =, tstzrange(fitted_at, removed_at) with &&),
+          constraint position_holds_one_tire exclude using gist
+            (vehicle_id with =, position with =, tstzrange(fitted_at, removed_at) with &&));
+        create index fitting_by_tire on fitting (tire_id, fitted_at);
+        create index fitting_by_vehicle on fitting (vehicle_id, position, fitted_at)
+        """,
+    ),
+    db_rules.always(
+      "scrapped_tire_is_off",
+      "tire",
+      "not is_scrapped or not exists (select 1 from fitting where tire_id = tire.id and removed_at is null)",
+      message: "A tire can't be both scrapped and on a vehicle.",
     ),
   ]
 }

@@ -11,6 +11,8 @@ import server/http
 import ./access { Role }
 import ./accounts
 import ./database
+import ./fittings
+import ./refusals
 import ./tires
 import ./vehicles
 
@@ -18,6 +20,7 @@ fn add_routes(edit router: http.Router<Text>) {
   accounts.add_routes(edit router)
   tires.add_routes(edit router)
   vehicles.add_routes(edit router)
+  fittings.add_routes(edit router)
   router.health("/healthz", () => true)
 }
 
@@ -51,7 +54,7 @@ fn main() {
         port,
         http_config,
         request => access.sign_in(request, admin_token),
-        http.json_errors,
+        refusals.respond,
         add_routes,
       )
     }

@@ -47,3 +47,13 @@ pub fn add_vehicle(name: Str, kind: Str) -> Int {
   body = json.object().put("name", name).put("kind", kind).put("axles", ["single", "dual"])
   added(admin().post("/vehicles", body.put("spares", 1).finish()))
 }
+
+// Midnight at the start of a day in 2027, counting from 1 for January 1. The scenes begin on
+// day 60.
+pub fn day(number: Int) -> Text { "{Moment.from_seconds(1_798_761_600) + 24h * (number - 1)}" }
+
+pub fn fit(tire: Int, vehicle: Int, position: Str, from: Int, until: Int? = none) -> Reply {
+  var body = json.object().put("tire_id", tire).put("vehicle_id", vehicle).put("position", position)
+  if until is some(number) { body = body.put("removed_at", day(number)) }
+  admin().post("/fittings", body.put("fitted_at", day(from)).finish())
+}

@@ -5,6 +5,7 @@ import sql { Row }
 import server/db { Page, Tx }
 import server/http { Created, SignedIn }
 import server/owned
+import server/row
 import server/verbs { Verbs }
 import ./access { Mechanic, TireId }
 
@@ -36,14 +37,10 @@ pub fn find(edit tx: Tx, id: TireId) -> Tire {
 data NewTire is Json { serial: Marking, size: Marking }
 
 fn add(mechanic: Mechanic, edit tx: Tx, new: NewTire) -> Created<Tire> {
-  Created(
-    tx.execute_one<Tire>("""
-      insert into {access.tires_for(mechanic)} (serial, size)
-      values ({standard_spelling(new.serial)}, {standard_spelling(new.size)})
-      on conflict (serial) do nothing returning *
-      """)
-      else fail error.conflict("Another tire has that serial.", code: "serial_taken")
-  )
+  Created(row.required(tx.execute_one<Tire>("""
+    insert into {access.tires_for(mechanic)} (serial, size)
+    values ({standard_spelling(new.serial)}, {standard_spelling(new.size)}) returning *
+    """)))
 }
 
 data Filter is http.Query { serial: Marking?, size: Marking? }

@@ -28,7 +28,7 @@ test "a tire is found by its serial or its size, and can be corrected" {
     expect admin().get("/tires?size=11r22.5").int_at("items.size") == 1
     expect admin().patch("/tires/{a}", `{"size":"385/65 r22.5"}`).status() == 200
     expect admin().get("/tires?size=385/65R22.5").int_at("items.size") == 2
-    expect admin().patch("/tires/{a}", `{"serial":"b1"}`).status() == 409
+    expect is_conflict(admin().patch("/tires/{a}", `{"serial":"b1"}`), "serial_taken")
     expect admin().get("/tires/{a}").text_at("serial") == "A1"
     expect admin().get("/tires/99").status() == 404
   })

@@ -5,8 +5,9 @@ import sql { Row }
 import server/db { Page, Tx }
 import server/http { Created, SignedIn, Staff }
 import server/owned
+import server/row
 import server/verbs { Verbs }
-import ./access { VehicleId }
+import ./access { TireId, VehicleId }
 
 pub fn add_routes(edit router: http.Router<Text>) {
   router.change("POST /vehicles", add)
@@ -22,6 +23,14 @@ pub data Vehicle is Json, Row { id: VehicleId, name: Text, kind: Kind }
 
 pub fn find(edit tx: Tx, id: VehicleId) -> Vehicle {
   tx.find<Vehicle>(access.vehicles(), id) else fail error.new(404, "There's no vehicle {id.value}.")
+}
+
+// Returns the position's name as it's stored.
+pub fn find_position(edit tx: Tx, id: VehicleId, name: Str) -> Text {
+  _ = find(edit tx, id)
+  tx.one<Text>(
+    "select name from {access.positions()} where vehicle_id = {id} and name = {name.upper_ascii()}"
+  ) else fail error.new(404, "Vehicle {id.value} has no such position.")
 }
 
 type Axle = single | dual
@@ -56,11 +65,10 @@ fn positions_of(vehicle_id: VehicleId, new: NewVehicle) -> List<NewPosition> {
 }
 
 fn add(manager: Staff<Text>, edit tx: Tx, new: NewVehicle) -> Created<Vehicle> {
-  vehicle = tx.execute_one<Vehicle>("""
+  vehicle = row.required(tx.execute_one<Vehicle>("""
     insert into {access.vehicles_for(manager)} (name, kind) values ({new.name}, {new.kind})
-    on conflict (name) do nothing returning *
-    """)
-    else fail error.conflict("Another vehicle has that name.", code: "name_taken")
+    returning *
+    """))
 
   _ = tx.insert_all(access.positions_for(manager), positions_of(vehicle.id, new))
   Created(vehicle)
@@ -70,13 +78,19 @@ fn list(_: SignedIn<Text>, paging: owned.Wanted<500>) -> Page<Vehicle> {
   db.page<Vehicle>(access.vehicles(), "id", paging.page())
 }
 
-data Position is Json, Row { name: Text, is_spare: Bool }
+// With the tire that's in it now.
+data Position is Row { name: Text, is_spare: Bool, tire_id: TireId? }
+Position is Json { writes_null = true }
+
 data Layout is Json { vehicle: Vehicle, positions: List<Position> }
 
 fn show(_: SignedIn<Text>, edit tx: Tx, id: VehicleId) -> Layout {
   vehicle = find(edit tx, id)
   positions = tx.all<Position>("""
-    select name, is_spare from {access.positions()} where vehicle_id = {id}
+    select name, is_spare, tire_id from {access.positions()}
+    left join {access.fittings()} on fitting.vehicle_id = position.vehicle_id
+      and fitting.position = position.name and removed_at is null
+    where position.vehicle_id = {id}
     order by is_spare, substring(name from '[0-9]+')::int, name
     """)
 

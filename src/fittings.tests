@@ -1,0 +1,78 @@
+import json
+import keys { KeyChecks }
+import tasks
+import server/scenarios { Reply }
+import ./scenes { add_vehicle, added, admin, day, fit, is_conflict, post_tire, with_server }
+
+with scenarios, Keys, KeyChecks = scenes.server_keys()
+
+fn take_off(fitting: Int, on_day: Int) -> Reply {
+  admin().patch("/fittings/{fitting}", json.object().put("removed_at", day(on_day)).finish())
+}
+
+test "a tire is never in two positions, even through a late entry or a correction" {
+  with_server(() => {
+    (tire, truck) = (added(post_tire("A")), add_vehicle("T1", "truck"))
+    first = added(fit(tire, truck, "1L", from: 10))
+    expect is_conflict(fit(tire, truck, "S1", from: 20), "tire_in_use")
+    expect take_off(first, 20).status() == 200
+    expect fit(tire, truck, "s1", from: 20).text_at("position") == "S1"
+
+    expect is_conflict(fit(tire, truck, "1R", from: 5, until: 11), "tire_in_use")
+    expect fit(tire, truck, "1R", from: 5, until: 10).status() == 201
+    expect is_conflict(take_off(first, 21), "tire_in_use")
+    expect is_conflict(admin().patch("/fittings/{first}", `{"removed_at":null}`), "tire_in_use")
+    expect admin().get("/fittings?tire_id={tire}").int_at("items.size") == 3
+  })
+}
+
+test "a position holds one tire" {
+  with_server(() => {
+    (a, b, truck) = (added(post_tire("A")), added(post_tire("B")), add_vehicle("T1", "truck"))
+    mistake = added(fit(a, truck, "1L", from: 10))
+    expect is_conflict(fit(b, truck, "1L", from: 20), "position_taken")
+    expect admin().delete("/fittings/{mistake}").status() == 204
+    expect fit(b, truck, "1L", from: 20).status() == 201
+
+    shown = admin().get("/vehicles/{truck}")
+    expect shown.int_at("positions.0.tire_id") == b
+      and shown.json_at("positions.1.tire_id") == "null"
+    expect is_conflict(admin().delete("/vehicles/{truck}"), "vehicle_in_use")
+  })
+}
+
+test "when several mechanics fit one tire at once, one of them succeeds" {
+  with_server(() => {
+    (tire, truck) = (added(post_tire("A")), add_vehicle("T1", "truck"))
+    positions = ["1L", "1R", "S1"]
+    statuses = tasks.map_index(3, i => fit(tire, truck, positions[i], from: 10 + i).status())
+    expect statuses.sorted() == [201, 409, 409]
+  })
+}
+
+test "a fitting needs a real tire, a real position and times that have come" {
+  with_server(() => {
+    (tire, truck) = (added(post_tire("A")), add_vehicle("T1", "truck"))
+    expect fit(99, truck, "1L", from: 10).status() == 404
+    expect fit(tire, 99, "1L", from: 10).status() == 404
+    expect fit(tire, truck, "1LO", from: 10).status() == 404
+    for from in [61, -30_000] {
+      expect fit(tire, truck, "1L", from).text_at("field") == "fitted_at"
+    }
+
+    for until in [9, 10, 61] {
+      expect fit(tire, truck, "1L", from: 10, until).text_at("field") == "removed_at"
+    }
+  })
+}
+
+test "a scrapped tire isn't on a vehicle" {
+  with_server(() => {
+    (tire, truck) = (added(post_tire("A")), add_vehicle("T1", "truck"))
+    fitting = added(fit(tire, truck, "1L", from: 10))
+    expect admin().patch("/tires/{tire}", `{"is_scrapped":true}`).status() == 409
+    _ = take_off(fitting, 20)
+    expect admin().patch("/tires/{tire}", `{"is_scrapped":true}`).status() == 200
+    expect fit(tire, truck, "1L", from: 30).status() == 409
+  })
+}
