@@ -6,7 +6,7 @@ import ./scenes { add_vehicle, added, admin, day, fit, is_conflict, post_tire, w
 
 with scenarios, Keys, KeyChecks = scenes.server_keys()
 
-fn take_off(fitting: Int, on_day: Int) -> Reply {
+fn end_fitting(fitting: Int, on_day: Int) -> Reply {
   admin().patch("/fittings/{fitting}", json.object().put("removed_at", day(on_day)).finish())
 }
 
@@ -15,12 +15,12 @@ test "a tire is never in two positions, even through a late entry or a correctio
     (tire, truck) = (added(post_tire("A")), add_vehicle("T1", "truck"))
     first = added(fit(tire, truck, "1L", from: 10))
     expect is_conflict(fit(tire, truck, "S1", from: 20), "tire_in_use")
-    expect take_off(first, 20).status() == 200
+    expect end_fitting(first, 20).status() == 200
     expect fit(tire, truck, "s1", from: 20).text_at("position") == "S1"
 
     expect is_conflict(fit(tire, truck, "1R", from: 5, until: 11), "tire_in_use")
     expect fit(tire, truck, "1R", from: 5, until: 10).status() == 201
-    expect is_conflict(take_off(first, 21), "tire_in_use")
+    expect is_conflict(end_fitting(first, 21), "tire_in_use")
     expect is_conflict(admin().patch("/fittings/{first}", `{"removed_at":null}`), "tire_in_use")
     expect admin().get("/fittings?tire_id={tire}").int_at("items.size") == 3
   })
@@ -71,8 +71,52 @@ test "a scrapped tire isn't on a vehicle" {
     (tire, truck) = (added(post_tire("A")), add_vehicle("T1", "truck"))
     fitting = added(fit(tire, truck, "1L", from: 10))
     expect admin().patch("/tires/{tire}", `{"is_scrapped":true}`).status() == 409
-    _ = take_off(fitting, 20)
+    _ = end_fitting(fitting, 20)
     expect admin().patch("/tires/{tire}", `{"is_scrapped":true}`).status() == 200
     expect fit(tire, truck, "1L", from: 30).status() == 409
+  })
+}
+
+// Each pair is a tire and its new position, or none for the storeroom.
+fn post_moves(vehicle_id: Int, on_day: Int, pairs: [(Int, Text?)]) -> Reply {
+  moves = pairs.map(((tire, place)) => Move {
+    tire_id: TireId(tire),
+    to: place.map(position => Place { vehicle_id: VehicleId(vehicle_id), position }),
+  })
+
+  admin().post("/moves", json.object().put("at", day(on_day)).put("moves", moves).finish())
+}
+
+test "tires trade places in one move, or not at all" {
+  with_server(() => {
+    (a, b, truck) = (added(post_tire("A")), added(post_tire("B")), add_vehicle("T1", "truck"))
+    expect post_moves(truck, 10, [(a, "1L"), (b, "1R")]).int_at("ended.size") == 0
+    expect is_conflict(post_moves(truck, 20, [(a, "1R")]), "position_taken")
+    expect admin().get("/vehicles/{truck}").int_at("positions.0.tire_id") == a
+
+    swap = post_moves(truck, 20, [(a, "1R"), (b, "1L")])
+    expect swap.text_at("ended.0.removed_at") == day(20) and swap.int_at("begun.size") == 2
+    expect admin().get("/vehicles/{truck}").int_at("positions.0.tire_id") == b
+
+    expect post_moves(truck, 30, [(a, "S1"), (a, none)]).status() == 400
+    expect post_moves(truck, 30, [(a, none)]).int_at("ended.size") == 1
+    expect is_conflict(post_moves(truck, 25, [(a, none)]), "out_of_order")
+    expect is_conflict(post_moves(truck, 20, [(b, none)]), "out_of_order")
+  })
+}
+
+test "a move that's sent again after a lost reply is made once" {
+  with_server(() => {
+    (tire, truck) = (added(post_tire("A")), add_vehicle("T1", "truck"))
+    move = Move {
+      tire_id: TireId(tire),
+      to: Place { vehicle_id: VehicleId(truck), position: "1L" },
+    }
+
+    body = json.object().put("moves", [move]).finish()
+    retrying = admin().with_header("idempotency-key", "k")
+    _ = simulate(only: [:lost_reply], () => retrying.post("/moves", body))
+    expect retrying.post("/moves", body).status() == 200
+    expect admin().get("/fittings").int_at("items.size") == 1
   })
 }
