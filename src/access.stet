@@ -54,6 +54,17 @@ pub Mechanic is verbs.Caller<Text> {
   }
 }
 
+// A dispatcher or a manager.
+pub check Dispatcher {}
+
+pub Dispatcher is verbs.Caller<Text> {
+  checks = ["not a mechanic"]
+  fn admit(take by: SignedIn<Text>, _given: (), edit _tx: verbs.NoDatabase) -> Dispatcher {
+    require_role(by, :dispatcher)
+    Dispatcher {}
+  }
+}
+
 // ## Tables
 
 pub type Accounts {}
@@ -108,3 +119,15 @@ pub Fittings is row_ids.Table {
 
 pub fn fittings() -> sql.Rows<Fittings> { Fittings.rows().read_only() }
 pub fn fittings_for(_: Mechanic) -> sql.Writable<Fittings, sql.Everyone> { Fittings.rows() }
+
+pub type Couplings {}
+pub type CouplingId = Id<Couplings>
+Couplings is tables.Shared { name = "coupling" }
+
+pub Couplings is row_ids.Table {
+  Key = Int
+  fn column() -> row_ids.Column { Couplings.whole().ids_in("id") }
+}
+
+pub fn couplings() -> sql.Rows<Couplings> { Couplings.rows().read_only() }
+pub fn couplings_for(_: Dispatcher) -> sql.Writable<Couplings, sql.Everyone> { Couplings.rows() }

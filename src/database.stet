@@ -75,5 +75,23 @@ pub Migrations is db.Schema {
       "not is_scrapped or not exists (select 1 from fitting where tire_id = tire.id and removed_at is null)",
       message: "A tire can't be both scrapped and on a vehicle.",
     ),
+    db.step(
+      "create_coupling",
+      """
+        create table coupling (
+          id bigserial primary key,
+          truck_id bigint not null references vehicle,
+          trailer_id bigint not null references vehicle,
+          hitch integer not null,
+          coupled_at timestamptz not null,
+          uncoupled_at timestamptz check (coupled_at < uncoupled_at),
+          constraint trailer_behind_one_truck exclude using gist
+            (trailer_id with =, tstzrange(coupled_at, uncoupled_at) with &&),
+          constraint hitch_holds_one_trailer exclude using gist
+            (truck_id with =, hitch with =, tstzrange(coupled_at, uncoupled_at) with &&));
+        create index coupling_by_truck on coupling (truck_id, coupled_at);
+        create index coupling_by_trailer on coupling (trailer_id, coupled_at)
+        """,
+    ),
   ]
 }

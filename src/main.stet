@@ -10,6 +10,7 @@ import server/db { Db, Tx }
 import server/http
 import ./access { Role }
 import ./accounts
+import ./couplings
 import ./database
 import ./fittings
 import ./refusals
@@ -21,6 +22,7 @@ fn add_routes(edit router: http.Router<Text>) {
   tires.add_routes(edit router)
   vehicles.add_routes(edit router)
   fittings.add_routes(edit router)
+  couplings.add_routes(edit router)
   router.health("/healthz", () => true)
 }
 

@@ -18,7 +18,10 @@ fn explained(constraint: Str) -> error.Error? {
     "vehicle_name_key" => error.conflict("Another vehicle has that name.", "name_taken")
     "tire_in_one_position" => error.conflict("That tire is already fitted then.", "tire_in_use")
     "position_holds_one_tire" => error.conflict("That position has a tire then.", "position_taken")
-    "vehicle_has_fittings" => error.conflict("That vehicle has a history.", "vehicle_in_use")
+    "trailer_behind_one_truck" => error.conflict("That trailer has a truck then.", "trailer_in_use")
+    "hitch_holds_one_trailer" => error.conflict("That truck has a trailer then.", "hitch_taken")
+    "vehicle_has_fittings" | "coupling_truck_id_fkey" | "coupling_trailer_id_fkey" =>
+      error.conflict("That vehicle has a history.", "vehicle_in_use")
     else => none
   }
 }

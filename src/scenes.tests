@@ -57,3 +57,9 @@ pub fn fit(tire: Int, vehicle: Int, position: Str, from: Int, until: Int? = none
   if until is some(number) { body = body.put("removed_at", day(number)) }
   admin().post("/fittings", body.put("fitted_at", day(from)).finish())
 }
+
+pub fn couple(truck: Int, trailer: Int, from: Int, until: Int? = none, hitch: Int = 1) -> Reply {
+  var body = json.object().put("truck_id", truck).put("trailer_id", trailer).put("hitch", hitch)
+  if until is some(number) { body = body.put("uncoupled_at", day(number)) }
+  admin().post("/couplings", body.put("coupled_at", day(from)).finish())
+}

@@ -25,6 +25,10 @@ pub fn find(edit tx: Tx, id: VehicleId) -> Vehicle {
   tx.find<Vehicle>(access.vehicles(), id) else fail error.new(404, "There's no vehicle {id.value}.")
 }
 
+pub fn require_kind(edit tx: Tx, id: VehicleId, kind: Kind) {
+  if find(edit tx, id).kind != kind { fail error.new(404, "Vehicle {id.value} isn't a {kind}.") }
+}
+
 // Returns the position's name as it's stored.
 pub fn find_position(edit tx: Tx, id: VehicleId, name: Str) -> Text {
   _ = find(edit tx, id)

@@ -1,0 +1,51 @@
+import json
+import keys { KeyChecks }
+import tasks
+import server/scenarios { Reply }
+import ./scenes { add_vehicle, added, admin, couple, day, is_conflict, with_server }
+
+with scenarios, Keys, KeyChecks = scenes.server_keys()
+
+fn uncouple(coupling: Int, on_day: Int) -> Reply {
+  admin().patch("/couplings/{coupling}", json.object().put("uncoupled_at", day(on_day)).finish())
+}
+
+test "a trailer is behind one truck at a time" {
+  with_server(() => {
+    (red, blue) = (add_vehicle("Red", "truck"), add_vehicle("Blue", "truck"))
+    trailer = add_vehicle("Box", "trailer")
+    first = added(couple(red, trailer, from: 10))
+    expect is_conflict(couple(blue, trailer, from: 20), "trailer_in_use")
+    expect uncouple(first, 10).status() == 400 and uncouple(first, 20).status() == 200
+    second = added(couple(blue, trailer, from: 20))
+    expect is_conflict(uncouple(first, 21), "trailer_in_use")
+    for id in [red, trailer] {
+      expect is_conflict(admin().delete("/vehicles/{id}"), "vehicle_in_use")
+    }
+
+    expect admin().get("/couplings?truck_id={blue}").int_at("items.size") == 1
+    expect admin().delete("/couplings/{second}").status() == 204
+    expect admin().get("/couplings?trailer_id={trailer}").int_at("items.0.id") == first
+  })
+}
+
+test "a truck pulls a second trailer only on a second hitch, and never another truck" {
+  with_server(() => {
+    truck = add_vehicle("Red", "truck")
+    (box, flat) = (add_vehicle("Box", "trailer"), add_vehicle("Flat", "trailer"))
+    _ = added(couple(truck, box, from: 10))
+    expect is_conflict(couple(truck, flat, from: 20), "hitch_taken")
+    expect couple(truck, flat, from: 20, hitch: 2).status() == 201
+    expect couple(truck, truck, from: 1, until: 2).status() == 404
+    expect couple(box, flat, from: 1, until: 2).status() == 404
+  })
+}
+
+test "when several dispatchers give out one trailer at once, one of them succeeds" {
+  with_server(() => {
+    trucks = ["Red", "Blue", "Green"].map(name => add_vehicle(name, "truck"))
+    trailer = add_vehicle("Box", "trailer")
+    statuses = tasks.map_index(3, i => couple(trucks[i], trailer, from: 10 + i).status())
+    expect statuses.sorted() == [201, 409, 409]
+  })
+}
