@@ -131,3 +131,15 @@ pub Couplings is row_ids.Table {
 
 pub fn couplings() -> sql.Rows<Couplings> { Couplings.rows().read_only() }
 pub fn couplings_for(_: Dispatcher) -> sql.Writable<Couplings, sql.Everyone> { Couplings.rows() }
+
+pub type Readings {}
+pub type ReadingId = Id<Readings>
+Readings is tables.Shared { name = "reading" }
+
+pub Readings is row_ids.Table {
+  Key = Int
+  fn column() -> row_ids.Column { Readings.whole().ids_in("id") }
+}
+
+pub fn readings() -> sql.Rows<Readings> { Readings.rows().read_only() }
+pub fn readings_for(_: Dispatcher) -> sql.Writable<Readings, sql.Everyone> { Readings.rows() }

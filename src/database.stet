@@ -93,5 +93,28 @@ pub Migrations is db.Schema {
         create index coupling_by_trailer on coupling (trailer_id, coupled_at)
         """,
     ),
+    db.step(
+      "create_reading",
+      """
+        create table reading (
+          id bigserial primary key,
+          truck_id bigint not null references vehicle,
+          read_at timestamptz not null,
+          miles integer not null check (miles between 0 and 9999999),
+          constraint one_reading_at_a_time unique (truck_id, read_at))
+        """,
+    ),
+    db_rules.on_insert(
+      "odometer_runs_forward",
+      "reading",
+      """
+        new.miles >= coalesce((select miles from reading where truck_id = new.truck_id
+            and read_at < new.read_at order by read_at desc limit 1), new.miles)
+        and new.miles <= coalesce((select miles from reading where truck_id = new.truck_id
+            and read_at > new.read_at order by read_at limit 1), new.miles)
+        """,
+      message: "With that reading, the odometer would run backwards.",
+    ),
+    db_rules.on_update("reading_is_final", "reading", "false"),
   ]
 }

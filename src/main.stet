@@ -13,6 +13,7 @@ import ./accounts
 import ./couplings
 import ./database
 import ./fittings
+import ./readings
 import ./refusals
 import ./tires
 import ./vehicles
@@ -23,6 +24,7 @@ fn add_routes(edit router: http.Router<Text>) {
   vehicles.add_routes(edit router)
   fittings.add_routes(edit router)
   couplings.add_routes(edit router)
+  readings.add_routes(edit router)
   router.health("/healthz", () => true)
 }
 

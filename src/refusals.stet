@@ -20,8 +20,10 @@ fn explained(constraint: Str) -> error.Error? {
     "position_holds_one_tire" => error.conflict("That position has a tire then.", "position_taken")
     "trailer_behind_one_truck" => error.conflict("That trailer has a truck then.", "trailer_in_use")
     "hitch_holds_one_trailer" => error.conflict("That truck has a trailer then.", "hitch_taken")
-    "vehicle_has_fittings" | "coupling_truck_id_fkey" | "coupling_trailer_id_fkey" =>
-      error.conflict("That vehicle has a history.", "vehicle_in_use")
+    "one_reading_at_a_time" => error.conflict("That truck has a reading then.", "already_read")
+    "vehicle_has_fittings" | "reading_truck_id_fkey" | "coupling_truck_id_fkey"
+      | "coupling_trailer_id_fkey" =>
+        error.conflict("That vehicle has a history.", "vehicle_in_use")
     else => none
   }
 }

@@ -63,3 +63,8 @@ pub fn couple(truck: Int, trailer: Int, from: Int, until: Int? = none, hitch: In
   if until is some(number) { body = body.put("uncoupled_at", day(number)) }
   admin().post("/couplings", body.put("coupled_at", day(from)).finish())
 }
+
+pub fn read_odometer(truck: Int, on_day: Int, miles: Int) -> Reply {
+  body = json.object().put("truck_id", truck).put("read_at", day(on_day)).put("miles", miles)
+  admin().post("/readings", body.finish())
+}
