@@ -24,6 +24,8 @@ pub type Odometer { pub readonly readings: List<Reading> = [] }
     }
   }
 
+pub fn Odometer.new() -> Odometer { Odometer {} }
+
 // Returns false, and adds nothing, unless the reading follows the last in both time and miles.
 pub fn Odometer.add(edit self, reading: Reading) -> Bool {
   claim result == (old @readings).all(each => each.at < reading.at and each.miles <= reading.miles)

@@ -1,0 +1,92 @@
+// Joins fittings, couplings and odometers, to find how far a tire has gone.
+import ./access { VehicleId }
+import ./odometer { Distance, Odometer }
+import ./period { Period }
+import ./vehicles { Kind }
+
+// A tire's stay in one position.
+pub data Stay { vehicle: VehicleId, kind: Kind, is_spare: Bool, period: Period }
+
+// A time during which something went wherever this truck did.
+pub data Haul { truck: VehicleId, period: Period }
+
+// A trailer that isn't listed was never coupled, and a truck that isn't was never read.
+pub data Fleet {
+  couplings: Map<VehicleId, List<Haul>> = Map(),  // by trailer
+  odometers: Map<VehicleId, Odometer> = Map(),    // by truck
+}
+
+spec fn is_hauled(hauls: [Haul], truck: VehicleId, moment: Moment) -> Bool {
+  any haul in hauls {
+    haul.truck == truck and haul.period.from <= moment < haul.period.until
+  }
+}
+
+// The parts of a trailer's couplings that fall within a period.
+fn within(couplings: [Haul], during: Period) -> List<Haul> {
+  claim every truck: VehicleId {
+    every moment: Moment {
+      is_hauled(result, truck, moment)
+        == (during.from <= moment < during.until and is_hauled(couplings, truck, moment))
+    }
+  }
+
+  // No moment is counted more often than the couplings have it.
+  claim every moment: Moment {
+    result.count(haul => haul.period.contains(moment))
+      <= couplings.count(haul => haul.period.contains(moment))
+  }
+
+  couplings.filter_map(coupling => Haul { ..coupling, period: try coupling.period.overlap(during) })
+}
+
+// When the tire was on the road, and with which trucks.
+pub fn Fleet.hauls(self, stay: Stay) -> List<Haul> {
+  claim every truck: VehicleId {
+    every moment: Moment {
+      is_hauled(result, truck, moment)
+        == (not stay.is_spare
+          and stay.period.from <= moment < stay.period.until
+          and match stay.kind {
+            :truck => truck == stay.vehicle
+            :trailer =>
+              @couplings.get(stay.vehicle) is some(pulls) and is_hauled(pulls, truck, moment)
+          })
+    }
+  }
+
+  if stay.is_spare { return [] }
+  match stay.kind {
+    :truck => [Haul { truck: stay.vehicle, period: stay.period }]
+    :trailer => within(@couplings.get(stay.vehicle) else return [], stay.period)
+  }
+}
+
+pub fn Fleet.hauled(self, haul: Haul) -> Distance {
+  claim result.miles >= 0
+
+  gauge = @odometers.get(haul.truck) else return Distance { uncounted: haul.period.length() }
+  gauge.distance(haul.period)
+}
+
+pub fn total(parts: [Distance]) -> Distance {
+  claim result.miles == parts.sum(part => part.miles)
+  claim result.is_estimate == parts.any(part => part.is_estimate)
+
+  var uncounted = 0s
+  for part in parts { uncounted += part.uncounted }
+  Distance {
+    miles: parts.sum(part => part.miles),
+    is_estimate: parts.any(part => part.is_estimate),
+    uncounted,
+  }
+}
+
+pub fn Fleet.distance(self, stay: Stay) -> Distance {
+  claim result.miles >= 0
+  claim if stay.is_spare { result.miles == 0 and not result.is_estimate }
+  claim result.miles == @hauls(stay).sum(haul => @hauled(haul).miles)
+  claim result.is_estimate == @hauls(stay).any(haul => @hauled(haul).is_estimate)
+
+  total(@hauls(stay).map(haul => @hauled(haul)))
+}
