@@ -13,6 +13,7 @@ import ./accounts
 import ./couplings
 import ./database
 import ./fittings
+import ./mileage_reports
 import ./readings
 import ./refusals
 import ./tires
@@ -25,6 +26,7 @@ fn add_routes(edit router: http.Router<Text>) {
   fittings.add_routes(edit router)
   couplings.add_routes(edit router)
   readings.add_routes(edit router)
+  mileage_reports.add_routes(edit router)
   router.health("/healthz", () => true)
 }
 

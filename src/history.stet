@@ -1,0 +1,107 @@
+// Loads the records that mileage is worked out from. No total is stored, so a late entry or a
+// correction shows in the next report.
+import sql { Row }
+import server/db { Tx }
+import ./access { FittingId, TireId, VehicleId }
+import ./mileage { Fleet, Haul, Stay }
+import ./odometer { Miles, Odometer, Reading }
+import ./period
+import ./vehicles { Kind }
+
+pub data Fitting is Row {
+  id: FittingId,
+  tire_id: TireId,
+  vehicle_id: VehicleId,
+  kind: Kind,
+  position: Text,
+  is_spare: Bool,
+  fitted_at: Moment,
+  removed_at: Moment?,
+}
+
+// Returns none if the fitting has only just begun.
+pub fn Fitting.stay(self, now: Moment) -> Stay? {
+  so_far = try period.between(@fitted_at, @removed_at else now)
+  Stay { vehicle: @vehicle_id, kind: @kind, is_spare: @is_spare, period: so_far }
+}
+
+// Oldest first.
+pub fn fittings_of(edit tx: Tx, tires: [TireId]) -> List<Fitting> {
+  tx.all<Fitting>("""
+    select fitting.*, kind, is_spare from {access.fittings()}
+    join {access.vehicles()} on vehicle.id = fitting.vehicle_id
+    join {access.positions()} on position.vehicle_id = vehicle.id and position.name = fitting.position
+    where tire_id = any({tires}) order by fitted_at
+    """)
+}
+
+// Returns enough of the fleet to find the distances of these stays, and of no others.
+pub fn fleet_for(edit tx: Tx, stays: [Stay], now: Moment) -> Fleet {
+  var fleet = Fleet { couplings: couplings_for(edit tx, stays, now) }
+  var ends = List<(VehicleId, Moment)>()
+  for haul in stays.flat_map(stay => fleet.hauls(stay)) {
+    ends.push((haul.truck, haul.period.from))
+    ends.push((haul.truck, haul.period.until))
+  }
+
+  fleet.odometers = odometers_around(edit tx, ends)
+  fleet
+}
+
+data Coupling is Row {
+  truck_id: VehicleId,
+  trailer_id: VehicleId,
+  coupled_at: Moment,
+  uncoupled_at: Moment?,
+}
+
+// For each trailer in the stays, its couplings since the earliest of those began, oldest first.
+fn couplings_for(edit tx: Tx, stays: [Stay], now: Moment) -> Map<VehicleId, List<Haul>> {
+  rows = tx.all<Coupling>("""
+    select truck_id, trailer_id, coupled_at, uncoupled_at from {access.couplings()}
+    join (
+      select vehicle_id, min(since) as since
+      from unnest({stays.map(stay => stay.vehicle)}::bigint[], {stays.map(stay => stay.period.from)}::timestamptz[])
+        as stay (vehicle_id, since)
+      group by vehicle_id
+    ) wanted on wanted.vehicle_id = trailer_id
+    where uncoupled_at is null or uncoupled_at > since order by trailer_id, coupled_at
+    """)
+
+  var couplings = Map<VehicleId, List<Haul>>()
+  for row in rows {
+    so_far = period.between(row.coupled_at, row.uncoupled_at else now) else continue
+    couplings.get_or_insert(row.trailer_id, []).push(Haul { truck: row.truck_id, period: so_far })
+  }
+
+  couplings
+}
+
+data TruckReading is Row { truck_id: VehicleId, read_at: Moment, miles: Miles }
+
+// Has just the readings on either side of each truck's moments, since no others bear on them.
+pub fn odometers_around(edit tx: Tx, moments: [(VehicleId, Moment)]) -> Map<VehicleId, Odometer> {
+  (trucks, times) = (moments.map(pair => pair.0), moments.map(pair => pair.1))
+  odometers_of(tx.all<TruckReading>("""
+    select distinct near.*
+    from unnest({trucks}::bigint[], {times}::timestamptz[]) as wanted (truck, moment), lateral (
+      (select truck_id, read_at, miles from {access.readings()}
+        where truck_id = wanted.truck and read_at <= wanted.moment order by read_at desc limit 1)
+      union all
+      (select truck_id, read_at, miles from {access.readings()}
+        where truck_id = wanted.truck and read_at > wanted.moment order by read_at limit 1)
+    ) near order by truck_id, read_at
+    """))
+}
+
+fn odometers_of(rows: [TruckReading]) -> Map<VehicleId, Odometer> {
+  var odometers = Map<VehicleId, Odometer>()
+  for row in rows {
+    edit gauge = odometers.get_or_insert(row.truck_id, Odometer())
+    if not gauge.add(Reading { at: row.read_at, miles: row.miles }) {
+      panic("the database keeps each truck's readings in order")
+    }
+  }
+
+  odometers
+}
