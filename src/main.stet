@@ -13,6 +13,7 @@ import ./accounts
 import ./couplings
 import ./database
 import ./fittings
+import ./intervals
 import ./mileage_reports
 import ./readings
 import ./refusals
@@ -27,6 +28,7 @@ fn add_routes(edit router: http.Router<Text>) {
   couplings.add_routes(edit router)
   readings.add_routes(edit router)
   mileage_reports.add_routes(edit router)
+  intervals.add_routes(edit router)
   router.health("/healthz", () => true)
 }
 
