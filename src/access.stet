@@ -143,3 +143,21 @@ pub Readings is row_ids.Table {
 
 pub fn readings() -> sql.Rows<Readings> { Readings.rows().read_only() }
 pub fn readings_for(_: Dispatcher) -> sql.Writable<Readings, sql.Everyone> { Readings.rows() }
+
+pub type Treads {}
+pub type TreadId = Id<Treads>
+Treads is tables.Shared { name = "tread" }
+
+pub Treads is row_ids.Table {
+  Key = Int
+  fn column() -> row_ids.Column { Treads.whole().ids_in("id") }
+}
+
+pub fn treads() -> sql.Rows<Treads> { Treads.rows().read_only() }
+pub fn treads_for(_: Mechanic) -> sql.Writable<Treads, sql.Everyone> { Treads.rows() }
+
+pub type Workshop {}
+Workshop is tables.Shared { name = "workshop" }
+
+pub fn workshop() -> sql.Rows<Workshop> { Workshop.rows().read_only() }
+pub fn workshop_for(_: Staff<Text>) -> sql.Writable<Workshop, sql.Everyone> { Workshop.rows() }

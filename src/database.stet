@@ -116,5 +116,26 @@ pub Migrations is db.Schema {
       message: "With that reading, the odometer would run backwards.",
     ),
     db_rules.on_update("reading_is_final", "reading", "false"),
+    db.step(
+      "create_tread",
+      """
+        create table tread (
+          id bigserial primary key,
+          tire_id bigint not null references tire,
+          measured_at timestamptz not null,
+          depth_mm numeric(4, 1) not null check (depth_mm between 0 and 100),
+          constraint one_depth_at_a_time unique (tire_id, measured_at))
+        """,
+    ),
+    db.step(
+      "create_workshop",
+      """
+        create table workshop (
+          is_only_row boolean primary key default true check (is_only_row),
+          wear_limit_mm numeric(4, 1) not null check (wear_limit_mm between 0 and 100),
+          tread_tolerance_mm numeric(4, 1) not null check (tread_tolerance_mm between 0 and 100));
+        insert into workshop (wear_limit_mm, tread_tolerance_mm) values (3.0, 1.5)
+        """,
+    ),
   ]
 }

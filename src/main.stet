@@ -18,7 +18,9 @@ import ./mileage_reports
 import ./readings
 import ./refusals
 import ./tires
+import ./treads
 import ./vehicles
+import ./workshop
 
 fn add_routes(edit router: http.Router<Text>) {
   accounts.add_routes(edit router)
@@ -29,6 +31,8 @@ fn add_routes(edit router: http.Router<Text>) {
   readings.add_routes(edit router)
   mileage_reports.add_routes(edit router)
   intervals.add_routes(edit router)
+  treads.add_routes(edit router)
+  workshop.add_routes(edit router)
   router.health("/healthz", () => true)
 }
 

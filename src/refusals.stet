@@ -21,6 +21,7 @@ fn explained(constraint: Str) -> error.Error? {
     "trailer_behind_one_truck" => error.conflict("That trailer has a truck then.", "trailer_in_use")
     "hitch_holds_one_trailer" => error.conflict("That truck has a trailer then.", "hitch_taken")
     "one_reading_at_a_time" => error.conflict("That truck has a reading then.", "already_read")
+    "one_depth_at_a_time" => error.conflict("That tire has a depth then.", "already_measured")
     "vehicle_has_fittings" | "reading_truck_id_fkey" | "coupling_truck_id_fkey"
       | "coupling_trailer_id_fkey" =>
         error.conflict("That vehicle has a history.", "vehicle_in_use")

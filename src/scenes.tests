@@ -68,3 +68,10 @@ pub fn read_odometer(truck: Int, on_day: Int, miles: Int) -> Reply {
   body = json.object().put("truck_id", truck).put("read_at", day(on_day)).put("miles", miles)
   admin().post("/readings", body.finish())
 }
+
+pub fn measure(tire: Int, on_day: Int, depth_mm: Str) -> Reply {
+  admin().post(
+    "/treads",
+    "\{\"tire_id\":{tire},\"measured_at\":\"{day(on_day)}\",\"depth_mm\":{depth_mm}}",
+  )
+}
