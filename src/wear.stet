@@ -1,8 +1,92 @@
 // How tread wears with mileage.
 import json { Json }
 import sql { Row }
+import ./odometer { Distance }
+import ./period { Period }
 
 pub type Millimeters = Decimal(1)
 pub type Depth = Millimeters where 0 <= it <= 100
 
 pub data Limits is Json, Row { wear_limit_mm: Depth, tread_tolerance_mm: Depth }
+
+pub data Measurement { at: Moment, depth: Depth }
+
+// Two gauges can differ by this much. A tread that grows by more has been recut or retreaded.
+const gauge_error: Millimeters = 1.0
+
+// Tread that was lost over some miles. Gauges' errors can make it negative.
+pub data Wear { depth: Millimeters = 0, miles: Int = 0 }
+
+pub fn Wear.plus(self, other: Wear) -> Wear {
+  Wear { depth: @depth + other.depth, miles: @miles + other.miles }
+}
+
+// The wear of a tire's present tread, from its measurements in order of time.
+pub fn observed(measurements: [Measurement], distance_during: fn(Period) -> Distance) -> Wear {
+  var wear = Wear {}
+  for i in reverse 1..measurements.size {
+    (before, after) = (measurements[i - 1], measurements[i])
+    if after.depth - before.depth > gauge_error { break }
+    gap = Period { from: before.at, until: after.at }
+    distance = distance_during(gap)
+
+    // Wear whose miles are mostly unknown would make the tire seem to wear far too fast.
+    if distance.uncounted <= gap.length() / 10 {
+      wear = wear.plus(Wear { depth: before.depth - after.depth, miles: distance.miles })
+    }
+  }
+
+  wear
+}
+
+// Whose measurements a rate comes from.
+pub type Basis = this_tire | same_size
+pub Basis is Json
+
+pub data Rate { depth: Millimeters, miles: Int, basis: Basis } where depth > 0 and miles > 0
+
+// A tire goes by all the tires of its size, itself included, until its own wear is too much to be a
+// gauge's error.
+pub fn rate(own: Wear, of_size: Wear) -> Rate? {
+  if own.depth >= gauge_error and own.miles > 0 {
+    return Rate { depth: own.depth, miles: own.miles, basis: :this_tire }
+  }
+
+  if of_size.depth <= 0 or of_size.miles <= 0 { return none }
+  Rate { depth: of_size.depth, miles: of_size.miles, basis: :same_size }
+}
+
+// A tread as it was last measured, and as it's likely to be after the miles since.
+pub data Tread { measured: Depth, estimated: Depth, miles_left: Int? }
+
+pub fn Tread.is_worn_out(self) -> Bool { @miles_left == some(0) }
+
+pub fn project(measured: Depth, miles_since: Int, rate: Rate?, limit: Depth) -> Tread {
+  require miles_since >= 0
+
+  claim result.measured == measured and result.estimated <= measured
+  claim (result.miles_left is none) == (rate is none and measured > limit)
+
+  // A tire at the limit has no miles left, and one with miles left can go that far.
+  claim if measured <= limit or result.estimated <= limit { result.miles_left == some(0) }
+  claim if rate is some(r) and result.miles_left is some(left) {
+    left >= 0
+      and (left == 0
+        or (miles_since + left) * r.depth.units <= (measured.units - limit.units) * r.miles)
+      and (miles_since + left + 1) * r.depth.units > (measured.units - limit.units) * r.miles
+  }
+
+  known = rate else return Tread {
+    measured,
+    estimated: measured,
+    miles_left: if measured <= limit { 0 } else { none },
+  }
+
+  worn = miles_since * known.depth.units / known.miles
+  miles_to_limit = (measured - limit).units * known.miles / known.depth.units
+  Tread {
+    measured,
+    estimated: Millimeters.units(max(measured.units - worn, 0)),
+    miles_left: max(miles_to_limit - miles_since, 0),
+  }
+}

@@ -1,0 +1,40 @@
+// One depth a day.
+fn daily(depths: [Depth]) -> List<Measurement> {
+  List.filled_by(depths.size, i => Measurement { at: Moment.epoch() + 24h * i, depth: depths[i] })
+}
+
+fn thousand_a_day(during: Period) -> Distance { Distance { miles: 1000 * (during.length() / 24h) } }
+
+expect observed([], thousand_a_day) == Wear {}
+expect observed(daily([14]), thousand_a_day) == Wear {}
+
+test "a gauge's error cancels out, and a new tread starts the count again" {
+  expect observed(daily([14, 12, 13, 10]), thousand_a_day) == Wear { depth: 4, miles: 3000 }
+  expect observed(daily([14, 4, 5.1, 4.6]), thousand_a_day) == Wear { depth: 0.5, miles: 1000 }
+}
+
+test "wear from before the odometer was read is left out" {
+  wear = observed(daily([14, 10, 9]), during => if during.from == Moment.epoch() {
+    Distance { miles: 5, uncounted: 23h }
+  } else {
+    Distance { miles: 900, uncounted: 1h }
+  })
+
+  expect wear == Wear { depth: 1, miles: 900 }
+}
+
+test "a tire goes by its size until it has worn a millimeter" {
+  of_size = Wear { depth: 50, miles: 400_000 }
+  expect rate(Wear { depth: 1, miles: 5000 }, of_size)?.basis == some(:this_tire)
+  expect rate(Wear { depth: 0.9, miles: 5000 }, of_size)?.basis == some(:same_size)
+  expect rate(Wear { depth: 3, miles: 0 }, of_size)?.basis == some(:same_size)
+  expect rate(Wear {}, Wear { depth: -0.2, miles: 100 }) is none
+}
+
+test "the miles since a measurement come off the tread and off the miles left" {
+  steady = Rate { depth: 2, miles: 10_000, basis: :this_tire }
+  expect project(10, 5000, steady, 3) == Tread { measured: 10, estimated: 9, miles_left: 30_000 }
+  expect project(10, 35_000, steady, 3) == Tread { measured: 10, estimated: 3, miles_left: 0 }
+  expect project(10, 900_000, steady, 3) == Tread { measured: 10, estimated: 0, miles_left: 0 }
+  expect project(3, 0, none, 3).is_worn_out() and project(3.1, 0, none, 3).miles_left is none
+}
