@@ -1,0 +1,115 @@
+// Predicts when each tire will reach the wear limit.
+import json { Json }
+import ./access { VehicleId }
+import ./mileage { Fleet, Stay }
+import ./odometer { Distance }
+import ./period { Period }
+import ./tires { Tire }
+import ./vehicles { Kind }
+import ./wear { Basis, Depth, Measurement, Tread, Wear }
+
+pub data Place is Json { vehicle_id: VehicleId, kind: Kind, position: Text, is_spare: Bool }
+
+// All that's recorded about a tire. One with no place is in the storeroom.
+pub data Life {
+  tire: Tire,
+  place: Place? = none,
+  stays: List<Stay> = [],
+  measurements: List<Measurement> = [],  // oldest first
+}
+
+// The last 90 days of the position that the tire is in now, which show how fast it will gain miles.
+pub fn Life.recent_work(self, now: Moment) -> Stay? {
+  place = try @place
+  recently = try period.between(now - 24h * 90, now)
+  Stay { vehicle: place.vehicle_id, kind: place.kind, is_spare: place.is_spare, period: recently }
+}
+
+fn Life.distance_during(self, fleet: Fleet, during: Period) -> Distance {
+  mileage.total(@stays.filter_map(stay => fleet.distance(Stay {
+    ..stay,
+    period: try stay.period.overlap(during),
+  })))
+}
+
+data Pace { miles: Int, time: Duration } where miles > 0
+
+// It's timed from the first haul, so that a trailer that's new to the records doesn't seem idle.
+fn pace_of(fleet: Fleet, work: Stay) -> Pace? {
+  start = try fleet.hauls(work).map(haul => haul.period.from).min()
+  distance = fleet.distance(work)
+  if distance.miles == 0 { return none }
+  Pace { miles: distance.miles, time: work.period.until - start - distance.uncounted }
+}
+
+// Returns none if it's over a century.
+fn Pace.time_for(self, miles: Int) -> Duration? {
+  seconds = try @time.seconds().mul_div(miles, @miles, :floor)
+  if seconds <= 100 * 365 * 86_400 { Duration.from_seconds(seconds) } else { none }
+}
+
+// In order of urgency.
+pub type Status = worn_out | on_the_road | at_rest | unmeasured
+pub Status is Json
+
+pub data Outlook {
+  tire: Tire,
+  place: Place?,
+  measured_at: Moment? = none,
+  tread: Tread? = none,
+  basis: Basis? = none,
+  due: Moment? = none,
+}
+
+pub fn Outlook.status(self) -> Status {
+  tread = @tread else return :unmeasured
+  if tread.is_worn_out() { return :worn_out }
+  if @place is some(place) and not place.is_spare { :on_the_road } else { :at_rest }
+}
+
+fn Life.outlook(self, fleet: Fleet, rate: wear.Rate?, limit: Depth, now: Moment) -> Outlook {
+  latest = @measurements.last() else return Outlook { tire: @tire, place: @place }
+  since = period.between(latest.at, now).map(during => @distance_during(fleet, during))
+    else Distance {}
+  tread = wear.project(latest.depth, since.miles, rate, limit)
+
+  // Time on the road that no reading covers yet has probably been spent at the same pace.
+  due = @time_left(fleet, tread, now).map(left => now - since.uncounted + left)
+  Outlook { tire: @tire, place: @place, measured_at: latest.at, tread, basis: rate?.basis, due }
+}
+
+fn Life.time_left(self, fleet: Fleet, tread: Tread, now: Moment) -> Duration? {
+  if tread.is_worn_out() { return none }
+  (try pace_of(fleet, try @recent_work(now))).time_for(try tread.miles_left)
+}
+
+// Within a status, tires go by date, then by miles and then by depth. What's unknown goes last.
+fn Outlook.rank(self) -> (Int, Int, Int, Int, Int) {
+  unknown = Int.max_value()
+  (
+    Int(@status()),
+    @due?.micros() else unknown,
+    @tread?.miles_left else unknown,
+    @tread?.estimated.units else unknown,
+    @tire.id.value,
+  )
+}
+
+// Returns every tire's outlook, with those that will reach the limit first at the front.
+pub fn predict(lives: [Life], fleet: Fleet, limit: Depth, now: Moment) -> List<Outlook> {
+  wears =
+    lives.map(life => wear.observed(life.measurements, gap => life.distance_during(fleet, gap)))
+  var by_size = Map<Text, Wear>()
+  for i, life in lives {
+    edit pooled = by_size.get_or_insert(life.tire.size, Wear {})
+    if wears[i].miles > 0 { pooled = pooled.plus(wears[i]) }
+  }
+
+  var outlooks = List.filled_by(lives.size, i => {
+    of_size = by_size.get(lives[i].tire.size) else panic("every size was pooled")
+    lives[i].outlook(fleet, wear.rate(wears[i], of_size), limit, now)
+  })
+
+  outlooks.sort_by(outlook => outlook.rank())
+  outlooks
+}
