@@ -5,8 +5,11 @@ import server/db { Tx }
 import ./access { FittingId, TireId, VehicleId }
 import ./mileage { Fleet, Haul, Stay }
 import ./odometer { Miles, Odometer, Reading }
+import ./outlook { Life, Place }
 import ./period
+import ./tires { Tire }
 import ./vehicles { Kind }
+import ./wear { Depth, Measurement }
 
 pub data Fitting is Row {
   id: FittingId,
@@ -26,13 +29,50 @@ pub fn Fitting.stay(self, now: Moment) -> Stay? {
 }
 
 // Oldest first.
-pub fn fittings_of(edit tx: Tx, tires: [TireId]) -> List<Fitting> {
+pub fn fittings_of(edit tx: Tx, tire_ids: [TireId]) -> List<Fitting> {
   tx.all<Fitting>("""
     select fitting.*, kind, is_spare from {access.fittings()}
     join {access.vehicles()} on vehicle.id = fitting.vehicle_id
     join {access.positions()} on position.vehicle_id = vehicle.id and position.name = fitting.position
-    where tire_id = any({tires}) order by fitted_at
+    where tire_id = any({tire_ids}) order by fitted_at
     """)
+}
+
+data Tread is Row { tire_id: TireId, measured_at: Moment, depth_mm: Depth }
+
+pub fn lives_of(edit tx: Tx, wanted: [Tire], now: Moment) -> List<Life> {
+  var lives = Map.of(wanted, tire => (tire.id, Life { tire }))
+  ids = lives.keys()
+  for fitting in fittings_of(edit tx, ids) {
+    edit life = lives.get(fitting.tire_id) else panic("only these tires were asked for")
+    if fitting.stay(now) is some(stay) { life.stays.push(stay) }
+    if fitting.removed_at is none {
+      Fitting { vehicle_id, kind, position, is_spare, .. } = fitting
+      life.place = Place { vehicle_id, kind, position, is_spare }
+    }
+  }
+
+  treads = tx.all<Tread>("""
+    select tire_id, measured_at, depth_mm from {access.treads()} where tire_id = any({ids})
+    order by tire_id, measured_at
+    """)
+
+  for tread in treads {
+    edit life = lives.get(tread.tire_id) else panic("only these tires were asked for")
+    life.measurements.push(Measurement { at: tread.measured_at, depth: tread.depth_mm })
+  }
+
+  lives.values()
+}
+
+// Returns enough of the fleet to predict these tires' wear.
+pub fn fleet_for_lives(edit tx: Tx, lives: [Life], now: Moment) -> Fleet {
+  stays = lives.flat_map(life => life.stays) + lives.filter_map(life => life.recent_work(now))
+  since = stays.map(stay => stay.period.from).min() else return Fleet {}
+  Fleet {
+    couplings: couplings_for(edit tx, stays, now),
+    odometers: odometers_since(edit tx, since),
+  }
 }
 
 // Returns enough of the fleet to find the distances of these stays, and of no others.
@@ -91,6 +131,18 @@ pub fn odometers_around(edit tx: Tx, moments: [(VehicleId, Moment)]) -> Map<Vehi
       (select truck_id, read_at, miles from {access.readings()}
         where truck_id = wanted.truck and read_at > wanted.moment order by read_at limit 1)
     ) near order by truck_id, read_at
+    """))
+}
+
+// Each truck's readings, from its last one that's no later than `since`.
+fn odometers_since(edit tx: Tx, since: Moment) -> Map<VehicleId, Odometer> {
+  odometers_of(tx.all<TruckReading>("""
+    select recent.* from {access.vehicles()}, lateral (
+      select truck_id, read_at, miles from {access.readings()}
+      where truck_id = vehicle.id and read_at >= coalesce(
+        (select max(read_at) from {access.readings()} where truck_id = vehicle.id and read_at <= {since}),
+        {since})
+    ) recent order by truck_id, read_at
     """))
 }
 

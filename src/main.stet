@@ -13,6 +13,7 @@ import ./accounts
 import ./couplings
 import ./database
 import ./fittings
+import ./forecast
 import ./intervals
 import ./mileage_reports
 import ./readings
@@ -33,6 +34,7 @@ fn add_routes(edit router: http.Router<Text>) {
   intervals.add_routes(edit router)
   treads.add_routes(edit router)
   workshop.add_routes(edit router)
+  forecast.add_routes(edit router)
   router.health("/healthz", () => true)
 }
 

@@ -34,6 +34,13 @@ pub fn find(edit tx: Tx, id: TireId) -> Tire {
   tx.find<Tire>(access.tires(), id) else fail error.new(404, "There's no tire {id.value}.")
 }
 
+// Those that aren't scrapped, of one size or of all.
+pub fn in_service(edit tx: Tx, size: Text?) -> List<Tire> {
+  var rows = access.tires().where("not is_scrapped")
+  if size is some(wanted) { rows = rows.where("size = {wanted}") }
+  tx.all<Tire>("select * from {rows}")
+}
+
 data NewTire is Json { serial: Marking, size: Marking }
 
 fn add(mechanic: Mechanic, edit tx: Tx, new: NewTire) -> Created<Tire> {

@@ -1,0 +1,75 @@
+// The routes that look ahead.
+import json { Json }
+import time
+import server/db { Tx }
+import server/http { SignedIn }
+import server/verbs { Verbs }
+import ./access { TireId }
+import ./history
+import ./mileage { Fleet }
+import ./outlook { Life, Outlook, Place, Status }
+import ./tires
+import ./wear { Basis, Depth, Limits }
+import ./workshop
+
+pub fn add_routes(edit router: http.Router<Text>) { router.read("GET /forecast", show_forecast) }
+
+data Records { lives: List<Life>, fleet: Fleet, limits: Limits, now: Moment }
+
+fn load(edit tx: Tx, size: Text?) -> Records {
+  now = Clock.now()
+  lives = history.lives_of(edit tx, tires.in_service(edit tx, size), now)
+  fleet = history.fleet_for_lives(edit tx, lives, now)
+  Records { lives, fleet, limits: workshop.limits(edit tx), now }
+}
+
+fn Records.outlooks(self) -> List<Outlook> {
+  outlook.predict(@lives, @fleet, @limits.wear_limit_mm, @now)
+}
+
+data Prediction {
+  tire_id: TireId,
+  serial: Text,
+  size: Text,
+  place: Place?,
+  status: Status,
+  measured_at: Moment?,
+  measured_mm: Depth?,
+  estimated_mm: Depth?,
+  miles_left: Int?,
+  due_on: time.Date?,
+  rate_from: Basis?,
+}
+
+Prediction is Json { writes_null = true }
+
+fn shown(each: Outlook) -> Prediction {
+  Prediction {
+    tire_id: each.tire.id,
+    serial: each.tire.serial,
+    size: each.tire.size,
+    place: each.place,
+    status: each.status(),
+    measured_at: each.measured_at,
+    measured_mm: each.tread?.measured,
+    estimated_mm: each.tread?.estimated,
+    miles_left: each.tread?.miles_left,
+    due_on: each.due.map(moment => time.date(moment)),
+    rate_from: each.basis,
+  }
+}
+
+type Count = Int where 1 <= it <= 500
+
+data Wanted is http.Query { offset: Size = 0, limit: Count = 50 }
+data Forecast is Json { limits: Limits, total: Int, items: List<Prediction> }
+
+// The snapshot ends before the work begins, so a large fleet doesn't hold a connection through it.
+fn show_forecast(_: SignedIn<Text>, request: http.Request, wanted: Wanted) -> Forecast {
+  records = db.snapshot(tx => load(edit tx, none))
+  request.compute(() => {
+    outlooks = records.outlooks()
+    page = outlooks.first_items(wanted.offset + wanted.limit)[min(wanted.offset, outlooks.size)..]
+    Forecast { limits: records.limits, total: outlooks.size, items: page.map(each => shown(each)) }
+  })
+}

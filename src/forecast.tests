@@ -1,0 +1,48 @@
+import keys { KeyChecks }
+import server/scenarios { Reply }
+import ./scenes {
+  add_vehicle, added, admin, couple, fit, measure, post_tire, read_odometer, with_server,
+}
+
+with scenarios, Keys, KeyChecks = scenes.server_keys()
+
+fn serials(reply: Reply, list: Str) -> List<Text> {
+  List.filled_by(reply.int_at("{list}.size"), i => reply.text_at("{list}.{i}.serial"))
+}
+
+test "the forecast follows readings, couplings, depths and the workshop's limit" {
+  with_server(() => {
+    expect admin().get("/forecast").int_at("total") == 0
+    (truck, box) = (add_vehicle("Red", "truck"), add_vehicle("Box", "trailer"))
+    _ = (read_odometer(truck, 1, 0), read_odometer(truck, 51, 25_000), couple(truck, box, from: 11))
+    [steer, rear, spare, _, scrap] = ["STEER", "REAR", "SPARE", "NEW", "SCRAP"].map(
+      serial => added(post_tire(serial))
+    ) else panic("five tires")
+    _ = (
+      fit(steer, truck, "1L", from: 5),
+      fit(rear, box, "2LO", from: 5),
+      fit(spare, box, "S1", from: 5),
+    )
+    _ = (measure(steer, 11, "14"), measure(steer, 31, "13"))
+    _ = (measure(rear, 5, "12"), measure(rear, 31, "9"))
+    _ = (measure(spare, 5, "4"), measure(scrap, 5, "1"))
+    _ = admin().patch("/tires/{scrap}", `{"is_scrapped":true}`)
+
+    // The trailer's tire lost 3 mm in 10,000 miles, and has gone as far again since.
+    forecast = admin().get("/forecast")
+    expect serials(forecast, "items") == ["REAR", "STEER", "SPARE", "NEW"]
+    expect forecast.json_at("items.0.estimated_mm") == "6.0"
+    expect forecast.int_at("items.0.miles_left") == 10_000
+    expect forecast.text_at("items.0.due_on") == "2027-03-12"
+    expect forecast.text_at("items.0.place.position") == "2LO"
+    expect forecast.json_at("items.2.estimated_mm") == "4.0"
+    expect forecast.json_at("items.2.due_on") == "null"
+    expect serials(admin().get("/forecast?offset=1&limit=2"), "items") == ["STEER", "SPARE"]
+    expect serials(admin().get("/forecast?offset=9"), "items").is_empty()
+
+    _ = admin().put("/workshop", `{"wear_limit_mm":4,"tread_tolerance_mm":1}`)
+    stricter = admin().get("/forecast")
+    expect stricter.text_at("items.0.serial") == "SPARE"
+    expect stricter.text_at("items.0.status") == "worn_out"
+  })
+}
