@@ -1,4 +1,6 @@
 // The routes that look ahead.
+import error
+import format { Flat }
 import json { Json }
 import time
 import server/db { Tx }
@@ -8,11 +10,15 @@ import ./access { TireId }
 import ./history
 import ./mileage { Fleet }
 import ./outlook { Life, Outlook, Place, Status }
+import ./partners
 import ./tires
 import ./wear { Basis, Depth, Limits }
 import ./workshop
 
-pub fn add_routes(edit router: http.Router<Text>) { router.read("GET /forecast", show_forecast) }
+pub fn add_routes(edit router: http.Router<Text>) {
+  router.read("GET /forecast", show_forecast)
+  router.read("GET /tires/:id/partners", show_partners)
+}
 
 data Records { lives: List<Life>, fleet: Fleet, limits: Limits, now: Moment }
 
@@ -59,10 +65,21 @@ fn shown(each: Outlook) -> Prediction {
   }
 }
 
+data Partnered is Json { prediction: Flat<Prediction>, partners: List<Prediction> }
+
+fn partnered(tire: Outlook, outlooks: [Outlook], limits: Limits, most: Size) -> Partnered {
+  Partnered {
+    prediction: Flat(shown(tire)),
+    partners: partners.suggest(tire, outlooks, limits, most).map(partner => shown(partner)),
+  }
+}
+
+const partners_in_forecast = 3
+
 type Count = Int where 1 <= it <= 500
 
 data Wanted is http.Query { offset: Size = 0, limit: Count = 50 }
-data Forecast is Json { limits: Limits, total: Int, items: List<Prediction> }
+data Forecast is Json { limits: Limits, total: Int, items: List<Partnered> }
 
 // The snapshot ends before the work begins, so a large fleet doesn't hold a connection through it.
 fn show_forecast(_: SignedIn<Text>, request: http.Request, wanted: Wanted) -> Forecast {
@@ -70,6 +87,28 @@ fn show_forecast(_: SignedIn<Text>, request: http.Request, wanted: Wanted) -> Fo
   request.compute(() => {
     outlooks = records.outlooks()
     page = outlooks.first_items(wanted.offset + wanted.limit)[min(wanted.offset, outlooks.size)..]
-    Forecast { limits: records.limits, total: outlooks.size, items: page.map(each => shown(each)) }
+    items = page.map(tire => partnered(tire, outlooks, records.limits, partners_in_forecast))
+    Forecast { limits: records.limits, total: outlooks.size, items }
+  })
+}
+
+data PartnersWanted is http.Query { limit: Count = 20 }
+
+fn show_partners(
+  _: SignedIn<Text>,
+  request: http.Request,
+  id: TireId,
+  wanted: PartnersWanted,
+) -> Partnered {
+  records = db.snapshot(tx => {
+    tire = tires.find(edit tx, id)
+    if tire.is_scrapped { fail error.conflict("That tire is scrapped.", "scrapped") }
+    load(edit tx, tire.size)
+  })
+
+  request.compute(() => {
+    outlooks = records.outlooks()
+    own = outlooks.first_where(each => each.tire.id == id) else panic("it was loaded with its size")
+    partnered(own, outlooks, records.limits, wanted.limit)
   })
 }

@@ -46,3 +46,44 @@ test "the forecast follows readings, couplings, depths and the workshop's limit"
     expect stricter.text_at("items.0.status") == "worn_out"
   })
 }
+
+fn measured_tire(serial: Str, depth: Str, size: Str = "11R22.5") -> Int {
+  id = added(post_tire(serial, size))
+  _ = added(measure(id, 1, depth))
+  id
+}
+
+test "partners match in size and depth, and those in the storeroom come first" {
+  with_server(() => {
+    (tire, box) = (measured_tire("OWN", "4.5"), add_vehicle("Box", "trailer"))
+    _ = fit(measured_tire("FITTED", "4.5"), box, "1L", from: 1)
+    _ = fit(measured_tire("SPARE", "4.6"), box, "S1", from: 1)
+    _ = (measured_tire("EDGE", "6.0"), measured_tire("NEAR", "4.0", "11 r22.5"))
+    _ = (measured_tire("DEEP", "6.1"), measured_tire("WORN", "3.0"))
+    _ = measured_tire("WIDE", "4.5", "385/65R22.5")
+    (scrap, unmeasured) = (measured_tire("SCRAP", "4.5"), added(post_tire("NEW")))
+    _ = admin().patch("/tires/{scrap}", `{"is_scrapped":true}`)
+
+    expect serials(admin().get("/tires/{tire}/partners"), "partners")
+      == ["NEAR", "EDGE", "SPARE", "FITTED"]
+    expect serials(admin().get("/tires/{tire}/partners?limit=1"), "partners") == ["NEAR"]
+    expect serials(admin().get("/tires/{unmeasured}/partners"), "partners").is_empty()
+    expect admin().get("/tires/{scrap}/partners").status() == 409
+
+    forecast = admin().get("/forecast")
+    expect forecast.text_at("items.1.serial") == "FITTED"
+    expect serials(forecast, "items.1.partners") == ["OWN", "NEAR", "EDGE"]
+  })
+}
+
+test "a tire that has worn since it was measured is no longer a partner" {
+  with_server(() => {
+    (stored, running) = (measured_tire("STORED", "10"), measured_tire("RUNNING", "12"))
+    truck = add_vehicle("Red", "truck")
+    _ = (fit(running, truck, "1L", from: 1), measure(running, 20, "10"))
+    _ = (read_odometer(truck, 1, 0), read_odometer(truck, 20, 10_000))
+    expect serials(admin().get("/tires/{stored}/partners"), "partners") == ["RUNNING"]
+    _ = read_odometer(truck, 40, 20_000)
+    expect serials(admin().get("/tires/{stored}/partners"), "partners").is_empty()
+  })
+}

@@ -1,0 +1,61 @@
+// Finds similarly worn tires that could run beside a given one.
+import ./outlook { Outlook }
+import ./wear { Depth, Limits }
+
+fn is_close(a: Depth, b: Depth, limits: Limits) -> Bool {
+  (a.units - b.units).abs() <= limits.tread_tolerance_mm.units
+}
+
+// The depths have to be close both as measured and as estimated, since one tire may have gone far
+// since it was measured.
+fn suits(tire: Outlook, other: Outlook, limits: Limits) -> Bool {
+  own = tire.tread else return false
+  theirs = other.tread else return false
+  is_close(own.measured, theirs.measured, limits)
+    and is_close(own.estimated, theirs.estimated, limits)
+    and min(theirs.measured, theirs.estimated) > limits.wear_limit_mm
+    and not theirs.is_worn_out()
+    and other.tire.id != tire.tire.id
+    and other.tire.size == tire.tire.size
+}
+
+// The easiest to get at comes first: from the storeroom, then a spare, then one that's on the road.
+// Among those, the closest in depth does.
+fn preference(tire: Outlook, other: Outlook) -> (Int, Int, Int) {
+  effort = if other.place is some(place) {
+    if place.is_spare { 1 } else { 2 }
+  } else {
+    0
+  }
+
+  (effort, (estimated_tenths(tire) - estimated_tenths(other)).abs(), other.tire.id.value)
+}
+
+fn estimated_tenths(each: Outlook) -> Int {
+  each.tread?.estimated.units else panic("partners have been measured")
+}
+
+spec fn is_fair_match(tire: Outlook, other: Outlook, limits: Limits) -> Bool {
+  tolerance = limits.tread_tolerance_mm.units
+  other.tire.id != tire.tire.id
+    and other.tire.size == tire.tire.size
+    and tire.tread is some(own)
+    and other.tread is some(theirs)
+    and -tolerance <= own.measured.units - theirs.measured.units <= tolerance
+    and -tolerance <= own.estimated.units - theirs.estimated.units <= tolerance
+    and theirs.measured > limits.wear_limit_mm
+    and theirs.estimated > limits.wear_limit_mm
+    and theirs.miles_left != some(0)
+}
+
+pub fn suggest(tire: Outlook, others: [Outlook], limits: Limits, most: Size) -> List<Outlook> {
+  claim every partner in result { is_fair_match(tire, partner, limits) and others.has(partner) }
+
+  // No match is held back while there's room for it.
+  claim result.size == min(most, others.count(other => is_fair_match(tire, other, limits)))
+
+  var found = others.filter(other => suits(tire, other, limits))
+  found.sort_by(other => preference(tire, other))
+  found.truncate(most)
+  found
+}
