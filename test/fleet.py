@@ -1,0 +1,119 @@
+#!/usr/bin/env python3
+"""Runs the built server on a generated fleet, checks its reports and times them.
+
+Needs PROGRAM, PORT and an empty database in DATABASE_URL. TRUCKS and DAYS set the fleet's size.
+"""
+import json, os, shutil, subprocess, sys, time, urllib.error, urllib.request
+from concurrent.futures import ThreadPoolExecutor
+
+TRUCKS, DAYS = int(os.environ.get("TRUCKS", 20)), int(os.environ.get("DAYS", 400))
+TOKEN = "a-token-for-this-script-only"
+URL = "http://127.0.0.1:" + os.environ["PORT"]
+
+# Each truck drives 400 miles a day and is read at midnight. It takes another of twice as many
+# trailers each noon. Each of a vehicle's ten positions gets a new tire every 730 days, which is
+# measured every 30.
+HISTORY = f"""
+select date_trunc('day', now()) - interval '{DAYS} days' as start \\gset
+insert into vehicle (name, kind)
+  select 'V' || n, case when n <= {TRUCKS} then 'truck' else 'trailer' end
+  from generate_series(1, 3 * {TRUCKS}) n;
+insert into position select id, wheel, false
+  from vehicle, unnest('{{1L,1R,2LO,2LI,2RI,2RO,3LO,3LI,3RI,3RO}}'::text[]) wheel;
+insert into reading (truck_id, read_at, miles)
+  select truck, :'start'::timestamptz + day * interval '24h', day * 400
+  from generate_series(0, {DAYS}) day, generate_series(1, {TRUCKS}) truck;
+insert into coupling (truck_id, trailer_id, hitch, coupled_at, uncoupled_at)
+  select truck, {TRUCKS} + 1 + (truck + day * 7) % (2 * {TRUCKS}), 1, noon, noon + interval '24h'
+  from generate_series(0, {DAYS} - 2) day, generate_series(1, {TRUCKS}) truck,
+    lateral (select :'start'::timestamptz + (day * 24 + 12) * interval '1h' as noon) times;
+create temporary table plan as
+  select row_number() over (order by day desc, vehicle_id, name) as tire_id, vehicle_id, name,
+    :'start'::timestamptz + greatest(day - 730, 0) * interval '24h' as fitted_at,
+    case when day < {DAYS} then :'start'::timestamptz + day * interval '24h' end as removed_at
+  from position, generate_series({DAYS}, 1, -730) day;
+insert into tire (id, serial, size, is_scrapped)
+  select tire_id, 'S' || tire_id, '11R22.5', removed_at is not null from plan;
+insert into fitting (tire_id, vehicle_id, position, fitted_at, removed_at) select * from plan;
+select setval('tire_id_seq', max(id)) from tire;
+insert into tread (tire_id, measured_at, depth_mm)
+  select tire_id, fitted_at + month * interval '720h', 18 - month * (0.3 + tire_id % 30 * 0.01)
+  from fitting, generate_series(0, 24) month
+  where fitted_at + month * interval '720h' < coalesce(removed_at, now());
+analyze vehicle, position, tire, fitting, coupling, reading, tread;
+"""
+
+
+def call(path, body=None):
+    data = None if body is None else json.dumps(body).encode()
+    headers = {"Authorization": "Bearer " + TOKEN, "Content-Type": "application/json"}
+    with urllib.request.urlopen(urllib.request.Request(URL + path, data, headers), timeout=120) as r:
+        return json.load(r)
+
+
+def timed(path, body=None):
+    began = time.monotonic()
+    reply = call(path, body)
+    print(f"{time.monotonic() - began:6.2f} s  {path}", flush=True)
+    return reply
+
+
+def wait_until_up():
+    for _ in range(600):
+        try:
+            return call("/workshop")
+        except urllib.error.URLError:
+            time.sleep(0.1)
+    sys.exit("the server didn't start")
+
+
+def check_reports():
+    truck = timed("/vehicles/1/intervals")
+    assert sum(each["miles"] for each in truck["intervals"]) == truck["miles"] == 400 * DAYS
+    assert timed("/tires/1/mileage")["miles"] == 400 * min(DAYS, 730)
+
+    legs = timed(f"/tires/{30 * TRUCKS}/mileage")["fittings"][0]["legs"]
+    assert legs and all(leg["miles"] == 400 and leg["is_estimate"] for leg in legs[1:])
+
+    forecast = timed("/forecast?limit=500")
+    assert forecast["total"] == 30 * TRUCKS
+    dates = [each["due_on"] for each in forecast["items"] if each["status"] == "on_the_road"]
+    assert dates == sorted(dates)
+
+    tire = timed("/tires/1/partners?limit=500")
+    assert tire["partners"]
+    assert all(abs(each["measured_mm"] - tire["measured_mm"]) < 1.51 for each in tire["partners"])
+
+    timed("/readings", {"truck_id": 1, "miles": 400 * DAYS + 1})
+    with ThreadPoolExecutor(4) as pool:
+        assert all(r["total"] == 30 * TRUCKS for r in pool.map(timed, ["/forecast"] * 4))
+
+
+def check_largest_vehicle():
+    rig = timed("/vehicles", {"name": "Rig", "kind": "trailer", "axles": ["dual"] * 50, "spares": 50})
+    names = [each["name"] for each in call(f"/vehicles/{rig['id']}")["positions"]]
+    ids = [call("/tires", {"serial": "RIG" + name, "size": "X"})["id"] for name in names]
+    for order in (names, names[::-1]):
+        moves = [
+            {"tire_id": id, "to": {"vehicle_id": rig["id"], "position": name}}
+            for id, name in zip(ids, order)
+        ]
+        assert len(timed("/moves", {"moves": moves})["begun"]) == 250
+
+
+if not shutil.which("psql"):
+    with open(os.environ["SKIP_FILE"], "w") as reason:
+        reason.write("psql is needed to load the fleet")
+    sys.exit(0)
+
+with open("server.log", "w") as log:
+    server = subprocess.Popen([os.environ["PROGRAM"]], env={**os.environ, "ADMIN_TOKEN": TOKEN}, stderr=log)
+try:
+    wait_until_up()
+    psql = ["psql", "-q", "-v", "ON_ERROR_STOP=1", os.environ["DATABASE_URL"]]
+    subprocess.run(psql, input=HISTORY, text=True, check=True, stdout=subprocess.DEVNULL)
+    check_reports()
+    check_largest_vehicle()
+finally:
+    server.terminate()
+    server.wait()
