@@ -16,8 +16,11 @@ import ./wear { Basis, Depth, Limits }
 import ./workshop
 
 pub fn add_routes(edit router: http.Router<Text>) {
-  router.read("GET /forecast", show_forecast)
-  router.read("GET /tires/:id/partners", show_partners)
+  // These read the whole fleet's history, back to the first fitting of its oldest tire.
+  router.with(http.Options { memory: 1 << 30, time_limit: 2m }, group => {
+    group.read("GET /forecast", show_forecast)
+    group.read("GET /tires/:id/partners", show_partners)
+  })
 }
 
 data Records { lives: List<Life>, fleet: Fleet, limits: Limits, now: Moment }

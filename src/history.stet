@@ -3,7 +3,7 @@
 import sql { Row }
 import server/db { Tx }
 import ./access { FittingId, TireId, VehicleId }
-import ./mileage { Fleet, Haul, Stay }
+import ./mileage { Couplings, Fleet, Haul, Stay }
 import ./odometer { Miles, Odometer, Reading }
 import ./outlook { Life, Place }
 import ./period
@@ -96,7 +96,7 @@ data Coupling is Row {
 }
 
 // For each trailer in the stays, its couplings since the earliest of those began, oldest first.
-fn couplings_for(edit tx: Tx, stays: [Stay], now: Moment) -> Map<VehicleId, List<Haul>> {
+fn couplings_for(edit tx: Tx, stays: [Stay], now: Moment) -> Map<VehicleId, Couplings> {
   rows = tx.all<Coupling>("""
     select truck_id, trailer_id, coupled_at, uncoupled_at from {access.couplings()}
     join (
@@ -108,10 +108,13 @@ fn couplings_for(edit tx: Tx, stays: [Stay], now: Moment) -> Map<VehicleId, List
     where uncoupled_at is null or uncoupled_at > since order by trailer_id, coupled_at
     """)
 
-  var couplings = Map<VehicleId, List<Haul>>()
+  var couplings = Map<VehicleId, Couplings>()
   for row in rows {
     so_far = period.between(row.coupled_at, row.uncoupled_at else now) else continue
-    couplings.get_or_insert(row.trailer_id, []).push(Haul { truck: row.truck_id, period: so_far })
+    edit own = couplings.get_or_insert(row.trailer_id, Couplings())
+    if not own.add(Haul { truck: row.truck_id, period: so_far }) {
+      panic("the database keeps each trailer's couplings apart")
+    }
   }
 
   couplings
@@ -134,15 +137,17 @@ pub fn odometers_around(edit tx: Tx, moments: [(VehicleId, Moment)]) -> Map<Vehi
     """))
 }
 
-// Each truck's readings, from its last one that's no later than `since`.
+// Each truck's readings, from its last one that's no later than `since`. Without `materialized`,
+// Postgres looks that one up again for every row.
 fn odometers_since(edit tx: Tx, since: Moment) -> Map<VehicleId, Odometer> {
   odometers_of(tx.all<TruckReading>("""
-    select recent.* from {access.vehicles()}, lateral (
-      select truck_id, read_at, miles from {access.readings()}
-      where truck_id = vehicle.id and read_at >= coalesce(
+    with start as materialized (
+      select id, coalesce(
         (select max(read_at) from {access.readings()} where truck_id = vehicle.id and read_at <= {since}),
-        {since})
-    ) recent order by truck_id, read_at
+        {since}) as moment
+      from {access.vehicles()})
+    select truck_id, read_at, miles from {access.readings()}
+    join start on start.id = truck_id and read_at >= start.moment order by truck_id, read_at
     """))
 }
 

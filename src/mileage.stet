@@ -12,8 +12,8 @@ pub data Haul { truck: VehicleId, period: Period }
 
 // A trailer that isn't listed was never coupled, and a truck that isn't was never read.
 pub data Fleet {
-  couplings: Map<VehicleId, List<Haul>> = Map(),  // by trailer
-  odometers: Map<VehicleId, Odometer> = Map(),    // by truck
+  couplings: Map<VehicleId, Couplings> = Map(),  // by trailer
+  odometers: Map<VehicleId, Odometer> = Map(),   // by truck
 }
 
 spec fn is_hauled(hauls: [Haul], truck: VehicleId, moment: Moment) -> Bool {
@@ -22,26 +22,47 @@ spec fn is_hauled(hauls: [Haul], truck: VehicleId, moment: Moment) -> Bool {
   }
 }
 
-// The parts of a trailer's couplings that fall within a period.
-fn within(couplings: [Haul], during: Period) -> List<Haul> {
+// Each ends before the next begins, so no moment is counted twice.
+spec fn are_apart(hauls: [Haul]) -> Bool {
+  every later in 0..hauls.size {
+    every earlier in 0..later { hauls[earlier].period.until <= hauls[later].period.from }
+  }
+}
+
+// One trailer's couplings.
+pub type Couplings { hauls: List<Haul> = [] }
+  claim are_apart(@hauls)
+
+pub fn Couplings.new() -> Couplings { Couplings {} }
+
+// Returns false, and adds nothing, if the last coupling hadn't ended when this one began.
+pub fn Couplings.add(edit self, haul: Haul) -> Bool {
+  if @hauls.last() is some(last) and haul.period.from < last.period.until { return false }
+  @hauls.push(haul)
+  true
+}
+
+// The parts that fall within a period.
+fn Couplings.within(self, during: Period) -> List<Haul> {
+  claim are_apart(result)
   claim every truck: VehicleId {
     every moment: Moment {
       is_hauled(result, truck, moment)
-        == (during.from <= moment < during.until and is_hauled(couplings, truck, moment))
+        == (during.from <= moment < during.until and is_hauled(@hauls, truck, moment))
     }
   }
 
-  // No moment is counted more often than the couplings have it.
-  claim every moment: Moment {
-    result.count(haul => haul.period.contains(moment))
-      <= couplings.count(haul => haul.period.contains(moment))
-  }
-
-  couplings.filter_map(coupling => Haul { ..coupling, period: try coupling.period.overlap(during) })
+  first = @hauls.partition_point(haul => haul.period.until <= during.from)
+  end = @hauls.partition_point(haul => haul.period.from < during.until)
+  @hauls[first..end].map(haul => Haul {
+    ..haul,
+    period: haul.period.overlap(during) else panic("the searches leave only those that overlap"),
+  })
 }
 
 // When the tire was on the road, and with which trucks.
 pub fn Fleet.hauls(self, stay: Stay) -> List<Haul> {
+  claim are_apart(result)
   claim every truck: VehicleId {
     every moment: Moment {
       is_hauled(result, truck, moment)
@@ -50,7 +71,7 @@ pub fn Fleet.hauls(self, stay: Stay) -> List<Haul> {
           and match stay.kind {
             :truck => truck == stay.vehicle
             :trailer =>
-              @couplings.get(stay.vehicle) is some(pulls) and is_hauled(pulls, truck, moment)
+              @couplings.get(stay.vehicle) is some(pulls) and is_hauled(pulls.hauls, truck, moment)
           })
     }
   }
@@ -58,7 +79,7 @@ pub fn Fleet.hauls(self, stay: Stay) -> List<Haul> {
   if stay.is_spare { return [] }
   match stay.kind {
     :truck => [Haul { truck: stay.vehicle, period: stay.period }]
-    :trailer => within(@couplings.get(stay.vehicle) else return [], stay.period)
+    :trailer => (@couplings.get(stay.vehicle) else return []).within(stay.period)
   }
 }
 

@@ -20,10 +20,10 @@ fn steady(miles_per_hour: Int) -> Odometer {
 
 // The trailer is parked from hour 20 to hour 45.
 fn two_trucks() -> Fleet {
-  pulls: List<Haul> = [
-    Haul { truck: red, period: hours(0, 20) },
-    Haul { truck: blue, period: hours(45, 120) },
-  ]
+  var pulls = Couplings()
+  expect pulls.add(Haul { truck: red, period: hours(0, 20) })
+  expect not pulls.add(Haul { truck: blue, period: hours(19, 120) })
+  expect pulls.add(Haul { truck: blue, period: hours(45, 120) })
   Fleet {
     couplings: Map.of_pairs([(box, pulls)]),
     odometers: Map.of_pairs([(red, steady(50)), (blue, steady(10))]),

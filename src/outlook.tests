@@ -1,5 +1,5 @@
 import ./access { TireId }
-import ./mileage { Haul }
+import ./mileage { Couplings, Haul }
 import ./odometer { Odometer, Reading }
 
 const busy = VehicleId(1)
@@ -21,7 +21,8 @@ fn read_until_day_100(miles_a_day: Int) -> Odometer {
 
 // The trailer is first coupled on day 90.
 fn small_fleet() -> Fleet {
-  pulls: List<Haul> = [Haul { truck: busy, period: days(90, 200) }]
+  var pulls = Couplings()
+  expect pulls.add(Haul { truck: busy, period: days(90, 200) })
   Fleet {
     couplings: Map.of_pairs([(box, pulls)]),
     odometers: Map.of_pairs([(busy, read_until_day_100(500)), (slow, read_until_day_100(50))]),
