@@ -2,14 +2,16 @@
 import json { Json }
 import sql { Row }
 import server/auth
-import server/db { Tx }
+import server/db { Page, Tx }
 import server/http { Created, Staff }
+import server/owned
 import server/row
 import server/verbs { Verbs }
 import ./access { Role }
 
 pub fn add_routes(edit router: http.Router<Text>) {
   router.change("POST /accounts", add_account)
+  router.read("GET /accounts", list_accounts)
 
   // A token is never stored, so a retry can't be sent the same one. It gets a new one.
   router.change("POST /accounts/:id/token", replace_token, key: :ignored)
@@ -25,6 +27,13 @@ fn add_account(manager: Staff<Text>, edit tx: Tx, new: NewAccount) -> Created<Ad
     insert into {access.accounts_for(manager)} (name, role) values ({new.name}, {new.role})
     returning *
     """)))
+}
+
+data Account is Json, Row { id: Int, name: Text, role: Role }
+
+fn list_accounts(manager: Staff<Text>, paging: owned.Wanted<500>) -> Page<Account> {
+  rows: sql.Rows<Account> = "select id, name, role from {access.accounts_for(manager)}"
+  db.page<Account>(rows, "id", paging.page())
 }
 
 // The account's last token stops working. `must_change` fails with 404 if no row matches.

@@ -11,6 +11,8 @@ test "only managers hand out tokens, and a new token ends the last one" {
     ann = add_account("ann", "mechanic")
     expect anonymous().post("/accounts/2/token", "").status() == 401
     expect ann.post("/accounts/2/token", "").status() == 403
+    expect ann.get("/accounts").status() == 403
+    expect admin().get("/accounts").text_at("items.1.name") == "ann"
     expect admin().post("/accounts/2/token", "").status() == 201
     expect ann.post("/accounts/2/token", "").status() == 401
   })
