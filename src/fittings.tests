@@ -120,3 +120,13 @@ test "a move that's sent again after a lost reply is made once" {
     expect admin().get("/fittings").int_at("items.size") == 1
   })
 }
+
+test "ending a fitting leaves its start exactly as it was" {
+  with_server(() => {
+    _ = (post_tire("A"), add_vehicle("T1", "truck"))
+    exact = "2027-01-02T03:04:05.678901Z"
+    body = json.object().put("tire_id", 1).put("vehicle_id", 1).put("position", "1L")
+    id = added(admin().post("/fittings", body.put("fitted_at", exact).finish()))
+    expect end_fitting(id, 20).text_at("fitted_at") == exact
+  })
+}

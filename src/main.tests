@@ -1,7 +1,10 @@
 // Tests of the server as a whole.
-import server/scenarios { anonymous }
+import json
+import server/access_test { Customer }
+import server/scenarios { anonymous, kill, start, wait }
 import ./scenes {
-  add_account, add_vehicle, added, admin, couple, fit, post_tire, read_odometer, with_server,
+  add_account, add_vehicle, added, admin, couple, fit, measure, post_tire, read_odometer,
+  with_server,
 }
 
 with scenarios, Keys, KeyChecks = scenes.server_keys()
@@ -15,6 +18,52 @@ test "only managers hand out tokens, and a new token ends the last one" {
     expect admin().get("/accounts").text_at("items.1.name") == "ann"
     expect admin().post("/accounts/2/token", "").status() == 201
     expect ann.post("/accounts/2/token", "").status() == 401
+  })
+}
+
+fn set_up_workshop(name: Str) -> Customer {
+  (mechanic, dispatcher) =
+    (add_account("{name} m", "mechanic"), add_account("{name} d", "dispatcher"))
+  (truck, trailer) =
+    (add_vehicle("{name} truck", "truck"), add_vehicle("{name} trailer", "trailer"))
+  tire = added(post_tire(name))
+  _ = (fit(tire, trailer, "1L", from: 1), couple(truck, trailer, from: 1), measure(tire, 1, "9"))
+  _ = (read_odometer(truck, 1, 0), read_odometer(truck, 9, 900))
+  _ = (admin().get("/readings?truck_id={truck}"), admin().get("/treads?tire_id={tire}"))
+  _ = admin().get("/vehicles/{truck}/intervals")
+  moves = [tire, added(post_tire("{name} 2"))].map(id => json.object().put("tire_id", id).finish())
+  _ = mechanic.post("/moves", "\{\"moves\":[{moves.join(",")}]}")
+  _ = admin().put("/workshop", `{"wear_limit_mm":3,"tread_tolerance_mm":1}`)
+  Customer {
+    people: [admin(), mechanic, dispatcher],
+    refused: [
+      (mechanic, "POST PUT PATCH DELETE /* except /tires/* /fittings/* /moves /treads/*"),
+      (dispatcher, "POST PUT PATCH DELETE /* except /couplings/* /readings/*"),
+    ],
+  }
+}
+
+// This finds each route by itself, including those that are added later.
+test "mechanics and dispatchers write only their own kinds of record" {
+  set_time_limit(5m)
+  access_test.run(with_server, set_up_workshop, [:shared("/*"), :untested("/accounts/*")])
+}
+
+test "a dispatcher's entries count toward a mechanic's report" {
+  with_server(() => {
+    (mechanic, dispatcher) = (add_account("mo", "mechanic"), add_account("di", "dispatcher"))
+    _ = (add_vehicle("Red", "truck"), add_vehicle("Box", "trailer"), post_tire("A"))
+    _ = added(mechanic.post("/fittings", `{"tire_id":1,"vehicle_id":2,"position":"1L"}`))
+    _ = added(mechanic.post("/treads", `{"tire_id":1,"depth_mm":12}`))
+    _ = added(dispatcher.post("/couplings", `{"truck_id":1,"trailer_id":2}`))
+    _ = added(dispatcher.post("/readings", `{"truck_id":1,"miles":100}`))
+    wait(2h)
+    _ = added(dispatcher.post("/readings", `{"truck_id":1,"miles":190}`))
+    kill()
+    start([])
+    expect mechanic.get("/tires/1/mileage").int_at("miles") == 90
+    expect dispatcher.get("/forecast").int_at("total") == 1
+    expect anonymous().get("/forecast").status() == 401
   })
 }
 
