@@ -3,6 +3,7 @@
 ## Open questions
 - **Does one server keep one fleet?** It's built that way. Everyone who's signed in can read all of it.
 - **What if an odometer is replaced or rolls over?** A reading that runs backwards is refused as a slip, so such a truck's readings have to be entered with the old total added on.
+- **Is the tread tolerance about measured or estimated depths?** A partner has to be within it on both, which may miss a good one that was measured long ago.
 
 ## Rules that must always hold
 1. A tire is never in two positions at once, and a position never holds two tires.
@@ -12,3 +13,18 @@
 5. A guess is never passed off as a fact. Miles that were split between two readings are marked as an estimate.
 6. A suggested partner matches in size and falls within the tread tolerance.
 7. A tire that's at or past the wear limit is never shown as having miles left, and never suggested as a partner.
+
+## Other rules
+- Entries may come late and in any order. Their times run from 1970 to five minutes from now.
+- A fitting or a coupling includes its start and not its end, so the next can begin at the same moment.
+- A move is refused if one of its tires has been moved since. Older history is entered as fittings.
+- A truck pulls one trailer on each hitch, so that a forgotten uncoupling is noticed.
+- Between two readings, a truck is taken to drive at a steady speed. A change between two equal readings is no estimate, since the truck stood still.
+- A tire's total is marked as an estimate if any of its parts is, even where the guesses cancel out, as in a rotation on one truck.
+- Serials and sizes are compared without spaces or case. Depths are in millimeters, to one place.
+- A scrapped tire can't be on a vehicle, keeps its mileage, and is left out of forecasts and partners. A vehicle with any history can't be deleted.
+- A tire's rate of wear is the depth that it lost between measurements, over the miles between them. A gap is left out if over a tenth of it is uncounted. A depth that rises by more than 1 mm begins a new tread, and earlier wear is ignored.
+- Until a tire has worn 1 mm, it goes by the pooled wear of the tires of its size (`rate_from`). If there's none, it has no `miles_left`.
+- `estimated_mm` and `miles_left` include the miles up to the latest odometer readings. `due_on` assumes that the tire's present vehicle keeps its pace of the last 90 days, including since those readings, so it may be in the past. There's no date without a pace, or beyond a century.
+- The forecast lists `worn_out` tires, then those `on_the_road`, then those `at_rest` (spares and the storeroom), then the `unmeasured`. Within each, they go by date, miles left and depth.
+- A difference equal to the tolerance is within it. Partners in the storeroom come first, then spares, then those on the road, and within each the closest in depth.

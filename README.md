@@ -1,3 +1,70 @@
 # Miles on Every Tire
 
-A fleet workshop's HTTP service, on Postgres. It works out each tire's mileage from where it was fitted and which trucks pulled its trailer at the time.
+A fleet workshop's HTTP service, on Postgres. Trailers have no odometers, so it works out each tire's mileage from where the tire was fitted and which trucks pulled its trailer at the time. It predicts which tires will reach the wear limit first, and suggests similarly worn partners for them.
+
+## Running it
+It needs Postgres 14 or later, with the `btree_gist` extension that comes with it.
+
+    export ADMIN_TOKEN=$(openssl rand -hex 16)
+    stet run        # serves http://127.0.0.1:8080, on a development database
+    stet release    # writes a release to out/, which runs on the Postgres that DATABASE_URL names
+
+With the same `ADMIN_TOKEN`, in another shell:
+
+    api() { curl -s -H "Authorization: Bearer $ADMIN_TOKEN" "127.0.0.1:8080$1" ${2:+--json "$2"}; echo; }
+    api /vehicles  '{"name": "Red", "kind": "truck", "axles": ["single", "dual"]}'
+    api /vehicles  '{"name": "Box", "kind": "trailer", "axles": ["dual", "dual"], "spares": 1}'
+    api /tires     '{"serial": "A1", "size": "295/75R22.5"}'
+    api /fittings  '{"tire_id": 1, "vehicle_id": 2, "position": "1LO", "fitted_at": "2026-12-01T00:00:00Z"}'
+    api /readings  '{"truck_id": 1, "miles": 50000, "read_at": "2026-12-01T00:00:00Z"}'
+    api /couplings '{"truck_id": 1, "trailer_id": 2, "coupled_at": "2026-12-11T00:00:00Z"}'
+    api /readings  '{"truck_id": 1, "miles": 65000, "read_at": "2026-12-31T00:00:00Z"}'
+    api /treads    '{"tire_id": 1, "depth_mm": 9, "measured_at": "2026-12-01T00:00:00Z"}'
+    api /treads    '{"tire_id": 1, "depth_mm": 7.5, "measured_at": "2026-12-31T00:00:00Z"}'
+    api /tires/1/mileage    # 10000 miles, an estimate, since the coupling fell between readings
+    api /forecast           # 30000 miles left
+
+## The API
+Everyone with a token can use each GET, apart from /accounts. A manager can do everything, and `ADMIN_TOKEN` is a manager's. A `?` marks what can be left out. Times are RFC 3339; a start that's left out is now, and an end that's left out hasn't come yet.
+
+| Who writes | Route | Body or query |
+|-|-|-|
+| manager | `POST /accounts`, `GET /accounts` | `name`, `role` (`mechanic`, `dispatcher` or `manager`) |
+| | `POST /accounts/:id/token` | Returns a new token, and ends the last |
+| | `GET`, `PUT /workshop` | `wear_limit_mm` (3.0 at first), `tread_tolerance_mm` (1.5) |
+| | `POST /vehicles`, `GET /vehicles` | `name`, `kind` (`truck` or `trailer`), `axles` (each `single` or `dual`), `spares?` |
+| | `GET`, `DELETE /vehicles/:id` | Shows the tire in each position: `1L` and `1R` on a single axle, `2LO`, `2LI`, `2RI` and `2RO` on a dual, and `S1` for a spare |
+| mechanic | `POST /tires`, `GET /tires?serial&size` | `serial`, `size` |
+| | `GET`, `PATCH /tires/:id` | `serial?`, `size?`, `is_scrapped?` |
+| | `POST /fittings`, `GET /fittings?tire_id&vehicle_id` | `tire_id`, `vehicle_id`, `position`, `fitted_at?`, `removed_at?` |
+| | `PATCH`, `DELETE /fittings/:id` | `fitted_at?`, `removed_at?` |
+| | `POST /moves` | `at?`, `moves`: a list of `tire_id` and `to?` (`vehicle_id`, `position`). All are made or none. With no `to`, a tire goes to the storeroom |
+| | `POST /treads`, `GET /treads?tire_id`, `DELETE /treads/:id` | `tire_id`, `depth_mm`, `measured_at?` |
+| dispatcher | `POST /couplings`, `GET /couplings?truck_id&trailer_id` | `truck_id`, `trailer_id`, `hitch?` (2 for a second trailer), `coupled_at?`, `uncoupled_at?` |
+| | `PATCH`, `DELETE /couplings/:id` | `coupled_at?`, `uncoupled_at?` |
+| | `POST /readings`, `GET /readings?truck_id`, `DELETE /readings/:id` | `truck_id`, `miles`, `read_at?` |
+
+These lists take a `limit`, and an `after` that's the last page's `next`. An entry that contradicts another gets 409. A write that's sent again with the same `Idempotency-Key` header is made once.
+
+| Report | What it shows |
+|-|-|
+| `GET /tires/:id/mileage` | The tire's miles, by fitting and by truck |
+| `GET /vehicles/:id/intervals?from&until` | A truck's miles, divided at each change of trailer or tire. It runs from the first reading to the last unless you say |
+| `GET /forecast?offset&limit` | Tires in the order that they'll reach the limit, each with `estimated_mm`, `miles_left`, `due_on` and up to three `partners` |
+| `GET /tires/:id/partners?limit` | One tire's forecast, with more partners |
+
+Each distance has `miles`, `is_estimate` and `uncounted_seconds`. The last is time on the road before a truck's first reading or after its last, whose miles aren't known and aren't included.
+
+## What's sure
+**Proved,** of the records as they were loaded:
+- From one odometer reading to another, a truck's intervals add up to exactly the difference, wherever the changes fall. None is negative.
+- A spare gains no miles. In any other position, a tire is counted with a truck at just those moments when it was on that truck or on a trailer coupled to it, and no moment of a fitting is counted twice.
+- A truck's distance is marked as an estimate just when one of its ends falls between two readings that differ. A fitting's is marked just when one of its parts is.
+- A suggested partner is another tire of the same size, above the wear limit and within the tolerance, both as measured and as estimated. No such tire is left out while there's room in the list.
+- A tread that's measured or estimated to be at or below the limit has no miles left. Otherwise, its miles left are the most that it can go at its rate of wear.
+
+**Checked by the database on every write,** and tested with racing requests: a tire is in one position at a time, a position holds one tire, a trailer is behind one truck, and an odometer never runs backwards.
+
+**Only tested:** loading the records and writing the replies, sharing miles in proportion to time, uncounted time, rates of wear, estimated depths, dates, the order of the forecast and of partners, and who may write what. Generated histories are run through the server and compared with a day-by-day model.
+
+With 500 trucks, 15,000 tires and five years of daily readings and couplings (slow/large_fleet.sh), a tire's mileage takes about 30 ms. The forecast and a tire's partners take about 3 s and 200 MB, since they're worked out afresh each time.

@@ -1,5 +1,9 @@
 // Miles on Every Tire: a fleet workshop's service, which works out each tire's mileage from where
 // it was fitted and which trucks pulled it. Any number of copies can share the database.
+//
+// NOTES.md has the rules. Those about records are constraints in database.stet. Those about miles
+// and wear are claims in odometer, mileage, wear and partners, which use no database. history.stet
+// loads the records for them.
 
 import cores
 import keys
