@@ -67,4 +67,4 @@ Each distance has `miles`, `is_estimate` and `uncounted_seconds`. The last is ti
 
 **Only tested:** loading the records and writing the replies, sharing miles in proportion to time, uncounted time, rates of wear, estimated depths, dates, the order of the forecast and of partners, and who may write what. Generated histories are run through the server and compared with a day-by-day model.
 
-With 500 trucks, 15,000 tires and five years of daily readings and couplings (slow/large_fleet.sh), a tire's mileage takes about 30 ms. The forecast and a tire's partners take about 3 s and 200 MB, since they're worked out afresh each time.
+With 500 trucks, 15,000 tires and five years of daily readings and couplings (slow/large_fleet.sh), a tire's mileage takes about 30 ms. The forecast and a tire's partners take 2 to 3 s and up to about 200 MB, since they're worked out afresh each time.
