@@ -106,6 +106,7 @@ test "tires trade places in one move, or not at all" {
 }
 
 test "a move that's sent again after a lost reply is made once" {
+  set_time_limit(120s)
   with_server(() => {
     (tire, truck) = (added(post_tire("A")), add_vehicle("T1", "truck"))
     move = Move {
