@@ -87,3 +87,48 @@ test "a tire that has worn since it was measured is no longer a partner" {
     expect serials(admin().get("/tires/{stored}/partners"), "partners").is_empty()
   })
 }
+
+test "partners are chosen by the tolerance that the workshop has set" {
+  with_server(() => {
+    tire = measured_tire("OWN", "8")
+    _ = (measured_tire("NEAR", "8.5"), measured_tire("MID", "9"), measured_tire("FAR", "11"))
+    for (tolerance, count) in [("0", 0), ("0.5", 1), ("2.9", 2), ("3", 3)] {
+      _ = admin().put("/workshop", "\{\"wear_limit_mm\":3,\"tread_tolerance_mm\":{tolerance}}")
+      nearest_first: List<Text> = ["NEAR", "MID", "FAR"]
+      expect serials(admin().get("/tires/{tire}/partners"), "partners") == nearest_first[..count]
+      expect serials(admin().get("/forecast"), "items.0.partners") == nearest_first[..count]
+    }
+  })
+}
+
+test "a tire that was rotated keeps its earlier miles in the forecast" {
+  with_server(() => {
+    (tire, truck) = (measured_tire("A", "12"), add_vehicle("Red", "truck"))
+    _ = (read_odometer(truck, 1, 0), read_odometer(truck, 41, 40_000))
+    _ = (fit(tire, truck, "1L", from: 1, until: 11), fit(tire, truck, "1R", from: 11, until: 31))
+    _ = (fit(tire, truck, "2LO", from: 31), measure(tire, 21, "10"))
+
+    // It lost 2 mm in 20,000 miles, and has gone as far again since.
+    forecast = admin().get("/forecast")
+    expect forecast.json_at("items.0.estimated_mm") == "8.0"
+    expect forecast.int_at("items.0.miles_left") == 50_000
+  })
+}
+
+test "a date goes by the pace of the last 90 days, and no others" {
+  with_server(() => {
+    (tire, truck) = (added(post_tire("A")), add_vehicle("Red", "truck"))
+
+    // The 90 days begin at 09:00 on day -30. They have 3,000 of that day's miles, and 6,000 more.
+    for (on_day, miles) in [(-200, 0), (-30, 95_200), (-29, 100_000), (60, 106_000)] {
+      _ = added(read_odometer(truck, on_day, miles))
+    }
+
+    _ = (fit(tire, truck, "1L", from: -200), measure(tire, -200, "15"), measure(tire, 60, "9"))
+
+    // 106,000 miles take 1,055 days, at 9,000 in the 89 days and 15 hours that were read.
+    forecast = admin().get("/forecast")
+    expect forecast.int_at("items.0.miles_left") == 106_000
+    expect forecast.text_at("items.0.due_on") == "2030-01-19"
+  })
+}

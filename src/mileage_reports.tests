@@ -50,3 +50,15 @@ test "a tire that was never fitted has gone nowhere" {
     expect mileage_of(99).status() == 404
   })
 }
+
+test "the tires of every trailer behind a truck gain its miles" {
+  with_server(() => {
+    truck = add_vehicle("Red", "truck")
+    _ = (read_odometer(truck, 10, 0), read_odometer(truck, 20, 1000))
+    for hitch in [1, 2, 9] {
+      (trailer, tire) = (add_vehicle("Box {hitch}", "trailer"), added(post_tire("A{hitch}")))
+      _ = (couple(truck, trailer, from: 10, until: 20, hitch), fit(tire, trailer, "1L", from: 1))
+      expect mileage_of(tire).int_at("miles") == 1000
+    }
+  })
+}
