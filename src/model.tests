@@ -1,0 +1,160 @@
+// A plain model of the workshop's records, written from SPEC.md and NOTES.md. It goes through time
+// a step at a time, and asks where everything was. It must share no code with the server.
+
+// Entries are made at ticks, which are ten days apart, so that they often tie. A tick also stands
+// for the ten days that follow it, and the last one's run up to now.
+pub type Tick = Int where 1 <= it <= 12
+pub const ticks: List<Tick> = [1, 2, 3, 4, 5, 6, 7, 8, 9, 10, 11, 12]
+
+pub type Truck = red | blue
+pub type Trailer = box | flat
+pub type Carrier = truck(Truck) | trailer(Trailer)
+pub type Tire = a | b | c | d | e
+pub type Hitch = Int where 1 <= it <= 2
+
+pub table Position | code: Str {
+  left             | "1L"
+  right            | "1R"
+  spare            | "S1"
+}
+
+pub data Times { from: Tick, until: Tick? }
+pub data Place { carrier: Carrier, position: Position }
+pub data Fit { tire: Tire, place: Place, times: Times }
+pub data Pull { truck: Truck, trailer: Trailer, hitch: Hitch, times: Times }
+pub data Read { truck: Truck, at: Tick, miles: u16 }
+pub data Move { tire: Tire, to: Place? }
+
+// A correction or a deletion is of a record that the model has.
+pub type Entry =
+  | fit(Fit)
+  | pull(Pull)
+  | reading(Read)
+  | moves(Tick, List<Move>)
+  | correct_fit(Fit, Times)
+  | correct_pull(Pull, Times)
+  | delete_fit(Fit)
+  | delete_pull(Pull)
+  | delete_reading(Read)
+  | scrap(Tire, Bool)
+
+pub data Model {
+  fits: List<Fit> = [],
+  pulls: List<Pull> = [],
+  reads: List<Read> = [],
+  scrapped: List<Tire> = [],
+}
+
+pub fn Times.has(self, tick: Int) -> Bool { @from <= tick and tick < (@until else Int.max_value()) }
+
+fn Model.apply(edit self, entry: Entry) {
+  match entry {
+    :fit(new) => @fits.push(new)
+    :pull(new) => @pulls.push(new)
+    :reading(new) => @reads.push(new)
+    :moves(at, moves) => for move in moves {
+      for edit each in @fits {
+        if each.tire == move.tire and each.times.until is none { each.times.until = at }
+      }
+
+      if move.to is some(place) {
+        @fits.push(Fit { tire: move.tire, place, times: Times { from: at, until: none } })
+      }
+    }
+    :correct_fit(wrong, times) => for edit each in @fits {
+      if each == wrong { each.times = times }
+    }
+    :correct_pull(wrong, times) => for edit each in @pulls {
+      if each == wrong { each.times = times }
+    }
+    :delete_fit(wrong) => @fits.retain(each => each != wrong)
+    :delete_pull(wrong) => @pulls.retain(each => each != wrong)
+    :delete_reading(wrong) => @reads.retain(each => each != wrong)
+    :scrap(tire, is_scrapped) => {
+      @scrapped.retain(each => each != tire)
+      if is_scrapped { @scrapped.push(tire) }
+    }
+  }
+}
+
+fn Model.has_clash_at(self, tick: Tick) -> Bool {
+  fits = @fits.filter(each => each.times.has(tick))
+  pulls = @pulls.filter(each => each.times.has(tick))
+  reads = @reads.filter(each => each.at == tick)
+  fits.any(one => fits.count(each => each.tire == one.tire or each.place == one.place) > 1)
+    or pulls.any(one => pulls.count(each => each.trailer == one.trailer) > 1)
+    or pulls.any(
+      one => pulls.count(each => each.truck == one.truck and each.hitch == one.hitch) > 1
+    )
+    or reads.any(one => reads.count(each => each.truck == one.truck) > 1)
+    or reads.any(
+      one => @reads.any(
+        each => each.truck == one.truck and each.at < tick and each.miles > one.miles
+      )
+    )
+}
+
+fn Model.has_moved_since(self, tire: Tire, at: Tick) -> Bool {
+  @fits.any(
+    each => each.tire == tire and (each.times.from >= at or (each.times.until else at) > at)
+  )
+}
+
+// Makes the entry if the rules allow it, and returns the status that the server should send.
+pub fn Model.enter(edit self, entry: Entry) -> Int {
+  if entry is :moves(at, moves) {
+    if moves.any(one => moves.count(each => each.tire == one.tire) > 1) { return 400 }
+    if moves.any(move => @has_moved_since(move.tire, at)) { return 409 }
+  }
+
+  var next = copy self
+  next.apply(entry)
+  all_times = next.fits.map(each => each.times) + next.pulls.map(each => each.times)
+  if all_times.any(times => not ticks.any(tick => times.has(tick))) { return 400 }
+  if ticks.any(tick => next.has_clash_at(tick)) { return 409 }
+  if next.scrapped.any(tire => next.place_now(tire) is not none) { return 409 }
+
+  self = next
+  match entry {
+    :fit(_) | :pull(_) | :reading(_) => 201
+    :moves(_, _) | :correct_fit(_, _) | :correct_pull(_, _) | :scrap(_, _) => 200
+    :delete_fit(_) | :delete_pull(_) | :delete_reading(_) => 204
+  }
+}
+
+pub fn Model.place_at(self, tire: Tire, tick: Int) -> Place? {
+  @fits.first_where(each => each.tire == tire and each.times.has(tick))?.place
+}
+
+pub fn Model.place_now(self, tire: Tire) -> Place? { @place_at(tire, ticks.size + 1) }
+
+// ## Miles
+
+// Returns none outside the truck's readings.
+fn Model.odometer(self, truck: Truck, tick: Int) -> Int? {
+  own = @reads.filter(reading => reading.truck == truck)
+  before = try own.filter(reading => reading.at <= tick).max_by(reading => reading.at)
+  after = try own.filter(reading => reading.at >= tick).min_by(reading => reading.at)
+  gap = after.at - before.at
+  if gap == 0 { return Int(before.miles) }
+  weighted = Int(before.miles) * (after.at - tick) + Int(after.miles) * (tick - before.at)
+  (2 * weighted + gap) / (2 * gap)
+}
+
+fn Model.driven(self, truck: Truck, tick: Int) -> Int? {
+  (try @odometer(truck, tick + 1)) - (try @odometer(truck, tick))
+}
+
+fn Model.truck_moving(self, tire: Tire, tick: Int) -> Truck? {
+  place = try @place_at(tire, tick)
+  if place.position == :spare { return none }
+  match place.carrier {
+    :truck(truck) => truck
+    :trailer(trailer) =>
+      @pulls.first_where(each => each.trailer == trailer and each.times.has(tick))?.truck
+  }
+}
+
+pub fn Model.miles(self, tire: Tire) -> Int {
+  ticks.filter_map(tick => @driven(try @truck_moving(tire, tick), tick)).sum()
+}
