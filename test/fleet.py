@@ -13,6 +13,9 @@ URL = "http://127.0.0.1:" + os.environ["PORT"]
 # Each truck drives 400 miles a day and is read at midnight. It takes another of twice as many
 # trailers each noon. Each of a vehicle's ten positions gets a new tire every 730 days, which is
 # measured every 30.
+#
+# Each day's readings are a transaction of their own. The odometer's rule keeps a note of every new
+# row until the commit, and the notes for a large fleet's whole history pass temp_file_limit.
 HISTORY = f"""
 select date_trunc('day', now()) - interval '{DAYS} days' as start \\gset
 insert into vehicle (name, kind)
@@ -20,9 +23,10 @@ insert into vehicle (name, kind)
   from generate_series(1, 3 * {TRUCKS}) n;
 insert into position select id, wheel, false
   from vehicle, unnest('{{1L,1R,2LO,2LI,2RI,2RO,3LO,3LI,3RI,3RO}}'::text[]) wheel;
-insert into reading (truck_id, read_at, miles)
-  select truck, :'start'::timestamptz + day * interval '24h', day * 400
-  from generate_series(0, {DAYS}) day, generate_series(1, {TRUCKS}) truck;
+select format(
+    'insert into reading (truck_id, read_at, miles) select generate_series(1, {TRUCKS}), %L, %s',
+    :'start'::timestamptz + day * interval '24h', day * 400)
+  from generate_series(0, {DAYS}) day \\gexec
 insert into coupling (truck_id, trailer_id, hitch, coupled_at, uncoupled_at)
   select truck, {TRUCKS} + 1 + (truck + day * 7) % (2 * {TRUCKS}), 1, noon, noon + interval '24h'
   from generate_series(0, {DAYS} - 2) day, generate_series(1, {TRUCKS}) truck,
@@ -114,6 +118,8 @@ try:
     subprocess.run(psql, input=HISTORY, text=True, check=True, stdout=subprocess.DEVNULL)
     check_reports()
     check_largest_vehicle()
+except urllib.error.HTTPError as refusal:
+    sys.exit(f"{refusal.url}: {refusal.code} {refusal.read().decode()}")
 finally:
     server.terminate()
     server.wait()
