@@ -1,5 +1,6 @@
 // A plain model of the workshop's records, written from SPEC.md and NOTES.md. It goes through time
 // a step at a time, and asks where everything was. It must share no code with the server.
+import json { Json }
 
 // Entries are made at ticks, which are ten days apart, so that they often tie. A tick also stands
 // for the ten days that follow it, and the last one's run up to now.
@@ -145,16 +146,86 @@ fn Model.driven(self, truck: Truck, tick: Int) -> Int? {
   (try @odometer(truck, tick + 1)) - (try @odometer(truck, tick))
 }
 
-fn Model.truck_moving(self, tire: Tire, tick: Int) -> Truck? {
-  place = try @place_at(tire, tick)
-  if place.position == :spare { return none }
-  match place.carrier {
-    :truck(truck) => truck
-    :trailer(trailer) =>
-      @pulls.first_where(each => each.trailer == trailer and each.times.has(tick))?.truck
+// Nobody read the odometer then, and the readings on either side differ.
+fn Model.is_guess(self, truck: Truck, tick: Int) -> Bool {
+  own = @reads.filter(reading => reading.truck == truck)
+  least = own.filter(each => each.at <= tick).map(each => each.miles).max() else return false
+  most = own.filter(each => each.at >= tick).map(each => each.miles).min() else return false
+  least != most
+}
+
+pub const tick_seconds = 10 * 86_400
+
+pub data Mileage is Json { miles: Int, is_estimate: Bool, uncounted_seconds: Int }
+
+pub fn total(parts: [Mileage]) -> Mileage {
+  Mileage {
+    miles: parts.sum(part => part.miles),
+    is_estimate: parts.any(part => part.is_estimate),
+    uncounted_seconds: parts.sum(part => part.uncounted_seconds),
   }
 }
 
-pub fn Model.miles(self, tire: Tire) -> Int {
-  ticks.filter_map(tick => @driven(try @truck_moving(tire, tick), tick)).sum()
+// A truck's mileage over a run of ticks. Reports are asked for a fraction of a second after the
+// last tick's days end, and uncounted time is rounded up.
+pub fn Model.mileage(self, truck: Truck, run: [Tick]) -> Mileage {
+  unread = run.filter(tick => @driven(truck, tick) is none)
+  Mileage {
+    miles: run.filter_map(tick => @driven(truck, tick)).sum(),
+    is_estimate: @is_guess(truck, run[0]) or @is_guess(truck, run[0] + run.size),
+    uncounted_seconds: unread.size * tick_seconds + unread.count(tick => tick == ticks.size),
+  }
+}
+
+pub fn Model.pull_at(self, trailer: Trailer, tick: Int) -> Pull? {
+  @pulls.first_where(each => each.trailer == trailer and each.times.has(tick))
+}
+
+pub fn Model.truck_carrying(self, carrier: Carrier, tick: Int) -> Truck? {
+  match carrier {
+    :truck(truck) => truck
+    :trailer(trailer) => @pull_at(trailer, tick)?.truck
+  }
+}
+
+pub data Leg { truck: Truck, run: List<Tick> }
+
+// A fitting has a leg for each coupling that it lasted into.
+pub fn Model.legs(self, fit: Fit) -> List<Leg> {
+  if fit.place.position == :spare { return [] }
+  var legs = List<Leg>()
+  for tick in ticks.filter(each => fit.times.has(each)) {
+    truck = @truck_carrying(fit.place.carrier, tick) else continue
+    is_new_coupling = fit.place.carrier is :trailer(trailer)
+      and @pull_at(trailer, tick) != @pull_at(trailer, tick - 1)
+    if legs.is_empty() or is_new_coupling { legs.push(Leg { truck, run: [] }) }
+    legs[legs.size - 1].run.push(tick)
+  }
+
+  legs
+}
+
+// The trailers and tires that a truck moves, spares included.
+fn Model.load(self, truck: Truck, tick: Tick) -> (List<Pull>, List<Fit>) {
+  (
+    @pulls.filter(each => each.truck == truck and each.times.has(tick)),
+    @fits.filter(
+      each => each.times.has(tick) and @truck_carrying(each.place.carrier, tick) == some(truck)
+    ),
+  )
+}
+
+pub fn Model.trailers_behind(self, truck: Truck, tick: Tick) -> List<Trailer> {
+  @load(truck, tick).0.sorted_by(each => each.hitch).map(each => each.trailer)
+}
+
+// An interval lasts for as long as the truck's load is the same.
+pub fn Model.intervals(self, truck: Truck, run: [Tick]) -> List<List<Tick>> {
+  var intervals = List<List<Tick>>()
+  for i, tick in run {
+    if i == 0 or @load(truck, tick) != @load(truck, run[i - 1]) { intervals.push([]) }
+    intervals[intervals.size - 1].push(tick)
+  }
+
+  intervals
 }

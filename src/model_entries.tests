@@ -1,6 +1,7 @@
 // Draws the model's entries, and sends them to the server.
 import json
 import random { Rng }
+import time
 import server/scenarios { Reply }
 import ./model {
   Carrier, Entry, Fit, Model, Move, Place, Position, Pull, Read, Tick, Times, Tire, Trailer, Truck,
@@ -23,7 +24,9 @@ pub fn vehicle_id(carrier: Carrier) -> Int {
 // The last tick's ten days end at the first midnight of the scene.
 fn day_of(tick: Int) -> Int { 10 * tick - 69 }
 
-pub fn time_of(tick: Int) -> Text { day(day_of(tick)) }
+fn time_of(tick: Int) -> Text { day(day_of(tick)) }
+
+pub fn moment_of(tick: Int) -> Moment { time.parse(time_of(tick)) else panic("it's RFC 3339") }
 
 pub fn register_fleet() {
   for truck in Truck.all { expect add_vehicle(truck.name, "truck") == truck_id(truck) }
