@@ -132,3 +132,20 @@ test "a date goes by the pace of the last 90 days, and no others" {
     expect forecast.text_at("items.0.due_on") == "2030-01-19"
   })
 }
+
+test "a trailer's pace includes the days that it was parked, unless it's new to the records" {
+  with_server(() => {
+    (truck, box) = (add_vehicle("Red", "truck"), add_vehicle("Box", "trailer"))
+    tire = measured_tire("A", "5")
+    _ = (read_odometer(truck, 40, 0), read_odometer(truck, 50, 9000))
+    _ = (couple(truck, box, from: 40, until: 50), fit(tire, box, "1L", from: 1))
+    _ = measure(tire, 50, "4")
+
+    // It has 9,000 miles left, which is what the trailer has done in the 20 days that it's known.
+    expect admin().get("/forecast").text_at("items.0.due_on") == "2027-03-21"
+
+    // Now they're all that it has done in 90.
+    _ = added(couple(truck, box, from: -300, until: -290))
+    expect admin().get("/forecast").text_at("items.0.due_on") == "2027-05-30"
+  })
+}

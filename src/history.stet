@@ -95,17 +95,24 @@ data Coupling is Row {
   uncoupled_at: Moment?,
 }
 
-// For each trailer in the stays, its couplings since the earliest of those began, oldest first.
+// For each trailer in the stays, its couplings from the last one that began no later than they did.
+// That one may have ended long before, but it shows that the trailer isn't new to the records.
 fn couplings_for(edit tx: Tx, stays: [Stay], now: Moment) -> Map<VehicleId, Couplings> {
   rows = tx.all<Coupling>("""
-    select truck_id, trailer_id, coupled_at, uncoupled_at from {access.couplings()}
-    join (
+    with wanted as (
       select vehicle_id, min(since) as since
       from unnest({stays.map(stay => stay.vehicle)}::bigint[], {stays.map(stay => stay.period.from)}::timestamptz[])
         as stay (vehicle_id, since)
       group by vehicle_id
-    ) wanted on wanted.vehicle_id = trailer_id
-    where uncoupled_at is null or uncoupled_at > since order by trailer_id, coupled_at
+    ), start as materialized (
+      select vehicle_id, coalesce(
+        (select max(coupled_at) from {access.couplings()}
+          where trailer_id = wanted.vehicle_id and coupled_at <= wanted.since),
+        since) as moment
+      from wanted)
+    select truck_id, trailer_id, coupled_at, uncoupled_at from {access.couplings()}
+    join start on start.vehicle_id = trailer_id and coupled_at >= start.moment
+    order by trailer_id, coupled_at
     """)
 
   var couplings = Map<VehicleId, Couplings>()

@@ -83,6 +83,11 @@ pub fn Fleet.hauls(self, stay: Stay) -> List<Haul> {
   }
 }
 
+// Returns none for a truck, or a trailer that was never coupled.
+pub fn Fleet.first_coupled(self, vehicle: VehicleId) -> Moment? {
+  (try @couplings.get(vehicle)).hauls.first()?.period.from
+}
+
 pub fn Fleet.hauled(self, haul: Haul) -> Distance {
   claim result.miles >= 0
 

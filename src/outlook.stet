@@ -34,9 +34,10 @@ fn Life.distance_during(self, fleet: Fleet, during: Period) -> Distance {
 
 data Pace { miles: Int, time: Duration } where miles > 0
 
-// It's timed from the first haul, so that a trailer that's new to the records doesn't seem idle.
+// A trailer that's new to the records is timed from its first coupling, so that it doesn't seem
+// idle.
 fn pace_of(fleet: Fleet, work: Stay) -> Pace? {
-  start = try fleet.hauls(work).map(haul => haul.period.from).min()
+  start = max(work.period.from, fleet.first_coupled(work.vehicle) else work.period.from)
   distance = fleet.distance(work)
   if distance.miles == 0 { return none }
   Pace { miles: distance.miles, time: work.period.until - start - distance.uncounted }
