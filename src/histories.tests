@@ -3,9 +3,11 @@ import format { Flat }
 import json { Json }
 import keys { KeyChecks }
 import random
+import time
 import server/scenarios { move_clock }
 import ./model { Entry, Fit, Mileage, Model, Pull, Read, Tick, Tire, Truck, ticks }
 import ./model_entries { moment_of, tire_id, trailer_id, truck_id, vehicle_id }
+import ./model_forecast { Outlook }
 import ./scenes { admin, with_server }
 
 with scenarios, Keys, KeyChecks = scenes.server_keys()
@@ -109,9 +111,73 @@ fn compare_intervals(records: Model, truck: Truck) {
   }
 }
 
+type Millimeters = Decimal(1)
+
+data ShownPlace is Json { vehicle_id: Int, kind: Text, position: Text, is_spare: Bool }
+
+data ShownOutlook is Json {
+  tire_id: Int,
+  serial: Text,
+  size: Text,
+  place: ShownPlace?,
+  status: Text,
+  measured_at: Moment?,
+  measured_mm: Millimeters?,
+  estimated_mm: Millimeters?,
+  miles_left: Int?,
+  due_on: time.Date?,
+  rate_from: Text?,
+}
+
+data ShownItem is Json { own: Flat<ShownOutlook>, partners: List<ShownOutlook> }
+data ShownLimits is Json { wear_limit_mm: Millimeters, tread_tolerance_mm: Millimeters }
+data ShownForecast is Json { limits: ShownLimits, total: Int, items: List<ShownItem> }
+
+fn expected_outlook(records: Model, own: Outlook) -> ShownOutlook {
+  ShownOutlook {
+    tire_id: tire_id(own.tire),
+    serial: own.tire.name.upper_ascii(),
+    size: model_entries.size_of(records.wide.has(own.tire)),
+    place: records.place_now(own.tire).map(place => ShownPlace {
+      vehicle_id: vehicle_id(place.carrier),
+      kind: if place.carrier is :truck(_) { "truck" } else { "trailer" },
+      position: place.position.code,
+      is_spare: place.position == :spare,
+    }),
+    status: own.status.name,
+    measured_at: own.latest.map(latest => moment_of(latest.at)),
+    measured_mm: own.latest.map(latest => Millimeters.units(latest.depth)),
+    estimated_mm: own.estimated.map(tenths => Millimeters.units(tenths)),
+    miles_left: own.miles_left,
+    due_on: own.due_in.map(left => time.date(moment_of(ticks.size + 1) + model.sliver + left)),
+    rate_from: own.source.map(source => "{source.name}"),
+  }
+}
+
+fn expected_item(records: Model, own: Outlook, most_partners: Size) -> ShownItem {
+  partners = model_forecast.partners(records, own)
+  ShownItem {
+    own: Flat(expected_outlook(records, own)),
+    partners: partners.first_items(most_partners).map(each => expected_outlook(records, each)),
+  }
+}
+
+fn compare_forecast(records: Model) {
+  (shown, outlooks) = (report<ShownForecast>("/forecast"), model_forecast.forecast(records))
+  expect shown.limits.wear_limit_mm.units == records.wear_limit
+  expect shown.limits.tread_tolerance_mm.units == records.tolerance
+  expect shown.total == outlooks.size and shown.items.size == outlooks.size
+  for i, own in outlooks {
+    expect shown.items[i] == expected_item(records, own, 3)
+    expect report<ShownItem>("/tires/{tire_id(own.tire)}/partners")
+      == expected_item(records, own, 20)
+  }
+}
+
 fn compare_reports(records: Model) {
   for tire in Tire.all { compare_mileage(records, tire) }
   for truck in Truck.all { compare_intervals(records, truck) }
+  compare_forecast(records)
 }
 
 type Fits = List<Fit> where it.size <= 6
@@ -144,17 +210,47 @@ test "entries in any order give the model's refusals and reports" (
   })
 }
 
+const rounds = 4
+const entries_in_round = 35
+
 test "a long history with moves, corrections and deletions agrees with the model" (seed: u64) {
   set_time_limit(5m)
   with_server(() => {
     model_entries.register_fleet()
     var records = Model {}, rng = random.new(seed)
-    for _ in 0..4 {
-      for _ in 0..30 {
+    for _ in 0..rounds {
+      for _ in 0..entries_in_round {
         enter_in_both(edit records, model_entries.draw(edit rng, records) else continue)
       }
 
       compare_reports(records)
     }
   })
+}
+
+// The comparison would still pass if a change to the drawing left every report empty.
+test "long histories often have estimates, rates of wear, dates and partners" {
+  var seen = Map<Text, Int>()
+  for seed in 0..20 {
+    var records = Model {}, rng = random.new(u64(seed))
+    for _ in 0..rounds * entries_in_round {
+      _ = records.enter(model_entries.draw(edit rng, records) else continue)
+    }
+
+    for own in model_forecast.forecast(records) {
+      legs = records.fits.filter(fit => fit.tire == own.tire).flat_map(fit => records.legs(fit))
+      if legs.any(leg => records.mileage(leg.truck, leg.run).is_estimate) {
+        seen.increment("estimate")
+      }
+
+      seen.increment(own.status.name)
+      if own.source is some(source) { seen.increment(source.name) }
+      if own.due_in is not none { seen.increment("date") }
+      if model_forecast.partners(records, own).size > 1 { seen.increment("partners") }
+    }
+  }
+
+  for kind in ["estimate", "worn_out", "at_rest", "this_tire", "same_size", "date", "partners"] {
+    expect seen.get(kind) is some(count) and count >= 5
+  }
 }

@@ -12,6 +12,7 @@ pub type Trailer = box | flat
 pub type Carrier = truck(Truck) | trailer(Trailer)
 pub type Tire = a | b | c | d | e
 pub type Hitch = Int where 1 <= it <= 2
+pub type Tenths = Int where 0 <= it <= 1000  // of a millimeter
 
 pub table Position | code: Str {
   left             | "1L"
@@ -24,6 +25,7 @@ pub data Place { carrier: Carrier, position: Position }
 pub data Fit { tire: Tire, place: Place, times: Times }
 pub data Pull { truck: Truck, trailer: Trailer, hitch: Hitch, times: Times }
 pub data Read { truck: Truck, at: Tick, miles: u16 }
+pub data Measure { tire: Tire, at: Tick, depth: Tenths }
 pub data Move { tire: Tire, to: Place? }
 
 // A correction or a deletion is of a record that the model has.
@@ -31,19 +33,27 @@ pub type Entry =
   | fit(Fit)
   | pull(Pull)
   | reading(Read)
+  | measure(Measure)
   | moves(Tick, List<Move>)
   | correct_fit(Fit, Times)
   | correct_pull(Pull, Times)
   | delete_fit(Fit)
   | delete_pull(Pull)
   | delete_reading(Read)
+  | delete_measure(Measure)
   | scrap(Tire, Bool)
+  | resize(tire: Tire, is_wide: Bool)
+  | set_limits(wear_limit: Tenths, tolerance: Tenths)
 
 pub data Model {
   fits: List<Fit> = [],
   pulls: List<Pull> = [],
   reads: List<Read> = [],
+  measures: List<Measure> = [],
   scrapped: List<Tire> = [],
+  wide: List<Tire> = [],  // The rest are of one other size.
+  wear_limit: Tenths = 30,
+  tolerance: Tenths = 15,
 }
 
 pub fn Times.has(self, tick: Int) -> Bool { @from <= tick and tick < (@until else Int.max_value()) }
@@ -53,6 +63,7 @@ fn Model.apply(edit self, entry: Entry) {
     :fit(new) => @fits.push(new)
     :pull(new) => @pulls.push(new)
     :reading(new) => @reads.push(new)
+    :measure(new) => @measures.push(new)
     :moves(at, moves) => for move in moves {
       for edit each in @fits {
         if each.tire == move.tire and each.times.until is none { each.times.until = at }
@@ -71,9 +82,18 @@ fn Model.apply(edit self, entry: Entry) {
     :delete_fit(wrong) => @fits.retain(each => each != wrong)
     :delete_pull(wrong) => @pulls.retain(each => each != wrong)
     :delete_reading(wrong) => @reads.retain(each => each != wrong)
+    :delete_measure(wrong) => @measures.retain(each => each != wrong)
     :scrap(tire, is_scrapped) => {
       @scrapped.retain(each => each != tire)
       if is_scrapped { @scrapped.push(tire) }
+    }
+    :resize(tire, is_wide) => {
+      @wide.retain(each => each != tire)
+      if is_wide { @wide.push(tire) }
+    }
+    :set_limits(wear_limit, tolerance) => {
+      @wear_limit = wear_limit
+      @tolerance = tolerance
     }
   }
 }
@@ -82,11 +102,13 @@ fn Model.has_clash_at(self, tick: Tick) -> Bool {
   fits = @fits.filter(each => each.times.has(tick))
   pulls = @pulls.filter(each => each.times.has(tick))
   reads = @reads.filter(each => each.at == tick)
+  measures = @measures.filter(each => each.at == tick)
   fits.any(one => fits.count(each => each.tire == one.tire or each.place == one.place) > 1)
     or pulls.any(one => pulls.count(each => each.trailer == one.trailer) > 1)
     or pulls.any(
       one => pulls.count(each => each.truck == one.truck and each.hitch == one.hitch) > 1
     )
+    or measures.any(one => measures.count(each => each.tire == one.tire) > 1)
     or reads.any(one => reads.count(each => each.truck == one.truck) > 1)
     or reads.any(
       one => @reads.any(
@@ -117,9 +139,10 @@ pub fn Model.enter(edit self, entry: Entry) -> Int {
 
   self = next
   match entry {
-    :fit(_) | :pull(_) | :reading(_) => 201
-    :moves(_, _) | :correct_fit(_, _) | :correct_pull(_, _) | :scrap(_, _) => 200
-    :delete_fit(_) | :delete_pull(_) | :delete_reading(_) => 204
+    :fit(_) | :pull(_) | :reading(_) | :measure(_) => 201
+    :moves(_, _) | :correct_fit(_, _) | :correct_pull(_, _) => 200
+    :scrap(_, _) | :resize(_, _) | :set_limits(_, _) => 200
+    :delete_fit(_) | :delete_pull(_) | :delete_reading(_) | :delete_measure(_) => 204
   }
 }
 
@@ -142,7 +165,7 @@ fn Model.odometer(self, truck: Truck, tick: Int) -> Int? {
   (2 * weighted + gap) / (2 * gap)
 }
 
-fn Model.driven(self, truck: Truck, tick: Int) -> Int? {
+pub fn Model.driven(self, truck: Truck, tick: Int) -> Int? {
   (try @odometer(truck, tick + 1)) - (try @odometer(truck, tick))
 }
 
@@ -154,7 +177,12 @@ fn Model.is_guess(self, truck: Truck, tick: Int) -> Bool {
   least != most
 }
 
-pub const tick_seconds = 10 * 86_400
+// A report is asked for a fraction of a second after the last tick's days end. Any will do here.
+pub const sliver = 1ms
+
+pub fn time_in(run: [Tick]) -> Duration {
+  240h * run.size + if run.has(ticks.size) { sliver } else { 0s }
+}
 
 pub data Mileage is Json { miles: Int, is_estimate: Bool, uncounted_seconds: Int }
 
@@ -166,14 +194,13 @@ pub fn total(parts: [Mileage]) -> Mileage {
   }
 }
 
-// A truck's mileage over a run of ticks. Reports are asked for a fraction of a second after the
-// last tick's days end, and uncounted time is rounded up.
+// A truck's mileage over a run of ticks.
 pub fn Model.mileage(self, truck: Truck, run: [Tick]) -> Mileage {
   unread = run.filter(tick => @driven(truck, tick) is none)
   Mileage {
     miles: run.filter_map(tick => @driven(truck, tick)).sum(),
     is_estimate: @is_guess(truck, run[0]) or @is_guess(truck, run[0] + run.size),
-    uncounted_seconds: unread.size * tick_seconds + unread.count(tick => tick == ticks.size),
+    uncounted_seconds: time_in(unread).round_up(1s).seconds(),
   }
 }
 

@@ -4,9 +4,10 @@ import random { Rng }
 import time
 import server/scenarios { Reply }
 import ./model {
-  Carrier, Entry, Fit, Model, Move, Place, Position, Pull, Read, Tick, Times, Tire, Trailer, Truck,
+  Carrier, Entry, Fit, Measure, Model, Move, Place, Position, Pull, Read, Tick, Times, Tire,
+  Trailer, Truck,
 }
-import ./scenes { add_vehicle, added, admin, couple, day, fit, post_tire, read_odometer }
+import ./scenes { add_vehicle, added, admin, couple, day, fit, measure, post_tire, read_odometer }
 
 // ## The server's names for the model's things
 
@@ -27,6 +28,12 @@ fn day_of(tick: Int) -> Int { 10 * tick - 69 }
 fn time_of(tick: Int) -> Text { day(day_of(tick)) }
 
 pub fn moment_of(tick: Int) -> Moment { time.parse(time_of(tick)) else panic("it's RFC 3339") }
+
+pub fn size_of(is_wide: Bool) -> Text {
+  if is_wide { "385/65R22.5" } else { "11R22.5" }
+}
+
+fn millimeters(tenths: Int) -> Text { "{tenths / 10}.{tenths % 10}" }
 
 pub fn register_fleet() {
   for truck in Truck.all { expect add_vehicle(truck.name, "truck") == truck_id(truck) }
@@ -93,6 +100,7 @@ pub fn send(entry: Entry) -> Reply {
       hitch,
     )
     :reading(new) => read_odometer(truck_id(new.truck), day_of(new.at), new.miles)
+    :measure(new) => measure(tire_id(new.tire), day_of(new.at), millimeters(new.depth))
     :moves(at, moves) => admin()
       .post("/moves", "\{\"at\":\"{time_of(at)}\",\"moves\":[{moves.map(move_json).join(",")}]}")
     :correct_fit(wrong, times) =>
@@ -103,6 +111,14 @@ pub fn send(entry: Entry) -> Reply {
     :delete_pull(wrong) => admin().delete(coupling_path(wrong))
     :delete_reading(wrong) =>
       admin().delete(path_of("/readings", "truck_id={truck_id(wrong.truck)}", "read_at", wrong.at))
+    :delete_measure(wrong) =>
+      admin().delete(path_of("/treads", "tire_id={tire_id(wrong.tire)}", "measured_at", wrong.at))
+    :resize(tire, is_wide) =>
+      admin().patch("/tires/{tire_id(tire)}", json.object().put("size", size_of(is_wide)).finish())
+    :set_limits(wear_limit, tolerance) => admin().put(
+      "/workshop",
+      "\{\"wear_limit_mm\":{millimeters(wear_limit)},\"tread_tolerance_mm\":{millimeters(tolerance)}}",
+    )
     :scrap(tire, is_scrapped) => admin()
       .patch("/tires/{tire_id(tire)}", json.object().put("is_scrapped", is_scrapped).finish())
   }
@@ -163,7 +179,7 @@ fn draw_moves(edit rng: Rng, records: Model) -> Entry {
 pub fn draw(edit rng: Rng, records: Model) -> Entry? {
   (tire, truck) = (one_of(edit rng, Tire.all), one_of(edit rng, Truck.all))
   (at, times) = (one_of(edit rng, model.ticks), draw_times(edit rng))
-  match rng.below(22) {
+  match rng.below(31) {
     0..=3 => :fit(Fit { tire, place: draw_place(edit rng), times })
     4..=6 =>
       :pull(Pull { truck, trailer: one_of(edit rng, Trailer.all), hitch: rng.between(1, 2), times })
@@ -184,6 +200,14 @@ pub fn draw(edit rng: Rng, records: Model) -> Entry? {
     18 => :delete_fit(try rng.choice(records.fits))
     19 => :delete_pull(try rng.choice(records.pulls))
     20 => :delete_reading(try rng.choice(records.reads))
+    21..=26 => {
+      // With the last of these, depths often tie, or differ by just a gauge's error or a tolerance.
+      depths = [rng.below(160), 150 - 7 * at + rng.below(8), 130 - 5 * at + 5 * rng.below(5)]
+      :measure(Measure { tire, at, depth: depths[one_of(edit rng, [0, 1, 1, 2, 2, 2, 2, 2])] })
+    }
+    27 => :delete_measure(try rng.choice(records.measures))
+    28 => :resize(tire, rng.chance(0.4))
+    29 => :set_limits(5 * rng.below(18), 5 * rng.below(10))
     else => :scrap(tire, rng.chance(0.3))
   }
 }

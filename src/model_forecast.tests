@@ -1,0 +1,165 @@
+// The model's forecast and partners, by the rules in NOTES.md. Depths are in tenths of a
+// millimeter.
+import ./model { Measure, Model, Tick, Tire, sliver, ticks, time_in }
+
+// The miles that are known for some ticks, and the ticks on the road whose miles aren't.
+data Work { miles: Int = 0, unread: List<Tick> = [] }
+
+fn work_during(records: Model, run: [Tick], place_at: fn(Tick) -> model.Place?) -> Work {
+  var work = Work {}
+  for tick in run {
+    place = place_at(tick) else continue
+    if place.position == :spare { continue }
+    truck = records.truck_carrying(place.carrier, tick) else continue
+    if records.driven(truck, tick) is some(miles) {
+      work.miles += miles
+    } else {
+      work.unread.push(tick)
+    }
+  }
+
+  work
+}
+
+fn work_of(records: Model, tire: Tire, from: Int, until: Int) -> Work {
+  work_during(
+    records,
+    ticks.filter(tick => from <= tick < until),
+    tick => records.place_at(tire, tick),
+  )
+}
+
+fn measures_of(records: Model, tire: Tire) -> List<Measure> {
+  records.measures.filter(each => each.tire == tire).sorted_by(each => each.at)
+}
+
+data Wear { depth: Int = 0, miles: Int = 0 }
+
+fn wear_of(records: Model, tire: Tire) -> Wear {
+  own = measures_of(records, tire)
+  var wear = Wear {}
+  for i in 1..own.size {
+    (before, after) = (own[i - 1], own[i])
+    work = work_of(records, tire, before.at, after.at)
+    if after.depth > before.depth + 10 {
+      wear = Wear {}
+    } else if 10 * work.unread.size <= after.at - before.at {
+      wear.depth += before.depth - after.depth
+      wear.miles += work.miles
+    }
+  }
+
+  wear
+}
+
+pub type Source = this_tire | same_size
+
+fn rate_of(records: Model, tire: Tire) -> (Wear, Source)? {
+  own = wear_of(records, tire)
+  if own.depth >= 10 and own.miles > 0 { return (own, :this_tire) }
+  peers =
+    of_same_size(records, tire).map(each => wear_of(records, each)).filter(each => each.miles > 0)
+  pooled = Wear { depth: peers.sum(each => each.depth), miles: peers.sum(each => each.miles) }
+  if pooled.depth > 0 { (pooled, :same_size) } else { none }
+}
+
+fn in_service(records: Model) -> List<Tire> {
+  Tire.all.filter(tire => not records.scrapped.has(tire))
+}
+
+fn of_same_size(records: Model, tire: Tire) -> List<Tire> {
+  in_service(records).filter(each => records.wide.has(each) == records.wide.has(tire))
+}
+
+// How long the tire's present position would take over these miles.
+fn time_to_drive(records: Model, tire: Tire, miles: Int) -> Duration? {
+  place = try records.place_now(tire)
+  last_90_days = ticks.last_items(9)
+  on_record = last_90_days.filter(tick => match place.carrier {
+    :truck(_) => true
+    :trailer(trailer) =>
+      records.pulls.any(each => each.trailer == trailer and each.times.from <= tick)
+  })
+
+  work = work_during(records, on_record, _ => place)
+  if work.miles == 0 { return none }
+  counted = on_record.filter(tick => not work.unread.has(tick))
+
+  // The 90 days end a sliver after a tick, so they begin a sliver after one too.
+  taken = time_in(counted) - if counted.has(last_90_days[0]) { sliver } else { 0s }
+  needed = 1s * (taken.seconds() * miles / work.miles)
+  if needed > 24h * 36_500 { none } else { needed }
+}
+
+pub type Status = worn_out | on_the_road | at_rest | unmeasured
+
+pub data Outlook {
+  tire: Tire,
+  status: Status = :unmeasured,
+  latest: Measure? = none,
+  estimated: Int? = none,
+  miles_left: Int? = none,
+  due_in: Duration? = none,
+  source: Source? = none,
+}
+
+pub fn outlook_of(records: Model, tire: Tire) -> Outlook {
+  latest = measures_of(records, tire).last() else return Outlook { tire }
+  since = work_of(records, tire, latest.at, ticks.size + 1)
+  var outlook = Outlook { tire, status: :at_rest, latest, estimated: latest.depth }
+  if rate_of(records, tire) is some((rate, source)) {
+    outlook.source = source
+    outlook.estimated = max(0, latest.depth - since.miles * rate.depth / rate.miles)
+    outlook.miles_left =
+      max(0, (latest.depth - records.wear_limit) * rate.miles / rate.depth - since.miles)
+  }
+
+  if latest.depth <= records.wear_limit { outlook.miles_left = 0 }
+  if outlook.miles_left == some(0) {
+    outlook.status = :worn_out
+  } else if effort_to_fetch(records, tire) == :on_the_road {
+    outlook.status = :on_the_road
+    if outlook.miles_left is some(miles) {
+      outlook.due_in = time_to_drive(records, tire, miles).map(time => time - time_in(since.unread))
+    }
+  }
+
+  outlook
+}
+
+type Effort = in_the_storeroom | a_spare | on_the_road
+
+fn effort_to_fetch(records: Model, tire: Tire) -> Effort {
+  place = records.place_now(tire) else return :in_the_storeroom
+  if place.position == :spare { :a_spare } else { :on_the_road }
+}
+
+// Sorts are stable, so tires that tie stay in the order that they were registered.
+pub fn forecast(records: Model) -> List<Outlook> {
+  in_service(records)
+    .map(tire => outlook_of(records, tire))
+    .sorted_by(
+      each => (
+        Int(each.status),
+        (each.due_in is none, each.due_in?.micros() else 0),
+        (each.miles_left is none, each.miles_left else 0),
+        each.estimated else 0,
+      )
+    )
+}
+
+pub fn partners(records: Model, own: Outlook) -> List<Outlook> {
+  measured = own.latest?.depth else return []
+  estimated = own.estimated else return []
+  var found = List<(Int, Outlook)>()
+  for tire in of_same_size(records, own.tire) {
+    other = outlook_of(records, tire)
+    if tire == own.tire or other.status == :worn_out { continue }
+    as_measured = ((other.latest?.depth else continue) - measured).abs()
+    as_estimated = ((other.estimated else continue) - estimated).abs()
+    if max(as_measured, as_estimated) <= records.tolerance { found.push((as_estimated, other)) }
+  }
+
+  found.sort_by(((difference, other)) => (Int(effort_to_fetch(records, other.tire)), difference))
+  found.map(pair => pair.1)
+}
