@@ -37,6 +37,9 @@ pub fn Couplings.new() -> Couplings { Couplings {} }
 
 // Returns false, and adds nothing, if the last coupling hadn't ended when this one began.
 pub fn Couplings.add(edit self, haul: Haul) -> Bool {
+  claim result == (old @hauls).all(each => each.period.until <= haul.period.from)
+  claim @hauls == if result { old @hauls + [haul] } else { old @hauls }
+
   if @hauls.last() is some(last) and haul.period.from < last.period.until { return false }
   @hauls.push(haul)
   true
@@ -91,6 +94,13 @@ pub fn Fleet.first_coupled(self, vehicle: VehicleId) -> Moment? {
 pub fn Fleet.hauled(self, haul: Haul) -> Distance {
   claim result.miles >= 0
 
+  // It goes by that truck's own odometer. If that was never read, all of the time is uncounted.
+  claim if @odometers.get(haul.truck) is some(own) {
+    result == own.distance(haul.period)
+  } else {
+    result == Distance { uncounted: haul.period.until - haul.period.from }
+  }
+
   gauge = @odometers.get(haul.truck) else return Distance { uncounted: haul.period.length() }
   gauge.distance(haul.period)
 }
@@ -98,6 +108,11 @@ pub fn Fleet.hauled(self, haul: Haul) -> Distance {
 pub fn total(parts: [Distance]) -> Distance {
   claim result.miles == parts.sum(part => part.miles)
   claim result.is_estimate == parts.any(part => part.is_estimate)
+
+  // No part's uncounted time is hidden.
+  claim if parts.all(part => part.uncounted >= 0s) {
+    every part in parts { part.uncounted <= result.uncounted }
+  }
 
   var uncounted = 0s
   for part in parts { uncounted += part.uncounted }
@@ -113,6 +128,7 @@ pub fn Fleet.distance(self, stay: Stay) -> Distance {
   claim if stay.is_spare { result.miles == 0 and not result.is_estimate }
   claim result.miles == @hauls(stay).sum(haul => @hauled(haul).miles)
   claim result.is_estimate == @hauls(stay).any(haul => @hauled(haul).is_estimate)
+  claim every haul in @hauls(stay) { @hauled(haul).uncounted <= result.uncounted }
 
   total(@hauls(stay).map(haul => @hauled(haul)))
 }

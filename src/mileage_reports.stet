@@ -17,6 +17,11 @@ pub fn add_routes(edit router: http.Router<Text>) {
 pub data Mileage is Json { miles: Int, is_estimate: Bool, uncounted_seconds: Int }
 
 pub fn shown(distance: Distance) -> Flat<Mileage> {
+  claim result.value.miles == distance.miles and result.value.is_estimate == distance.is_estimate
+
+  // Even a moment that's uncounted shows.
+  claim (result.value.uncounted_seconds > 0) == (distance.uncounted > 0s)
+
   Flat(Mileage {
     miles: distance.miles,
     is_estimate: distance.is_estimate,

@@ -44,8 +44,17 @@ pub fn Odometer.span(self) -> Period? {
   period.between((try @readings.first()).at, (try @readings.last()).at)
 }
 
+// It's within half a mile of the straight line from one reading to the other.
+spec fn is_nearest_mile(miles: Int, before: Reading, after: Reading, moment: Moment) -> Bool {
+  (since, until) = (moment.micros() - before.at.micros(), after.at.micros() - moment.micros())
+  error = (miles - before.miles) * (since + until) - (after.miles - before.miles) * since
+  -(since + until) <= 2 * error <= since + until
+}
+
 fn interpolate(before: Reading, after: Reading, moment: Moment) -> Int {
   require before.at <= moment < after.at, before.miles <= after.miles
+
+  claim before.miles <= result <= after.miles and is_nearest_mile(result, before, after, moment)
 
   elapsed = moment.micros() - before.at.micros()
   gap = after.at.micros() - before.at.micros()
@@ -65,6 +74,13 @@ fn Odometer.at(self, moment: Moment) -> Gauge {
   // It's an estimate just when the moment falls between two readings that differ.
   claim result.is_estimate == any i in 1..@readings.size {
     @readings[i - 1].at < moment < @readings[i].at and @readings[i - 1].miles != @readings[i].miles
+  }
+
+  // Between two readings, it's what a steady speed would have shown.
+  claim every i in 1..@readings.size {
+    if @readings[i - 1].at <= moment < @readings[i].at {
+      is_nearest_mile(result.miles, @readings[i - 1], @readings[i], moment)
+    }
   }
 
   if @readings.is_empty() { return Gauge { miles: 0 } }
@@ -91,6 +107,16 @@ pub fn Odometer.distance(self, during: Period) -> Distance {
   }
 
   claim result.is_estimate == (@at(during.from).is_estimate or @at(during.until).is_estimate)
+  claim result.miles == @at(during.until).miles - @at(during.from).miles
+
+  // What's uncounted is the time before the first reading and the time after the last.
+  claim result.uncounted
+    == if @readings.first() is some(first) and @readings.last() is some(last) {
+      max(min(during.until, first.at) - during.from, 0s)
+        + max(during.until - max(during.from, last.at), 0s)
+    } else {
+      during.until - during.from
+    }
 
   (start, end) = (@at(during.from), @at(during.until))
   counted = @span()?.overlap(during)?.length() else 0s
@@ -98,6 +124,24 @@ pub fn Odometer.distance(self, during: Period) -> Distance {
     miles: end.miles - start.miles,
     is_estimate: start.is_estimate or end.is_estimate,
     uncounted: during.length() - counted,
+  }
+}
+
+// The odometer could have shown this at that moment, without ever running backwards.
+pub spec fn could_show(gauge: Odometer, moment: Moment, miles: Int) -> Bool {
+  every reading in gauge.readings {
+    (if reading.at <= moment { reading.miles <= miles })
+      and (if moment <= reading.at { miles <= reading.miles })
+  }
+}
+
+// A guess is never passed off as a fact. However the truck was really driven between its readings,
+// a distance with no mark and no uncounted time is just how far it went.
+pub proof fn unmarked_miles_are_true(gauge: Odometer, during: Period, at_start: Int, at_end: Int) {
+  require could_show(gauge, during.from, at_start), could_show(gauge, during.until, at_end)
+
+  claim if not gauge.distance(during).is_estimate and gauge.distance(during).uncounted == 0s {
+    gauge.distance(during).miles == at_end - at_start
   }
 }
 
@@ -113,6 +157,12 @@ pub fn Odometer.divide(self, cuts: [Moment]) -> List<Interval> {
   }
 
   claim every interval in result { interval.distance.miles >= 0 }
+  claim every interval in result { interval.distance == @distance(interval.period) }
+
+  // They add up to the whole, even where that begins or ends between readings.
+  claim if period.between(cuts[0], cuts[cuts.size - 1]) is some(whole) {
+    result.sum(interval => interval.distance.miles) == @distance(whole).miles
+  }
 
   // No mile is lost or made up between two readings, wherever the cuts fall.
   claim every first in @readings {
