@@ -28,6 +28,10 @@ pub fn add_routes(edit router: http.Router<Text>) {
 data Records { lives: List<Life>, fleet: Fleet, limits: Limits, now: Moment }
 
 fn load(edit tx: Tx, size: Text?) -> Records {
+  claim if succeeds {
+    last workshop.limits returned stored and result.limits == stored
+  }
+
   now = Clock.now()
   lives = history.lives_of(edit tx, tires.in_service(edit tx, size), now)
   fleet = history.fleet_for_lives(edit tx, lives, now)
@@ -35,6 +39,8 @@ fn load(edit tx: Tx, size: Text?) -> Records {
 }
 
 fn Records.outlooks(self) -> List<Outlook> {
+  claim every each in result { each.respects(@limits.wear_limit_mm) }
+
   outlook.predict(@lives, @fleet, @limits.wear_limit_mm, @now)
 }
 
@@ -72,7 +78,35 @@ fn shown(each: Outlook) -> Prediction {
 
 data Partnered is Json { prediction: Flat<Prediction>, partners: List<Prediction> }
 
+spec fn Prediction.is_at_limit(self, limits: Limits) -> Bool {
+  (@measured_mm is some(measured) and measured <= limits.wear_limit_mm)
+    or (@estimated_mm is some(estimated) and estimated <= limits.wear_limit_mm)
+}
+
+spec fn are_close(one: Depth?, other: Depth?, limits: Limits) -> Bool {
+  one is some(a)
+    and other is some(b)
+    and max(a.units - b.units, b.units - a.units) <= limits.tread_tolerance_mm.units
+}
+
+// The rules about worn tires and partners, as a mechanic would check them from a reply.
+spec fn Partnered.keeps(self, limits: Limits) -> Bool {
+  own = @prediction.value
+  (not own.is_at_limit(limits)
+      or (own.status == :worn_out and own.miles_left == some(0) and own.due_on is none))
+    and every other in @partners {
+      other.tire_id != own.tire_id
+        and other.size == own.size
+        and are_close(own.measured_mm, other.measured_mm, limits)
+        and are_close(own.estimated_mm, other.estimated_mm, limits)
+        and not other.is_at_limit(limits)
+        and other.status != :worn_out
+    }
+}
+
 fn partnered(tire: Outlook, outlooks: [Outlook], limits: Limits, most: Size) -> Partnered {
+  claim if tire.respects(limits.wear_limit_mm) { result.keeps(limits) }
+
   Partnered {
     prediction: Flat(shown(tire)),
     partners: partners.suggest(tire, outlooks, limits, most).map(partner => shown(partner)),
@@ -88,6 +122,14 @@ data Forecast is Json { limits: Limits, total: Int, items: List<Partnered> }
 
 // The snapshot ends before the work begins, so a large fleet doesn't hold a connection through it.
 fn show_forecast(_: SignedIn<Text>, request: http.Request, wanted: Wanted) -> Forecast {
+  claim if succeeds {
+    last workshop.limits returned stored and result.limits == stored
+  }
+
+  claim if succeeds {
+    every item in result.items { item.keeps(result.limits) }
+  }
+
   records = db.snapshot(tx => load(edit tx, none))
   request.compute(() => {
     outlooks = records.outlooks()
@@ -105,6 +147,10 @@ fn show_partners(
   id: TireId,
   wanted: PartnersWanted,
 ) -> Partnered {
+  claim if succeeds {
+    last workshop.limits returned stored and result.keeps(stored)
+  }
+
   records = db.snapshot(tx => {
     tire = tires.find(edit tx, id)
     if tire.is_scrapped { fail error.conflict("That tire is scrapped.", "scrapped") }
@@ -114,6 +160,7 @@ fn show_partners(
   request.compute(() => {
     outlooks = records.outlooks()
     own = outlooks.first_where(each => each.tire.id == id) else panic("it was loaded with its size")
+    prove own.respects(records.limits.wear_limit_mm)
     partnered(own, outlooks, records.limits, wanted.limit)
   })
 }

@@ -26,6 +26,8 @@ pub fn Life.recent_work(self, now: Moment) -> Stay? {
 }
 
 fn Life.distance_during(self, fleet: Fleet, during: Period) -> Distance {
+  claim if @stays.all(stay => stay.is_spare) { result.miles == 0 }
+
   mileage.total(@stays.filter_map(stay => fleet.distance(Stay {
     ..stay,
     period: try stay.period.overlap(during),
@@ -68,7 +70,26 @@ pub fn Outlook.status(self) -> Status {
   if @place is some(place) and not place.is_spare { :on_the_road } else { :at_rest }
 }
 
+// It's about this tire, where it is, and starts from its latest measurement.
+pub spec fn Outlook.is_of(self, life: Life) -> Bool {
+  @tire == life.tire
+    and @place == life.place
+    and @measured_at == life.measurements.last()?.at
+    and @tread?.measured == life.measurements.last()?.depth
+}
+
+// A tread that's measured or estimated to be at the limit has neither miles nor days left.
+pub spec fn Outlook.respects(self, limit: Depth) -> Bool {
+  tread = @tread else return @due is none
+  if min(tread.measured, tread.estimated) <= limit { tread.miles_left == some(0) and @due is none }
+}
+
 fn Life.outlook(self, fleet: Fleet, rate: wear.Rate?, limit: Depth, now: Moment) -> Outlook {
+  claim result.is_of(self) and result.respects(limit)
+
+  // A tire that has only been a spare, or in the storeroom, isn't taken to have worn.
+  claim if @stays.all(stay => stay.is_spare) { result.tread?.estimated == result.tread?.measured }
+
   latest = @measurements.last() else return Outlook { tire: @tire, place: @place }
   since = period.between(latest.at, now).map(during => @distance_during(fleet, during))
     else Distance {}
@@ -96,8 +117,25 @@ fn Outlook.rank(self) -> (Int, Int, Int, Int, Int) {
   )
 }
 
+spec fn is_more_urgent(one: Outlook, other: Outlook) -> Bool {
+  if one.status() != other.status() { return Int(one.status()) < Int(other.status()) }
+  due = one.due else return false
+  other_due = other.due else return true
+  due < other_due
+}
+
 // Returns every tire's outlook, with those that will reach the limit first at the front.
 pub fn predict(lives: [Life], fleet: Fleet, limit: Depth, now: Moment) -> List<Outlook> {
+  claim result.size == lives.size
+  claim every life in lives {
+    any each in result { each.is_of(life) }
+  }
+
+  claim every each in result { each.respects(limit) }
+  claim every later in 0..result.size {
+    every earlier in 0..later { not is_more_urgent(result[later], result[earlier]) }
+  }
+
   wears =
     lives.map(life => wear.observed(life.measurements, gap => life.distance_during(fleet, gap)))
   var by_size = Map<Text, Wear>()

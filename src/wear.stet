@@ -76,6 +76,15 @@ pub fn project(measured: Depth, miles_since: Int, rate: Rate?, limit: Depth) -> 
       and (miles_since + left + 1) * r.depth.units > (measured.units - limit.units) * r.miles
   }
 
+  // The estimate is what that rate leaves of the tread, rounded up to a tenth.
+  claim if rate is some(r) {
+    lost = measured.units - result.estimated.units
+    lost * r.miles <= miles_since * r.depth.units
+      and (result.estimated == 0 or miles_since * r.depth.units < (lost + 1) * r.miles)
+  } else {
+    result.estimated == measured
+  }
+
   known = rate else return Tread {
     measured,
     estimated: measured,
