@@ -49,3 +49,25 @@ test "when several dispatchers give out one trailer at once, one of them succeed
     expect statuses.sorted() == [201, 409, 409]
   })
 }
+
+test "when several dispatchers fill one hitch at once, one of them succeeds" {
+  with_server(() => {
+    trailers = ["Box", "Flat", "Tank"].map(name => add_vehicle(name, "trailer"))
+    truck = add_vehicle("Red", "truck")
+    statuses = tasks.map_index(3, i => couple(truck, trailers[i], from: 10 + i).status())
+    expect statuses.sorted() == [201, 409, 409]
+  })
+}
+
+test "a coupling can't be dated in the future, even by a correction" {
+  with_server(() => {
+    (truck, box) = (add_vehicle("Red", "truck"), add_vehicle("Box", "trailer"))
+    expect couple(truck, box, from: 61).text_at("field") == "coupled_at"
+    expect couple(truck, box, from: 10, until: 61).text_at("field") == "uncoupled_at"
+    coupling = added(couple(truck, box, from: 10))
+    for field in ["coupled_at", "uncoupled_at"] {
+      body = json.object().put(field, day(61)).finish()
+      expect admin().patch("/couplings/{coupling}", body).text_at("field") == field
+    }
+  })
+}

@@ -131,3 +131,53 @@ test "ending a fitting leaves its start exactly as it was" {
     expect end_fitting(id, 20).text_at("fitted_at") == exact
   })
 }
+
+test "when several mechanics fill one position at once, one of them succeeds" {
+  with_server(() => {
+    (ids, truck) =
+      (["A", "B", "C"].map(serial => added(post_tire(serial))), add_vehicle("T1", "truck"))
+    statuses = tasks.map_index(3, i => fit(ids[i], truck, "1L", from: 10 + i).status())
+    expect statuses.sorted() == [201, 409, 409]
+  })
+}
+
+test "when several mechanics move one tire at once, it ends up in one place" {
+  with_server(() => {
+    (tire, truck) = (added(post_tire("A")), add_vehicle("T1", "truck"))
+    _ = added(fit(tire, truck, "1L", from: 10))
+    positions: List<Text> = ["1R", "2LO", "S1"]
+    statuses = tasks.map_index(3, i => post_moves(truck, 20, [(tire, positions[i])]).status())
+    expect statuses.sorted() == [200, 409, 409]
+
+    listed = admin().get("/fittings")
+    expect listed.int_at("items.size") == 2 and listed.text_at("items.1.removed_at") == day(20)
+    expect positions.find(listed.text_at("items.0.position")) == statuses.find(200)
+  })
+}
+
+test "a tire that's fitted and scrapped at once is one or the other" {
+  with_server(() => {
+    (tire, truck) = (added(post_tire("A")), add_vehicle("T1", "truck"))
+    fitter = each(0, 1)
+    replies = tasks.map_index(2, i => if i == fitter {
+      fit(tire, truck, "1L", from: 10)
+    } else {
+      admin().patch("/tires/{tire}", `{"is_scrapped":true}`)
+    })
+
+    expect (replies[fitter].status(), replies[1 - fitter].status()) is (201, 409) | (409, 200)
+  })
+}
+
+test "a correction or a move can't be dated in the future" {
+  with_server(() => {
+    (tire, truck) = (added(post_tire("A")), add_vehicle("T1", "truck"))
+    fitting = added(fit(tire, truck, "1L", from: 10))
+    for field in ["fitted_at", "removed_at"] {
+      body = json.object().put(field, day(61)).finish()
+      expect admin().patch("/fittings/{fitting}", body).text_at("field") == field
+    }
+
+    expect post_moves(truck, 61, [(tire, none)]).text_at("field") == "at"
+  })
+}

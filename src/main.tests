@@ -21,6 +21,18 @@ test "only managers hand out tokens, and a new token ends the last one" {
   })
 }
 
+test "nobody but a manager can add a manager" {
+  with_server(() => {
+    body = `{"name":"boss","role":"manager"}`
+    expect anonymous().post("/accounts", body).status() == 401
+    for (role, status) in [("dispatcher", 403), ("mechanic", 403), ("manager", 201)] {
+      caller = add_account(role, role)
+      expect caller.post("/accounts", body).status() == status
+      expect caller.post("/accounts/1/token", "").status() == status
+    }
+  })
+}
+
 fn set_up_workshop(name: Str) -> Customer {
   (mechanic, dispatcher) =
     (add_account("{name} m", "mechanic"), add_account("{name} d", "dispatcher"))
@@ -64,5 +76,26 @@ test "a dispatcher's entries count toward a mechanic's report" {
     expect mechanic.get("/tires/1/mileage").int_at("miles") == 90
     expect dispatcher.get("/forecast").int_at("total") == 1
     expect anonymous().get("/forecast").status() == 401
+  })
+}
+
+test "entries from a clock that runs fast count once their time has come" {
+  with_server(() => {
+    _ = (add_vehicle("Red", "truck"), add_vehicle("Box", "trailer"), post_tire("A"))
+    (soon, later) = (json.encode(Clock.now() + 1m), json.encode(Clock.now() + 4m))
+    for (path, fields, at) in [
+      ("/fittings", `{"tire_id":1,"vehicle_id":2,"position":"1L","fitted_at":`, soon),
+      ("/couplings", `{"truck_id":1,"trailer_id":2,"coupled_at":`, soon),
+      ("/treads", `{"tire_id":1,"depth_mm":3,"measured_at":`, soon),
+      ("/readings", `{"truck_id":1,"miles":100,"read_at":`, soon),
+      ("/readings", `{"truck_id":1,"miles":103,"read_at":`, later),
+    ] {
+      _ = added(admin().post(path, "{fields}{at}}"))
+    }
+
+    expect admin().get("/tires/1/mileage").int_at("miles") == 0
+    expect admin().get("/forecast").text_at("items.0.status") == "worn_out"
+    wait(5m)
+    expect admin().get("/tires/1/mileage").int_at("miles") == 3
   })
 }

@@ -89,3 +89,5 @@ test "worn tires come first, then those on the road, then spares, then the unmea
 }
 
 expect Pace { miles: 1, time: 24h * 90 }.time_for(1_000_000_000_000_000) is none
+expect Pace { miles: 1, time: 24h }.time_for(36_500) == some(24h * 36_500)
+expect Pace { miles: 1, time: 24h }.time_for(36_501) is none

@@ -38,3 +38,8 @@ test "the miles since a measurement come off the tread and off the miles left" {
   expect project(10, 900_000, steady, 3) == Tread { measured: 10, estimated: 0, miles_left: 0 }
   expect project(3, 0, none, 3).is_worn_out() and project(3.1, 0, none, 3).miles_left is none
 }
+
+test "a gap counts until over a tenth of it is uncounted" {
+  expect observed(daily([14, 13]), _ => Distance { miles: 9, uncounted: 24h / 10 }).miles == 9
+  expect observed(daily([14, 13]), _ => Distance { miles: 9, uncounted: 24h / 10 + 1us }) == Wear {}
+}
