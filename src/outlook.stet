@@ -65,6 +65,12 @@ pub data Outlook {
 }
 
 pub fn Outlook.status(self) -> Status {
+  claim (result == :unmeasured) == (@tread is none)
+  claim (result == :worn_out) == (@tread?.miles_left == some(0))
+  claim if result is :on_the_road | :at_rest {
+    (result == :on_the_road) == (@place?.is_spare == some(false))
+  }
+
   tread = @tread else return :unmeasured
   if tread.is_worn_out() { return :worn_out }
   if @place is some(place) and not place.is_spare { :on_the_road } else { :at_rest }

@@ -5,6 +5,8 @@ pub data Period { from: Moment, until: Moment } where from < until
 
 // Returns none if there's no time between the two.
 pub fn between(from: Moment, until: Moment) -> Period? {
+  claim if result is some(both) { both.from == from and both.until == until } else { from >= until }
+
   if from < until { Period { from, until } } else { none }
 }
 
