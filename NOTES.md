@@ -4,6 +4,7 @@
 - **Does one server keep one fleet?** It's built that way. Everyone who's signed in can read all of it.
 - **What if an odometer is replaced or rolls over?** A reading that runs backwards is refused as a slip, so such a truck's readings have to be entered with the old total added on.
 - **Is the tread tolerance about measured or estimated depths?** A partner has to be within it on both, which may miss a good one that was measured long ago.
+- **Should a trailer that's back from a long rest go by its pace since then?** It goes by all of the last 90 days, rest included, so its tires' dates are late if it stays busy.
 
 ## Rules that must always hold
 1. A tire is never in two positions at once, and a position never holds two tires.

@@ -56,15 +56,32 @@ These lists take a `limit`, and an `after` that's the last page's `next`. An ent
 Each distance has `miles`, `is_estimate` and `uncounted_seconds`. The last is time on the road before a truck's first reading or after its last, whose miles aren't known and aren't included.
 
 ## What's sure
-**Proved,** of the records as they were loaded:
-- From one odometer reading to another, a truck's intervals add up to exactly the difference, wherever the changes fall. None is negative.
-- A spare gains no miles. In any other position, a tire is counted with a truck at just those moments when it was on that truck or on a trailer coupled to it, and no moment of a fitting is counted twice.
+No proof can see what a SQL statement does, so each is about the records as they were loaded. Nor does one rule out a request's failing.
+
+**Proved of the arithmetic of miles.** Feeding it the right records, and putting its answers together into the mileage and interval reports, are only tested.
+- From one odometer reading to another, a truck's intervals add up to exactly the difference, wherever the changes fall. In any other window they add up to the window's miles. None is negative.
+- A spare gains no miles. In any other position, a tire is counted with a truck at just those moments when it was on that truck or on a trailer coupled to it, and by that truck's odometer. No moment of a fitting is counted twice.
+- Between two readings, the odometer is put within half a mile of where a steady speed would have it.
 - A truck's distance is marked as an estimate just when one of its ends falls between two readings that differ. A fitting's is marked just when one of its parts is.
-- A suggested partner is another tire of the same size, above the wear limit and within the tolerance, both as measured and as estimated. No such tire is left out while there's room in the list.
-- A tread that's measured or estimated to be at or below the limit has no miles left. Otherwise, its miles left are the most that it can go at its rate of wear.
+- A truck's uncounted time is just what falls outside its readings, and a fitting has at least as much as any of its parts.
+- A truck's distance with no mark and no uncounted time is just how far it went, however it was driven between its readings.
 
-**Checked by the database on every write,** and tested with racing requests: a tire is in one position at a time, a position holds one tire, a trailer is behind one truck, and an odometer never runs backwards.
+**Proved of the forecast's arithmetic.** That the routes give it every tire, and show the right page, is only tested.
+- Every tire is listed, with its latest measurement, in order of status and then of date.
+- At a given rate of wear and miles since a measurement, the estimated depth is what's left, rounded up to a tenth, and the miles left are the most that the tire can go. A tire that has only been a spare or in the storeroom keeps its measured depth.
+- The search for partners finds as many as there are, up to the room in the list.
 
-**Only tested:** loading the records and writing the replies, sharing miles in proportion to time, uncounted time, rates of wear, estimated depths, dates, the order of the forecast and of partners, and who may write what. Generated histories are run through the server and compared with a day-by-day model.
+**Proved of every answer from the forecast and partners handlers,** with the limits that the request read from the workshop's table:
+- A suggested partner is another tire of the same size, above the wear limit and within the tolerance, both as measured and as estimated.
+- A tire that's measured or estimated to be at or below the limit is shown as worn out, with no miles left and no date.
 
-With 500 trucks, 15,000 tires and five years of daily readings and couplings (slow/large_fleet.sh), a tire's mileage takes about 30 ms. The forecast and a tire's partners take 2 to 3 s and up to about 200 MB, since they're worked out afresh each time.
+**Checked by the database on every write,** and tested with racing requests: a tire is in one position at a time, a position holds one tire, a trailer is behind one truck, a hitch holds one trailer, a scrapped tire is off its vehicle, and an odometer never runs backwards.
+
+**Only tested,** besides those named above: saving and loading the records, writing the JSON, totals of uncounted time, the miles since and between measurements, rates of wear, paces and dates, the order of partners and of tires with the same date, and who may write what.
+
+Generated histories, with moves, corrections, deletions and changes of limits, are run through the server and through a plain model that shares no code with it (src/histories.tests). The two have to agree on each entry's status, and on all four reports apart from fittings' ids. Those histories have five tires and four vehicles, and their times are ten days apart.
+
+## A large fleet
+With 500 trucks, 15,000 tires and five years of daily readings and couplings (slow/large_fleet.sh), a tire's mileage takes about 30 ms. The forecast and a tire's partners take 3 to 4 s and up to about 200 MB, since they're worked out afresh each time. This runs that fleet on the test database, with a slower development build, in about six minutes:
+
+    TRUCKS=500 DAYS=1825 stet test --scripts --only fleet.py --script-env TRUCKS,DAYS --script-limit 900

@@ -2,8 +2,8 @@
 // it was fitted and which trucks pulled it. Any number of copies can share the database.
 //
 // NOTES.md has the rules. Those about records are constraints in database.stet. Those about miles
-// and wear are claims in odometer, mileage, wear and partners, which use no database. history.stet
-// loads the records for them.
+// and wear are claims in odometer, mileage, wear, outlook and partners, which use no database.
+// history.stet loads the records for them, and forecast.stet carries their claims to its replies.
 
 import cores
 import keys
