@@ -149,3 +149,36 @@ test "a trailer's pace includes the days that it was parked, unless it's new to 
     expect admin().get("/forecast").text_at("items.0.due_on") == "2027-05-30"
   })
 }
+
+test "a spare's first weeks on the road give no rate until the odometer is read" {
+  with_server(() => {
+    (truck, spare) = (add_vehicle("Red", "truck"), added(post_tire("SPARE")))
+    _ = (read_odometer(truck, -340, 0), read_odometer(truck, 31, 185_500))
+    _ = (fit(spare, truck, "S1", from: -340, until: 30), fit(spare, truck, "1L", from: 30))
+    _ = (measure(spare, -340, "12"), measure(spare, 60, "10.5"))
+    other = measured_tire("OTHER", "14")
+    _ = fit(other, truck, "1R", from: 1)
+
+    // Only one of its 30 days on the road is counted.
+    expect admin().get("/tires/{spare}/partners").json_at("miles_left") == "null"
+    expect admin().get("/tires/{other}/partners").text_at("status") == "on_the_road"
+
+    _ = read_odometer(truck, 60, 200_000)
+    expect admin().get("/tires/{spare}/partners").int_at("miles_left") == 75_000
+  })
+}
+
+test "wear from before a trailer's couplings were recorded isn't put down to later miles" {
+  with_server(() => {
+    (truck, box) = (add_vehicle("Red", "truck"), add_vehicle("Box", "trailer"))
+    tire = added(post_tire("A"))
+    _ = (read_odometer(truck, 1, 0), read_odometer(truck, 41, 20_000), couple(truck, box, from: 1))
+    _ = (fit(tire, box, "1L", from: -600), measure(tire, -600, "18"))
+    _ = (measure(tire, 1, "9"), measure(tire, 21, "8"))
+
+    // It lost 1 mm in 10,000 miles, and has gone as far again since.
+    forecast = admin().get("/forecast")
+    expect forecast.json_at("items.0.estimated_mm") == "7.0"
+    expect forecast.int_at("items.0.miles_left") == 40_000
+  })
+}
