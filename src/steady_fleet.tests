@@ -1,0 +1,104 @@
+// Forecasts for a fleet whose true wear is known: every truck drives 500 miles a day, and that
+// takes a tenth of a millimeter off each tire. Unlike the model, this knows none of the forecast's
+// rules, so it can show that a rule is wrong.
+import ./access { TireId, VehicleId }
+import ./mileage { Couplings, Fleet, Haul, Stay }
+import ./odometer { Odometer, Reading }
+import ./outlook { Life, Outlook, Place }
+import ./period { Period }
+import ./tires { Tire }
+import ./wear { Measurement, Millimeters }
+
+const miles_a_day = 500
+const own_truck = VehicleId(1)
+const hired_truck = VehicleId(2)  // Nobody reads its odometer.
+const trailer = VehicleId(3)
+
+fn day(n: Int) -> Moment { Moment.epoch() + 24h * n }
+
+type Doing = behind_own_truck | behind_hired_truck | parked | spare | stored
+
+// One trailer and one tire, which is at the wear limit when it has no tread left.
+data World {
+  today: Int = 0,
+  days_of_tread: Int,
+  couplings: Couplings = Couplings(),
+  stays: List<Stay> = [],
+  measurements: List<Measurement> = [],
+}
+
+fn World.measure(edit self) {
+  @measurements.push(Measurement { at: day(@today), depth: Millimeters.units(@days_of_tread) })
+}
+
+fn World.spend(edit self, days: Int, doing: Doing) {
+  during = Period { from: day(@today), until: day(@today + days) }
+  @today += days
+  if doing is :behind_own_truck | :behind_hired_truck { @days_of_tread -= days }
+  if doing != :stored {
+    @stays.push(Stay {
+      vehicle: trailer,
+      kind: :trailer,
+      is_spare: doing == :spare,
+      period: during,
+    })
+  }
+
+  if doing != :parked {
+    truck = if doing == :behind_hired_truck { hired_truck } else { own_truck }
+    expect @couplings.add(Haul { truck, period: during })
+  }
+}
+
+fn World.forecast(self, last_read: Int) -> Outlook {
+  var gauge = Odometer()
+  for n in [0, last_read] {
+    expect gauge.add(Reading { at: day(n), miles: n * miles_a_day })
+  }
+
+  fleet = Fleet {
+    couplings: Map.of_pairs([(trailer, @couplings)]),
+    odometers: Map.of_pairs([(own_truck, gauge)]),
+  }
+
+  life = Life {
+    tire: Tire { id: TireId(1), serial: "A", size: "11R22.5", is_scrapped: false },
+    place: Place { vehicle_id: trailer, kind: :trailer, position: "1L", is_spare: false },
+    stays: @stays,
+    measurements: @measurements,
+  }
+
+  outlook.predict([life], fleet, 0, day(@today))[0]
+}
+
+type Days = Int where 1 <= it <= 80
+data Spell { doing: Doing, days: Days, is_measured_after: Bool }
+type Spells = List<Spell> where it.size <= 10
+
+test "whatever the records miss, the miles left are unknown or at most a tenth short of the truth" (
+  days_before_the_records: Days?,
+  spells: Spells,
+) {
+  var world = World { days_of_tread: 1000 }
+  if days_before_the_records is some(days) {
+    world.measure()
+    world.today += days
+    world.days_of_tread -= days
+  }
+
+  for i, spell in spells {
+    if i == 0 or spells[i - 1].is_measured_after { world.measure() }
+    world.spend(spell.days, spell.doing)
+  }
+
+  world.measure()
+  truth = world.days_of_tread * miles_a_day
+  told = world.forecast(last_read: world.today + 1).tread?.miles_left
+  if told is some(miles) { expect truth * 9 / 10 <= miles <= truth }
+
+  // If all of its recorded miles were read, they're known exactly.
+  doings = spells.map(spell => spell.doing)
+  if doings.has(:behind_own_truck) and not doings.has(:behind_hired_truck) {
+    expect told == some(truth)
+  }
+}
