@@ -114,11 +114,16 @@ pub fn total(parts: [Distance]) -> Distance {
     every part in parts { part.uncounted <= result.uncounted }
   }
 
-  var uncounted = 0s
-  for part in parts { uncounted += part.uncounted }
+  var counted = 0s, uncounted = 0s
+  for part in parts {
+    counted += part.counted
+    uncounted += part.uncounted
+  }
+
   Distance {
     miles: parts.sum(part => part.miles),
     is_estimate: parts.any(part => part.is_estimate),
+    counted,
     uncounted,
   }
 }

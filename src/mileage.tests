@@ -36,15 +36,17 @@ fn on_trailer(from: Int, until: Int) -> Stay {
 
 test "a trailer's tire gains the miles of each truck that pulled it, and none while it's parked" {
   fleet = two_trucks()
-  expect fleet.distance(on_trailer(10, 40)) == Distance { miles: 500 }
-  expect fleet.distance(on_trailer(10, 60)) == Distance { miles: 650, is_estimate: true }
+  expect fleet.distance(on_trailer(10, 40)) == Distance { miles: 500, counted: 10h }
+  expect fleet.distance(on_trailer(10, 60))
+    == Distance { miles: 650, is_estimate: true, counted: 25h }
   expect fleet.distance(on_trailer(20, 45)) == Distance {}
-  expect fleet.distance(on_trailer(90, 130)) == Distance { miles: 100, uncounted: 20h }
+  expect fleet.distance(on_trailer(90, 130))
+    == Distance { miles: 100, counted: 10h, uncounted: 20h }
 }
 
 test "a truck's tire gains its miles, unless it's a spare" {
   stay = Stay { vehicle: red, kind: :truck, is_spare: false, period: hours(10, 40) }
-  expect two_trucks().distance(stay) == Distance { miles: 1500 }
+  expect two_trucks().distance(stay) == Distance { miles: 1500, counted: 30h }
   expect two_trucks().distance(Stay { ..stay, is_spare: true }) == Distance {}
   expect two_trucks().distance(Stay { ..on_trailer(5, 130), is_spare: true }) == Distance {}
   expect Fleet {}.distance(stay) == Distance { uncounted: 30h }

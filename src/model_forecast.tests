@@ -2,8 +2,8 @@
 // millimeter.
 import ./model { Measure, Model, Tick, Tire, sliver, ticks, time_in }
 
-// The miles that are known for some ticks, and the ticks on the road whose miles aren't.
-data Work { miles: Int = 0, unread: List<Tick> = [] }
+// The ticks on the road, by whether their miles are known, and the miles that are.
+data Work { miles: Int = 0, counted: List<Tick> = [], unread: List<Tick> = [] }
 
 fn work_during(records: Model, run: [Tick], place_at: fn(Tick) -> model.Place?) -> Work {
   var work = Work {}
@@ -13,6 +13,7 @@ fn work_during(records: Model, run: [Tick], place_at: fn(Tick) -> model.Place?) 
     truck = records.truck_carrying(place.carrier, tick) else continue
     if records.driven(truck, tick) is some(miles) {
       work.miles += miles
+      work.counted.push(tick)
     } else {
       work.unread.push(tick)
     }
@@ -43,7 +44,7 @@ fn wear_of(records: Model, tire: Tire) -> Wear {
     work = work_of(records, tire, before.at, after.at)
     if after.depth > before.depth + 10 {
       wear = Wear {}
-    } else if 10 * work.unread.size <= after.at - before.at {
+    } else if work.miles > 0 and 9 * work.unread.size <= work.counted.size {
       wear.depth += before.depth - after.depth
       wear.miles += work.miles
     }
@@ -57,8 +58,7 @@ pub type Source = this_tire | same_size
 fn rate_of(records: Model, tire: Tire) -> (Wear, Source)? {
   own = wear_of(records, tire)
   if own.depth >= 10 and own.miles > 0 { return (own, :this_tire) }
-  peers =
-    of_same_size(records, tire).map(each => wear_of(records, each)).filter(each => each.miles > 0)
+  peers = of_same_size(records, tire).map(each => wear_of(records, each))
   pooled = Wear { depth: peers.sum(each => each.depth), miles: peers.sum(each => each.miles) }
   if pooled.depth > 0 { (pooled, :same_size) } else { none }
 }

@@ -12,9 +12,14 @@ pub data Distance {
   miles: Int = 0,
   // It rests on a guess at the odometer between two readings.
   is_estimate: Bool = false,
+  // The time on the road that `miles` covers.
+  counted: Duration = 0s,
   // Time before the first reading or after the last. Whatever was driven then isn't in `miles`.
   uncounted: Duration = 0s,
 }
+
+// It leaves out a tire's time as a spare, in the storeroom or on a parked trailer.
+pub fn Distance.time_on_road(self) -> Duration { @counted + @uncounted }
 
 pub type Odometer { pub readonly readings: List<Reading> = [] }
   claim every later in 0..@readings.size {
@@ -101,7 +106,7 @@ pub fn Odometer.distance(self, during: Period) -> Distance {
   claim every first in @readings {
     every last in @readings {
       if first.at == during.from and last.at == during.until {
-        result == Distance { miles: last.miles - first.miles }
+        result == Distance { miles: last.miles - first.miles, counted: last.at - first.at }
       }
     }
   }
@@ -118,11 +123,14 @@ pub fn Odometer.distance(self, during: Period) -> Distance {
       during.until - during.from
     }
 
+  claim result.counted + result.uncounted == during.until - during.from
+
   (start, end) = (@at(during.from), @at(during.until))
   counted = @span()?.overlap(during)?.length() else 0s
   Distance {
     miles: end.miles - start.miles,
     is_estimate: start.is_estimate or end.is_estimate,
+    counted,
     uncounted: during.length() - counted,
   }
 }

@@ -11,19 +11,19 @@ fn odometer_of(pairs: [(Int, Miles)]) -> Odometer {
 
 test "miles between two readings are shared out by time, and marked as estimates" {
   odometer = odometer_of([(0, 1000), (10, 1500), (20, 1600)])
-  expect odometer.distance(hours(0, 20)) == Distance { miles: 600 }
-  expect odometer.distance(hours(0, 4)) == Distance { miles: 200, is_estimate: true }
-  expect odometer.distance(hours(4, 15)) == Distance { miles: 350, is_estimate: true }
+  expect odometer.distance(hours(0, 20)) == Distance { miles: 600, counted: 20h }
+  expect odometer.distance(hours(0, 4)) == Distance { miles: 200, is_estimate: true, counted: 4h }
+  expect odometer.distance(hours(4, 15)) == Distance { miles: 350, is_estimate: true, counted: 11h }
 }
 
 test "a change while the truck stood still is no estimate" {
   odometer = odometer_of([(0, 1000), (10, 1500), (20, 1500), (30, 1700)])
-  expect odometer.distance(hours(15, 30)) == Distance { miles: 200 }
+  expect odometer.distance(hours(15, 30)) == Distance { miles: 200, counted: 15h }
 }
 
 test "time outside the readings is uncounted" {
   odometer = odometer_of([(10, 1000), (20, 1500)])
-  expect odometer.distance(hours(7, 25)) == Distance { miles: 500, uncounted: 8h }
+  expect odometer.distance(hours(7, 25)) == Distance { miles: 500, counted: 10h, uncounted: 8h }
   expect odometer.distance(hours(20, 25)) == Distance { uncounted: 5h }
   expect odometer_of([(10, 1000)]).distance(hours(0, 24)) == Distance { uncounted: 24h }
   expect Odometer {}.distance(hours(0, 24)) == Distance { uncounted: 24h }

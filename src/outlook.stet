@@ -147,7 +147,7 @@ pub fn predict(lives: [Life], fleet: Fleet, limit: Depth, now: Moment) -> List<O
   var by_size = Map<Text, Wear>()
   for i, life in lives {
     edit pooled = by_size.get_or_insert(life.tire.size, Wear {})
-    if wears[i].miles > 0 { pooled = pooled.plus(wears[i]) }
+    pooled = pooled.plus(wears[i])
   }
 
   var outlooks = List.filled_by(lives.size, i => {

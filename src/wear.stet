@@ -23,15 +23,16 @@ pub fn Wear.plus(self, other: Wear) -> Wear {
 
 // The wear of a tire's present tread, from its measurements in order of time.
 pub fn observed(measurements: [Measurement], distance_during: fn(Period) -> Distance) -> Wear {
+  claim result.miles > 0 or result == Wear {}
+
   var wear = Wear {}
   for i in reverse 1..measurements.size {
     (before, after) = (measurements[i - 1], measurements[i])
     if after.depth - before.depth > gauge_error { break }
-    gap = Period { from: before.at, until: after.at }
-    distance = distance_during(gap)
+    distance = distance_during(Period { from: before.at, until: after.at })
 
-    // Wear whose miles are mostly unknown would make the tire seem to wear far too fast.
-    if distance.uncounted <= gap.length() / 10 {
+    // Wear whose miles are unrecorded or unread would make the tire seem to wear far too fast.
+    if distance.miles > 0 and distance.uncounted <= distance.time_on_road() / 10 {
       wear = wear.plus(Wear { depth: before.depth - after.depth, miles: distance.miles })
     }
   }

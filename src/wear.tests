@@ -3,7 +3,9 @@ fn daily(depths: [Depth]) -> List<Measurement> {
   List.filled_by(depths.size, i => Measurement { at: Moment.epoch() + 24h * i, depth: depths[i] })
 }
 
-fn thousand_a_day(during: Period) -> Distance { Distance { miles: 1000 * (during.length() / 24h) } }
+fn thousand_a_day(during: Period) -> Distance {
+  Distance { miles: 1000 * (during.length() / 24h), counted: during.length() }
+}
 
 expect observed([], thousand_a_day) == Wear {}
 expect observed(daily([14]), thousand_a_day) == Wear {}
@@ -15,9 +17,9 @@ test "a gauge's error cancels out, and a new tread starts the count again" {
 
 test "wear from before the odometer was read is left out" {
   wear = observed(daily([14, 10, 9]), during => if during.from == Moment.epoch() {
-    Distance { miles: 5, uncounted: 23h }
+    Distance { miles: 5, counted: 1h, uncounted: 23h }
   } else {
-    Distance { miles: 900, uncounted: 1h }
+    Distance { miles: 900, counted: 23h, uncounted: 1h }
   })
 
   expect wear == Wear { depth: 1, miles: 900 }
@@ -39,7 +41,17 @@ test "the miles since a measurement come off the tread and off the miles left" {
   expect project(3, 0, none, 3).is_worn_out() and project(3.1, 0, none, 3).miles_left is none
 }
 
-test "a gap counts until over a tenth of it is uncounted" {
-  expect observed(daily([14, 13]), _ => Distance { miles: 9, uncounted: 24h / 10 }).miles == 9
-  expect observed(daily([14, 13]), _ => Distance { miles: 9, uncounted: 24h / 10 + 1us }) == Wear {}
+test "a gap counts until over a tenth of its time on the road is uncounted" {
+  counted = each(9h, 9m)
+  expect observed(daily([14, 13]), _ => Distance {
+    miles: 9,
+    counted,
+    uncounted: counted / 9,
+  }).miles == 9
+
+  expect observed(daily([14, 13]), _ => Distance {
+    miles: 9,
+    counted,
+    uncounted: counted / 9 + 1us,
+  }) == Wear {}
 }
