@@ -182,3 +182,19 @@ test "wear from before a trailer's couplings were recorded isn't put down to lat
     expect forecast.int_at("items.0.miles_left") == 40_000
   })
 }
+
+test "a trailer's date doesn't slip while its truck goes unread" {
+  with_server(() => {
+    (truck, box) = (add_vehicle("Red", "truck"), add_vehicle("Box", "trailer"))
+    tire = added(post_tire("A"))
+    for from in -115..60 by 10 { _ = added(couple(truck, box, from, until: from + 1)) }
+    _ = (fit(tire, box, "1L", from: -120), measure(tire, -120, "6"), measure(tire, -20, "5"))
+    _ = read_odometer(truck, -120, 0)
+
+    // It goes 500 miles in every ten days, and has 6,000 left.
+    for on_day in [0, 30, 60] {
+      _ = added(read_odometer(truck, on_day, (on_day + 120) * 500))
+      expect admin().get("/forecast").text_at("items.0.due_on") == "2027-06-29"
+    }
+  })
+}
