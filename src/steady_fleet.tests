@@ -102,3 +102,32 @@ test "whatever the records miss, the miles left are unknown or at most a tenth s
     expect told == some(truth)
   }
 }
+
+type Usual = Doing where it is :behind_own_truck | :behind_hired_truck | :parked
+type DaysOfTread = Int where 1 <= it <= 200
+
+// The trailer does the same every ten days, and has for the last 120.
+test "however far behind the readings are, a date is within ten days of the truth" (
+  other_days: [Usual; 9],
+  days_unread: Days,
+  days_of_tread: DaysOfTread,
+) {
+  var world = World { days_of_tread: days_of_tread + 10 }
+  world.measure()
+  world.spend(10, :behind_own_truck)
+  world.measure()
+
+  var routine: List<Doing> = [:behind_own_truck]
+  for doing in other_days { routine.push(doing) }
+  var future = copy world
+  while future.days_of_tread > 0 { future.spend(1, routine[future.today % 10]) }
+  truth = day(future.today)
+
+  for n in 0..120 { world.spend(1, routine[n % 10]) }
+  told = world.forecast(last_read: world.today - days_unread)
+  if told.status() == :worn_out {
+    expect truth <= day(world.today)
+  } else {
+    expect told.due is some(due) and truth - 240h <= due <= truth + 240h
+  }
+}
