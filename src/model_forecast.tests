@@ -71,8 +71,14 @@ fn of_same_size(records: Model, tire: Tire) -> List<Tire> {
   in_service(records).filter(each => records.wide.has(each) == records.wide.has(tire))
 }
 
-// How long the tire's present position would take over these miles.
-fn time_to_drive(records: Model, tire: Tire, miles: Int) -> Duration? {
+// The last 90 days end a sliver after a tick, so they begin a sliver after one too.
+fn seconds_of(recent: [Tick]) -> Int {
+  (time_in(recent) - if recent.has(ticks.last_items(9)[0]) { sliver } else { 0s }).seconds()
+}
+
+// How long the tire's present position would take over these miles, some of which were driven in
+// the ticks that are unread.
+fn time_to_drive(records: Model, tire: Tire, miles: Int, unread: [Tick]) -> Duration? {
   place = try records.place_now(tire)
   last_90_days = ticks.last_items(9)
   on_record = last_90_days.filter(tick => match place.carrier {
@@ -83,11 +89,8 @@ fn time_to_drive(records: Model, tire: Tire, miles: Int) -> Duration? {
 
   work = work_during(records, on_record, _ => place)
   if work.miles == 0 { return none }
-  counted = on_record.filter(tick => not work.unread.has(tick))
-
-  // The 90 days end a sliver after a tick, so they begin a sliver after one too.
-  taken = time_in(counted) - if counted.has(last_90_days[0]) { sliver } else { 0s }
-  needed = 1s * (taken.seconds() * miles / work.miles)
+  on_road = seconds_of(work.counted) * miles / work.miles - time_in(unread).seconds()
+  needed = 1s * (on_road * seconds_of(on_record)).floor_div(seconds_of(work.counted + work.unread))
   if needed > 24h * 36_500 { none } else { needed }
 }
 
@@ -120,7 +123,9 @@ pub fn outlook_of(records: Model, tire: Tire) -> Outlook {
   } else if effort_to_fetch(records, tire) == :on_the_road {
     outlook.status = :on_the_road
     if outlook.miles_left is some(miles) {
-      outlook.due_in = time_to_drive(records, tire, miles).map(time => time - time_in(since.unread))
+      earliest = 0s - time_in(ticks.filter(tick => tick >= latest.at))
+      outlook.due_in =
+        time_to_drive(records, tire, miles, since.unread).map(time => max(time, earliest))
     }
   }
 

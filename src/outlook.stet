@@ -34,7 +34,9 @@ fn Life.distance_during(self, fleet: Fleet, during: Period) -> Distance {
   })))
 }
 
-data Pace { miles: Int, time: Duration } where miles > 0
+// How far a vehicle went while some time elapsed. Its speed comes from its counted time, and how
+// much it's used from all of its time on the road, so late readings change neither.
+data Pace { distance: Distance, elapsed: Duration } where distance.miles > 0
 
 // A trailer that's new to the records is timed from its first coupling, so that it doesn't seem
 // idle.
@@ -42,12 +44,16 @@ fn pace_of(fleet: Fleet, work: Stay) -> Pace? {
   start = max(work.period.from, fleet.first_coupled(work.vehicle) else work.period.from)
   distance = fleet.distance(work)
   if distance.miles == 0 { return none }
-  Pace { miles: distance.miles, time: work.period.until - start - distance.uncounted }
+  Pace { distance, elapsed: work.period.until - start }
 }
 
-// Returns none if it's over a century.
-fn Pace.time_for(self, miles: Int) -> Duration? {
-  seconds = try @time.seconds().mul_div(miles, @miles, :floor)
+// How long it will be until these miles are done, when `driven` has been spent on them already.
+// It's negative if that was more than enough, and none if it's over a century or the vehicle has
+// been on the road for under a second.
+fn Pace.time_for(self, miles: Int, driven: Duration) -> Duration? {
+  on_road = try @distance.counted.seconds().mul_div(miles, @distance.miles, :floor)
+  to_drive = on_road - driven.seconds()
+  seconds = try to_drive.mul_div(@elapsed.seconds(), @distance.time_on_road().seconds(), :floor)
   if seconds <= 100 * 365 * 86_400 { Duration.from_seconds(seconds) } else { none }
 }
 
@@ -93,6 +99,9 @@ pub spec fn Outlook.respects(self, limit: Depth) -> Bool {
 fn Life.outlook(self, fleet: Fleet, rate: wear.Rate?, limit: Depth, now: Moment) -> Outlook {
   claim result.is_of(self) and result.respects(limit)
 
+  // A tire isn't due before a measurement that found tread on it.
+  claim if result.due is some(due) { result.measured_at is some(measured) and measured <= due }
+
   // A tire that has only been a spare, or in the storeroom, isn't taken to have worn.
   claim if @stays.all(stay => stay.is_spare) { result.tread?.estimated == result.tread?.measured }
 
@@ -101,14 +110,14 @@ fn Life.outlook(self, fleet: Fleet, rate: wear.Rate?, limit: Depth, now: Moment)
     else Distance {}
   tread = wear.project(latest.depth, since.miles, rate, limit)
 
-  // Time on the road that no reading covers yet has probably been spent at the same pace.
-  due = @time_left(fleet, tread, now).map(left => now - since.uncounted + left)
+  // Time on the road that no reading covers yet has probably been spent at the same speed.
+  due = @time_left(fleet, tread, since.uncounted, now).map(left => max(now + left, latest.at))
   Outlook { tire: @tire, place: @place, measured_at: latest.at, tread, basis: rate?.basis, due }
 }
 
-fn Life.time_left(self, fleet: Fleet, tread: Tread, now: Moment) -> Duration? {
+fn Life.time_left(self, fleet: Fleet, tread: Tread, uncounted: Duration, now: Moment) -> Duration? {
   if tread.is_worn_out() { return none }
-  (try pace_of(fleet, try @recent_work(now))).time_for(try tread.miles_left)
+  (try pace_of(fleet, try @recent_work(now))).time_for(try tread.miles_left, uncounted)
 }
 
 // Within a status, tires go by date, then by miles and then by depth. What's unknown goes last.

@@ -88,6 +88,22 @@ test "worn tires come first, then those on the road, then spares, then the unmea
   expect outlooks[3].tread?.estimated == some(3.1) and outlooks[3].due is none
 }
 
-expect Pace { miles: 1, time: 24h * 90 }.time_for(1_000_000_000_000_000) is none
-expect Pace { miles: 1, time: 24h }.time_for(36_500) == some(24h * 36_500)
-expect Pace { miles: 1, time: 24h }.time_for(36_501) is none
+fn a_mile_in(time: Duration) -> Pace {
+  Pace { distance: Distance { miles: 1, counted: time }, elapsed: time }
+}
+
+expect a_mile_in(24h * 90).time_for(1_000_000_000_000_000, 0s) is none
+expect a_mile_in(24h).time_for(36_500, 0s) == some(24h * 36_500)
+expect a_mile_in(24h).time_for(36_501, 0s) is none
+expect a_mile_in(1ms).time_for(1, 0s) is none
+
+test "a tire that ran unread for decades, and is now seldom used, is due since it was measured" {
+  var pulls = Couplings()
+  expect pulls.add(Haul { truck: VehicleId(9), period: days(-20_000, 0) })
+  expect pulls.add(Haul { truck: busy, period: Period { from: day(99), until: day(99) + 5m } })
+  var seldom_used = life(1, box, [(-20_000, 5)])
+  seldom_used.stays[0].period = days(-20_000, 100)
+  fleet = Fleet { ..small_fleet(), couplings: Map.of_pairs([(box, pulls)]) }
+  outlooks = predict([seldom_used, life(2, busy, [(0, 15), (100, 5)])], fleet, 3, day(100))
+  expect outlooks[0].due == some(day(-20_000))
+}
