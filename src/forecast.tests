@@ -1,5 +1,6 @@
 import keys { KeyChecks }
-import server/scenarios { Reply }
+import tasks
+import server/scenarios { Reply, set_peer, wait }
 import ./scenes {
   add_vehicle, added, admin, couple, fit, measure, post_tire, read_odometer, with_server,
 }
@@ -196,5 +197,27 @@ test "a trailer's date doesn't slip while its truck goes unread" {
       _ = added(read_odometer(truck, on_day, (on_day + 120) * 500))
       expect admin().get("/forecast").text_at("items.0.due_on") == "2027-06-29"
     }
+  })
+}
+
+fn time_to_measure(tire: Int, on_day: Int) -> Duration {
+  began = Clock.now()
+  _ = added(measure(tire, on_day, "8"))
+  Clock.now() - began
+}
+
+// A slow database stands in for a large fleet.
+test "a mechanic's entry doesn't wait for a rush of forecasts" {
+  with_server(() => {
+    tire = measured_tire("A", "9")
+    path = each("/forecast", "/tires/{tire}/partners")
+    set_peer("sql", :slow(500ms))
+    alone = time_to_measure(tire, 2)
+    _ = tasks.map_index(61, i => if i == 0 {
+      wait(3s)
+      expect time_to_measure(tire, 3) < alone * 2
+    } else {
+      expect admin().get(path).status() == 200
+    })
   })
 }
