@@ -5,6 +5,7 @@ import json { Json }
 import time
 import server/db { Tx }
 import server/http { SignedIn }
+import server/slots
 import server/verbs { Verbs }
 import ./access { TireId }
 import ./history
@@ -23,6 +24,15 @@ pub fn add_routes(edit router: http.Router<Text>) {
     group.read("GET /forecast", show_forecast)
     group.read("GET /tires/:id/partners", show_partners)
   })
+}
+
+// In a large fleet, each of these reports holds a connection for seconds, and much memory. They
+// take turns, so that a rush of them leaves the database free for entries.
+const reports_at_once = 4
+
+fn in_turn<R>(report: fn() -> R fails error.Error) -> R {
+  slots.run_when_free("forecasts", () => reports_at_once, 90s, report)
+    else fail error.new(429, "Too many forecasts are waiting. Try again later.", "busy")
 }
 
 data Records { lives: List<Life>, fleet: Fleet, limits: Limits, now: Moment }
@@ -130,12 +140,14 @@ fn show_forecast(_: SignedIn<Text>, request: http.Request, wanted: Wanted) -> Fo
     every item in result.items { item.keeps(result.limits) }
   }
 
-  records = db.snapshot(tx => load(edit tx, none))
-  request.compute(() => {
-    outlooks = records.outlooks()
-    page = outlooks.first_items(wanted.offset + wanted.limit)[min(wanted.offset, outlooks.size)..]
-    items = page.map(tire => partnered(tire, outlooks, records.limits, partners_in_forecast))
-    Forecast { limits: records.limits, total: outlooks.size, items }
+  in_turn(() => {
+    records = db.snapshot(tx => load(edit tx, none))
+    request.compute(() => {
+      outlooks = records.outlooks()
+      page = outlooks.first_items(wanted.offset + wanted.limit)[min(wanted.offset, outlooks.size)..]
+      items = page.map(tire => partnered(tire, outlooks, records.limits, partners_in_forecast))
+      Forecast { limits: records.limits, total: outlooks.size, items }
+    })
   })
 }
 
@@ -151,16 +163,19 @@ fn show_partners(
     last workshop.limits returned stored and result.keeps(stored)
   }
 
-  records = db.snapshot(tx => {
-    tire = tires.find(edit tx, id)
-    if tire.is_scrapped { fail error.conflict("That tire is scrapped.", "scrapped") }
-    load(edit tx, tire.size)
-  })
+  in_turn(() => {
+    records = db.snapshot(tx => {
+      tire = tires.find(edit tx, id)
+      if tire.is_scrapped { fail error.conflict("That tire is scrapped.", "scrapped") }
+      load(edit tx, tire.size)
+    })
 
-  request.compute(() => {
-    outlooks = records.outlooks()
-    own = outlooks.first_where(each => each.tire.id == id) else panic("it was loaded with its size")
-    prove own.respects(records.limits.wear_limit_mm)
-    partnered(own, outlooks, records.limits, wanted.limit)
+    request.compute(() => {
+      outlooks = records.outlooks()
+      own = outlooks.first_where(each => each.tire.id == id)
+        else panic("it was loaded with its size")
+      prove own.respects(records.limits.wear_limit_mm)
+      partnered(own, outlooks, records.limits, wanted.limit)
+    })
   })
 }

@@ -212,12 +212,24 @@ test "a mechanic's entry doesn't wait for a rush of forecasts" {
     tire = measured_tire("A", "9")
     path = each("/forecast", "/tires/{tire}/partners")
     set_peer("sql", :slow(500ms))
-    alone = time_to_measure(tire, 2)
+
+    // One of these has to open a connection, as the entry in the rush will.
+    usual = tasks.map_index(2, i => time_to_measure(tire, 2 + i)).max() else 0s
     _ = tasks.map_index(61, i => if i == 0 {
       wait(3s)
-      expect time_to_measure(tire, 3) < alone * 2
+      expect time_to_measure(tire, 4) < usual + 500ms
     } else {
       expect admin().get(path).status() == 200
     })
+  })
+}
+
+test "a forecast whose turn doesn't come is told to try later" {
+  with_server(() => {
+    _ = measured_tire("A", "9")
+    set_peer("sql", :slow(2s))
+    statuses = tasks.map_index(60, _ => admin().with_timeout(3m).get("/forecast").status())
+    expect Set.of(statuses) == Set.of([200, 429])
+    expect admin().get("/forecast").status() == 200
   })
 }
