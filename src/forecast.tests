@@ -207,10 +207,16 @@ fn time_to_measure(tire: Int, on_day: Int) -> Duration {
 }
 
 // A slow database stands in for a large fleet.
-test "a mechanic's entry doesn't wait for a rush of forecasts" {
+test "a mechanic's entry doesn't wait for a rush of reports" {
   with_server(() => {
-    tire = measured_tire("A", "9")
-    path = each("/forecast", "/tires/{tire}/partners")
+    (tire, truck) = (measured_tire("A", "9"), add_vehicle("Red", "truck"))
+    _ = (read_odometer(truck, 1, 0), read_odometer(truck, 2, 500), fit(tire, truck, "1L", from: 1))
+    path = each(
+      "/forecast",
+      "/tires/{tire}/partners",
+      "/tires/{tire}/mileage",
+      "/vehicles/{truck}/intervals",
+    )
     set_peer("sql", :slow(500ms))
 
     // One of these has to open a connection, as the entry in the rush will.
@@ -219,7 +225,7 @@ test "a mechanic's entry doesn't wait for a rush of forecasts" {
       wait(3s)
       expect time_to_measure(tire, 4) < usual + 500ms
     } else {
-      expect admin().get(path).status() == 200
+      expect admin().with_timeout(3m).get(path).status() == 200
     })
   })
 }
