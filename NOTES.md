@@ -29,5 +29,5 @@
 - `estimated_mm` and `miles_left` include the miles up to the latest odometer readings. `due_on` assumes that the tire's present vehicle keeps its pace of the last 90 days, including since those readings, so it may be in the past, though never before the last measurement. There's no date without a pace, or beyond a century.
 - A pace includes the days that a vehicle stood still. Uncounted time on the road is taken to be driven at the same speed as the rest. The time before a trailer's very first coupling is left out.
 - The forecast lists `worn_out` tires, then those `on_the_road`, then those `at_rest` (spares and the storeroom), then the `unmeasured`. Within each, they go by date, miles left and depth.
-- Forecasts and searches for partners run four at a time on each server. One that has waited 90 s for its turn gets 429.
+- Forecasts and searches for partners run four at a time on each server, and so do mileage and interval reports. One that has waited 90 s for its turn gets 429.
 - A difference equal to the tolerance is within it. Partners in the storeroom come first, then spares, then those on the road, and within each the closest in depth.

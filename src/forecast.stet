@@ -5,7 +5,6 @@ import json { Json }
 import time
 import server/db { Tx }
 import server/http { SignedIn }
-import server/slots
 import server/verbs { Verbs }
 import ./access { TireId }
 import ./history
@@ -13,6 +12,7 @@ import ./mileage { Fleet }
 import ./outlook { Life, Outlook, Place, Status }
 import ./partners
 import ./tires
+import ./turns
 import ./wear { Basis, Depth, Limits }
 import ./workshop
 
@@ -20,19 +20,10 @@ pub fn add_routes(edit router: http.Router<Text>) {
   // These read the whole fleet's history, back to the first fitting of its oldest tire. Decoding
   // a large fleet's rows can't go in `compute`, and can take more than the usual 250 ms at a
   // stretch.
-  router.with(http.Options { memory: 1 << 30, cpu: 10s, time_limit: 2m }, group => {
+  router.with(http.Options { memory: 1 << 30, cpu: 10s, time_limit: turns.time_limit }, group => {
     group.read("GET /forecast", show_forecast)
     group.read("GET /tires/:id/partners", show_partners)
   })
-}
-
-// In a large fleet, each of these reports holds a connection for seconds, and much memory. They
-// take turns, so that a rush of them leaves the database free for entries.
-const reports_at_once = 4
-
-fn in_turn<R>(report: fn() -> R fails error.Error) -> R {
-  slots.run_when_free("forecasts", () => reports_at_once, 90s, report)
-    else fail error.new(429, "Too many forecasts are waiting. Try again later.", "busy")
 }
 
 data Records { lives: List<Life>, fleet: Fleet, limits: Limits, now: Moment }
@@ -140,7 +131,7 @@ fn show_forecast(_: SignedIn<Text>, request: http.Request, wanted: Wanted) -> Fo
     every item in result.items { item.keeps(result.limits) }
   }
 
-  in_turn(() => {
+  turns.run(:forecasts, () => {
     records = db.snapshot(tx => load(edit tx, none))
     request.compute(() => {
       outlooks = records.outlooks()
@@ -163,7 +154,7 @@ fn show_partners(
     last workshop.limits returned stored and result.keeps(stored)
   }
 
-  in_turn(() => {
+  turns.run(:forecasts, () => {
     records = db.snapshot(tx => {
       tire = tires.find(edit tx, id)
       if tire.is_scrapped { fail error.conflict("That tire is scrapped.", "scrapped") }

@@ -11,10 +11,13 @@ import ./history
 import ./mileage_reports { Mileage, shown }
 import ./odometer { Distance, Odometer }
 import ./period { Period }
+import ./turns
 import ./vehicles
 
 pub fn add_routes(edit router: http.Router<Text>) {
-  router.query("GET /vehicles/:id/intervals", show)
+  router.with(http.Options { time_limit: turns.time_limit }, group => {
+    group.read("GET /vehicles/:id/intervals", show)
+  })
 }
 
 data Window is http.Query { from: Moment?, until: Moment? }
@@ -28,7 +31,11 @@ data Interval is Json {
 
 data Report is Json { truck_id: VehicleId, mileage: Flat<Mileage>, intervals: List<Interval> }
 
-fn show(_: SignedIn<Text>, edit tx: Tx, id: VehicleId, window: Window) -> Report {
+fn show(_: SignedIn<Text>, id: VehicleId, window: Window) -> Report {
+  turns.run(:miles, () => db.snapshot(tx => report(edit tx, id, window)))
+}
+
+fn report(edit tx: Tx, id: VehicleId, window: Window) -> Report {
   vehicles.require_kind(edit tx, id, :truck)
   during = period_of(edit tx, id, window)
     else return Report { truck_id: id, mileage: shown(Distance {}), intervals: [] }

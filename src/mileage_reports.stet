@@ -9,9 +9,12 @@ import ./history
 import ./mileage { Fleet }
 import ./odometer { Distance }
 import ./tires
+import ./turns
 
 pub fn add_routes(edit router: http.Router<Text>) {
-  router.query("GET /tires/:id/mileage", tire_mileage)
+  router.with(http.Options { time_limit: turns.time_limit }, group => {
+    group.read("GET /tires/:id/mileage", show)
+  })
 }
 
 pub data Mileage is Json { miles: Int, is_estimate: Bool, uncounted_seconds: Int }
@@ -55,7 +58,11 @@ fn legs_of(fleet: Fleet, stay: mileage.Stay) -> List<Leg> {
   })
 }
 
-fn tire_mileage(_: SignedIn<Text>, edit tx: Tx, id: TireId) -> TireMileage {
+fn show(_: SignedIn<Text>, id: TireId) -> TireMileage {
+  turns.run(:miles, () => db.snapshot(tx => tire_mileage(edit tx, id)))
+}
+
+fn tire_mileage(edit tx: Tx, id: TireId) -> TireMileage {
   _ = tires.find(edit tx, id)
   now = Clock.now()
   fittings = history.fittings_of(edit tx, [id])

@@ -1,0 +1,46 @@
+import keys { KeyChecks }
+import tasks
+import server/scenarios { set_peer, wait }
+import ./scenes { add_vehicle, added, admin, fit, measure, post_tire, read_odometer, with_server }
+
+with scenarios, Keys, KeyChecks = scenes.server_keys()
+
+fn time_to_measure(tire: Int, on_day: Int) -> Duration {
+  began = Clock.now()
+  _ = added(measure(tire, on_day, "8"))
+  Clock.now() - began
+}
+
+// A slow database stands in for a large fleet.
+test "a mechanic's entry doesn't wait for a rush of reports" {
+  with_server(() => {
+    (tire, truck) = (added(post_tire("A")), add_vehicle("Red", "truck"))
+    _ = (read_odometer(truck, 1, 0), read_odometer(truck, 2, 500), fit(tire, truck, "1L", from: 1))
+    path = each(
+      "/forecast",
+      "/tires/{tire}/partners",
+      "/tires/{tire}/mileage",
+      "/vehicles/{truck}/intervals",
+    )
+    set_peer("sql", :slow(500ms))
+
+    // One of these has to open a connection, as the entry in the rush will.
+    usual = tasks.map_index(2, i => time_to_measure(tire, 2 + i)).max() else 0s
+    _ = tasks.map_index(61, i => if i == 0 {
+      wait(3s)
+      expect time_to_measure(tire, 4) < usual + 500ms
+    } else {
+      expect admin().with_timeout(3m).get(path).status() == 200
+    })
+  })
+}
+
+test "a forecast whose turn doesn't come is told to try later" {
+  with_server(() => {
+    _ = added(post_tire("A"))
+    set_peer("sql", :slow(2s))
+    statuses = tasks.map_index(60, _ => admin().with_timeout(3m).get("/forecast").status())
+    expect Set.of(statuses) == Set.of([200, 429])
+    expect admin().get("/forecast").status() == 200
+  })
+}
