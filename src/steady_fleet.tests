@@ -50,25 +50,29 @@ fn World.spend(edit self, days: Int, doing: Doing) {
   }
 }
 
-fn World.forecast(self, last_read: Int) -> Outlook {
+fn World.fleet(self, last_read: Int) -> Fleet {
   var gauge = Odometer()
   for n in [0, last_read] {
     expect gauge.add(Reading { at: day(n), miles: n * miles_a_day })
   }
 
-  fleet = Fleet {
+  Fleet {
     couplings: Map.of_pairs([(trailer, @couplings)]),
     odometers: Map.of_pairs([(own_truck, gauge)]),
   }
+}
 
-  life = Life {
-    tire: Tire { id: TireId(1), serial: "A", size: "11R22.5", is_scrapped: false },
+fn World.life(self, id: Int) -> Life {
+  Life {
+    tire: Tire { id: TireId(id), serial: "{id}", size: "11R22.5", is_scrapped: false },
     place: Place { vehicle_id: trailer, kind: :trailer, position: "1L", is_spare: false },
     stays: @stays,
     measurements: @measurements,
   }
+}
 
-  outlook.predict([life], fleet, 0, day(@today))[0]
+fn World.forecast(self, last_read: Int) -> Outlook {
+  outlook.predict([@life(1)], @fleet(last_read), 0, day(@today))[0]
 }
 
 type Days = Int where 1 <= it <= 80
@@ -129,5 +133,30 @@ test "however far behind the readings are, a date is within ten days of the trut
     expect truth <= day(world.today)
   } else {
     expect told.due is some(due) and truth - 240h <= due <= truth + 240h
+  }
+}
+
+type Tenths = Int where 0 <= it <= 8
+type GaugeErrors = List<(Tenths, Tenths)> where it.size <= 10
+
+// Each tire is measured on its first day and its second, by gauges that read a little low.
+test "however many tires are measured, gauges' small errors aren't multiplied by the miles since" (
+  errors: GaugeErrors,
+  days_since: Days,
+) {
+  var world = World { days_of_tread: 140 }
+  world.measure()
+  world.spend(1, :behind_own_truck)
+  world.measure()
+  world.spend(days_since, :behind_own_truck)
+
+  var lives = List.filled_by(errors.size, id => world.life(id))
+  for i, (first, second) in errors {
+    lives[i].measurements[0].depth -= Millimeters.units(first)
+    lives[i].measurements[1].depth -= Millimeters.units(second)
+  }
+
+  for told in outlook.predict(lives, world.fleet(last_read: world.today), 0, day(world.today)) {
+    expect told.tread is some(tread) and tread.estimated.units > world.days_of_tread - 10
   }
 }
