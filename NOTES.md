@@ -25,7 +25,7 @@
 - Serials and sizes are compared without spaces or case. Depths are in millimeters, to one place.
 - A scrapped tire can't be on a vehicle, keeps its mileage, and is left out of forecasts and partners. A vehicle with any history can't be deleted.
 - A tire's rate of wear is the depth that it lost between measurements, over the miles between them. A gap between two is left out if it has no miles, or if over a tenth of its time on the road is uncounted. A depth that rises by more than 1 mm begins a new tread, and earlier wear is ignored.
-- Until a tire has worn 1 mm, it goes by the pooled wear of the tires of its size (`rate_from`). If there's none, it has no `miles_left`.
+- Until a tire has worn 1 mm, it goes by the pooled wear of the tires of its size (`rate_from`). Until one of those has worn 1 mm, or if together they've lost no depth, it has no `miles_left`.
 - `estimated_mm` and `miles_left` include the miles up to the latest odometer readings. `due_on` assumes that the tire's present vehicle keeps its pace of the last 90 days, including since those readings, so it may be in the past, though never before the last measurement. There's no date without a pace, or beyond a century.
 - A pace includes the days that a vehicle stood still. Uncounted time on the road is taken to be driven at the same speed as the rest. The time before a trailer's very first coupling is left out.
 - The forecast lists `worn_out` tires, then those `on_the_road`, then those `at_rest` (spares and the storeroom), then the `unmeasured`. Within each, they go by date, miles left and depth.

@@ -60,7 +60,7 @@ fn rate_of(records: Model, tire: Tire) -> (Wear, Source)? {
   if own.depth >= 10 and own.miles > 0 { return (own, :this_tire) }
   peers = of_same_size(records, tire).map(each => wear_of(records, each))
   pooled = Wear { depth: peers.sum(each => each.depth), miles: peers.sum(each => each.miles) }
-  if pooled.depth > 0 { (pooled, :same_size) } else { none }
+  if pooled.depth > 0 and peers.any(each => each.depth >= 10) { (pooled, :same_size) } else { none }
 }
 
 fn in_service(records: Model) -> List<Tire> {

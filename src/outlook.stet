@@ -6,7 +6,7 @@ import ./odometer { Distance }
 import ./period { Period }
 import ./tires { Tire }
 import ./vehicles { Kind }
-import ./wear { Basis, Depth, Measurement, Tread, Wear }
+import ./wear { Basis, Depth, Measurement, Pool, Tread }
 
 pub data Place is Json { vehicle_id: VehicleId, kind: Kind, position: Text, is_spare: Bool }
 
@@ -153,11 +153,8 @@ pub fn predict(lives: [Life], fleet: Fleet, limit: Depth, now: Moment) -> List<O
 
   wears =
     lives.map(life => wear.observed(life.measurements, gap => life.distance_during(fleet, gap)))
-  var by_size = Map<Text, Wear>()
-  for i, life in lives {
-    edit pooled = by_size.get_or_insert(life.tire.size, Wear {})
-    pooled = pooled.plus(wears[i])
-  }
+  var by_size = Map<Text, Pool>()
+  for i, life in lives { by_size.get_or_insert(life.tire.size, Pool()).add(wears[i]) }
 
   var outlooks = List.filled_by(lives.size, i => {
     of_size = by_size.get(lives[i].tire.size) else panic("every size was pooled")

@@ -100,10 +100,11 @@ test "whatever the records miss, the miles left are unknown or at most a tenth s
   told = world.forecast(last_read: world.today + 1).tread?.miles_left
   if told is some(miles) { expect truth * 9 / 10 <= miles <= truth }
 
-  // If all of its recorded miles were read, they're known exactly.
+  // If all of its recorded miles were read, they're known exactly once it has worn a millimeter.
   doings = spells.map(spell => spell.doing)
   if doings.has(:behind_own_truck) and not doings.has(:behind_hired_truck) {
-    expect told == some(truth)
+    days_on_road = spells.filter(spell => spell.doing == :behind_own_truck).sum(spell => spell.days)
+    expect told == if days_on_road >= 10 { some(truth) } else { none }
   }
 }
 

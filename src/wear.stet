@@ -17,9 +17,12 @@ const gauge_error: Millimeters = 1.0
 // Tread that was lost over some miles. Gauges' errors can make it negative.
 pub data Wear { depth: Millimeters = 0, miles: Int = 0 }
 
-pub fn Wear.plus(self, other: Wear) -> Wear {
+fn Wear.plus(self, other: Wear) -> Wear {
   Wear { depth: @depth + other.depth, miles: @miles + other.miles }
 }
+
+// Any less could be no more than a difference between gauges.
+fn Wear.is_measurable(self) -> Bool { @depth >= gauge_error and @miles > 0 }
 
 // The wear of a tire's present tread, from its measurements in order of time.
 pub fn observed(measurements: [Measurement], distance_during: fn(Period) -> Distance) -> Wear {
@@ -40,6 +43,17 @@ pub fn observed(measurements: [Measurement], distance_during: fn(Period) -> Dist
   wear
 }
 
+// The wear of all the tires of one size. One gauge's error adds up over every tire that it
+// measures, so the total means nothing until some tire's own wear is measurable.
+pub type Pool { total: Wear = Wear {}, is_measurable: Bool = false }
+
+pub fn Pool.new() -> Pool { Pool {} }
+
+pub fn Pool.add(edit self, wear: Wear) {
+  @total = @total.plus(wear)
+  if wear.is_measurable() { @is_measurable = true }
+}
+
 // Whose measurements a rate comes from.
 pub type Basis = this_tire | same_size
 pub Basis is Json
@@ -48,13 +62,14 @@ pub data Rate { depth: Millimeters, miles: Int, basis: Basis } where depth > 0 a
 
 // A tire goes by all the tires of its size, itself included, until its own wear is too much to be a
 // gauge's error.
-pub fn rate(own: Wear, of_size: Wear) -> Rate? {
-  if own.depth >= gauge_error and own.miles > 0 {
+pub fn rate(own: Wear, of_size: Pool) -> Rate? {
+  if own.is_measurable() {
     return Rate { depth: own.depth, miles: own.miles, basis: :this_tire }
   }
 
-  if of_size.depth <= 0 or of_size.miles <= 0 { return none }
-  Rate { depth: of_size.depth, miles: of_size.miles, basis: :same_size }
+  Wear { depth, miles } = of_size.total
+  if not of_size.is_measurable or depth <= 0 or miles <= 0 { return none }
+  Rate { depth, miles, basis: :same_size }
 }
 
 // A tread as it was last measured, and as it's likely to be after the miles since.

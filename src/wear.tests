@@ -25,12 +25,26 @@ test "wear from before the odometer was read is left out" {
   expect wear == Wear { depth: 1, miles: 900 }
 }
 
+fn pool_of(wears: [Wear]) -> Pool {
+  var pool = Pool()
+  for wear in wears { pool.add(wear) }
+  pool
+}
+
 test "a tire goes by its size until it has worn a millimeter" {
-  of_size = Wear { depth: 50, miles: 400_000 }
+  of_size = pool_of([Wear { depth: 50, miles: 400_000 }])
   expect rate(Wear { depth: 1, miles: 5000 }, of_size)?.basis == some(:this_tire)
   expect rate(Wear { depth: 0.9, miles: 5000 }, of_size)?.basis == some(:same_size)
   expect rate(Wear { depth: 3, miles: 0 }, of_size)?.basis == some(:same_size)
-  expect rate(Wear {}, Wear { depth: -0.2, miles: 100 }) is none
+  expect rate(Wear {}, pool_of([Wear { depth: -0.2, miles: 100 }])) is none
+}
+
+test "a size has a rate once one tire has worn a millimeter, and then all of them count" {
+  (slight, worn) = (Wear { depth: 0.9, miles: 100 }, Wear { depth: 1, miles: 5000 })
+  expect rate(Wear {}, pool_of([slight, slight])) is none
+  expect rate(Wear {}, pool_of([slight, worn, slight]))
+    == some(Rate { depth: 2.8, miles: 5200, basis: :same_size })
+  expect rate(Wear {}, pool_of([worn, Wear { depth: -1, miles: 100 }])) is none
 }
 
 test "the miles since a measurement come off the tread and off the miles left" {
