@@ -5,6 +5,11 @@
 - **What if an odometer is replaced or rolls over?** A reading that runs backwards is refused as a slip, so such a truck's readings have to be entered with the old total added on.
 - **Is the tread tolerance about measured or estimated depths?** A partner has to be within it on both, which may miss a good one that was measured long ago.
 - **Should a trailer that's back from a long rest go by its pace since then?** It goes by all of the last 90 days, rest included, so its tires' dates are late if it stays busy.
+- **Is a truck that's unread for 90 days laid up, or still driving?** It has no pace, so its tires lose their dates, even overdue ones, and go below every tire that has one. They could keep its last known pace, but a laid-up truck's tires would then stay overdue.
+- **Was a trailer parked before its first coupling, or just not recorded?** For wear it's taken as parked. If it wasn't, and a tire was measured before but not when the records began, all of that wear is put down to the later miles, and the tire is shown as worn out too soon. Leaving that gap out would cost every new trailer its first rate.
+- **Should a rate of wear need a least number of miles?** Any drop of 1 mm counts. So a mistyped depth, or a gauge that's off by that much after a short run, gives far too fast a rate, and its size shares it, until it's deleted or the tire is measured again.
+- **Should scrapped tires count toward their size's rate?** They don't, so scrapping the only worn tire of a size takes the estimates from the rest, which go back to their measured depths. Counting them would make each forecast read the whole history.
+- **Should an account be closed when someone leaves?** There's no route for that, or to change a role. A manager shuts someone out by replacing their token. For a manager who leaves, that has to be done for every account, `admin` included, since they could have taken a token for any.
 
 ## Rules that must always hold
 1. A tire is never in two positions at once, and a position never holds two tires.

@@ -44,7 +44,7 @@ Everyone with a token can use each GET, apart from /accounts. A manager can do e
 | | `PATCH`, `DELETE /couplings/:id` | `coupled_at?`, `uncoupled_at?` |
 | | `POST /readings`, `GET /readings?truck_id`, `DELETE /readings/:id` | `truck_id`, `miles`, `read_at?` |
 
-These lists take a `limit`, and an `after` that's the last page's `next`. An entry that contradicts another gets 409. A write that's sent again with the same `Idempotency-Key` header is made once.
+These lists take a `limit`, and an `after` that's the last page's `next`. An entry that contradicts another gets 409. A write that's sent again with the same `Idempotency-Key` header is made once. In a rush, reports take turns, and one that has waited too long gets 429.
 
 | Report | What it shows |
 |-|-|
@@ -68,7 +68,8 @@ No proof can see what a SQL statement does, so each is about the records as they
 
 **Proved of the forecast's arithmetic.** That the routes give it every tire, and show the right page, is only tested.
 - Every tire is listed, with its latest measurement, in order of status and then of date.
-- At a given rate of wear and miles since a measurement, the estimated depth is what's left, rounded up to a tenth, and the miles left are the most that the tire can go. A tire that has only been a spare or in the storeroom keeps its measured depth.
+- At a given rate of wear and miles since a measurement, the estimated depth is what's left, rounded up to a tenth, and the miles left are the most that the tire can go. That each tire is given the right rate and miles is only tested. A tire that has only been a spare or in the storeroom keeps its measured depth.
+- No tire's date is before its latest measurement.
 - The search for partners finds as many as there are, up to the room in the list.
 
 **Proved of every answer from the forecast and partners handlers,** with the limits that the request read from the workshop's table:
@@ -77,9 +78,11 @@ No proof can see what a SQL statement does, so each is about the records as they
 
 **Checked by the database on every write,** and tested with racing requests: a tire is in one position at a time, a position holds one tire, a trailer is behind one truck, a hitch holds one trailer, a scrapped tire is off its vehicle, and an odometer never runs backwards.
 
-**Only tested,** besides those named above: saving and loading the records, writing the JSON, totals of uncounted time, the miles since and between measurements, rates of wear, paces and dates, the order of partners and of tires with the same date, and who may write what.
+**Only tested,** besides those named above: saving and loading the records, writing the JSON, totals of uncounted time, the miles since and between measurements, rates of wear, paces and dates, the order of partners and of tires with the same date, that entries don't wait for a rush of reports, and who may write what.
 
 Generated histories, with moves, corrections, deletions and changes of limits, are run through the server and through a plain model that shares no code with it (src/histories.tests). The two have to agree on each entry's status, and on all four reports apart from fittings' ids. Those histories have five tires and four vehicles, and their times are ten days apart.
+
+The model follows the same rules as the server, so src/steady_fleet.tests also compares forecasts with a fleet whose true wear is known. NOTES.md's open questions name the cases where a forecast can still be far off.
 
 ## A large fleet
 With 500 trucks, 15,000 tires and five years of daily readings and couplings (slow/large_fleet.sh), a tire's mileage takes about 30 ms. The forecast and a tire's partners take 3 to 4 s and up to about 200 MB, since they're worked out afresh each time. This runs that fleet on the test database, with a slower development build, in about six minutes:

@@ -214,3 +214,42 @@ test "a second gauge's readings don't wear out the other tires of that size" {
     }
   })
 }
+
+// ## What happens today where NOTES.md has an open question
+
+test "an overdue tire loses its date once its truck has gone unread for 90 days" {
+  with_server(() => {
+    (tire, truck) = (added(post_tire("A")), add_vehicle("Red", "truck"))
+    _ = (read_odometer(truck, -130, 0), read_odometer(truck, -30, 50_000))
+    _ = (fit(tire, truck, "1L", from: -130), measure(tire, -130, "9"), measure(tire, -30, "4"))
+    forecast = admin().get("/forecast")
+    expect forecast.int_at("items.0.miles_left") == 10_000
+    expect forecast.json_at("items.0.due_on") == "null"
+
+    // A reading from a day later gives it a pace, of 480 miles a day.
+    _ = read_odometer(truck, -29, 50_480)
+    expect admin().get("/forecast").text_at("items.0.due_on") == "2026-12-21"
+  })
+}
+
+test "a trailer is taken to have been parked until its first coupling, even if its tires wore" {
+  with_server(() => {
+    (truck, box) = (add_vehicle("Red", "truck"), add_vehicle("Box", "trailer"))
+    tire = added(post_tire("A"))
+    _ = (read_odometer(truck, 1, 0), read_odometer(truck, 21, 10_000), couple(truck, box, from: 1))
+    _ = (fit(tire, box, "1L", from: -600), measure(tire, -600, "18"), measure(tire, 21, "8"))
+    expect admin().get("/forecast").int_at("items.0.miles_left") == 5000
+  })
+}
+
+test "a scrapped tire's wear no longer counts toward its size's rate" {
+  with_server(() => {
+    (worn, fresh) = (measured_tire("WORN", "4"), measured_tire("FRESH", "13"))
+    truck = add_vehicle("Red", "truck")
+    _ = (read_odometer(truck, 1, 0), read_odometer(truck, 21, 10_000))
+    _ = (fit(worn, truck, "1L", from: 1, until: 21), measure(worn, 21, "3"))
+    expect admin().get("/tires/{fresh}/partners").int_at("miles_left") == 100_000
+    _ = admin().patch("/tires/{worn}", `{"is_scrapped":true}`)
+    expect admin().get("/tires/{fresh}/partners").json_at("miles_left") == "null"
+  })
+}

@@ -147,6 +147,10 @@ pub fn predict(lives: [Life], fleet: Fleet, limit: Depth, now: Moment) -> List<O
   }
 
   claim every each in result { each.respects(limit) }
+  claim every each in result {
+    if each.due is some(due) { each.measured_at is some(measured) and measured <= due }
+  }
+
   claim every later in 0..result.size {
     every earlier in 0..later { not is_more_urgent(result[later], result[earlier]) }
   }

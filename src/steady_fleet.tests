@@ -79,7 +79,8 @@ type Days = Int where 1 <= it <= 80
 data Spell { doing: Doing, days: Days, is_measured_after: Bool }
 type Spells = List<Spell> where it.size <= 10
 
-test "whatever the records miss, the miles left are unknown or at most a tenth short of the truth" (
+// The tire is measured on the day that the records begin. NOTES.md asks about one that isn't.
+test "whatever goes unread, the miles left are unknown or at most a tenth short of the truth" (
   days_before_the_records: Days?,
   spells: Spells,
 ) {
@@ -112,7 +113,7 @@ type Usual = Doing where it is :behind_own_truck | :behind_hired_truck | :parked
 type DaysOfTread = Int where 1 <= it <= 200
 
 // The trailer does the same every ten days, and has for the last 120.
-test "however far behind the readings are, a date is within ten days of the truth" (
+test "with readings up to 80 days behind, a date is within ten days of the truth" (
   other_days: [Usual; 9],
   days_unread: Days,
   days_of_tread: DaysOfTread,
