@@ -1,8 +1,7 @@
 import keys { KeyChecks }
-import tasks
-import server/scenarios { Reply, set_peer, wait }
+import server/scenarios { Reply, move_clock }
 import ./scenes {
-  add_vehicle, added, admin, couple, fit, measure, post_tire, read_odometer, with_server,
+  add_vehicle, added, admin, couple, day, fit, measure, post_tire, read_odometer, with_server,
 }
 
 with scenarios, Keys, KeyChecks = scenes.server_keys()
@@ -215,22 +214,76 @@ test "a second gauge's readings don't wear out the other tires of that size" {
   })
 }
 
-// ## What happens today where NOTES.md has an open question
+// ## Histories that count back from now
 
-test "an overdue tire loses its date once its truck has gone unread for 90 days" {
+// The number of the day that began this many days before the scene's first.
+fn ago(days: Int) -> Int { 60 - days }
+
+fn date(on_day: Int) -> Text { day(on_day).first_bytes(10) }
+
+// The clock is put back to midnight, so that every entry is a whole number of days old.
+fn get_at_midnight(path: Str) -> Reply {
+  move_clock(Clock.now().round_down(24h) - Clock.now())
+  admin().get(path)
+}
+
+// A tire's status, estimated_mm, miles_left, rate_from and due_on, as both routes have to show
+// them.
+fn outlook_of(tire: Int) -> Text {
+  (own, all) = (get_at_midnight("/tires/{tire}/partners"), get_at_midnight("/forecast"))
+  row = serials(all, "items").find(own.text_at("serial")) else panic("it's listed")
+  fields = ["status", "estimated_mm", "miles_left", "rate_from", "due_on"]
+  for field in fields {
+    expect all.json_at("items.{row}.{field}") == own.json_at(field)
+  }
+
+  fields.map(field => own.json_at(field)).join(" ").replace("\"", "")
+}
+
+// Each pair is a number of days ago, and the odometer then.
+fn truck_with(name: Str, readings: [(Int, Int)]) -> Int {
+  truck = add_vehicle(name, "truck")
+  for (days, miles) in readings { _ = added(read_odometer(truck, ago(days), miles)) }
+  truck
+}
+
+// Each pair is a number of days ago, and the depth then.
+fn tire_with(serial: Str, depths: [(Int, Str)]) -> Int {
+  tire = added(post_tire(serial))
+  for (days, depth) in depths { _ = added(measure(tire, ago(days), depth)) }
+  tire
+}
+
+test "an overdue tire keeps its date while its truck goes unread, until it's seen to be laid up" {
   with_server(() => {
-    (tire, truck) = (added(post_tire("A")), add_vehicle("Red", "truck"))
-    _ = (read_odometer(truck, -130, 0), read_odometer(truck, -30, 50_000))
-    _ = (fit(tire, truck, "1L", from: -130), measure(tire, -130, "9"), measure(tire, -30, "4"))
-    forecast = admin().get("/forecast")
-    expect forecast.int_at("items.0.miles_left") == 10_000
-    expect forecast.json_at("items.0.due_on") == "null"
+    healthy = tire_with("HEALTHY", [(101, "15"), (1, "14")])
+    _ = fit(healthy, truck_with("Blue", [(101, 0), (1, 40_000)]), "1L", from: ago(101))
+    truck = truck_with("Red", [(340, 0), (100, 96_000)])
+    overdue = tire_with("OVERDUE", [(340, "15"), (100, "5")])
+    _ = fit(overdue, truck, "1L", from: ago(340))
+    expect outlook_of(overdue) == "on_the_road 5.0 19200 this_tire {date(ago(52))}"
+    expect serials(admin().get("/forecast"), "items") == ["OVERDUE", "HEALTHY"]
 
-    // A reading from a day later gives it a pace, of 480 miles a day.
-    _ = read_odometer(truck, -29, 50_480)
-    expect admin().get("/forecast").text_at("items.0.due_on") == "2026-12-21"
+    _ = added(read_odometer(truck, ago(1), 96_000))
+    expect outlook_of(overdue) == "on_the_road 5.0 19200 this_tire null"
   })
 }
+
+test "a trailer behind an unread truck keeps its last known pace, unless it has been parked since" {
+  with_server(() => {
+    (truck, box) = (truck_with("Red", [(340, 0), (100, 96_000)]), add_vehicle("Box", "trailer"))
+    _ = added(couple(truck, box, from: ago(340), until: ago(190)))
+    second = added(couple(truck, box, from: ago(145)))
+    tire = tire_with("A", [(340, "15"), (190, "9")])
+    _ = fit(tire, box, "1L", from: ago(340))
+    expect outlook_of(tire) == "on_the_road 7.2 42000 this_tire {date(ago(0) + 10)}"
+
+    _ = admin().patch("/couplings/{second}", "\{\"uncoupled_at\":\"{day(ago(95))}\"}")
+    expect outlook_of(tire) == "on_the_road 7.2 42000 this_tire null"
+  })
+}
+
+// ## What happens today where NOTES.md has an open question
 
 test "a trailer is taken to have been parked until its first coupling, even if its tires wore" {
   with_server(() => {
