@@ -72,16 +72,27 @@ fn of_same_size(records: Model, tire: Tire) -> List<Tire> {
 }
 
 // The last 90 days end a sliver after a tick, so they begin a sliver after one too.
-fn seconds_of(recent: [Tick]) -> Int {
-  (time_in(recent) - if recent.has(ticks.last_items(9)[0]) { sliver } else { 0s }).seconds()
+fn seconds_of(part: [Tick], window: [Tick]) -> Int {
+  begins_late = window.has(ticks.size) and part.has(window[0])
+  (time_in(part) - if begins_late { sliver } else { 0s }).seconds()
+}
+
+// The 90 days that give a place its pace. Any before the first tick can be left out, since they'd
+// only add unread time for a truck, which is on the road throughout.
+fn pace_window(records: Model, place: model.Place) -> List<Tick> {
+  last_90_days = copy ticks.last_items(9)
+  lately = work_during(records, last_90_days, _ => place)
+  if lately.miles > 0 or lately.unread.is_empty() { return last_90_days }
+  latest = work_during(records, ticks, _ => place).counted.last() else return []
+  ticks.filter(tick => latest - 9 < tick <= latest)
 }
 
 // How long the tire's present position would take over these miles, some of which were driven in
 // the ticks that are unread.
 fn time_to_drive(records: Model, tire: Tire, miles: Int, unread: [Tick]) -> Duration? {
   place = try records.place_now(tire)
-  last_90_days = ticks.last_items(9)
-  on_record = last_90_days.filter(tick => match place.carrier {
+  window = pace_window(records, place)
+  on_record = window.filter(tick => match place.carrier {
     :truck(_) => true
     :trailer(trailer) =>
       records.pulls.any(each => each.trailer == trailer and each.times.from <= tick)
@@ -89,8 +100,9 @@ fn time_to_drive(records: Model, tire: Tire, miles: Int, unread: [Tick]) -> Dura
 
   work = work_during(records, on_record, _ => place)
   if work.miles == 0 { return none }
-  on_road = seconds_of(work.counted) * miles / work.miles - time_in(unread).seconds()
-  needed = 1s * (on_road * seconds_of(on_record)).floor_div(seconds_of(work.counted + work.unread))
+  on_road = seconds_of(work.counted, window) * miles / work.miles - time_in(unread).seconds()
+  in_use = seconds_of(work.counted + work.unread, window)
+  needed = 1s * (on_road * seconds_of(on_record, window)).floor_div(in_use)
   if needed > 24h * 36_500 { none } else { needed }
 }
 

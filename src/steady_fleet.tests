@@ -111,11 +111,12 @@ test "whatever goes unread, the miles left are unknown or at most a tenth short 
 
 type Usual = Doing where it is :behind_own_truck | :behind_hired_truck | :parked
 type DaysOfTread = Int where 1 <= it <= 200
+type DaysUnread = Int where 1 <= it <= 400
 
-// The trailer does the same every ten days, and has for the last 120.
-test "with readings up to 80 days behind, a date is within ten days of the truth" (
+// The trailer does the same every ten days, and has for the last 120 or more.
+test "however far behind the readings are, a date is within ten days of the truth" (
   other_days: [Usual; 9],
-  days_unread: Days,
+  days_unread: DaysUnread,
   days_of_tread: DaysOfTread,
 ) {
   var world = World { days_of_tread: days_of_tread + 10 }
@@ -129,7 +130,7 @@ test "with readings up to 80 days behind, a date is within ten days of the truth
   while future.days_of_tread > 0 { future.spend(1, routine[future.today % 10]) }
   truth = day(future.today)
 
-  for n in 0..120 { world.spend(1, routine[n % 10]) }
+  for n in 0..max(120, days_unread + 40) { world.spend(1, routine[n % 10]) }
   told = world.forecast(last_read: world.today - days_unread)
   if told.status() == :worn_out {
     expect truth <= day(world.today)

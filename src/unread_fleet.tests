@@ -1,0 +1,112 @@
+// Dates for two trucks and a trailer, whose readings and couplings may have stopped long ago.
+import ./access { TireId, VehicleId }
+import ./mileage { Couplings, Fleet, Haul, Stay }
+import ./odometer { Odometer, Reading }
+import ./outlook { Life, Place }
+import ./period { Period }
+import ./tires { Tire }
+import ./vehicles { Kind }
+import ./wear { Measurement }
+
+type Days = Int where 1 <= it <= 150
+type Vehicle = red | blue | box | yardstick
+type Truck = Vehicle where it is :red | :blue
+
+fn Vehicle.id(self) -> VehicleId { VehicleId(Int(self) + 1) }
+
+fn Vehicle.kind(self) -> Kind {
+  if self == :box { :trailer } else { :truck }
+}
+
+// Days are counted from midnight on the first day of a scene, so those in the past are negative.
+fn day(n: Int) -> Moment { Moment.from_seconds(1_803_859_200) + 24h * n }
+
+// What happens in some days, and which odometers are read as they begin.
+data Spell { days: Days, is_driven: Bool, pulled_by: Truck?, read: Truck? }
+type Spells = List<Spell> where it.size <= 8
+
+data Read { truck: Vehicle, day: Int, miles: Int }
+data Pull { truck: Vehicle, from: Int, until: Int? }
+data Past { reads: List<Read> = [], pulls: List<Pull> = [] }
+
+// The spells end ten days ago. From then on the trailer stays behind one truck, or is parked.
+fn past_of(spells: Spells, left_behind: Truck?) -> Past {
+  var past = Past {}, today = -10 - spells.sum(spell => spell.days), miles = 0
+  past.reads.push(Read { truck: :red, day: today - 1, miles })
+  for spell in spells {
+    if spell.read is some(truck) { past.reads.push(Read { truck, day: today, miles }) }
+    if spell.pulled_by is some(truck) {
+      past.pulls.push(Pull { truck, from: today, until: today + spell.days })
+    }
+
+    if spell.is_driven { miles += spell.days * (300 + spell.days) }
+    today += spell.days
+  }
+
+  if left_behind is some(truck) { past.pulls.push(Pull { truck, from: today, until: none }) }
+  past.reads.push(Read { truck: :yardstick, day: -10, miles: 0 })
+  past.reads.push(Read { truck: :yardstick, day: -5, miles: 2000 })
+  past
+}
+
+fn Past.fleet(self, today: Int) -> Fleet {
+  var fleet = Fleet {}
+  for each in @reads {
+    edit gauge = fleet.odometers.get_or_insert(each.truck.id(), Odometer())
+    expect gauge.add(Reading { at: day(each.day), miles: each.miles })
+  }
+
+  for each in @pulls {
+    edit own = fleet.couplings.get_or_insert(Vehicle.box.id(), Couplings())
+    during = Period { from: day(each.from), until: day(each.until else today) }
+    expect own.add(Haul { truck: each.truck.id(), period: during })
+  }
+
+  fleet
+}
+
+// Each vehicle has one tire, which was fitted ten days ago. The yardstick's gives them all a rate,
+// by which they have 200 miles left. Even a mile in 90 days does that within a century.
+fn life_on(vehicle: Vehicle, today: Int) -> Life {
+  (id, kind) = (vehicle.id(), vehicle.kind())
+  var life = Life {
+    tire: Tire { id: TireId(id.value), serial: vehicle.name, size: "11R22.5", is_scrapped: false },
+    place: Place { vehicle_id: id, kind, position: "1L", is_spare: false },
+    stays: [
+      Stay {
+        vehicle: id,
+        kind,
+        is_spare: false,
+        period: Period { from: day(-10), until: day(today) },
+      },
+    ],
+  }
+
+  if vehicle == :yardstick {
+    life.measurements.push(Measurement { at: day(-10), depth: 4.1 })
+  }
+
+  life.measurements.push(Measurement { at: day(-5), depth: 3.1 })
+  life
+}
+
+// The date of each tire that has one, by its id.
+fn Past.dates(self, today: Int) -> Map<Int, Moment> {
+  lives = Vehicle.all.map(vehicle => life_on(vehicle, today))
+  outlooks = outlook.predict(lives, @fleet(today), 3, day(today))
+  Map.of_pairs(outlooks.filter_map(each => (each.tire.id.value, try each.due)))
+}
+
+test "a tire on the road never loses its date just because time passes with no reading" (
+  spells: Spells,
+  left_behind: Truck,
+  waits: [Days; 5],
+) {
+  past = past_of(spells, left_behind)
+  var today = 0
+  for days in waits {
+    later = past.dates(today + days)
+    for tire, _ in past.dates(today) { expect later.has(tire) }
+    today += days
+  }
+}
