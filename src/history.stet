@@ -67,12 +67,46 @@ pub fn lives_of(edit tx: Tx, wanted: [Tire], now: Moment) -> List<Life> {
 
 // Returns enough of the fleet to predict these tires' wear.
 pub fn fleet_for_lives(edit tx: Tx, lives: [Life], now: Moment) -> Fleet {
-  stays = lives.flat_map(life => life.stays) + lives.filter_map(life => life.recent_work(now))
+  recent = lives.filter_map(life => life.recent_work(now))
+  stays = lives.flat_map(life => life.stays) + recent
   since = stays.map(stay => stay.period.from).min() else return Fleet {}
-  Fleet {
-    couplings: couplings_for(edit tx, stays, now),
-    odometers: odometers_since(edit tx, since),
-  }
+  last_known = last_known_work(edit tx, recent.map(work => work.vehicle), now)
+  var fleet = Fleet { couplings: couplings_for(edit tx, stays + last_known, now) }
+
+  // One vehicle that has long gone unread is no reason to load the other trucks' old readings.
+  older = last_known.flat_map(work => fleet.hauls(work)).filter(haul => haul.period.from < since)
+  fleet.odometers = odometers_since(edit tx, since, older)
+  fleet
+}
+
+data LastCounted is Row { id: VehicleId, kind: Kind, moment: Moment }
+
+// For each of these vehicles that has lately been on the road, the 90 days that end at its latest
+// counted moment. Its pace may have to come from those.
+fn last_known_work(edit tx: Tx, vehicle_ids: [VehicleId], now: Moment) -> List<Stay> {
+  rows = tx.all<LastCounted>("""
+    select id, kind, least(until, {now}) as moment from {access.vehicles()}, lateral (
+      (select read_at as until from {access.readings()}
+        where truck_id = vehicle.id order by read_at desc limit 1)
+      union all
+      (select least(uncoupled_at, last_read) from {access.couplings()}, lateral (
+          select min(read_at) as first_read, max(read_at) as last_read from {access.readings()}
+          where truck_id = coupling.truck_id) span
+        where trailer_id = vehicle.id and first_read is not null
+          and greatest(coupled_at, first_read) < least(uncoupled_at, last_read, {now})
+        order by coupled_at desc limit 1)
+    ) counted
+    where id = any({vehicle_ids}) and (kind = 'truck' or exists (
+      select 1 from {access.couplings()} where trailer_id = vehicle.id
+        and tstzrange(coupled_at, uncoupled_at) && tstzrange({outlook.pace_window(now).from}, {now})))
+    """)
+
+  rows.map(row => Stay {
+    vehicle: row.id,
+    kind: row.kind,
+    is_spare: false,
+    period: outlook.pace_window(row.moment),
+  })
 }
 
 // Returns enough of the fleet to find the distances of these stays, and of no others.
@@ -144,15 +178,20 @@ pub fn odometers_around(edit tx: Tx, moments: [(VehicleId, Moment)]) -> Map<Vehi
     """))
 }
 
-// Each truck's readings, from its last one that's no later than `since`. Without `materialized`,
-// Postgres looks that one up again for every row.
-fn odometers_since(edit tx: Tx, since: Moment) -> Map<VehicleId, Odometer> {
+// Each truck's readings, from its last one that's no later than `since`, or than any older haul of
+// its own. Without `materialized`, Postgres looks that one up again for every row.
+fn odometers_since(edit tx: Tx, since: Moment, older: [Haul]) -> Map<VehicleId, Odometer> {
+  (trucks, times) = (older.map(haul => haul.truck), older.map(haul => haul.period.from))
   odometers_of(tx.all<TruckReading>("""
-    with start as materialized (
+    with wanted as (
+      select id, least({since}, min(moment)) as since from {access.vehicles()}
+      left join unnest({trucks}::bigint[], {times}::timestamptz[]) as older (truck, moment) on truck = id
+      group by id
+    ), start as materialized (
       select id, coalesce(
-        (select max(read_at) from {access.readings()} where truck_id = vehicle.id and read_at <= {since}),
-        {since}) as moment
-      from {access.vehicles()})
+        (select max(read_at) from {access.readings()} where truck_id = wanted.id and read_at <= wanted.since),
+        since) as moment
+      from wanted)
     select truck_id, read_at, miles from {access.readings()}
     join start on start.id = truck_id and read_at >= start.moment order by truck_id, read_at
     """))

@@ -91,6 +91,13 @@ pub fn Fleet.first_coupled(self, vehicle: VehicleId) -> Moment? {
   (try @couplings.get(vehicle)).hauls.first()?.period.from
 }
 
+// The end of the last part of a stay that was on the road, and within its truck's readings.
+pub fn Fleet.last_counted(self, stay: Stay) -> Moment? {
+  @hauls(stay)
+    .filter_map(haul => @odometers.get(haul.truck)?.span()?.overlap(haul.period)?.until)
+    .max()
+}
+
 pub fn Fleet.hauled(self, haul: Haul) -> Distance {
   claim result.miles >= 0
 

@@ -18,10 +18,13 @@ pub data Life {
   measurements: List<Measurement> = [],  // oldest first
 }
 
+// A pace is taken over 90 days.
+pub fn pace_window(end: Moment) -> Period { Period { from: end - 24h * 90, until: end } }
+
 // The last 90 days of the position that the tire is in now, which show how fast it will gain miles.
 pub fn Life.recent_work(self, now: Moment) -> Stay? {
   place = try @place
-  recently = try period.between(now - 24h * 90, now)
+  recently = pace_window(now)
   Stay { vehicle: place.vehicle_id, kind: place.kind, is_spare: place.is_spare, period: recently }
 }
 
@@ -38,12 +41,21 @@ fn Life.distance_during(self, fleet: Fleet, during: Period) -> Distance {
 // much it's used from all of its time on the road, so late readings change neither.
 data Pace { distance: Distance, elapsed: Duration } where distance.miles > 0
 
-// A trailer that's new to the records is timed from its first coupling, so that it doesn't seem
-// idle.
-fn pace_of(fleet: Fleet, work: Stay) -> Pace? {
-  start = max(work.period.from, fleet.first_coupled(work.vehicle) else work.period.from)
-  distance = fleet.distance(work)
+fn pace_of(fleet: Fleet, recent: Stay) -> Pace? {
+  var work = recent, distance = fleet.distance(recent)
+
+  // A vehicle that's on the road with nothing read to show for it keeps its last known pace.
+  if distance.miles == 0 and distance.uncounted > 0s {
+    ever = Stay { ..recent, period: try period.between(Moment.epoch(), recent.period.until) }
+    work.period = pace_window(try fleet.last_counted(ever))
+    distance = fleet.distance(work)
+  }
+
   if distance.miles == 0 { return none }
+
+  // A trailer that's new to the records is timed from its first coupling, so that it doesn't seem
+  // idle.
+  start = max(work.period.from, fleet.first_coupled(work.vehicle) else work.period.from)
   Pace { distance, elapsed: work.period.until - start }
 }
 

@@ -113,7 +113,7 @@ type Usual = Doing where it is :behind_own_truck | :behind_hired_truck | :parked
 type DaysOfTread = Int where 1 <= it <= 200
 type DaysUnread = Int where 1 <= it <= 400
 
-// The trailer does the same every ten days, and has for the last 120 or more.
+// The trailer does the same every ten days, and did through all 90 that its pace comes from.
 test "however far behind the readings are, a date is within ten days of the truth" (
   other_days: [Usual; 9],
   days_unread: DaysUnread,
@@ -130,7 +130,8 @@ test "however far behind the readings are, a date is within ten days of the trut
   while future.days_of_tread > 0 { future.spend(1, routine[future.today % 10]) }
   truth = day(future.today)
 
-  for n in 0..max(120, days_unread + 40) { world.spend(1, routine[n % 10]) }
+  days_of_routine = if days_unread <= 80 { 120 } else { days_unread + 100 }
+  for n in 0..days_of_routine { world.spend(1, routine[n % 10]) }
   told = world.forecast(last_read: world.today - days_unread)
   if told.status() == :worn_out {
     expect truth <= day(world.today)

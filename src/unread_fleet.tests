@@ -1,9 +1,16 @@
 // Dates for two trucks and a trailer, whose readings and couplings may have stopped long ago.
+import json
+import keys { KeyChecks }
+import time
+import server/scenarios { move_clock }
 import ./access { TireId, VehicleId }
 import ./mileage { Couplings, Fleet, Haul, Stay }
 import ./odometer { Odometer, Reading }
 import ./outlook { Life, Place }
 import ./period { Period }
+import ./scenes {
+  add_vehicle, added, admin, couple, fit, measure, post_tire, read_odometer, with_server,
+}
 import ./tires { Tire }
 import ./vehicles { Kind }
 import ./wear { Measurement }
@@ -109,4 +116,64 @@ test "a tire on the road never loses its date just because time passes with no r
     for tire, _ in past.dates(today) { expect later.has(tire) }
     today += days
   }
+}
+
+// The scenes' own numbers for days begin on January 1.
+fn in_scene(n: Int) -> Int { n + 60 }
+
+fn Past.enter(self) {
+  for vehicle in Vehicle.all {
+    id = vehicle.id().value
+    expect add_vehicle(vehicle.name, vehicle.kind().name) == id
+      and added(post_tire(vehicle.name)) == id
+    _ = (added(fit(id, id, "1L", from: in_scene(-10))), added(measure(id, in_scene(-5), "3.1")))
+  }
+
+  _ = added(measure(Vehicle.yardstick.id().value, in_scene(-10), "4.1"))
+  for each in @reads {
+    _ = added(read_odometer(each.truck.id().value, in_scene(each.day), each.miles))
+  }
+
+  for each in @pulls {
+    (truck, box) = (each.truck.id().value, Vehicle.box.id().value)
+    _ = added(couple(truck, box, in_scene(each.from), each.until.map(n => in_scene(n))))
+  }
+}
+
+// No tire was fitted when these paces were set, so only the paces can lead the server to load them.
+fn compare_with_server(past: Past) {
+  with_server(() => {
+    past.enter()
+    move_clock(day(0) - Clock.now())
+    (forecast, dates) = (admin().get("/forecast"), past.dates(0))
+    for i in 0..Vehicle.all.size {
+      expected = dates.get(forecast.int_at("items.{i}.tire_id")).map(due => time.date(due))
+      expect forecast.json_at("items.{i}.due_on") == json.encode(expected)
+    }
+  })
+}
+
+test "the server loads enough to give the dates that the whole history does" (
+  spells: Spells,
+  left_behind: Truck?,
+) with scenarios, Keys, KeyChecks = scenes.server_keys() {
+  set_time_limit(5m)
+  compare_with_server(past_of(spells, left_behind))
+}
+
+test "a trailer's last known pace is found behind later couplings that nobody read"
+    with scenarios, Keys, KeyChecks = scenes.server_keys() {
+  past = past_of(
+    [
+      Spell { days: 150, is_driven: true, pulled_by: :red, read: :red },
+      Spell { days: 40, is_driven: true, pulled_by: none, read: :red },
+      Spell { days: 20, is_driven: true, pulled_by: :red, read: :red },
+      Spell { days: 120, is_driven: true, pulled_by: :blue, read: :red },
+      Spell { days: 100, is_driven: true, pulled_by: :red, read: :blue },
+    ],
+    :blue,
+  )
+
+  expect past.dates(0).has(Vehicle.red.id().value) and past.dates(0).has(Vehicle.box.id().value)
+  compare_with_server(past)
 }
