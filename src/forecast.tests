@@ -283,6 +283,45 @@ test "a trailer behind an unread truck keeps its last known pace, unless it has 
   })
 }
 
+// The first tire is entered a millimeter lower after these miles, and the second isn't measured
+// again.
+fn pair_with_slip(miles: Int) -> (Int, Int) {
+  truck = truck_with("Red", [(31, 0), (30, miles), (1, 12_000)])
+  (a, b) = (tire_with("A", [(31, "14"), (30, "13")]), tire_with("B", [(31, "14")]))
+  _ = (added(fit(a, truck, "1L", from: ago(31))), added(fit(b, truck, "1R", from: ago(31))))
+  (a, b)
+}
+
+test "a slip after under 2,000 miles gives no rate to its tire or its size" {
+  with_server(() => {
+    (a, b) = pair_with_slip(each(400, 1999))
+    expect outlook_of(a) == "on_the_road 13.0 null null null"
+    expect outlook_of(b) == "on_the_road 14.0 null null null"
+  })
+}
+
+test "a millimeter in 2,000 miles is taken for wear, until the depth is corrected" {
+  with_server(() => {
+    (a, b) = pair_with_slip(2000)
+    expect outlook_of(a).starts_with("on_the_road 8.0 10000 this_tire ")
+    expect outlook_of(b).starts_with("on_the_road 8.0 10000 same_size ")
+
+    slip = admin().get("/treads?tire_id={a}").int_at("items.0.id")
+    _ = (admin().delete("/treads/{slip}"), added(measure(a, ago(30), "14")))
+    expect outlook_of(b) == "on_the_road 14.0 null null null"
+  })
+}
+
+test "a slip after a short run adds nothing to the rate that another tire gives its size" {
+  with_server(() => {
+    (a, b) = pair_with_slip(400)
+    c = tire_with("C", [(101, "15"), (1, "11")])
+    _ = fit(c, truck_with("Blue", [(101, 0), (1, 40_000)]), "1L", from: ago(101))
+    expect outlook_of(a).starts_with("on_the_road 11.9 88400 same_size ")
+    expect outlook_of(b).starts_with("on_the_road 12.8 98000 same_size ")
+  })
+}
+
 // ## What happens today where NOTES.md has an open question
 
 test "a trailer is taken to have been parked until its first coupling, even if its tires wore" {
