@@ -50,7 +50,7 @@ fn wear_of(records: Model, tire: Tire) -> Wear {
     }
   }
 
-  wear
+  if wear.miles >= 2000 { wear } else { Wear {} }
 }
 
 pub type Source = this_tire | same_size

@@ -7,7 +7,7 @@ import ./odometer { Odometer, Reading }
 import ./outlook { Life, Outlook, Place }
 import ./period { Period }
 import ./tires { Tire }
-import ./wear { Measurement, Millimeters }
+import ./wear { Depth, Measurement, Millimeters }
 
 const miles_a_day = 500
 const own_truck = VehicleId(1)
@@ -163,4 +163,28 @@ test "however many tires are measured, gauges' small errors aren't multiplied by
   for told in outlook.predict(lives, world.fleet(last_read: world.today), 0, day(world.today)) {
     expect told.tread is some(tread) and tread.estimated.units > world.days_of_tread - 10
   }
+}
+
+type Slips = List<[Depth; 4]> where it.size <= 5
+
+// Each of these tires is measured daily for its first 1,500 miles, and given any depths at all.
+test "whatever is entered after a short run, every forecast is as if those tires were measured once" (
+  slips: Slips,
+  days_since: Days,
+  has_true_wear: Bool,
+) {
+  var world = World { days_of_tread: 140 }
+  world.measure()
+  world.spend(3 + days_since, :behind_own_truck)
+  if has_true_wear { world.measure() }
+
+  var lives = List.filled_by(slips.size + 1, id => world.life(id))
+  var measured_once = copy lives
+  for i, depths in slips {
+    lives[i].measurements = List.filled_by(4, n => Measurement { at: day(n), depth: depths[n] })
+    measured_once[i].measurements = copy lives[i].measurements[3..]
+  }
+
+  (fleet, now) = (world.fleet(last_read: world.today), day(world.today))
+  expect outlook.predict(lives, fleet, 3, now) == outlook.predict(measured_once, fleet, 3, now)
 }

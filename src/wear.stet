@@ -46,10 +46,20 @@ pub fn observed(measurements: [Measurement], distance_during: fn(Period) -> Dist
 // The wear of all the tires of one size. One gauge's error adds up over every tire that it
 // measures, so the total means nothing until some tire's own wear is measurable.
 pub type Pool { total: Wear = Wear {}, is_measurable: Bool = false }
+  claim @total.miles >= if @is_measurable { 2000 } else { 0 }
 
 pub fn Pool.new() -> Pool { Pool {} }
 
 pub fn Pool.add(edit self, wear: Wear) {
+  // Wear over fewer than 2,000 miles changes nothing, and any other counts in full.
+  claim if wear.miles < 2000 {
+    self == old self
+  } else {
+    @total.depth == old @total.depth + wear.depth
+      and @total.miles == old @total.miles + wear.miles
+      and @is_measurable == (old @is_measurable or wear.depth >= 1)
+  }
+
   @total = @total.plus(wear)
   if wear.is_measurable() { @is_measurable = true }
 }
@@ -63,6 +73,18 @@ pub data Rate { depth: Millimeters, miles: Int, basis: Basis } where depth > 0 a
 // A tire goes by all the tires of its size, itself included, until its own wear is too much to be a
 // gauge's error.
 pub fn rate(own: Wear, of_size: Pool) -> Rate? {
+  // No rate rests on a short run, whose slips would be multiplied by all the miles since.
+  claim if result is some(r) { r.miles >= 2000 }
+
+  // It's the tire's own after 2,000 miles and 1 mm. Until then, its wear has no bearing on it.
+  claim if own.miles >= 2000 and own.depth >= 1 {
+    result == some(Rate { depth: own.depth, miles: own.miles, basis: :this_tire })
+  } else if of_size.is_measurable and of_size.total.depth > 0 {
+    result == some(Rate { depth: of_size.total.depth, miles: of_size.total.miles, basis: :same_size })
+  } else {
+    result is none
+  }
+
   if own.is_measurable() {
     return Rate { depth: own.depth, miles: own.miles, basis: :this_tire }
   }
