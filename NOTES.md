@@ -6,7 +6,6 @@
 - **Is the tread tolerance about measured or estimated depths?** A partner has to be within it on both, which may miss a good one that was measured long ago.
 - **Should a trailer that's back from a long rest go by its pace since then?** It goes by all of the last 90 days, rest included, so its tires' dates are late if it stays busy.
 - **Was a trailer parked before its first coupling, or just not recorded?** For wear it's taken as parked. If it wasn't, and a tire was measured before but not when the records began, all of that wear is put down to the later miles, and the tire is shown as worn out too soon. Leaving that gap out would cost every new trailer its first rate.
-- **Should a rate of wear need a least number of miles?** Any drop of 1 mm counts. So a mistyped depth, or a gauge that's off by that much after a short run, gives far too fast a rate, and its size shares it, until it's deleted or the tire is measured again.
 - **Should scrapped tires count toward their size's rate?** They don't, so scrapping the only worn tire of a size takes the estimates from the rest, which go back to their measured depths. Counting them would make each forecast read the whole history.
 - **Should an account be closed when someone leaves?** There's no route for that, or to change a role. A manager shuts someone out by replacing their token. For a manager who leaves, that has to be done for every account, `admin` included, since they could have taken a token for any.
 
@@ -19,6 +18,7 @@
 6. A suggested partner matches in size and falls within the tread tolerance.
 7. A tire that's at or past the wear limit is never shown as having miles left, and never suggested as a partner.
 8. A tire never loses its date only because more time has passed with no reading, while its vehicle stays on the road and the date is within a century.
+9. A tire with under 2,000 miles of measured wear never changes any tire's rate.
 
 ## Other rules
 - Entries may come late and in any order. Their times run from 1970 to five minutes from now.
@@ -30,6 +30,7 @@
 - Serials and sizes are compared without spaces or case. Depths are in millimeters, to one place.
 - A scrapped tire can't be on a vehicle, keeps its mileage, and is left out of forecasts and partners. A vehicle with any history can't be deleted.
 - A tire's rate of wear is the depth that it lost between measurements, over the miles between them. A gap between two is left out if it has no miles, or if over a tenth of its time on the road is uncounted. A depth that rises by more than 1 mm begins a new tread, and earlier wear is ignored.
+- A tire's wear counts only once the gaps that make it up total 2,000 miles. Until then it gives no rate of its own, adds nothing to its size's pool, and isn't the tire whose 1 mm gives that size a rate.
 - Until a tire has worn 1 mm, it goes by the pooled wear of the tires of its size (`rate_from`). Until one of those has worn 1 mm, or if together they've lost no depth, it has no `miles_left`.
 - `estimated_mm` and `miles_left` include the miles up to the latest odometer readings. `due_on` assumes that the tire's present vehicle keeps its pace of the last 90 days, including since those readings, so it may be in the past, though never before the last measurement. There's no date without a pace, or beyond a century.
 - A vehicle whose last 90 days have no counted miles, but some uncounted time on the road, takes its pace from the 90 days that end at its latest counted moment on the road. If there's no such moment, or those have no miles either, it has no pace. So a laid-up truck's tires stay overdue until its odometer is read.

@@ -55,6 +55,10 @@ These lists take a `limit`, and an `after` that's the last page's `next`. An ent
 
 Each distance has `miles`, `is_estimate` and `uncounted_seconds`. The last is time on the road before a truck's first reading or after its last, whose miles aren't known and aren't included.
 
+## Limits, and what to do about them
+- **A mistyped depth is taken for wear once its tire has 2,000 miles between measurements.** Before that it gives no rate. After a longer run a slip can't be told from wear, and skews the rate of that tire and of its size. To correct one, find it with `GET /treads?tire_id`, remove it with `DELETE /treads/:id`, and `POST /treads` the right depth with the same `measured_at`. The next forecast uses it.
+- **A truck that isn't read is taken to be still driving,** at its last known pace. So a laid-up truck's tires stay overdue until you enter a reading of its odometer.
+
 ## What's sure
 No proof can see what a SQL statement does, so each is about the records as they were loaded. Nor does one rule out a request's failing.
 

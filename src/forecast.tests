@@ -204,9 +204,10 @@ test "a second gauge's readings don't wear out the other tires of that size" {
     (truck, other) = (add_vehicle("Red", "truck"), measured_tire("OTHER", "14"))
     _ = (read_odometer(truck, 1, 0), read_odometer(truck, 31, 15_000))
     _ = fit(other, truck, "1L", from: 1)
+    measured_on = each(2, 5)  // after 500 miles, or 2,000
     for position in ["2LO", "2LI", "2RI", "2RO"] {
       tire = measured_tire(position, "14")
-      _ = (fit(tire, truck, position, from: 1), measure(tire, 2, "13.6"))
+      _ = (fit(tire, truck, position, from: 1), measure(tire, measured_on, "13.6"))
 
       shown = admin().get("/tires/{other}/partners")
       expect shown.text_at("status") == "on_the_road" and shown.json_at("miles_left") == "null"

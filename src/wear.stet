@@ -14,6 +14,9 @@ pub data Measurement { at: Moment, depth: Depth }
 // Two gauges can differ by this much. A tread that grows by more has been recut or retreaded.
 const gauge_error: Millimeters = 1.0
 
+// Over fewer miles than this, a slip in one depth would outweigh the true wear.
+const shortest_run = 2000
+
 // Tread that was lost over some miles. Gauges' errors can make it negative.
 pub data Wear { depth: Millimeters = 0, miles: Int = 0 }
 
@@ -21,8 +24,8 @@ fn Wear.plus(self, other: Wear) -> Wear {
   Wear { depth: @depth + other.depth, miles: @miles + other.miles }
 }
 
-// Any less could be no more than a difference between gauges.
-fn Wear.is_measurable(self) -> Bool { @depth >= gauge_error and @miles > 0 }
+// Any less depth could be no more than a difference between gauges.
+fn Wear.is_measurable(self) -> Bool { @depth >= gauge_error and @miles >= shortest_run }
 
 // The wear of a tire's present tread, from its measurements in order of time.
 pub fn observed(measurements: [Measurement], distance_during: fn(Period) -> Distance) -> Wear {
@@ -60,6 +63,7 @@ pub fn Pool.add(edit self, wear: Wear) {
       and @is_measurable == (old @is_measurable or wear.depth >= 1)
   }
 
+  if wear.miles < shortest_run { return }
   @total = @total.plus(wear)
   if wear.is_measurable() { @is_measurable = true }
 }
@@ -70,8 +74,7 @@ pub Basis is Json
 
 pub data Rate { depth: Millimeters, miles: Int, basis: Basis } where depth > 0 and miles > 0
 
-// A tire goes by all the tires of its size, itself included, until its own wear is too much to be a
-// gauge's error.
+// A tire goes by the pool of its size until its own wear is measurable.
 pub fn rate(own: Wear, of_size: Pool) -> Rate? {
   // No rate rests on a short run, whose slips would be multiplied by all the miles since.
   claim if result is some(r) { r.miles >= 2000 }
@@ -80,7 +83,8 @@ pub fn rate(own: Wear, of_size: Pool) -> Rate? {
   claim if own.miles >= 2000 and own.depth >= 1 {
     result == some(Rate { depth: own.depth, miles: own.miles, basis: :this_tire })
   } else if of_size.is_measurable and of_size.total.depth > 0 {
-    result == some(Rate { depth: of_size.total.depth, miles: of_size.total.miles, basis: :same_size })
+    result
+      == some(Rate { depth: of_size.total.depth, miles: of_size.total.miles, basis: :same_size })
   } else {
     result is none
   }
@@ -90,7 +94,7 @@ pub fn rate(own: Wear, of_size: Pool) -> Rate? {
   }
 
   Wear { depth, miles } = of_size.total
-  if not of_size.is_measurable or depth <= 0 or miles <= 0 { return none }
+  if not of_size.is_measurable or depth <= 0 { return none }
   Rate { depth, miles, basis: :same_size }
 }
 

@@ -36,15 +36,25 @@ test "a tire goes by its size until it has worn a millimeter" {
   expect rate(Wear { depth: 1, miles: 5000 }, of_size)?.basis == some(:this_tire)
   expect rate(Wear { depth: 0.9, miles: 5000 }, of_size)?.basis == some(:same_size)
   expect rate(Wear { depth: 3, miles: 0 }, of_size)?.basis == some(:same_size)
-  expect rate(Wear {}, pool_of([Wear { depth: -0.2, miles: 100 }])) is none
+  expect rate(Wear {}, pool_of([Wear { depth: -0.2, miles: 2000 }])) is none
 }
 
 test "a size has a rate once one tire has worn a millimeter, and then all of them count" {
-  (slight, worn) = (Wear { depth: 0.9, miles: 100 }, Wear { depth: 1, miles: 5000 })
+  (slight, worn) = (Wear { depth: 0.9, miles: 2000 }, Wear { depth: 1, miles: 5000 })
   expect rate(Wear {}, pool_of([slight, slight])) is none
   expect rate(Wear {}, pool_of([slight, worn, slight]))
-    == some(Rate { depth: 2.8, miles: 5200, basis: :same_size })
-  expect rate(Wear {}, pool_of([worn, Wear { depth: -1, miles: 100 }])) is none
+    == some(Rate { depth: 2.8, miles: 9000, basis: :same_size })
+  expect rate(Wear {}, pool_of([worn, Wear { depth: -1, miles: 2000 }])) is none
+}
+
+test "short runs don't add up between tires, but one tire's gaps do" {
+  (short, slight) = (Wear { depth: 2, miles: 1999 }, Wear { depth: 0.9, miles: 9000 })
+  expect rate(short, pool_of([short, short, slight])) is none
+  expect rate(observed(daily([14, 13.5, 13]), thousand_a_day), Pool())
+    == some(Rate { depth: 1, miles: 2000, basis: :this_tire })
+
+  // The miles of an earlier tread don't make up the 2,000.
+  expect rate(observed(daily([6, 5, 4, 14, 13]), thousand_a_day), Pool()) is none
 }
 
 test "the miles since a measurement come off the tread and off the miles left" {
