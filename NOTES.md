@@ -1,13 +1,7 @@
 # Notes
 
 ## Open questions
-- **Does one server keep one fleet?** It's built that way. Everyone who's signed in can read all of it.
-- **What if an odometer is replaced or rolls over?** A reading that runs backwards is refused as a slip, so such a truck's readings have to be entered with the old total added on.
-- **Is the tread tolerance about measured or estimated depths?** A partner has to be within it on both, which may miss a good one that was measured long ago.
-- **Should a trailer that's back from a long rest go by its pace since then?** It goes by all of the last 90 days, rest included, so its tires' dates are late if it stays busy.
-- **Was a trailer parked before its first coupling, or just not recorded?** For wear it's taken as parked. If it wasn't, and a tire was measured before but not when the records began, all of that wear is put down to the later miles, and the tire is shown as worn out too soon. Leaving that gap out would cost every new trailer its first rate.
-- **Should scrapped tires count toward their size's rate?** They don't, so scrapping the only worn tire of a size takes the estimates from the rest, which go back to their measured depths. Counting them would make each forecast read the whole history.
-- **Should an account be closed when someone leaves?** There's no route for that, or to change a role. A manager shuts someone out by replacing their token. For a manager who leaves, that has to be done for every account, `admin` included, since they could have taken a token for any.
+- **Should a size keep its rate when its only worn tire has been scrapped for a year?** A scrapped tire counts for just 365 days after its latest measurement. So tires that had only its rate lose their dates then, though rule 8 might be read as forbidding that. It's taken not to, since a reading wouldn't have kept those dates. Measuring one of them again brings a rate back, once it has 1 mm and 2,000 miles of wear.
 
 ## Rules that must always hold
 1. A tire is never in two positions at once, and a position never holds two tires.
@@ -15,7 +9,7 @@
 3. A tire gains miles only while it's on the road: on a truck, or on a trailer that a truck is pulling. Spares and tires in the storeroom gain none.
 4. The whole miles divided among a truck's intervals add up to its odometer difference, and no interval gets fewer than none.
 5. A guess is never passed off as a fact. Miles that were split between two readings are marked as an estimate.
-6. A suggested partner matches in size and falls within the tread tolerance.
+6. A suggested partner matches in size, is above the wear limit, and has an estimated depth within the tread tolerance.
 7. A tire that's at or past the wear limit is never shown as having miles left, and never suggested as a partner.
 8. A tire never loses its date only because more time has passed with no reading, while its vehicle stays on the road and the date is within a century.
 9. A tire with under 2,000 miles of measured wear never changes any tire's rate.
@@ -28,7 +22,8 @@
 - Between two readings, a truck is taken to drive at a steady speed. A change between two equal readings is no estimate, since the truck stood still.
 - A tire's total is marked as an estimate if any of its parts is, even where the guesses cancel out, as in a rotation on one truck.
 - Serials and sizes are compared without spaces or case. Depths are in millimeters, to one place.
-- A scrapped tire can't be on a vehicle, keeps its mileage, and is left out of forecasts and partners. A vehicle with any history can't be deleted.
+- A scrapped tire can't be on a vehicle, keeps its mileage, and is never listed in a forecast or suggested as a partner. It counts in its size's pool as any other does, while its latest measurement is at most 365 days old. Older ones mustn't slow the forecast as they pile up.
+- A vehicle with any history can't be deleted.
 - A tire's rate of wear is the depth that it lost between measurements, over the miles between them. A gap between two is left out if it has no miles, or if over a tenth of its time on the road is uncounted. A depth that rises by more than 1 mm begins a new tread, and earlier wear is ignored.
 - A tire's wear counts only once the gaps that make it up total 2,000 miles. Until then it gives no rate of its own, adds nothing to its size's pool, and isn't the tire whose 1 mm gives that size a rate.
 - Until a tire has worn 1 mm, it goes by the pooled wear of the tires of its size (`rate_from`). Until one of those has worn 1 mm, or if together they've lost no depth, it has no `miles_left`.
@@ -37,4 +32,4 @@
 - A pace includes the days that a vehicle stood still. Uncounted time on the road is taken to be driven at the same speed as the rest. The time before a trailer's very first coupling is left out.
 - The forecast lists `worn_out` tires, then those `on_the_road`, then those `at_rest` (spares and the storeroom), then the `unmeasured`. Within each, they go by date, miles left and depth.
 - Forecasts and searches for partners run four at a time on each server, and so do mileage and interval reports. One that has waited 90 s for its turn gets 429.
-- A difference equal to the tolerance is within it. Partners in the storeroom come first, then spares, then those on the road, and within each the closest in depth.
+- The tread tolerance is about `estimated_mm` alone, which is the measured depth if there's no rate. A difference equal to it is within it. Partners in the storeroom come first, then spares, then those on the road, and within each the closest in depth.

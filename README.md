@@ -56,6 +56,11 @@ These lists take a `limit`, and an `after` that's the last page's `next`. An ent
 Each distance has `miles`, `is_estimate` and `uncounted_seconds`. The last is time on the road before a truck's first reading or after its last, whose miles aren't known and aren't included.
 
 ## Limits, and what to do about them
+- **One server keeps one fleet,** and everyone who's signed in can read all of it. For another fleet, run another server with a database of its own.
+- **A reading that runs backwards is refused,** also after an odometer is replaced or rolls over. From then on, enter that truck's readings with the old total added on.
+- **A trailer that's back from a rest goes by all of its 90 days,** rest included, so its tires' dates can be late. Until it has been back for 90 days, go by their `miles_left`, and look at them before they're due.
+- **A trailer counts as parked before its first coupling,** so measure its tires when its records begin. Otherwise the wear since an older measurement is all put down to the later miles, and they're shown as worn out too soon.
+- **Accounts aren't closed.** When someone leaves, replace their token with `POST /accounts/:id/token`, and give the new one to nobody. After a manager leaves, do that for every account, `admin` included, since they could have taken a token for any, and hand the new ones to those who stay. If they knew `ADMIN_TOKEN`, restart the server with a new one.
 - **A mistyped depth is taken for wear once its tire has 2,000 miles between measurements.** Before that it gives no rate. After a longer run a slip can't be told from wear, and skews the rate of that tire and of its size. To correct one, find it with `GET /treads?tire_id`, remove it with `DELETE /treads/:id`, and `POST /treads` the right depth with the same `measured_at`. The next forecast uses it.
 - **A truck that isn't read is taken to be still driving,** at its last known pace. So a laid-up truck's tires stay overdue until you enter a reading of its odometer.
 
@@ -86,7 +91,7 @@ No proof can see what a SQL statement does, so each is about the records as they
 
 Generated histories, with moves, corrections, deletions and changes of limits, are run through the server and through a plain model that shares no code with it (src/histories.tests). The two have to agree on each entry's status, and on all four reports apart from fittings' ids. Those histories have five tires and four vehicles, and their times are ten days apart.
 
-The model follows the same rules as the server, so src/steady_fleet.tests also compares forecasts with a fleet whose true wear is known. NOTES.md's open questions name the cases where a forecast can still be far off.
+The model follows the same rules as the server, so src/steady_fleet.tests also compares forecasts with a fleet whose true wear is known. The limits above name the cases where a forecast can still be far off.
 
 ## A large fleet
 With 500 trucks, 15,000 tires and five years of daily readings and couplings (slow/large_fleet.sh), a tire's mileage takes about 30 ms. The forecast and a tire's partners take 3 to 4 s and up to about 200 MB, since they're worked out afresh each time. This runs that fleet on the test database, with a slower development build, in about six minutes:

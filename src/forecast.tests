@@ -323,7 +323,7 @@ test "a slip after a short run adds nothing to the rate that another tire gives 
   })
 }
 
-// ## What happens today where NOTES.md has an open question
+// ## Limits that README.md gives
 
 test "a trailer is taken to have been parked until its first coupling, even if its tires wore" {
   with_server(() => {

@@ -79,7 +79,7 @@ type Days = Int where 1 <= it <= 80
 data Spell { doing: Doing, days: Days, is_measured_after: Bool }
 type Spells = List<Spell> where it.size <= 10
 
-// The tire is measured on the day that the records begin. NOTES.md asks about one that isn't.
+// The tire is measured on the day that the records begin. README.md warns of one that isn't.
 test "whatever goes unread, the miles left are unknown or at most a tenth short of the truth" (
   days_before_the_records: Days?,
   spells: Spells,
