@@ -82,7 +82,7 @@ No proof can see what a SQL statement does, so each is about the records as they
 - The search for partners finds as many as there are, up to the room in the list.
 
 **Proved of every answer from the forecast and partners handlers,** with the limits that the request read from the workshop's table:
-- A suggested partner is another tire of the same size, above the wear limit and within the tolerance, both as measured and as estimated.
+- A suggested partner is another tire of the same size, above the wear limit both as measured and as estimated, and with an estimated depth within the tolerance.
 - A tire that's measured or estimated to be at or below the limit is shown as worn out, with no miles left and no date.
 
 **Checked by the database on every write,** and tested with racing requests: a tire is in one position at a time, a position holds one tire, a trailer is behind one truck, a hitch holds one trailer, a scrapped tire is off its vehicle, and an odometer never runs backwards.

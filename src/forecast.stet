@@ -98,7 +98,6 @@ spec fn Partnered.keeps(self, limits: Limits) -> Bool {
     and every other in @partners {
       other.tire_id != own.tire_id
         and other.size == own.size
-        and are_close(own.measured_mm, other.measured_mm, limits)
         and are_close(own.estimated_mm, other.estimated_mm, limits)
         and not other.is_at_limit(limits)
         and other.status != :worn_out

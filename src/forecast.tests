@@ -323,6 +323,18 @@ test "a slip after a short run adds nothing to the rate that another tire gives 
   })
 }
 
+test "partners go by the tread that they have today, whatever they last measured" {
+  with_server(() => {
+    a = tire_with("A", [(300, "15"), (100, "9")])
+    _ = fit(a, truck_with("Red", [(300, 0), (100, 60_000), (1, 90_000)]), "1L", from: ago(300))
+    stored = ["6.0", "7.5", "7.6", "9.0"].map(depth => tire_with(depth, [(1, depth)]))
+    expect outlook_of(a).starts_with("on_the_road 6.0 ")
+    expect serials(admin().get("/tires/{a}/partners"), "partners") == ["6.0", "7.5"]
+    expect serials(admin().get("/forecast"), "items.0.partners") == ["6.0", "7.5"]
+    expect serials(admin().get("/tires/{stored[0]}/partners"), "partners") == ["7.5", "A"]
+  })
+}
+
 // ## Limits that README.md gives
 
 test "a trailer is taken to have been parked until its first coupling, even if its tires wore" {

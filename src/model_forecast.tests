@@ -166,15 +166,13 @@ pub fn forecast(records: Model) -> List<Outlook> {
 }
 
 pub fn partners(records: Model, own: Outlook) -> List<Outlook> {
-  measured = own.latest?.depth else return []
   estimated = own.estimated else return []
   var found = List<(Int, Outlook)>()
   for tire in of_same_size(records, own.tire) {
     other = outlook_of(records, tire)
     if tire == own.tire or other.status == :worn_out { continue }
-    as_measured = ((other.latest?.depth else continue) - measured).abs()
-    as_estimated = ((other.estimated else continue) - estimated).abs()
-    if max(as_measured, as_estimated) <= records.tolerance { found.push((as_estimated, other)) }
+    difference = ((other.estimated else continue) - estimated).abs()
+    if difference <= records.tolerance { found.push((difference, other)) }
   }
 
   found.sort_by(((difference, other)) => (Int(effort_to_fetch(records, other.tire)), difference))

@@ -6,13 +6,11 @@ fn is_close(a: Depth, b: Depth, limits: Limits) -> Bool {
   (a.units - b.units).abs() <= limits.tread_tolerance_mm.units
 }
 
-// The depths have to be close both as measured and as estimated, since one tire may have gone far
-// since it was measured.
+// Mechanics pair tires by the tread that they have today, which is the estimate.
 fn suits(tire: Outlook, other: Outlook, limits: Limits) -> Bool {
   own = tire.tread else return false
   theirs = other.tread else return false
-  is_close(own.measured, theirs.measured, limits)
-    and is_close(own.estimated, theirs.estimated, limits)
+  is_close(own.estimated, theirs.estimated, limits)
     and min(theirs.measured, theirs.estimated) > limits.wear_limit_mm
     and not theirs.is_worn_out()
     and other.tire.id != tire.tire.id
@@ -41,7 +39,6 @@ spec fn is_fair_match(tire: Outlook, other: Outlook, limits: Limits) -> Bool {
     and other.tire.size == tire.tire.size
     and tire.tread is some(own)
     and other.tread is some(theirs)
-    and -tolerance <= own.measured.units - theirs.measured.units <= tolerance
     and -tolerance <= own.estimated.units - theirs.estimated.units <= tolerance
     and theirs.measured > limits.wear_limit_mm
     and theirs.estimated > limits.wear_limit_mm

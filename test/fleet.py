@@ -86,7 +86,7 @@ def check_reports():
 
     tire = timed("/tires/1/partners?limit=500")
     assert tire["partners"]
-    assert all(abs(each["measured_mm"] - tire["measured_mm"]) < 1.51 for each in tire["partners"])
+    assert all(abs(each["estimated_mm"] - tire["estimated_mm"]) < 1.51 for each in tire["partners"])
 
     timed("/readings", {"truck_id": 1, "miles": 400 * DAYS + 1})
     with ThreadPoolExecutor(4) as pool:
