@@ -137,5 +137,12 @@ pub Migrations is db.Schema {
         insert into workshop (wear_limit_mm, tread_tolerance_mm) values (3.0, 1.5)
         """,
     ),
+    db.step(
+      "index_tires_for_forecasts",
+      """
+        create index tire_in_service on tire (size) where not is_scrapped;
+        create index tread_by_time on tread (measured_at, tire_id)
+        """,
+    ),
   ]
 }

@@ -28,13 +28,17 @@ pub fn add_routes(edit router: http.Router<Text>) {
 
 data Records { lives: List<Life>, fleet: Fleet, limits: Limits, now: Moment }
 
+// A scrapped tire counts toward its size's rate for this long after its latest measurement.
+const scrapped_tires_count_for = 24h * 365
+
 fn load(edit tx: Tx, size: Text?) -> Records {
   claim if succeeds {
     last workshop.limits returned stored and result.limits == stored
   }
 
   now = Clock.now()
-  lives = history.lives_of(edit tx, tires.in_service(edit tx, size), now)
+  wanted = tires.in_service_or_measured(edit tx, size, now - scrapped_tires_count_for)
+  lives = history.lives_of(edit tx, wanted, now)
   fleet = history.fleet_for_lives(edit tx, lives, now)
   Records { lives, fleet, limits: workshop.limits(edit tx), now }
 }

@@ -335,6 +335,50 @@ test "partners go by the tread that they have today, whatever they last measured
   })
 }
 
+// It loses 12 mm in 120,000 miles, which end this many days ago.
+fn scrap_worn_tire(days: Int) {
+  (truck, worn) =
+    (truck_with("Red", [(600, 0), (days, 120_000)]), tire_with("A", [(600, "15"), (days, "3")]))
+  _ = added(fit(worn, truck, "1L", from: ago(600), until: ago(days)))
+  expect admin().patch("/tires/{worn}", `{"is_scrapped":true}`).status() == 200
+}
+
+test "a scrapped tire gives its size a rate, and isn't listed" {
+  with_server(() => {
+    scrap_worn_tire(364)
+    (fresh, wide) = (tire_with("B", [(1, "15")]), measured_tire("WIDE", "15", "385/65R22.5"))
+    expect outlook_of(fresh) == "at_rest 15.0 120000 same_size null"
+    expect outlook_of(wide) == "at_rest 15.0 null null null"
+    forecast = admin().get("/forecast")
+    expect serials(forecast, "items") == ["B", "WIDE"] and forecast.int_at("total") == 2
+  })
+}
+
+test "a scrapped tire counts until its latest measurement is over 365 days old" {
+  with_server(() => {
+    days = each(365, 366)
+    scrap_worn_tire(days)
+    fresh = tire_with("B", [(1, "15")])
+
+    // The request arrives just after midnight.
+    expect outlook_of(fresh) == "at_rest 15.0 null null null"
+
+    // It's now a minute before that midnight.
+    move_clock(-1m)
+    expect admin().get("/tires/{fresh}/partners").json_at("miles_left")
+      == if days == 365 { "120000" } else { "null" }
+  })
+}
+
+test "a scrapped tire's wear is pooled by the same rules as any other's" {
+  with_server(() => {
+    (a, b) = pair_with_slip(400)
+    _ = admin().post("/moves", "\{\"moves\":[\{\"tire_id\":{a}}]}")
+    expect admin().patch("/tires/{a}", `{"is_scrapped":true}`).status() == 200
+    expect outlook_of(b) == "on_the_road 14.0 null null null"
+  })
+}
+
 // ## Limits that README.md gives
 
 test "a trailer is taken to have been parked until its first coupling, even if its tires wore" {
@@ -344,17 +388,5 @@ test "a trailer is taken to have been parked until its first coupling, even if i
     _ = (read_odometer(truck, 1, 0), read_odometer(truck, 21, 10_000), couple(truck, box, from: 1))
     _ = (fit(tire, box, "1L", from: -600), measure(tire, -600, "18"), measure(tire, 21, "8"))
     expect admin().get("/forecast").int_at("items.0.miles_left") == 5000
-  })
-}
-
-test "a scrapped tire's wear no longer counts toward its size's rate" {
-  with_server(() => {
-    (worn, fresh) = (measured_tire("WORN", "4"), measured_tire("FRESH", "13"))
-    truck = add_vehicle("Red", "truck")
-    _ = (read_odometer(truck, 1, 0), read_odometer(truck, 21, 10_000))
-    _ = (fit(worn, truck, "1L", from: 1, until: 21), measure(worn, 21, "3"))
-    expect admin().get("/tires/{fresh}/partners").int_at("miles_left") == 100_000
-    _ = admin().patch("/tires/{worn}", `{"is_scrapped":true}`)
-    expect admin().get("/tires/{fresh}/partners").json_at("miles_left") == "null"
   })
 }

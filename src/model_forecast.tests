@@ -58,6 +58,8 @@ pub type Source = this_tire | same_size
 fn rate_of(records: Model, tire: Tire) -> (Wear, Source)? {
   own = wear_of(records, tire)
   if own.depth >= 10 and own.miles > 0 { return (own, :this_tire) }
+
+  // Scrapped tires count too, since no tick is over 365 days old.
   peers = of_same_size(records, tire).map(each => wear_of(records, each))
   pooled = Wear { depth: peers.sum(each => each.depth), miles: peers.sum(each => each.miles) }
   if pooled.depth > 0 and peers.any(each => each.depth >= 10) { (pooled, :same_size) } else { none }
@@ -68,7 +70,7 @@ fn in_service(records: Model) -> List<Tire> {
 }
 
 fn of_same_size(records: Model, tire: Tire) -> List<Tire> {
-  in_service(records).filter(each => records.wide.has(each) == records.wide.has(tire))
+  Tire.all.filter(each => records.wide.has(each) == records.wide.has(tire))
 }
 
 // The last 90 days end a sliver after a tick, so they begin a sliver after one too.
@@ -170,7 +172,7 @@ pub fn partners(records: Model, own: Outlook) -> List<Outlook> {
   var found = List<(Int, Outlook)>()
   for tire in of_same_size(records, own.tire) {
     other = outlook_of(records, tire)
-    if tire == own.tire or other.status == :worn_out { continue }
+    if tire == own.tire or records.scrapped.has(tire) or other.status == :worn_out { continue }
     difference = ((other.estimated else continue) - estimated).abs()
     if difference <= records.tolerance { found.push((difference, other)) }
   }

@@ -151,12 +151,15 @@ spec fn is_more_urgent(one: Outlook, other: Outlook) -> Bool {
   due < other_due
 }
 
-// Returns every tire's outlook, with those that will reach the limit first at the front.
+// Returns the outlook of every tire in service, with those that will reach the limit first at the
+// front. A scrapped tire only adds to its size's pool.
 pub fn predict(lives: [Life], fleet: Fleet, limit: Depth, now: Moment) -> List<Outlook> {
-  claim result.size == lives.size
+  claim result.size == lives.count(life => not life.tire.is_scrapped)
   claim every life in lives {
-    any each in result { each.is_of(life) }
+    life.tire.is_scrapped or any each in result { each.is_of(life) }
   }
+
+  claim every each in result { not each.tire.is_scrapped }
 
   claim every each in result { each.respects(limit) }
   claim every each in result {
@@ -177,6 +180,7 @@ pub fn predict(lives: [Life], fleet: Fleet, limit: Depth, now: Moment) -> List<O
     lives[i].outlook(fleet, wear.rate(wears[i], of_size), limit, now)
   })
 
+  outlooks.retain(outlook => not outlook.tire.is_scrapped)
   outlooks.sort_by(outlook => outlook.rank())
   outlooks
 }

@@ -34,11 +34,17 @@ pub fn find(edit tx: Tx, id: TireId) -> Tire {
   tx.find<Tire>(access.tires(), id) else fail error.new(404, "There's no tire {id.value}.")
 }
 
-// Those that aren't scrapped, of one size or of all.
-pub fn in_service(edit tx: Tx, size: Text?) -> List<Tire> {
-  var rows = access.tires().where("not is_scrapped")
+// Those that aren't scrapped, and any others that have been measured since a moment, of one size or
+// of all. Each half has an index, and the array keeps Postgres from scanning the tires for a join.
+pub fn in_service_or_measured(edit tx: Tx, size: Text?, since: Moment) -> List<Tire> {
+  var rows = access.tires()
   if size is some(wanted) { rows = rows.where("size = {wanted}") }
-  tx.all<Tire>("select * from {rows}")
+  tx.all<Tire>("""
+    select * from {rows} where not is_scrapped
+    union all
+    select * from {rows} where is_scrapped
+      and id = any(array(select distinct tire_id from {access.treads()} where measured_at >= {since}))
+    """)
 }
 
 data NewTire is Json { serial: Marking, size: Marking }

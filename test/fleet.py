@@ -3,7 +3,7 @@
 
 Needs PROGRAM, PORT and an empty database in DATABASE_URL. TRUCKS and DAYS set the fleet's size.
 """
-import json, os, shutil, subprocess, sys, time, urllib.error, urllib.request
+import json, os, shutil, subprocess, sys, time, timeit, urllib.error, urllib.request
 from concurrent.futures import ThreadPoolExecutor
 
 TRUCKS, DAYS = int(os.environ.get("TRUCKS", 20)), int(os.environ.get("DAYS", 400))
@@ -12,7 +12,8 @@ URL = "http://127.0.0.1:" + os.environ["PORT"]
 
 # Each truck drives 400 miles a day and is read at midnight. It takes another of twice as many
 # trailers each noon. Each of a vehicle's ten positions gets a new tire every 730 days, which is
-# measured every 30.
+# measured every 30. Half of the last set to be scrapped were measured again within the year, so
+# they count toward the rate.
 #
 # Each day's readings are a transaction of their own. The odometer's rule keeps a note of every new
 # row until the commit, and the notes for a large fleet's whole history pass temp_file_limit.
@@ -44,8 +45,29 @@ insert into tread (tire_id, measured_at, depth_mm)
   select tire_id, fitted_at + month * interval '720h', 18 - month * (0.3 + tire_id % 30 * 0.01)
   from fitting, generate_series(0, 24) month
   where fitted_at + month * interval '720h' < coalesce(removed_at, now());
+insert into tread (tire_id, measured_at, depth_mm)
+  select tire_id, now() - interval '300 days', 3 from fitting
+  where tire_id % 2 = 0 and removed_at = (select max(removed_at) from fitting);
 analyze vehicle, position, tire, fitting, coupling, reading, tread;
 """
+
+# Each of these wore out in an hour on the first truck, before the rest of the history.
+SCRAPPED_LONG_AGO = f"""
+insert into tire (serial, size, is_scrapped) select 'OLD' || n, '11R22.5', true from generate_series(1, 20000) n;
+insert into fitting (tire_id, vehicle_id, position, fitted_at, removed_at)
+  select id, 1, '1L', began, began + interval '1h' from tire,
+    lateral (select now() - interval '{DAYS + 366} days' - id * interval '1h' as began) times
+  where serial like 'OLD%';
+insert into tread (tire_id, measured_at, depth_mm)
+  select tire_id, fitted_at + n * interval '6m', 18 - 1.5 * n
+  from fitting join tire on tire.id = tire_id, generate_series(0, 10) n where serial like 'OLD%';
+analyze tire, fitting, tread;
+"""
+
+
+def run_sql(script):
+    psql = ["psql", "-q", "-v", "ON_ERROR_STOP=1", os.environ["DATABASE_URL"]]
+    subprocess.run(psql, input=script, text=True, check=True, stdout=subprocess.DEVNULL)
 
 
 def call(path, body=None):
@@ -93,6 +115,18 @@ def check_reports():
         assert all(r["total"] == 30 * TRUCKS for r in pool.map(timed, ["/forecast"] * 4))
 
 
+def best_forecast_time():
+    return min(timeit.repeat(lambda: call("/forecast"), number=1, repeat=5))
+
+
+def check_scrap_pile():
+    before = best_forecast_time()
+    run_sql(SCRAPPED_LONG_AGO)
+    after = best_forecast_time()
+    print(f"{after:6.2f} s  /forecast with 20,000 more old tires, and {before:.2f} s without", flush=True)
+    assert after < 2 * before + 0.25
+
+
 def check_largest_vehicle():
     rig = timed("/vehicles", {"name": "Rig", "kind": "trailer", "axles": ["dual"] * 50, "spares": 50})
     names = [each["name"] for each in call(f"/vehicles/{rig['id']}")["positions"]]
@@ -114,9 +148,9 @@ with open("server.log", "w") as log:
     server = subprocess.Popen([os.environ["PROGRAM"]], env={**os.environ, "ADMIN_TOKEN": TOKEN}, stderr=log)
 try:
     wait_until_up()
-    psql = ["psql", "-q", "-v", "ON_ERROR_STOP=1", os.environ["DATABASE_URL"]]
-    subprocess.run(psql, input=HISTORY, text=True, check=True, stdout=subprocess.DEVNULL)
+    run_sql(HISTORY)
     check_reports()
+    check_scrap_pile()
     check_largest_vehicle()
 except urllib.error.HTTPError as refusal:
     sys.exit(f"{refusal.url}: {refusal.code} {refusal.read().decode()}")
