@@ -67,38 +67,59 @@ pub fn lives_of(edit tx: Tx, wanted: [Tire], now: Moment) -> List<Life> {
 
 // Returns enough of the fleet to predict these tires' wear.
 pub fn fleet_for_lives(edit tx: Tx, lives: [Life], now: Moment) -> Fleet {
-  recent = lives.filter_map(life => life.recent_work(now))
+  recent = Set.of(lives.filter_map(life => life.recent_work(now))).keys()
   stays = lives.flat_map(life => life.stays) + recent
   since = stays.map(stay => stay.period.from).min() else return Fleet {}
-  last_known = last_known_work(edit tx, recent.map(work => work.vehicle), now)
-  var fleet = Fleet { couplings: couplings_for(edit tx, stays + last_known, now) }
+  var fleet = Fleet {
+    couplings: couplings_for(edit tx, stays, now),
+    odometers: odometers_since(edit tx, access.vehicles(), since),
+  }
 
-  // One vehicle that has long gone unread is no reason to load the other trucks' old readings.
-  older = last_known.flat_map(work => fleet.hauls(work)).filter(haul => haul.period.from < since)
-  fleet.odometers = odometers_since(edit tx, since, older)
+  unread = recent.filter(work => outlook.is_unread(fleet.distance(work))).map(work => work.vehicle)
+  if unread.is_empty() { return fleet }
+
+  // A last known pace can be older than its vehicle's stays. Only the trailers and trucks that it
+  // concerns are loaded again, from further back.
+  by_vehicle = stays.group_by(stay => stay.vehicle)
+  older = last_known_work(edit tx, unread, now).filter(work => {
+    own = by_vehicle.get(work.vehicle) else panic("its recent work is a stay")
+    own.all(stay => work.period.from < stay.period.from)
+  })
+
+  for trailer, couplings in couplings_for(edit tx, older, now) {
+    fleet.couplings[trailer] = couplings
+  }
+
+  hauls = older.flat_map(work => fleet.hauls(work)).filter(haul => haul.period.from < since)
+  if hauls.map(haul => haul.period.from).min() is some(earliest) {
+    trucks = access.vehicles().where("id = any({hauls.map(haul => haul.truck)})")
+    for truck, gauge in odometers_since(edit tx, trucks, earliest) {
+      fleet.odometers[truck] = gauge
+    }
+  }
+
   fleet
 }
 
 data LastCounted is Row { id: VehicleId, kind: Kind, moment: Moment }
 
-// For each of these vehicles that has lately been on the road, the 90 days that end at its latest
-// counted moment. Its pace may have to come from those.
+// For each of these vehicles that has one, the 90 days that end at its latest counted moment on the
+// road.
 fn last_known_work(edit tx: Tx, vehicle_ids: [VehicleId], now: Moment) -> List<Stay> {
   rows = tx.all<LastCounted>("""
-    select id, kind, least(until, {now}) as moment from {access.vehicles()}, lateral (
-      (select read_at as until from {access.readings()}
-        where truck_id = vehicle.id order by read_at desc limit 1)
+    with span as materialized (
+      select id as truck_id, first_read, last_read from {access.vehicles()}, lateral (
+        select min(read_at) as first_read, least(max(read_at), {now}) as last_read
+        from {access.readings()} where truck_id = vehicle.id) ends
+      where first_read < last_read
+    ), counted as (
+      select truck_id as vehicle_id, last_read as until from span
       union all
-      (select least(uncoupled_at, last_read) from {access.couplings()}, lateral (
-          select min(read_at) as first_read, max(read_at) as last_read from {access.readings()}
-          where truck_id = coupling.truck_id) span
-        where trailer_id = vehicle.id and first_read is not null
-          and greatest(coupled_at, first_read) < least(uncoupled_at, last_read, {now})
-        order by coupled_at desc limit 1)
-    ) counted
-    where id = any({vehicle_ids}) and (kind = 'truck' or exists (
-      select 1 from {access.couplings()} where trailer_id = vehicle.id
-        and tstzrange(coupled_at, uncoupled_at) && tstzrange({outlook.pace_window(now).from}, {now})))
+      select trailer_id, max(least(uncoupled_at, last_read)) from {access.couplings()} join span using (truck_id)
+      where trailer_id = any({vehicle_ids}) and greatest(coupled_at, first_read) < least(uncoupled_at, last_read)
+      group by trailer_id)
+    select id, kind, until as moment from counted join {access.vehicles()} on id = vehicle_id
+    where id = any({vehicle_ids})
     """)
 
   rows.map(row => Stay {
@@ -178,20 +199,19 @@ pub fn odometers_around(edit tx: Tx, moments: [(VehicleId, Moment)]) -> Map<Vehi
     """))
 }
 
-// Each truck's readings, from its last one that's no later than `since`, or than any older haul of
-// its own. Without `materialized`, Postgres looks that one up again for every row.
-fn odometers_since(edit tx: Tx, since: Moment, older: [Haul]) -> Map<VehicleId, Odometer> {
-  (trucks, times) = (older.map(haul => haul.truck), older.map(haul => haul.period.from))
+// Each truck's readings, from its last one that's no later than `since`. Without `materialized`,
+// Postgres looks that one up again for every row.
+fn odometers_since(
+  edit tx: Tx,
+  trucks: sql.Rows<access.Vehicles>,
+  since: Moment,
+) -> Map<VehicleId, Odometer> {
   odometers_of(tx.all<TruckReading>("""
-    with wanted as (
-      select id, least({since}, min(moment)) as since from {access.vehicles()}
-      left join unnest({trucks}::bigint[], {times}::timestamptz[]) as older (truck, moment) on truck = id
-      group by id
-    ), start as materialized (
+    with start as materialized (
       select id, coalesce(
-        (select max(read_at) from {access.readings()} where truck_id = wanted.id and read_at <= wanted.since),
-        since) as moment
-      from wanted)
+        (select max(read_at) from {access.readings()} where truck_id = vehicle.id and read_at <= {since}),
+        {since}) as moment
+      from {trucks})
     select truck_id, read_at, miles from {access.readings()}
     join start on start.id = truck_id and read_at >= start.moment order by truck_id, read_at
     """))

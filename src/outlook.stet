@@ -41,11 +41,13 @@ fn Life.distance_during(self, fleet: Fleet, during: Period) -> Distance {
 // much it's used from all of its time on the road, so late readings change neither.
 data Pace { distance: Distance, elapsed: Duration } where distance.miles > 0
 
+// The vehicle has been on the road, but no reading shows that it went anywhere.
+pub fn is_unread(lately: Distance) -> Bool { lately.miles == 0 and lately.uncounted > 0s }
+
+// One that has lately gone unread keeps its last known pace.
 fn pace_of(fleet: Fleet, recent: Stay) -> Pace? {
   var work = recent, distance = fleet.distance(recent)
-
-  // A vehicle that's on the road with nothing read to show for it keeps its last known pace.
-  if distance.miles == 0 and distance.uncounted > 0s {
+  if is_unread(distance) {
     ever = Stay { ..recent, period: try period.between(Moment.epoch(), recent.period.until) }
     work.period = pace_window(try fleet.last_counted(ever))
     distance = fleet.distance(work)

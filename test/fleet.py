@@ -116,15 +116,23 @@ def check_reports():
 
 
 def best_forecast_time():
-    return min(timeit.repeat(lambda: call("/forecast"), number=1, repeat=5))
+    return min(timeit.repeat(lambda: call("/forecast"), number=1, repeat=3))
 
 
-def check_scrap_pile():
-    before = best_forecast_time()
-    run_sql(SCRAPPED_LONG_AGO)
-    after = best_forecast_time()
-    print(f"{after:6.2f} s  /forecast with 20,000 more old tires, and {before:.2f} s without", flush=True)
-    assert after < 2 * before + 0.25
+def check_speed_after(change, script, usual):
+    run_sql(script)
+    took = best_forecast_time()
+    print(f"{took:6.2f} s  /forecast {change}, against {usual:.2f} s", flush=True)
+    assert took < 2 * usual + 0.25
+
+
+def check_neglected_fleet():
+    usual = best_forecast_time()
+    check_speed_after("with 20,000 more old tires", SCRAPPED_LONG_AGO, usual)
+    check_speed_after("unread for 120 days", "delete from reading where read_at > now() - interval '120 days'", usual)
+    last = call(f"/forecast?offset={30 * TRUCKS - 1}")["items"][0]
+    assert last["status"] == "on_the_road" and last["due_on"]
+    check_speed_after("with no readings", "delete from reading", usual)
 
 
 def check_largest_vehicle():
@@ -150,7 +158,7 @@ try:
     wait_until_up()
     run_sql(HISTORY)
     check_reports()
-    check_scrap_pile()
+    check_neglected_fleet()
     check_largest_vehicle()
 except urllib.error.HTTPError as refusal:
     sys.exit(f"{refusal.url}: {refusal.code} {refusal.read().decode()}")
