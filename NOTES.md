@@ -2,6 +2,7 @@
 
 ## Open questions
 - **Should a size keep its rate when its only worn tire has been scrapped for a year?** A scrapped tire counts for just 365 days after its latest measurement. So tires that had only its rate lose their dates then, though rule 8 might be read as forbidding that. It's taken not to, since a reading wouldn't have kept those dates. Measuring one of them again brings a rate back, once it has 1 mm and 2,000 miles of wear.
+- **Does rule 8 reach a trailer that was coupled for under a second?** As before, 90 days with less than a second on the road give no pace. So a trailer whose only counted mile came from such a coupling has a date until that mile is 90 days old, and then loses it.
 
 ## Rules that must always hold
 1. A tire is never in two positions at once, and a position never holds two tires.

@@ -50,7 +50,7 @@ These lists take a `limit`, and an `after` that's the last page's `next`. An ent
 |-|-|
 | `GET /tires/:id/mileage` | The tire's miles, by fitting and by truck |
 | `GET /vehicles/:id/intervals?from&until` | A truck's miles, divided at each change of trailer or tire. It runs from the first reading to the last unless you say |
-| `GET /forecast?offset&limit` | Tires in the order that they'll reach the limit, each with `estimated_mm`, `miles_left`, `due_on` and up to three `partners` |
+| `GET /forecast?offset&limit` | Tires in service, in the order that they'll reach the limit, each with `estimated_mm`, `miles_left`, `due_on` and up to three `partners` |
 | `GET /tires/:id/partners?limit` | One tire's forecast, with more partners |
 
 Each distance has `miles`, `is_estimate` and `uncounted_seconds`. The last is time on the road before a truck's first reading or after its last, whose miles aren't known and aren't included.
@@ -75,8 +75,9 @@ No proof can see what a SQL statement does, so each is about the records as they
 - A truck's uncounted time is just what falls outside its readings, and a fitting has at least as much as any of its parts.
 - A truck's distance with no mark and no uncounted time is just how far it went, however it was driven between its readings.
 
-**Proved of the forecast's arithmetic.** That the routes give it every tire, and show the right page, is only tested.
-- Every tire is listed, with its latest measurement, in order of status and then of date.
+**Proved of the forecast's arithmetic.** That the routes give it every tire in service and just those scrapped ones that were measured within 365 days, and that they show the right page, is only tested.
+- Every tire in service is listed, with its latest measurement, in order of status and then of date. No scrapped tire is.
+- Wear over fewer than 2,000 miles adds nothing to a size's pool and has no bearing on its own tire's rate, and any other is pooled in full. A tire has its own rate just when it has worn 1 mm in 2,000 miles or more. Otherwise it has its pool's, if a tire there has done that and together they've lost depth. Finding each tire's wear, and putting it in its size's pool, are only tested.
 - At a given rate of wear and miles since a measurement, the estimated depth is what's left, rounded up to a tenth, and the miles left are the most that the tire can go. That each tire is given the right rate and miles is only tested. A tire that has only been a spare or in the storeroom keeps its measured depth.
 - No tire's date is before its latest measurement.
 - The search for partners finds as many as there are, up to the room in the list.
@@ -87,13 +88,13 @@ No proof can see what a SQL statement does, so each is about the records as they
 
 **Checked by the database on every write,** and tested with racing requests: a tire is in one position at a time, a position holds one tire, a trailer is behind one truck, a hitch holds one trailer, a scrapped tire is off its vehicle, and an odometer never runs backwards.
 
-**Only tested,** besides those named above: saving and loading the records, writing the JSON, totals of uncounted time, the miles since and between measurements, rates of wear, paces and dates, the order of partners and of tires with the same date, that entries don't wait for a rush of reports, and who may write what.
+**Only tested,** besides those named above: saving and loading the records, writing the JSON, totals of uncounted time, the miles since and between measurements, paces and dates, that a date isn't lost while a vehicle goes unread, that long-scrapped tires don't slow the forecast, the order of partners and of tires with the same date, that entries don't wait for a rush of reports, and who may write what.
 
 Generated histories, with moves, corrections, deletions and changes of limits, are run through the server and through a plain model that shares no code with it (src/histories.tests). The two have to agree on each entry's status, and on all four reports apart from fittings' ids. Those histories have five tires and four vehicles, and their times are ten days apart.
 
-The model follows the same rules as the server, so src/steady_fleet.tests also compares forecasts with a fleet whose true wear is known. The limits above name the cases where a forecast can still be far off.
+The model follows the same rules as the server, so src/steady_fleet.tests also compares forecasts with a fleet whose true wear is known, and src/unread_fleet.tests lets time pass with no readings. The limits above name the cases where a forecast can still be far off.
 
 ## A large fleet
-With 500 trucks, 15,000 tires and five years of daily readings and couplings (slow/large_fleet.sh), a tire's mileage takes about 30 ms. The forecast and a tire's partners take 3 to 4 s and up to about 200 MB, since they're worked out afresh each time. This runs that fleet on the test database, with a slower development build, in about six minutes:
+With 500 trucks, 15,000 tires in service and five years of daily readings and couplings (slow/large_fleet.sh), a tire's mileage takes about 30 ms. The forecast and a tire's partners take about 4 s and up to about 200 MB, since they're worked out afresh each time. Scrapped tires that still count add their own histories: 7,500 that go back four years make it 8 to 9 s. Older ones aren't loaded. This runs that fleet on the test database, with a slower development build, in about eight minutes:
 
     TRUCKS=500 DAYS=1825 stet test --scripts --only fleet.py --script-env TRUCKS,DAYS --script-limit 900

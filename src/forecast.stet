@@ -17,9 +17,9 @@ import ./wear { Basis, Depth, Limits }
 import ./workshop
 
 pub fn add_routes(edit router: http.Router<Text>) {
-  // These read the whole fleet's history, back to the first fitting of its oldest tire. Decoding
-  // a large fleet's rows can't go in `compute`, and can take more than the usual 250 ms at a
-  // stretch.
+  // These read the whole fleet's history, back to the first fitting of the oldest tire that counts.
+  // Decoding a large fleet's rows can't go in `compute`, and can take more than the usual 250 ms at
+  // a stretch.
   router.with(http.Options { memory: 1 << 30, cpu: 10s, time_limit: turns.time_limit }, group => {
     group.read("GET /forecast", show_forecast)
     group.read("GET /tires/:id/partners", show_partners)
