@@ -28,6 +28,10 @@ fn Vehicle.kind(self) -> Kind {
 // Days are counted from midnight on the first day of a scene, so those in the past are negative.
 fn day(n: Int) -> Moment { Moment.from_seconds(1_803_859_200) + 24h * n }
 
+// A request arrives a fraction of a second after the clock is set. Paces go by whole seconds, so
+// any fraction will do here.
+fn now_on(today: Int) -> Moment { day(today) + 1ms }
+
 // What happens in some days, and which odometers are read as they begin.
 data Spell { days: Days, is_driven: Bool, pulled_by: Truck?, read: Truck? }
 type Spells = List<Spell> where it.size <= 8
@@ -65,7 +69,7 @@ fn Past.fleet(self, today: Int) -> Fleet {
 
   for each in @pulls {
     edit own = fleet.couplings.get_or_insert(Vehicle.box.id(), Couplings())
-    during = Period { from: day(each.from), until: day(each.until else today) }
+    during = Period { from: day(each.from), until: each.until.map(n => day(n)) else now_on(today) }
     expect own.add(Haul { truck: each.truck.id(), period: during })
   }
 
@@ -84,7 +88,7 @@ fn life_on(vehicle: Vehicle, today: Int) -> Life {
         vehicle: id,
         kind,
         is_spare: false,
-        period: Period { from: day(-10), until: day(today) },
+        period: Period { from: day(-10), until: now_on(today) },
       },
     ],
   }
@@ -100,7 +104,7 @@ fn life_on(vehicle: Vehicle, today: Int) -> Life {
 // The date of each tire that has one, by its id.
 fn Past.dates(self, today: Int) -> Map<Int, Moment> {
   lives = Vehicle.all.map(vehicle => life_on(vehicle, today))
-  outlooks = outlook.predict(lives, @fleet(today), 3, day(today))
+  outlooks = outlook.predict(lives, @fleet(today), 3, now_on(today))
   Map.of_pairs(outlooks.filter_map(each => (each.tire.id.value, try each.due)))
 }
 
