@@ -1,8 +1,7 @@
 # Notes
 
 ## Open questions
-- **Should a size keep its rate when its only worn tire has been scrapped for a year?** A scrapped tire counts for just 365 days after its latest measurement. So tires that had only its rate lose their dates then, though rule 8 might be read as forbidding that. It's taken not to, since a reading wouldn't have kept those dates. Measuring one of them again brings a rate back, once it has 1 mm and 2,000 miles of wear.
-- **Does rule 8 reach a trailer that was coupled for under a second?** As before, 90 days with less than a second on the road give no pace. So a trailer whose only counted mile came from such a coupling has a date until that mile is 90 days old, and then loses it.
+- **What should the work list do with a fitting or a removal that's dated in the next five minutes?** A fast clock can enter one, and `POST /moves` refuses that tire until the time has come, which would break rule 10. So until then a tire that's coming off isn't usable, and a job that would be `ready` to take off a tire that's going on is `inspect`, and chooses nothing.
 
 ## Rules that must always hold
 1. A tire is never in two positions at once, and a position never holds two tires.
@@ -12,8 +11,12 @@
 5. A guess is never passed off as a fact. Miles that were split between two readings are marked as an estimate.
 6. A suggested partner matches in size, is above the wear limit, and has an estimated depth within the tread tolerance.
 7. A tire that's at or past the wear limit is never shown as having miles left, and never suggested as a partner.
-8. A tire never loses its date only because more time has passed with no reading, while its vehicle stays on the road and the date is within a century.
+8. A tire never loses its date only because more time has passed with no reading, while its vehicle stays on the road and the date is within a century. There are two exceptions:
+   - When a size's only worn tire is scrapped, and its latest measurement passes 365 days, tires that had only its rate lose their dates.
+   - 90 days with under a second on the road give no pace. So a trailer whose only counted mile came from so short a coupling loses its dates once that mile is 90 days old.
 9. A tire with under 2,000 miles of measured wear never changes any tire's rate.
+10. No tire is in two jobs of a work list. Until something else is entered, the `ready` jobs' moves are all accepted, whichever of them are made and in any order.
+11. Once a job's moves are made, its wheel has no worn-out tire, and two tires on it match in size and are within the tolerance.
 
 ## Other rules
 - Entries may come late and in any order. Their times run from 1970 to five minutes from now.
@@ -32,5 +35,18 @@
 - A vehicle whose last 90 days have no counted miles, but some uncounted time on the road, takes its pace from the 90 days that end at its latest counted moment on the road. If there's no such moment, or those have no miles either, it has no pace. So a laid-up truck's tires stay overdue until its odometer is read.
 - A pace includes the days that a vehicle stood still. Uncounted time on the road is taken to be driven at the same speed as the rest. The time before a trailer's very first coupling is left out.
 - The forecast lists `worn_out` tires, then those `on_the_road`, then those `at_rest` (spares and the storeroom), then the `unmeasured`. Within each, they go by date, miles left and depth.
-- Forecasts and searches for partners run four at a time on each server, and so do mileage and interval reports. One that has waited 90 s for its turn gets 429.
+- Forecasts, work lists and searches for partners run four at a time on each server, and so do mileage and interval reports. One that has waited 90 s for its turn gets 429.
 - The tread tolerance is about `estimated_mm` alone, which is the measured depth if there's no rate. A difference equal to it is within it. Partners in the storeroom come first, then spares, then those on the road, and within each the closest in depth.
+
+The work list goes by the forecast's figures, and its "depth" is `estimated_mm`:
+- A wheel is a single position, a spare, or the two positions on one side of a dual axle. Empty positions are ignored.
+- A wheel has one job at most, with the first `reason` that applies: `worn_out` if one of its tires is, `due` if a tire's `due_on` is past or at most `days` after today (in UTC), and `mismatched` if its two tires differ in size, or in depth by more than the tolerance. An unmeasured tire has no depth to differ in.
+- Jobs go in that order of reasons, `due` ones by their earliest date, except that spares come last of all. Ties go by vehicle id, axle or spare number, and then left before right.
+- Jobs choose tires in that order. A usable tire is in the storeroom, isn't scrapped or worn out, has the wheel's size and a depth at least 2.0 mm above the wear limit, and wasn't chosen by an earlier job. Tires that come off aren't reused.
+- A tire's match is the other usable tire closest to it in depth, within the tolerance. Ties in any choice go to the deeper, then the lower id.
+- The first step that applies gives a job's `state`:
+  1. If the wheel's tires differ in size, or one is unmeasured, it's `inspect`.
+  2. If one of its tires is neither worn out nor due, and has a match, it stays, and the match replaces the other. If both could stay, the deeper does. It's `ready`.
+  3. Unless the reason is `mismatched`, all of the wheel's tires are replaced. One tire gets the deepest usable tire. Two get the deepest that has a match, on the outside, and its match inside. If those exist, it's `ready`.
+  4. Otherwise it's `short`.
+- `to_buy` counts every tire on the wheels of `short` jobs, apart from `mismatched` ones, for the whole fleet. Neither `vehicle_id` nor paging changes it, or any job's choice.
