@@ -16,22 +16,26 @@ import ./turns
 import ./wear { Basis, Depth, Limits }
 import ./workshop
 
+// A forecast reads the whole fleet's history, back to the first fitting of the oldest tire that
+// counts. Decoding a large fleet's rows can't go in `compute`, and can take more than the usual
+// 250 ms at a stretch.
+pub fn route_options() -> http.Options {
+  http.Options { memory: 1 << 30, cpu: 10s, time_limit: turns.time_limit }
+}
+
 pub fn add_routes(edit router: http.Router<Text>) {
-  // These read the whole fleet's history, back to the first fitting of the oldest tire that counts.
-  // Decoding a large fleet's rows can't go in `compute`, and can take more than the usual 250 ms at
-  // a stretch.
-  router.with(http.Options { memory: 1 << 30, cpu: 10s, time_limit: turns.time_limit }, group => {
+  router.with(route_options(), group => {
     group.read("GET /forecast", show_forecast)
     group.read("GET /tires/:id/partners", show_partners)
   })
 }
 
-data Records { lives: List<Life>, fleet: Fleet, limits: Limits, now: Moment }
+pub data Records { lives: List<Life>, fleet: Fleet, limits: Limits, now: Moment }
 
 // A scrapped tire counts toward its size's rate for this long after its latest measurement.
 const scrapped_tires_count_for = 24h * 365
 
-fn load(edit tx: Tx, size: Text?) -> Records {
+pub fn load(edit tx: Tx, size: Text?) -> Records {
   claim if succeeds {
     last workshop.limits returned stored and result.limits == stored
   }
@@ -43,13 +47,13 @@ fn load(edit tx: Tx, size: Text?) -> Records {
   Records { lives, fleet, limits: workshop.limits(edit tx), now }
 }
 
-fn Records.outlooks(self) -> List<Outlook> {
+pub fn Records.outlooks(self) -> List<Outlook> {
   claim every each in result { each.respects(@limits.wear_limit_mm) }
 
   outlook.predict(@lives, @fleet, @limits.wear_limit_mm, @now)
 }
 
-data Prediction {
+pub data Prediction {
   tire_id: TireId,
   serial: Text,
   size: Text,
@@ -63,9 +67,9 @@ data Prediction {
   rate_from: Basis?,
 }
 
-Prediction is Json { writes_null = true }
+pub Prediction is Json { writes_null = true }
 
-fn shown(each: Outlook) -> Prediction {
+pub fn shown(each: Outlook) -> Prediction {
   Prediction {
     tire_id: each.tire.id,
     serial: each.tire.serial,
@@ -76,7 +80,7 @@ fn shown(each: Outlook) -> Prediction {
     measured_mm: each.tread?.measured,
     estimated_mm: each.tread?.estimated,
     miles_left: each.tread?.miles_left,
-    due_on: each.due.map(moment => time.date(moment)),
+    due_on: each.due_on(),
     rate_from: each.basis,
   }
 }
@@ -119,7 +123,11 @@ fn partnered(tire: Outlook, outlooks: [Outlook], limits: Limits, most: Size) -> 
 
 const partners_in_forecast = 3
 
-type Count = Int where 1 <= it <= 500
+pub type Count = Int where 1 <= it <= 500
+
+pub fn page<T>(items: [T], offset: Size, limit: Count) -> [T] {
+  items.first_items(offset + limit)[min(offset, items.size)..]
+}
 
 data Wanted is http.Query { offset: Size = 0, limit: Count = 50 }
 data Forecast is Json { limits: Limits, total: Int, items: List<Partnered> }
@@ -138,8 +146,8 @@ fn show_forecast(_: SignedIn<Text>, request: http.Request, wanted: Wanted) -> Fo
     records = db.snapshot(tx => load(edit tx, none))
     request.compute(() => {
       outlooks = records.outlooks()
-      page = outlooks.first_items(wanted.offset + wanted.limit)[min(wanted.offset, outlooks.size)..]
-      items = page.map(tire => partnered(tire, outlooks, records.limits, partners_in_forecast))
+      listed = page(outlooks, wanted.offset, wanted.limit)
+      items = listed.map(tire => partnered(tire, outlooks, records.limits, partners_in_forecast))
       Forecast { limits: records.limits, total: outlooks.size, items }
     })
   })

@@ -26,6 +26,7 @@ import ./refusals
 import ./tires
 import ./treads
 import ./vehicles
+import ./work
 import ./workshop
 
 fn add_routes(edit router: http.Router<Text>) {
@@ -40,6 +41,7 @@ fn add_routes(edit router: http.Router<Text>) {
   treads.add_routes(edit router)
   workshop.add_routes(edit router)
   forecast.add_routes(edit router)
+  work.add_routes(edit router)
   router.health("/healthz", () => true)
 }
 

@@ -1,5 +1,6 @@
 // Predicts when each tire will reach the wear limit.
 import json { Json }
+import time
 import ./access { VehicleId }
 import ./mileage { Fleet, Stay }
 import ./odometer { Distance }
@@ -95,6 +96,8 @@ pub fn Outlook.status(self) -> Status {
   if tread.is_worn_out() { return :worn_out }
   if @place is some(place) and not place.is_spare { :on_the_road } else { :at_rest }
 }
+
+pub fn Outlook.due_on(self) -> time.Date? { @due.map(moment => time.date(moment)) }
 
 // It's about this tire, where it is, and starts from its latest measurement.
 pub spec fn Outlook.is_of(self, life: Life) -> Bool {

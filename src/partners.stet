@@ -2,7 +2,7 @@
 import ./outlook { Outlook }
 import ./wear { Depth, Limits }
 
-fn is_close(a: Depth, b: Depth, limits: Limits) -> Bool {
+pub fn is_close(a: Depth, b: Depth, limits: Limits) -> Bool {
   (a.units - b.units).abs() <= limits.tread_tolerance_mm.units
 }
 

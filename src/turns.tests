@@ -18,6 +18,7 @@ test "a mechanic's entry doesn't wait for a rush of reports" {
     _ = (read_odometer(truck, 1, 0), read_odometer(truck, 2, 500), fit(tire, truck, "1L", from: 1))
     path = each(
       "/forecast",
+      "/work",
       "/tires/{tire}/partners",
       "/tires/{tire}/mileage",
       "/vehicles/{truck}/intervals",
@@ -42,5 +43,18 @@ test "a forecast whose turn doesn't come is told to try later" {
     statuses = tasks.map_index(60, _ => admin().with_timeout(3m).get("/forecast").status())
     expect Set.of(statuses) == Set.of([200, 429])
     expect admin().get("/forecast").status() == 200
+  })
+}
+
+test "work lists wait in the same queue as forecasts" {
+  with_server(() => {
+    _ = added(post_tire("A"))
+    set_peer("sql", :slow(2s))
+    _ = tasks.map_index(61, i => if i == 0 {
+      wait(5s)
+      expect admin().with_timeout(3m).get("/work").status() == 429
+    } else {
+      _ = admin().with_timeout(3m).get("/forecast")
+    })
   })
 }

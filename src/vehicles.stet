@@ -25,6 +25,10 @@ pub fn find(edit tx: Tx, id: VehicleId) -> Vehicle {
   tx.find<Vehicle>(access.vehicles(), id) else fail error.new(404, "There's no vehicle {id.value}.")
 }
 
+pub fn names(edit tx: Tx) -> Map<VehicleId, Text> {
+  Map.of(tx.all<Vehicle>("select * from {access.vehicles()}"), each => (each.id, each.name))
+}
+
 pub fn require_kind(edit tx: Tx, id: VehicleId, kind: Kind) {
   if find(edit tx, id).kind != kind { fail error.new(404, "Vehicle {id.value} isn't a {kind}.") }
 }
@@ -40,7 +44,7 @@ pub fn find_position(edit tx: Tx, id: VehicleId, name: Str) -> Text {
 type Axle = single | dual
 Axle is Json
 
-// Left and right, and on a dual axle outer and inner.
+// Left and right, and on a dual axle outer and inner. wheels.stet reads these names.
 table wheels(axle: Axle) -> List<Text> {
   :single => ["L", "R"]
   :dual   => ["LO", "LI", "RI", "RO"]
