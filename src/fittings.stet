@@ -80,10 +80,10 @@ fn remove(mechanic: Mechanic, edit tx: Tx, id: FittingId) {
   tx.must_change("delete from {access.fittings_for(mechanic)} where id = {id}")
 }
 
-data Place is Json { vehicle_id: VehicleId, position: Text }
+pub data Place is Json { vehicle_id: VehicleId, position: Text }
 
 // A tire that goes nowhere goes to the storeroom.
-data Move is Json { tire_id: TireId, to: Place? }
+pub data Move is Json { tire_id: TireId, to: Place? }
 
 type MoveList = List<Move> where 1 <= it.size <= 250
 data Moves is Json { at: Moment?, moves: MoveList }

@@ -7,7 +7,7 @@ pub fn is_close(a: Depth, b: Depth, limits: Limits) -> Bool {
 }
 
 // Mechanics pair tires by the tread that they have today, which is the estimate.
-fn suits(tire: Outlook, other: Outlook, limits: Limits) -> Bool {
+pub fn suits(tire: Outlook, other: Outlook, limits: Limits) -> Bool {
   own = tire.tread else return false
   theirs = other.tread else return false
   is_close(own.estimated, theirs.estimated, limits)
@@ -26,10 +26,14 @@ fn preference(tire: Outlook, other: Outlook) -> (Int, Int, Int) {
     0
   }
 
-  (effort, (estimated_tenths(tire) - estimated_tenths(other)).abs(), other.tire.id.value)
+  (effort, tenths_apart(tire, other), other.tire.id.value)
 }
 
-fn estimated_tenths(each: Outlook) -> Int {
+pub fn tenths_apart(tire: Outlook, other: Outlook) -> Int {
+  (estimated_tenths(tire) - estimated_tenths(other)).abs()
+}
+
+pub fn estimated_tenths(each: Outlook) -> Int {
   each.tread?.estimated.units else panic("partners have been measured")
 }
 

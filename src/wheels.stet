@@ -35,6 +35,8 @@ fn wheels_of(outlooks: [Outlook]) -> List<Wheel> {
   by_hub.map((hub, tires) => Wheel { hub, tires: tires.sorted_by(tire => is_inner(tire)) })
 }
 
+pub fn Wheel.size(self) -> Str { @tires[0].tire.size }
+
 pub fn Wheel.has_two_sizes(self) -> Bool { @tires is [a, b] and a.tire.size != b.tire.size }
 
 fn Wheel.is_uneven(self, limits: Limits) -> Bool {

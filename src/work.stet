@@ -5,10 +5,12 @@ import server/db
 import server/http { SignedIn }
 import server/verbs { Verbs }
 import ./access { VehicleId }
+import ./fittings { Move }
 import ./forecast { Count, Prediction }
+import ./jobs { Job, Purchase, State, Swap }
 import ./turns
 import ./vehicles
-import ./wheels { Need, Reason }
+import ./wheels { Reason }
 
 pub fn add_routes(edit router: http.Router<Text>) {
   router.with(forecast.route_options(), group => group.read("GET /work", show))
@@ -18,16 +20,28 @@ data Item is Json {
   vehicle_id: VehicleId,
   vehicle_name: Text,
   reason: Reason,
+  state: State,
   tires: List<Prediction>,
+  fit: List<Prediction>,
+  moves: List<Move>,
 }
 
-fn item_for(need: Need, names: Map<VehicleId, Text>) -> Item {
-  vehicle_id = need.wheel.hub.vehicle_id
+fn moves_for(swap: Swap) -> List<Move> {
+  place = swap.off.place else panic("it's on a wheel")
+  to = fittings.Place { vehicle_id: place.vehicle_id, position: place.position }
+  [Move { tire_id: swap.off.tire.id, to: none }, Move { tire_id: swap.on.tire.id, to }]
+}
+
+fn item_for(job: Job, names: Map<VehicleId, Text>) -> Item {
+  vehicle_id = job.wheel.hub.vehicle_id
   Item {
     vehicle_id,
     vehicle_name: names.get(vehicle_id) else panic("it was loaded in the same snapshot"),
-    reason: need.reason,
-    tires: need.wheel.tires.map(tire => forecast.shown(tire)),
+    reason: job.reason,
+    state: job.state,
+    tires: job.wheel.tires.map(tire => forecast.shown(tire)),
+    fit: job.swaps.map(swap => forecast.shown(swap.on)),
+    moves: job.swaps.flat_map(swap => moves_for(swap)),
   }
 }
 
@@ -40,7 +54,7 @@ data Wanted is http.Query {
   limit: Count = 50,
 }
 
-data WorkList is Json { total: Int, items: List<Item> }
+data WorkList is Json { total: Int, items: List<Item>, to_buy: List<Purchase> }
 
 fn show(_: SignedIn<Text>, request: http.Request, wanted: Wanted) -> WorkList {
   turns.run(:forecasts, () => {
@@ -51,10 +65,11 @@ fn show(_: SignedIn<Text>, request: http.Request, wanted: Wanted) -> WorkList {
 
     request.compute(() => {
       last_day = time.date(records.now + 24h * wanted.days)
-      var needs = wheels.needs(records.outlooks(), records.limits, last_day)
-      if wanted.vehicle_id is some(id) { needs.retain(need => need.wheel.hub.vehicle_id == id) }
-      page = forecast.page(needs, wanted.offset, wanted.limit)
-      WorkList { total: needs.size, items: page.map(need => item_for(need, names)) }
+      var planned = jobs.plan(records.outlooks(), records.limits, last_day)
+      to_buy = jobs.to_buy(planned)
+      if wanted.vehicle_id is some(id) { planned.retain(job => job.wheel.hub.vehicle_id == id) }
+      items = forecast.page(planned, wanted.offset, wanted.limit).map(job => item_for(job, names))
+      WorkList { total: planned.size, items, to_buy }
     })
   })
 }

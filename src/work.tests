@@ -1,5 +1,6 @@
 // The wear limit is 3.0 and the tolerance is 1.5.
 import keys { KeyChecks }
+import time
 import server/scenarios { Reply, anonymous }
 import ./scenes {
   add_account, add_vehicle, added, admin, fit, measure, post_tire, read_odometer, with_server,
@@ -39,7 +40,7 @@ fn listed(query: Str = "") -> List<Text> {
 test "anyone who's signed in may ask for the work list, with a good query" {
   with_server(() => {
     dispatcher = add_account("di", "dispatcher")
-    expect dispatcher.get("/work").body == `{"total":0,"items":[]}`
+    expect dispatcher.get("/work").body == `{"total":0,"items":[],"to_buy":[]}`
     for query in ["days=0", "days=365", "limit=500", "offset=9"] {
       expect dispatcher.get("/work?{query}").status() == 200
     }
@@ -134,5 +135,127 @@ test "due jobs go by their earliest date and not its hour, and others ignore dat
     ]
     expect listed("days=31&offset=6") == ["Red 1L due"]
     expect listed("days=4&offset=2") == ["Blue 1R due", "Red 2LO+2LI mismatched"]
+  })
+}
+
+// ## Choosing tires
+
+// Each job's state, and the depth that it sends to each position, as in "ready 2LO=7.5".
+fn chosen(query: Str = "") -> List<Text> {
+  reply = admin().get("/work?{query}")
+  List.filled_by(reply.int_at("items.size"), i => {
+    var summary = reply.text_at("items.{i}.state")
+    expect reply.int_at("items.{i}.moves.size") == 2 * reply.int_at("items.{i}.fit.size")
+    for k in 0..reply.int_at("items.{i}.fit.size") {
+      (tire, move) = ("items.{i}.fit.{k}", "items.{i}.moves.{2 * k + 1}")
+      expect reply.int_at("{move}.tire_id") == reply.int_at("{tire}.tire_id")
+      summary += " {reply.text_at("{move}.to.position")}={reply.json_at("{tire}.estimated_mm")}"
+    }
+
+    summary
+  })
+}
+
+fn to_buy(query: Str = "") -> List<Text> {
+  reply = admin().get("/work?{query}")
+  List.filled_by(reply.int_at("to_buy.size"), i => {
+    "{reply.int_at("to_buy.{i}.count")} of {reply.text_at("to_buy.{i}.size")}"
+  })
+}
+
+fn stock_up(depths: Str) {
+  for depth in depths.words() { _ = stored(depth) }
+}
+
+fn moves_of(reply: Reply, job: Int) -> Text { "\{\"moves\":{reply.json_at("items.{job}.moves")}}" }
+
+test "single tires get the deepest usable ones, until those run out" {
+  with_server(() => {
+    truck = add_vehicle("Red", "truck")
+    _ = (fitted(truck, "1L", "3.0"), fitted(truck, "1R", "2.0"), fitted(truck, "S1", "2.5"))
+    stock_up("12.0 5.0 4.9")
+    _ = (stored(""), stored("15.0", wide))
+    _ = admin().patch("/tires/{stored("15.0")}", `{"is_scrapped":true}`)
+
+    expect listed() == ["Red 1L worn_out", "Red 1R worn_out", "Red S1 worn_out"]
+    expect chosen() == ["ready 1L=12.0", "ready 1R=5.0", "short"]
+    expect to_buy() == ["1 of 11R22.5"]
+    expect chosen("offset=1&limit=1") == ["ready 1R=5.0"]
+    expect to_buy("offset=1&limit=1") == ["1 of 11R22.5"]
+    expect admin().get("/work?offset=1&limit=1").int_at("total") == 3
+  })
+}
+
+test "a sound tire stays beside its match, and a mechanic can post the moves as they are" {
+  with_server(() => {
+    truck = add_vehicle("Red", "truck")
+    (worn, sound) = (fitted(truck, "2LO", "2.8"), fitted(truck, "2LI", "7.0"))
+    stock_up("15.0 15.0 8.5 6.5 7.5")
+    expect listed() == ["Red 2LO+2LI worn_out"] and chosen() == ["ready 2LO=7.5"]
+
+    work = admin().get("/work")
+    expect work.json_at("items.0.fit.0")
+      == admin().get("/tires/{sound}/partners").json_at("partners.1")
+    expect add_account("mo", "mechanic").post("/moves", moves_of(work, 0)).status() == 200
+    expect admin().get("/tires/{worn}/partners").json_at("place") == "null"
+    expect listed().is_empty()
+  })
+}
+
+test "when the sound tire has no match, the wheel gets the deepest pair" {
+  (depths, job, count) =
+    each(("18.0 14.0 13.0 12.5 8.6", "ready 2LO=14.0 2LI=13.0", 0), ("18.0 8.6", "short", 2))
+
+  with_server(() => {
+    truck = add_vehicle("Red", "truck")
+    _ = (fitted(truck, "2LO", "2.8"), fitted(truck, "2LI", "7.0"))
+    stock_up(depths)
+    expect chosen() == [job]
+    expect to_buy().join("") == if count == 0 { "" } else { "{count} of 11R22.5" }
+  })
+}
+
+test "a mismatched wheel keeps one of its tires, and nothing is bought for it" {
+  (depths, job) = each(("9.0", "ready 2LI=9.0"), ("7.0", "ready 2LO=7.0"), ("15.0 15.0", "short"))
+
+  with_server(() => {
+    truck = add_vehicle("Red", "truck")
+    _ = (fitted(truck, "2LO", "10.0"), fitted(truck, "2LI", "8.4"))
+    _ = (fitted(truck, "2RO", "10.0"), fitted(truck, "2RI", "8.5"))
+    stock_up(depths)
+    expect listed() == ["Red 2LO+2LI mismatched"]
+    expect chosen() == [job] and to_buy().is_empty()
+  })
+}
+
+test "a wheel with two sizes or an unmeasured tire is inspected, and takes no tires" {
+  with_server(() => {
+    truck = add_vehicle("Red", "truck")
+    _ = (fitted(truck, "1L", ""), fitted(truck, "2LO", "9.0"), fitted(truck, "2LI", "9.0", wide))
+    _ = (fitted(truck, "2RO", "2.0"), fitted(truck, "2RI", ""), fitted(truck, "S1", "2.0"))
+    stock_up("9.0")
+    expect listed() == ["Red 2RO+2RI worn_out", "Red 2LO+2LI mismatched", "Red S1 worn_out"]
+    expect chosen() == ["inspect", "inspect", "ready S1=9.0"] and to_buy().is_empty()
+  })
+}
+
+test "a worn tire chooses before one that's due, whichever vehicle is asked about" {
+  with_server(() => {
+    (a, b, tire) = (add_vehicle("A", "truck"), add_vehicle("B", "truck"), stored(""))
+    _ = (read_odometer(a, -41, 0), read_odometer(a, 59, 40_000), fit(tire, a, "1L", from: -41))
+    _ = (measure(tire, -41, "9.0"), measure(tire, 59, "4.0"), fitted(b, "2RI", "3.0"))
+    stock_up("12.0")
+    expect listed() == ["B 2RI worn_out", "A 1L due"]
+    expect chosen() == ["ready 2RI=12.0", "short"] and to_buy() == ["1 of 11R22.5"]
+    expect admin().get("/work?vehicle_id={a}").int_at("total") == 1
+    expect chosen("vehicle_id={a}") == ["short"]
+    expect to_buy("vehicle_id={b}") == ["1 of 11R22.5"]
+
+    due_on = time.Date.parse(admin().get("/work").text_at("items.1.tires.0.due_on"))
+      else panic("it's a date")
+    days = due_on.day_number() - time.date(Clock.now()).day_number()
+    expect 18 <= days <= 19
+    expect listed("days={days}") == ["B 2RI worn_out", "A 1L due"]
+    expect listed("days={days - 1}") == ["B 2RI worn_out"] and to_buy("days={days - 1}").is_empty()
   })
 }

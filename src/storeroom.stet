@@ -1,0 +1,60 @@
+// The tires that jobs can still choose from.
+import ./outlook { Outlook }
+import ./partners
+import ./wear { Limits, Millimeters }
+
+// A tire with less than this above the wear limit isn't worth fitting.
+const least_tread_left: Millimeters = 2.0
+
+fn is_usable(tire: Outlook, limits: Limits) -> Bool {
+  tread = tire.tread else return false
+  tire.place is none
+    and not tread.is_worn_out()
+    and tread.estimated >= limits.wear_limit_mm + least_tread_left
+}
+
+// By size, and then deepest first.
+fn shelf(tire: Outlook) -> (Str, Int) { (tire.tire.size, -partners.estimated_tenths(tire)) }
+
+// They're in order of shelf and then of id, so that no job has to look through them all. Being
+// Frozen makes them cheap to move up when one is removed.
+pub type Storeroom { pub readonly tires: List<Frozen<Outlook>>, pub readonly limits: Limits }
+
+pub fn Storeroom.new(outlooks: [Outlook], limits: Limits) -> Storeroom {
+  var usable = outlooks.filter(tire => is_usable(tire, limits))
+  usable.sort_by(tire => (shelf(tire), tire.tire.id.value))
+  Storeroom { tires: usable.map(tire => Frozen.of(tire)), limits }
+}
+
+// Where the tires that are just like this one begin, or would.
+fn Storeroom.start_of_shelf(self, tire: Outlook) -> Size {
+  @tires.partition_point(each => shelf(each.value) < shelf(tire))
+}
+
+// Returns the index of the closest in depth within the tolerance, or the deeper of two.
+pub fn Storeroom.find_match(self, tire: Outlook) -> Size? {
+  no_deeper = @start_of_shelf(tire)
+  var nearest = List<Size>()
+  if no_deeper > 0 { nearest.push(@start_of_shelf(@tires[no_deeper - 1].value)) }
+  if no_deeper < @tires.size { nearest.push(no_deeper) }
+  nearest.retain(at => partners.suits(tire, @tires[at].value, @limits))
+  nearest.min_by(at => partners.tenths_apart(tire, @tires[at].value))
+}
+
+pub fn Storeroom.find_deepest(self, size: Str) -> Size? {
+  at = @tires.partition_point(each => each.tire.size < size)
+  if at < @tires.size and @tires[at].tire.size == size { at } else { none }
+}
+
+// Returns the index of the deepest that has a match. That match is the next one, since any before
+// it would have a match too.
+pub fn Storeroom.find_deepest_pair(self, size: Str) -> Size? {
+  for at in (try @find_deepest(size))..@tires.size - 1 {
+    if @tires[at].tire.size != size { break }
+    if partners.suits(@tires[at].value, @tires[at + 1].value, @limits) { return at }
+  }
+
+  none
+}
+
+pub fn Storeroom.remove(edit self, at: Size) -> Outlook { @tires.remove(at).value }
