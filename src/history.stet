@@ -46,6 +46,7 @@ pub fn lives_of(edit tx: Tx, wanted: [Tire], now: Moment) -> List<Life> {
   for fitting in fittings_of(edit tx, ids) {
     edit life = lives.get(fitting.tire_id) else panic("only these tires were asked for")
     if fitting.stay(now) is some(stay) { life.stays.push(stay) }
+    if (fitting.removed_at else fitting.fitted_at) >= now { life.has_future_move = true }
     if fitting.removed_at is none {
       Fitting { vehicle_id, kind, position, is_spare, .. } = fitting
       life.place = Place { vehicle_id, kind, position, is_spare }

@@ -51,6 +51,10 @@ fn job_for(need: Need, edit stock: Storeroom, last_day: Date) -> Job {
 
   choice = (keep_one(wheel, stock, last_day) else replace_all(need, stock))
     else return Job { wheel, reason, state: :short }
+
+  // Its moves would be refused for the next few minutes.
+  if choice.off.any(tire => tire.has_future_move) { return Job { wheel, reason, state: :inspect } }
+
   var swaps = List<Swap>()
   for off in choice.off { swaps.push(Swap { off, on: stock.remove(choice.first) }) }
   Job { wheel, reason, state: :ready, swaps }

@@ -15,6 +15,7 @@ pub data Place is Json { vehicle_id: VehicleId, kind: Kind, position: Text, is_s
 pub data Life {
   tire: Tire,
   place: Place? = none,
+  has_future_move: Bool = false,  // A fast clock dated it, and no move can come before it.
   stays: List<Stay> = [],
   measurements: List<Measurement> = [],  // oldest first
 }
@@ -79,6 +80,7 @@ pub Status is Json
 pub data Outlook {
   tire: Tire,
   place: Place?,
+  has_future_move: Bool,
   measured_at: Moment? = none,
   tread: Tread? = none,
   basis: Basis? = none,
@@ -103,6 +105,7 @@ pub fn Outlook.due_on(self) -> time.Date? { @due.map(moment => time.date(moment)
 pub spec fn Outlook.is_of(self, life: Life) -> Bool {
   @tire == life.tire
     and @place == life.place
+    and @has_future_move == life.has_future_move
     and @measured_at == life.measurements.last()?.at
     and @tread?.measured == life.measurements.last()?.depth
 }
@@ -122,14 +125,15 @@ fn Life.outlook(self, fleet: Fleet, rate: wear.Rate?, limit: Depth, now: Moment)
   // A tire that has only been a spare, or in the storeroom, isn't taken to have worn.
   claim if @stays.all(stay => stay.is_spare) { result.tread?.estimated == result.tread?.measured }
 
-  latest = @measurements.last() else return Outlook { tire: @tire, place: @place }
+  unmeasured = Outlook { tire: @tire, place: @place, has_future_move: @has_future_move }
+  latest = @measurements.last() else return unmeasured
   since = period.between(latest.at, now).map(during => @distance_during(fleet, during))
     else Distance {}
   tread = wear.project(latest.depth, since.miles, rate, limit)
 
   // Time on the road that no reading covers yet has probably been spent at the same speed.
   due = @time_left(fleet, tread, since.uncounted, now).map(left => max(now + left, latest.at))
-  Outlook { tire: @tire, place: @place, measured_at: latest.at, tread, basis: rate?.basis, due }
+  Outlook { ..unmeasured, measured_at: latest.at, tread, basis: rate?.basis, due }
 }
 
 fn Life.time_left(self, fleet: Fleet, tread: Tread, uncounted: Duration, now: Moment) -> Duration? {

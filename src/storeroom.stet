@@ -9,6 +9,7 @@ const least_tread_left: Millimeters = 2.0
 fn is_usable(tire: Outlook, limits: Limits) -> Bool {
   tread = tire.tread else return false
   tire.place is none
+    and not tire.has_future_move
     and not tread.is_worn_out()
     and tread.estimated >= limits.wear_limit_mm + least_tread_left
 }

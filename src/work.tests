@@ -1,7 +1,8 @@
 // The wear limit is 3.0 and the tolerance is 1.5.
+import json
 import keys { KeyChecks }
 import time
-import server/scenarios { Reply, anonymous }
+import server/scenarios { Reply, anonymous, wait }
 import ./scenes {
   add_account, add_vehicle, added, admin, fit, measure, post_tire, read_odometer, with_server,
 }
@@ -257,5 +258,47 @@ test "a worn tire chooses before one that's due, whichever vehicle is asked abou
     expect 18 <= days <= 19
     expect listed("days={days}") == ["B 2RI worn_out", "A 1L due"]
     expect listed("days={days - 1}") == ["B 2RI worn_out"] and to_buy("days={days - 1}").is_empty()
+  })
+}
+
+// ## Entries from a clock that runs fast
+
+fn move_in_two_minutes(tire: Int, vehicle: Int, position: Str?) {
+  var move = json.object().put("tire_id", tire)
+  if position is some(name) {
+    move = move.object("to", json.object().put("vehicle_id", vehicle).put("position", name))
+  }
+
+  body = "\{\"at\":\"{Clock.now() + 2m}\",\"moves\":[{move.finish()}]}"
+  expect admin().post("/moves", body).status() == 200
+}
+
+test "a tire isn't chosen until the time of its removal has come" {
+  with_server(() => {
+    truck = add_vehicle("Red", "truck")
+    _ = (fitted(truck, "1L", "2.0"), fitted(truck, "S1", "2.0"), stored("9.0"))
+    move_in_two_minutes(fitted(truck, "1R", "12.0"), truck, none)
+    expect admin().post("/moves", moves_of(admin().get("/work"), 0)).status() == 200
+    expect chosen() == ["short"]
+    wait(2m)
+    expect chosen() == ["ready S1=12.0"]
+  })
+}
+
+test "a job isn't ready to take a tire off until the time of its fitting has come" {
+  with_server(() => {
+    truck = add_vehicle("Red", "truck")
+    move_in_two_minutes(stored("2.0"), truck, "1L")
+    move_in_two_minutes(stored("2.0", wide), truck, "1R")
+    move_in_two_minutes(stored("9.0"), truck, "2LI")
+    _ = fitted(truck, "2LO", "2.0")
+    stock_up("12.0 9.0")
+
+    // The tire at 2LI stays, so it's no obstacle.
+    expect chosen() == ["inspect", "short", "ready 2LO=9.0"] and to_buy() == ["1 of {wide}"]
+    expect admin().post("/moves", moves_of(admin().get("/work"), 2)).status() == 200
+    wait(2m)
+    expect chosen() == ["ready 1L=12.0", "short"]
+    expect admin().post("/moves", moves_of(admin().get("/work"), 0)).status() == 200
   })
 }
