@@ -8,6 +8,10 @@ import server/scenarios { move_clock }
 import ./model { Entry, Fit, Mileage, Model, Pull, Read, Tick, Tire, Truck, ticks }
 import ./model_entries { moment_of, tire_id, trailer_id, truck_id, vehicle_id }
 import ./model_forecast { Outlook }
+import ./model_work
+import ./replies {
+  Millimeters, ShownForecast, ShownItem, ShownLimits, ShownOutlook, ShownPlace, ShownWork,
+}
 import ./scenes { admin, with_server }
 
 with scenarios, Keys, KeyChecks = scenes.server_keys()
@@ -111,28 +115,6 @@ fn compare_intervals(records: Model, truck: Truck) {
   }
 }
 
-type Millimeters = Decimal(1)
-
-data ShownPlace is Json { vehicle_id: Int, kind: Text, position: Text, is_spare: Bool }
-
-data ShownOutlook is Json {
-  tire_id: Int,
-  serial: Text,
-  size: Text,
-  place: ShownPlace?,
-  status: Text,
-  measured_at: Moment?,
-  measured_mm: Millimeters?,
-  estimated_mm: Millimeters?,
-  miles_left: Int?,
-  due_on: time.Date?,
-  rate_from: Text?,
-}
-
-data ShownItem is Json { own: Flat<ShownOutlook>, partners: List<ShownOutlook> }
-data ShownLimits is Json { wear_limit_mm: Millimeters, tread_tolerance_mm: Millimeters }
-data ShownForecast is Json { limits: ShownLimits, total: Int, items: List<ShownItem> }
-
 fn expected_outlook(records: Model, own: Outlook) -> ShownOutlook {
   ShownOutlook {
     tire_id: tire_id(own.tire),
@@ -174,10 +156,26 @@ fn compare_forecast(records: Model) {
   }
 }
 
+fn compare_work(records: Model) {
+  tires = model_forecast.forecast(records).map(own => expected_outlook(records, own))
+  limits = ShownLimits {
+    wear_limit_mm: Millimeters.units(records.wear_limit),
+    tread_tolerance_mm: Millimeters.units(records.tolerance),
+  }
+
+  names: List<Text> = ["red", "blue", "box", "flat"]
+  for days in [0, 365] {
+    last_day = time.date(moment_of(ticks.size + 1) + 24h * days)
+    expect report<ShownWork>("/work?days={days}")
+      == model_work.work_list(tires, limits, names, last_day)
+  }
+}
+
 fn compare_reports(records: Model) {
   for tire in Tire.all { compare_mileage(records, tire) }
   for truck in Truck.all { compare_intervals(records, truck) }
   compare_forecast(records)
+  compare_work(records)
 }
 
 type Fits = List<Fit> where it.size <= 6
