@@ -1,0 +1,70 @@
+import random { Rng }
+import ./access { TireId, VehicleId }
+import ./forecast
+import ./model_work
+import ./outlook { Place }
+import ./replies { ShownLimits, ShownOutlook }
+import ./tires { Tire }
+import ./wear { Millimeters, Tread }
+
+const today = Moment.epoch() + 24h * 20_000
+
+// Depths are within a few tenths of each other and of the limits, and dates within a few days.
+fn draw_tire(edit rng: Rng, id: Int, place: Place?, limits: Limits) -> Outlook {
+  size = if rng.chance(0.85) { "B" } else if rng.chance(0.5) { "A" } else { "C" }
+  tire = Tire { id: TireId(id), serial: "{id}", size, is_scrapped: false }
+  unmeasured = Outlook { tire, place, has_future_move: false }
+  if rng.chance(0.05) { return unmeasured }
+
+  depth = limits.wear_limit_mm + Millimeters.units(18 + rng.below(14))
+  is_worn_out = rng.chance(if place is none { 0.05 } else { 0.2 })
+  has_date = not is_worn_out and place?.is_spare == some(false) and rng.chance(0.5)
+  Outlook {
+    ..unmeasured,
+    tread: Tread { measured: 20, estimated: depth, miles_left: if is_worn_out { 0 } else { 9 } },
+    due: if has_date { today + 1h * rng.between(-48, 72) } else { none },
+  }
+}
+
+fn draw_fleet(edit rng: Rng, limits: Limits) -> List<Outlook> {
+  var places: List<Place?> = List.filled_by(rng.below(25), _ => none)
+  for vehicle in 1..=2 {
+    for position in "1L 1R 2LO 2LI 2RI 2RO 11LO 11LI 11RI 11RO S2 S11".words() {
+      if rng.chance(0.2) { continue }
+      is_spare = position.starts_with("S")
+      places.push(Place { vehicle_id: VehicleId(vehicle), kind: :truck, position, is_spare })
+    }
+  }
+
+  rng.shuffle(edit places)
+  var fleet = List.filled_by(places.size, i => draw_tire(edit rng, i + 1, places[i], limits))
+  rng.shuffle(edit fleet)
+  fleet
+}
+
+fn as_read(tires: [Outlook]) -> List<ShownOutlook> {
+  json.decode<List<ShownOutlook>>(json.encode(tires.map(tire => forecast.shown(tire))))
+}
+
+test "jobs and purchases are the model's, however many choices tie" (seed: u64) {
+  var rng = random.new(seed)
+  (wear_limit_mm, tread_tolerance_mm) =
+    (Millimeters.units(rng.below(50)), Millimeters.units(rng.below(5)))
+  (limits, last_day) = (Limits { wear_limit_mm, tread_tolerance_mm }, time.date(today))
+  fleet = draw_fleet(edit rng, limits)
+  shown_limits = json.decode<ShownLimits>(json.encode(limits))
+  expected = model_work.work_list(as_read(fleet), shown_limits, ["Red", "Blue"], last_day)
+
+  planned = plan(fleet, limits, last_day)
+  expect planned.size == expected.total
+  for i, job in planned {
+    wanted = expected.items[i]
+    expect (job.reason.name, job.state.name) == (wanted.reason[..], wanted.state[..])
+    expect as_read(job.wheel.tires) == wanted.tires
+    expect as_read(job.swaps.map(swap => swap.on)) == wanted.fit
+    expect job.swaps.flat_map(swap => [swap.off, swap.on]).map(tire => tire.tire.id.value)
+      == wanted.moves.map(move => move.tire_id)
+  }
+
+  expect json.encode(to_buy(planned)) == json.encode(expected.to_buy)
+}
