@@ -64,16 +64,31 @@ insert into tread (tire_id, measured_at, depth_mm)
 analyze tire, fitting, tread;
 """
 
+# As many tires as are on the road, from 15 to 25 mm deep.
+FULL_STOREROOM = f"""
+insert into tire (serial, size) select 'STORED' || n, '11R22.5' from generate_series(1, 30 * {TRUCKS}) n;
+insert into tread (tire_id, measured_at, depth_mm)
+  select id, now() - interval '1 day', 15 + id % 101 * 0.1 from tire where serial like 'STORED%';
+analyze tire, tread;
+"""
+
+EMPTY_STOREROOM = """
+delete from tread where tire_id in (select id from tire where serial like 'STORED%');
+delete from tire where serial like 'STORED%';
+analyze tire, tread;
+"""
+
 
 def run_sql(script):
     psql = ["psql", "-q", "-v", "ON_ERROR_STOP=1", os.environ["DATABASE_URL"]]
     subprocess.run(psql, input=script, text=True, check=True, stdout=subprocess.DEVNULL)
 
 
-def call(path, body=None):
+def call(path, body=None, method=None):
     data = None if body is None else json.dumps(body).encode()
     headers = {"Authorization": "Bearer " + TOKEN, "Content-Type": "application/json"}
-    with urllib.request.urlopen(urllib.request.Request(URL + path, data, headers), timeout=120) as r:
+    request = urllib.request.Request(URL + path, data, headers, method=method)
+    with urllib.request.urlopen(request, timeout=120) as r:
         return json.load(r)
 
 
@@ -115,19 +130,39 @@ def check_reports():
         assert all(r["total"] == 30 * TRUCKS for r in pool.map(timed, ["/forecast"] * 4))
 
 
-def best_forecast_time():
-    return min(timeit.repeat(lambda: call("/forecast"), number=1, repeat=3))
+def best_time(path):
+    return min(timeit.repeat(lambda: call(path), number=1, repeat=3))
+
+
+# With a wear limit of 13 mm, each of a vehicle's six wheels is worn out or due within the year.
+def check_work_list():
+    path, limits = "/work?days=365&limit=500", call("/workshop")
+    call("/workshop", {**limits, "wear_limit_mm": 13}, "PUT")
+    work = timed(path)
+    assert work["total"] == 18 * TRUCKS
+    assert work["to_buy"] == [{"size": "11R22.5", "count": 30 * TRUCKS}]
+
+    run_sql(FULL_STOREROOM)
+    work = timed(path)
+    assert work["total"] == 18 * TRUCKS and work["to_buy"] == []
+    assert all(job["state"] == "ready" for job in work["items"])
+    took, usual = best_time(path), best_time("/forecast")
+    print(f"{took:6.2f} s  /work with a full storeroom, against {usual:.2f} s for /forecast", flush=True)
+    assert took < 2 * usual + 0.25
+
+    run_sql(EMPTY_STOREROOM)
+    call("/workshop", limits, "PUT")
 
 
 def check_speed_after(change, script, usual):
     run_sql(script)
-    took = best_forecast_time()
+    took = best_time("/forecast")
     print(f"{took:6.2f} s  /forecast {change}, against {usual:.2f} s", flush=True)
     assert took < 2 * usual + 0.25
 
 
 def check_neglected_fleet():
-    usual = best_forecast_time()
+    usual = best_time("/forecast")
     check_speed_after("with 20,000 more old tires", SCRAPPED_LONG_AGO, usual)
     check_speed_after("unread for 120 days", "delete from reading where read_at > now() - interval '120 days'", usual)
     last = call(f"/forecast?offset={30 * TRUCKS - 1}")["items"][0]
@@ -146,6 +181,17 @@ def check_largest_vehicle():
         ]
         assert len(timed("/moves", {"moves": moves})["begun"]) == 250
 
+    for id in ids:
+        call("/treads", {"tire_id": id, "depth_mm": 2})
+        new = call("/tires", {"serial": f"NEW{id}", "size": "X"})
+        call("/treads", {"tire_id": new["id"], "depth_mm": 15})
+    path = f"/work?vehicle_id={rig['id']}&limit=500"
+    jobs = timed(path)["items"]
+    assert len(jobs) == 150 and all(job["state"] == "ready" for job in jobs)
+    for job in reversed(jobs):
+        call("/moves", {"moves": job["moves"]})
+    assert call(path)["total"] == 0
+
 
 if not shutil.which("psql"):
     with open(os.environ["SKIP_FILE"], "w") as reason:
@@ -158,6 +204,7 @@ try:
     wait_until_up()
     run_sql(HISTORY)
     check_reports()
+    check_work_list()
     check_neglected_fleet()
     check_largest_vehicle()
 except urllib.error.HTTPError as refusal:
