@@ -1,6 +1,7 @@
 // Chooses tires from the storeroom for the wheels that need work.
 import json { Json }
 import time { Date }
+import ./access { TireId }
 import ./outlook { Outlook }
 import ./partners
 import ./storeroom { Storeroom }
@@ -15,6 +16,40 @@ pub data Swap { off: Outlook, on: Outlook }
 
 // The outer swap comes first. A job has none unless it's ready.
 pub data Job { wheel: Wheel, reason: Reason, state: State, swaps: List<Swap> = [] }
+
+// What's in this tire's position once the job is done.
+spec fn Job.in_place_of(self, tire: Outlook) -> Outlook {
+  @swaps.first_where(swap => swap.off == tire)?.on else tire
+}
+
+spec fn can_run_together(one: Outlook, other: Outlook, limits: Limits) -> Bool {
+  tolerance = limits.tread_tolerance_mm.units
+  one.tire.size == other.tire.size
+    and one.tread is some(a)
+    and other.tread is some(b)
+    and -tolerance <= a.estimated.units - b.estimated.units <= tolerance
+}
+
+// A ready job leaves no worn-out tire on its wheel, and no two that don't match.
+spec fn Job.mends_wheel(self, limits: Limits) -> Bool {
+  if @state == :ready {
+    (every tire in @wheel.tires { @in_place_of(tire).status() != :worn_out })
+      and if @wheel.tires is [a, b] { can_run_together(@in_place_of(a), @in_place_of(b), limits) }
+  }
+}
+
+// Only a ready job moves tires. It takes them off its own wheel, and fits usable ones of their
+// size.
+spec fn Job.has_fair_swaps(self, limits: Limits) -> Bool {
+  (@state == :ready) == (@swaps.size > 0) and every swap in @swaps {
+    @wheel.tires.has(swap.off)
+      and not swap.off.has_future_move
+      and storeroom.is_fit_to_use(swap.on, limits)
+      and swap.on.tire.size == swap.off.tire.size
+  }
+}
+
+spec fn Job.times_fitted(self, id: TireId) -> Int { @swaps.count(swap => swap.on.tire.id == id) }
 
 // The tires that come off, and the index in the storeroom of the run that replaces them.
 data Choice { off: List<Outlook>, first: Size }
@@ -44,6 +79,12 @@ fn replace_all(need: Need, stock: Storeroom) -> Choice? {
 }
 
 fn job_for(need: Need, edit stock: Storeroom, last_day: Date) -> Job {
+  claim result.wheel == need.wheel and stock.limits == old stock.limits
+  claim result.mends_wheel(stock.limits) and result.has_fair_swaps(stock.limits)
+  claim every id: TireId {
+    result.times_fitted(id) + stock.count(id) == (old stock).count(id)
+  }
+
   Need { wheel, reason } = need
   if wheel.has_two_sizes() or wheel.tires.any(tire => tire.status() == :unmeasured) {
     return Job { wheel, reason, state: :inspect }
@@ -55,18 +96,52 @@ fn job_for(need: Need, edit stock: Storeroom, last_day: Date) -> Job {
   // Its moves would be refused for the next few minutes.
   if choice.off.any(tire => tire.has_future_move) { return Job { wheel, reason, state: :inspect } }
 
-  var swaps = List<Swap>()
-  for off in choice.off { swaps.push(Swap { off, on: stock.remove(choice.first) }) }
+  var swaps: List<Swap> = [Swap { off: choice.off[0], on: stock.remove(choice.first) }]
+  if choice.off is [_, inner] {
+    swaps.push(Swap { off: inner, on: stock.remove(choice.first) })
+  }
+
   Job { wheel, reason, state: :ready, swaps }
 }
 
 // The whole fleet's jobs up to the end of `last_day`, in the order that they chose their tires.
 pub fn plan(outlooks: [Outlook], limits: Limits, last_day: Date) -> List<Job> {
+  claim every job in result { job.mends_wheel(limits) and job.has_fair_swaps(limits) }
+
+  // A tire that the forecast lists once is in one job at most, whether on the wheel or to be
+  // fitted.
+  claim every id: TireId {
+    result.sum(job => job.wheel.count(id) + job.times_fitted(id))
+      <= outlooks.count(each => each.tire.id == id)
+  }
+
+  // No worn-out tire is left on a vehicle without a job.
+  claim every tire in outlooks {
+    if tire.place is not none and tire.status() == :worn_out {
+      any job in result { job.wheel.tires.has(tire) }
+    }
+  }
+
   var stock = Storeroom(outlooks, limits), jobs = List<Job>()
-  for need in wheels.needs(outlooks, limits, last_day) {
+  needs = wheels.needs(outlooks, limits, last_day)
+  for at, need in needs {
+    invariant every id: TireId {
+      jobs.sum(job => job.wheel.count(id) + job.times_fitted(id)) + stock.count(id)
+        <= needs[..at].sum(each => each.wheel.count(id))
+          + outlooks.count(each => each.tire.id == id and each.place is none)
+    }
+
     jobs.push(job_for(need, edit stock, last_day))
   }
 
+  prove every id: TireId { stock.count(id) >= 0 }
+  prove every id: TireId {
+    outlooks.count(each => each.tire.id == id)
+      == outlooks.count(each => each.tire.id == id and each.place is none)
+        + outlooks.count(each => each.tire.id == id and each.place is not none)
+  }
+
+  prove needs[..needs.size] == needs
   jobs
 }
 

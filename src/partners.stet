@@ -37,7 +37,7 @@ pub fn estimated_tenths(each: Outlook) -> Int {
   each.tread?.estimated.units else panic("partners have been measured")
 }
 
-spec fn is_fair_match(tire: Outlook, other: Outlook, limits: Limits) -> Bool {
+pub spec fn is_fair_match(tire: Outlook, other: Outlook, limits: Limits) -> Bool {
   tolerance = limits.tread_tolerance_mm.units
   other.tire.id != tire.tire.id
     and other.tire.size == tire.tire.size

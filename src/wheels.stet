@@ -1,7 +1,7 @@
 // Groups the tires that are on vehicles into wheels, and says which wheels need work.
 import json { Json }
 import time { Date }
-import ./access { VehicleId }
+import ./access { TireId, VehicleId }
 import ./outlook { Outlook, Place }
 import ./partners
 import ./wear { Limits }
@@ -21,18 +21,46 @@ fn hub_of(place: Place) -> Hub {
   }
 }
 
-fn is_inner(tire: Outlook) -> Bool { tire.place is some(place) and place.position.ends_with("I") }
-
 // The outer tire comes first.
 pub data Wheel { hub: Hub, tires: List<Outlook> } where 1 <= tires.size <= 2
 
+pub spec fn Wheel.count(self, id: TireId) -> Int { @tires.count(each => each.tire.id == id) }
+
 fn wheels_of(outlooks: [Outlook]) -> List<Wheel> {
-  var by_hub = Map<Hub, List<Outlook>>()
-  for tire in outlooks {
-    if tire.place is some(place) { by_hub.get_or_insert(hub_of(place), []).push(tire) }
+  claim every id: TireId {
+    result.sum(wheel => wheel.count(id))
+      == outlooks.count(each => each.tire.id == id and each.place is not none)
   }
 
-  by_hub.map((hub, tires) => Wheel { hub, tires: tires.sorted_by(tire => is_inner(tire)) })
+  claim every tire in outlooks {
+    tire.place is none or any wheel in result { wheel.tires.has(tire) }
+  }
+
+  var by_hub = Map<Hub, Wheel>()
+  for at, tire in outlooks {
+    invariant every id: TireId {
+      by_hub.values().sum(wheel => wheel.count(id))
+        == outlooks[..at].count(each => each.tire.id == id and each.place is not none)
+    }
+
+    invariant every each in outlooks[..at] {
+      each.place is none or any _, wheel in by_hub { wheel.tires.has(each) }
+    }
+
+    place = tire.place else continue
+    hub = hub_of(place)
+    if edit by_hub.get(hub) is some(wheel) {
+      if place.position.ends_with("O") {
+        wheel.tires.insert(0, tire)
+      } else {
+        wheel.tires.push(tire)
+      }
+    } else {
+      by_hub[hub] = Wheel { hub, tires: [tire] }
+    }
+  }
+
+  by_hub.values()
 }
 
 pub fn Wheel.size(self) -> Str { @tires[0].tire.size }
@@ -72,8 +100,33 @@ fn Need.rank(self) -> ((Bool, Int, Int), (Int, Int, Bool)) {
 
 // The wheels that need work by the end of `last_day`, with the most urgent first.
 pub fn needs(outlooks: [Outlook], limits: Limits, last_day: Date) -> List<Need> {
-  var found = wheels_of(outlooks)
-    .filter_map(wheel => Need { wheel, reason: try wheel.reason(limits, last_day) })
+  claim every id: TireId {
+    result.sum(need => need.wheel.count(id))
+      <= outlooks.count(each => each.tire.id == id and each.place is not none)
+  }
+
+  claim every tire in outlooks {
+    if tire.place is not none and tire.status() == :worn_out {
+      any need in result { need.wheel.tires.has(tire) }
+    }
+  }
+
+  all_wheels = wheels_of(outlooks)
+  var found = List<Need>()
+  for at, wheel in all_wheels {
+    invariant every id: TireId {
+      found.sum(need => need.wheel.count(id)) <= all_wheels[..at].sum(each => each.count(id))
+    }
+
+    invariant every each in all_wheels[..at] {
+      if each.tires.any(tire => tire.status() == :worn_out) {
+        any need in found { need.wheel == each }
+      }
+    }
+
+    if wheel.reason(limits, last_day) is some(reason) { found.push(Need { wheel, reason }) }
+  }
+
   found.sort_by(need => need.rank())
   found
 }
