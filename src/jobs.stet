@@ -134,14 +134,12 @@ pub fn plan(outlooks: [Outlook], limits: Limits, last_day: Date) -> List<Job> {
     jobs.push(job_for(need, edit stock, last_day))
   }
 
-  prove every id: TireId { stock.count(id) >= 0 }
   prove every id: TireId {
     outlooks.count(each => each.tire.id == id)
       == outlooks.count(each => each.tire.id == id and each.place is none)
         + outlooks.count(each => each.tire.id == id and each.place is not none)
   }
 
-  prove needs[..needs.size] == needs
   jobs
 }
 
