@@ -51,7 +51,8 @@ spec fn Job.has_fair_swaps(self, limits: Limits) -> Bool {
 
 spec fn Job.times_fitted(self, id: TireId) -> Int { @swaps.count(swap => swap.on.tire.id == id) }
 
-// The tires that come off, and the index in the storeroom of the run that replaces them.
+// The tires that come off, and where their replacements are in the storeroom. A pair is side by
+// side, so the second is at that index once the first is removed.
 data Choice { off: List<Outlook>, first: Size }
 
 fn keep_one(wheel: Wheel, stock: Storeroom, last_day: Date) -> Choice? {
@@ -68,7 +69,7 @@ fn keep(staying: Outlook, other: Outlook, stock: Storeroom, last_day: Date) -> C
 
 fn replace_all(need: Need, stock: Storeroom) -> Choice? {
   if need.reason == :mismatched { return none }
-  size = need.wheel.size()
+  size = need.wheel.tire_size()
   first = if need.wheel.tires.size == 1 {
     stock.find_deepest(size)
   } else {
@@ -149,7 +150,7 @@ pub fn to_buy(jobs: [Job]) -> List<Purchase> {
   var counts = Map<Text, Int>()
   for job in jobs {
     if job.state == :short and job.reason != :mismatched {
-      counts.get_or_insert(job.wheel.size(), 0) += job.wheel.tires.size
+      counts.get_or_insert(job.wheel.tire_size(), 0) += job.wheel.tires.size
     }
   }
 

@@ -4,6 +4,7 @@
 // NOTES.md has the rules. Those about records are constraints in database.stet. Those about miles
 // and wear are claims in odometer, mileage, wear, outlook and partners, which use no database.
 // history.stet loads the records for them, and forecast.stet carries their claims to its replies.
+// Those about the work list are claims in wheels, storeroom and jobs.
 
 import cores
 import keys

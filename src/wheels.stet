@@ -63,7 +63,7 @@ fn wheels_of(outlooks: [Outlook]) -> List<Wheel> {
   by_hub.values()
 }
 
-pub fn Wheel.size(self) -> Str { @tires[0].tire.size }
+pub fn Wheel.tire_size(self) -> Str { @tires[0].tire.size }
 
 pub fn Wheel.has_two_sizes(self) -> Bool { @tires is [a, b] and a.tire.size != b.tire.size }
 
