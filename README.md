@@ -1,6 +1,6 @@
 # Miles on Every Tire
 
-A fleet workshop's HTTP service, on Postgres. Trailers have no odometers, so it works out each tire's mileage from where the tire was fitted and which trucks pulled its trailer at the time. It predicts which tires will reach the wear limit first, and suggests similarly worn partners for them.
+A fleet workshop's HTTP service, on Postgres. Trailers have no odometers, so it works out each tire's mileage from where the tire was fitted and which trucks pulled its trailer at the time. It predicts which tires will reach the wear limit first, suggests similarly worn partners for them, and plans which wheels to change with which tires.
 
 ## Running it
 It needs Postgres 14 or later, with the `btree_gist` extension that comes with it.
@@ -23,6 +23,7 @@ With the same `ADMIN_TOKEN`, in another shell:
     api /treads    '{"tire_id": 1, "depth_mm": 7.5, "measured_at": "2026-12-31T00:00:00Z"}'
     api /tires/1/mileage    # 10000 miles, an estimate, since the coupling fell between readings
     api /forecast           # 30000 miles left
+    api '/work?days=365'    # 1LO is due, and there's one tire to buy
 
 ## The API
 Everyone with a token can use each GET, apart from /accounts. A manager can do everything, and `ADMIN_TOKEN` is a manager's. A `?` marks what can be left out. Times are RFC 3339; a start that's left out is now, and an end that's left out hasn't come yet.
@@ -52,8 +53,11 @@ These lists take a `limit`, and an `after` that's the last page's `next`. An ent
 | `GET /vehicles/:id/intervals?from&until` | A truck's miles, divided at each change of trailer or tire. It runs from the first reading to the last unless you say |
 | `GET /forecast?offset&limit` | Tires in service, in the order that they'll reach the limit, each with `estimated_mm`, `miles_left`, `due_on` and up to three `partners` |
 | `GET /tires/:id/partners?limit` | One tire's forecast, with more partners |
+| `GET /work?days&vehicle_id&offset&limit` | A job for each wheel that's worn out, due within `days` (0 to 365, and 30 if left out) or mismatched, most urgent first, and the tires `to_buy` |
 
 Each distance has `miles`, `is_estimate` and `uncounted_seconds`. The last is time on the road before a truck's first reading or after its last, whose miles aren't known and aren't included.
+
+Each job has a `reason`, the `tires` on its wheel and a `state`. One that's `ready` has the storeroom's tires to `fit`, and `moves` to send to `POST /moves` as `{"moves": …}`. One that's `short` lacks suitable tires. One that's `inspect` needs a look first, since its tires differ in size or one is unmeasured. It's also `inspect` for a few minutes if a fast clock dated the fitting of a tire that has to come off. NOTES.md says how tires are chosen. The list reserves nothing, so ask for it again after any other entry.
 
 ## Limits, and what to do about them
 - **One server keeps one fleet,** and everyone who's signed in can read all of it. For another fleet, run another server with a database of its own.
@@ -86,15 +90,23 @@ No proof can see what a SQL statement does, so each is about the records as they
 - A suggested partner is another tire of the same size, above the wear limit both as measured and as estimated, and with an estimated depth within the tolerance.
 - A tire that's measured or estimated to be at or below the limit is shown as worn out, with no miles left and no date.
 
+**Proved of the work list's jobs,** for the forecast that they're planned from:
+- Once a `ready` job's tires are changed, its wheel has no worn-out tire, and two tires on it match in size and are within the tolerance.
+- Only a `ready` job changes tires. Each that it fits is from the storeroom, has the size of the one that it replaces, and is at least 2.0 mm above the wear limit.
+- A tire that's in the forecast once is in one job at most, whether on the wheel or to be fitted.
+- Every worn-out tire on a vehicle is in a job.
+
+The rest of the work list is only tested: which positions make a wheel, each job's reason and state, their order, which of the suitable tires is chosen, `to_buy`, turning the jobs into the reply, and that `POST /moves` accepts their moves.
+
 **Checked by the database on every write,** and tested with racing requests: a tire is in one position at a time, a position holds one tire, a trailer is behind one truck, a hitch holds one trailer, a scrapped tire is off its vehicle, and an odometer never runs backwards.
 
 **Only tested,** besides those named above: saving and loading the records, writing the JSON, totals of uncounted time, the miles since and between measurements, paces and dates, that a date isn't lost while a vehicle goes unread, that long-scrapped tires don't slow the forecast, the order of partners and of tires with the same date, that entries don't wait for a rush of reports, and who may write what.
 
-Generated histories, with moves, corrections, deletions and changes of limits, are run through the server and through a plain model that shares no code with it (src/histories.tests). The two have to agree on each entry's status, and on all four reports apart from fittings' ids. Those histories have five tires and four vehicles, and their times are ten days apart.
+Generated histories, with moves, corrections, deletions and changes of limits, are run through the server and through a plain model that shares no code with it (src/histories.tests). The two have to agree on each entry's status, and on all five reports apart from fittings' ids. Those histories have five tires and four vehicles, and their times are ten days apart. They have no duals, so src/jobs.tests and src/crowded_workshop.tests also compare the work list with the model in larger workshops, and the second makes the ready jobs' moves in any order.
 
 The model follows the same rules as the server, so src/steady_fleet.tests also compares forecasts with a fleet whose true wear is known, and src/unread_fleet.tests lets time pass with no readings. The limits above name the cases where a forecast can still be far off.
 
 ## A large fleet
-With 500 trucks, 15,000 tires in service and five years of daily readings and couplings (slow/large_fleet.sh), a tire's mileage takes about 30 ms. The forecast and a tire's partners take about 4 s and up to about 200 MB, since they're worked out afresh each time. Scrapped tires that still count add their own histories: 7,500 that go back four years make it 8 to 9 s. Older ones aren't loaded. This runs that fleet on the test database, with a slower development build, in about eight minutes:
+With 500 trucks, 15,000 tires in service and five years of daily readings and couplings (slow/large_fleet.sh), a tire's mileage takes about 30 ms. The forecast and a tire's partners take about 4 s and up to about 200 MB, since they're worked out afresh each time. Scrapped tires that still count add their own histories: 7,500 that go back four years make it 8 to 9 s. Older ones aren't loaded. The work list takes as long as the forecast, even with a job for each of 9,000 wheels and 15,000 more tires in the storeroom. This runs that fleet on the test database, with a slower development build, in about ten minutes:
 
-    TRUCKS=500 DAYS=1825 stet test --scripts --only fleet.py --script-env TRUCKS,DAYS --script-limit 900
+    TRUCKS=500 DAYS=1825 stet test --scripts --only fleet.py --script-env TRUCKS,DAYS --script-limit 1200
