@@ -1,7 +1,8 @@
 # Notes
 
 ## Open questions
-- **What should the work list do with a fitting or a removal that's dated in the next five minutes?** A fast clock can enter one, and `POST /moves` refuses that tire until the time has come, which would break rule 10. So until then a tire that's coming off isn't usable, and a job that would be `ready` to take off a tire that's going on is `inspect`, and chooses nothing.
+- **How much tread should a tire need to be fitted as a steer tire?** The steer limit's ticket doesn't change which tires are usable, but a job that fitted one at or below the steer limit would break rule 11. So a steer wheel passes over just the tires that would be worn out on it. The 2.0 mm margin is still above `wear_limit_mm`, so with limits of 3.0 and 5.0, a steer wheel can be given a 5.1 that will soon be due. Should that margin be above the steer limit?
+- **Should a steer tire's partners have to be above the steer limit?** Each goes by the limit of the place that it's in now. So with those limits, a 4.5 in the storeroom is suggested for a steer tire at 5.5, though the two could only run together on another axle. The work list never fits it there.
 
 ## Rules that must always hold
 1. A tire is never in two positions at once, and a position never holds two tires.
@@ -9,14 +10,17 @@
 3. A tire gains miles only while it's on the road: on a truck, or on a trailer that a truck is pulling. Spares and tires in the storeroom gain none.
 4. The whole miles divided among a truck's intervals add up to its odometer difference, and no interval gets fewer than none.
 5. A guess is never passed off as a fact. Miles that were split between two readings are marked as an estimate.
-6. A suggested partner matches in size, is above the wear limit, and has an estimated depth within the tread tolerance.
-7. A tire that's at or past the wear limit is never shown as having miles left, and never suggested as a partner.
+6. A suggested partner matches in size, is above its wear limit, and has an estimated depth within the tread tolerance.
+7. A tire that's at or past its wear limit is never shown as having miles left, and never suggested as a partner.
 8. A tire never loses its date only because more time has passed with no reading, while its vehicle stays on the road and the date is within a century. There are two exceptions:
    - When a size's only worn tire is scrapped, and its latest measurement passes 365 days, tires that had only its rate lose their dates.
    - 90 days with under a second on the road give no pace. So a trailer whose only counted mile came from so short a coupling loses its dates once that mile is 90 days old.
 9. A tire with under 2,000 miles of measured wear never changes any tire's rate.
 10. No tire is in two jobs of a work list. Until something else is entered, the `ready` jobs' moves are all accepted, whichever of them are made and in any order.
 11. Once a job's moves are made, its wheel has no worn-out tire, and two tires on it match in size and are within the tolerance.
+12. A steer tire at or below its limit is always shown as worn out.
+13. The steer limit never changes any mileage, rate of wear or estimated depth.
+14. With no steer limit, a steer tire is treated as any other tire is.
 
 ## Other rules
 - Entries may come late and in any order. Their times run from 1970 to five minutes from now.
@@ -28,6 +32,8 @@
 - Serials and sizes are compared without spaces or case. Depths are in millimeters, to one place.
 - A scrapped tire can't be on a vehicle, keeps its mileage, and is never listed in a forecast or suggested as a partner. It counts in its size's pool as any other does, while its latest measurement is at most 365 days old. Older ones mustn't slow the forecast as they pile up.
 - A vehicle with any history can't be deleted.
+- A steer tire is one whose `place` is on axle 1 of a truck, single or dual. A move that's dated in the next five minutes changes its `place` at once.
+- A steer tire's wear limit is the higher of `steer_limit_mm`, if there is one, and `wear_limit_mm`. Every other tire's is `wear_limit_mm`, wherever it has been before. A tire's `status`, `miles_left` and `due_on` go by its own limit.
 - A tire's rate of wear is the depth that it lost between measurements, over the miles between them. A gap between two is left out if it has no miles, or if over a tenth of its time on the road is uncounted. A depth that rises by more than 1 mm begins a new tread, and earlier wear is ignored.
 - A tire's wear counts only once the gaps that make it up total 2,000 miles. Until then it gives no rate of its own, adds nothing to its size's pool, and isn't the tire whose 1 mm gives that size a rate.
 - Until a tire has worn 1 mm, it goes by the pooled wear of the tires of its size (`rate_from`). Until one of those has worn 1 mm, or if together they've lost no depth, it has no `miles_left`.
@@ -42,7 +48,8 @@ The work list goes by the forecast's figures, and its "depth" is `estimated_mm`:
 - A wheel is a single position, a spare, or the two positions on one side of a dual axle. Empty positions are ignored.
 - A wheel has one job at most, with the first `reason` that applies: `worn_out` if one of its tires is, `due` if a tire's `due_on` is past or at most `days` after today (in UTC), and `mismatched` if its two tires differ in size, or in depth by more than the tolerance. An unmeasured tire has no depth to differ in.
 - Jobs go in that order of reasons, `due` ones by their earliest date, except that spares come last of all. Ties go by vehicle id, axle or spare number, and then left before right.
-- Jobs choose tires in that order. A usable tire is in the storeroom, isn't scrapped or worn out, has the wheel's size and a depth at least 2.0 mm above the wear limit, and wasn't chosen by an earlier job. Tires that come off aren't reused.
+- Jobs choose tires in that order. A usable tire is in the storeroom, isn't scrapped or worn out, has the wheel's size and a depth at least 2.0 mm above `wear_limit_mm`, and wasn't chosen by an earlier job. For a steer wheel, it also mustn't be one that would be worn out there. Tires that come off aren't reused.
+- A fast clock can date a fitting or a removal in the next five minutes, and `POST /moves` refuses that tire until the time has come. So until then a tire that's coming off isn't usable, and a job that would be `ready` to take off a tire that's going on is `inspect`, and chooses nothing.
 - A tire's match is the other usable tire closest to it in depth, within the tolerance. Ties in any choice go to the deeper, then the lower id.
 - The first step that applies gives a job's `state`:
   1. If the wheel's tires differ in size, or one is unmeasured, it's `inspect`.
