@@ -32,7 +32,7 @@ Everyone with a token can use each GET, apart from /accounts. A manager can do e
 |-|-|-|
 | manager | `POST /accounts`, `GET /accounts` | `name`, `role` (`mechanic`, `dispatcher` or `manager`) |
 | | `POST /accounts/:id/token` | Returns a new token, and ends the last |
-| | `GET`, `PUT /workshop` | `wear_limit_mm` (3.0 at first), `tread_tolerance_mm` (1.5) |
+| | `GET`, `PUT /workshop` | `wear_limit_mm` (3.0 at first), `tread_tolerance_mm` (1.5), `steer_limit_mm?` (null, for none). Leaving that out keeps it, and null clears it |
 | | `POST /vehicles`, `GET /vehicles` | `name`, `kind` (`truck` or `trailer`), `axles` (each `single` or `dual`), `spares?` |
 | | `GET`, `DELETE /vehicles/:id` | Shows the tire in each position: `1L` and `1R` on a single axle, `2LO`, `2LI`, `2RI` and `2RO` on a dual, and `S1` for a spare |
 | mechanic | `POST /tires`, `GET /tires?serial&size` | `serial`, `size` |

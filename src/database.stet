@@ -144,5 +144,12 @@ pub Migrations is db.Schema {
         create index tread_by_time on tread (measured_at, tire_id)
         """,
     ),
+    db.step(
+      "add_steer_limit",
+      """
+        alter table workshop
+          add column steer_limit_mm numeric(4, 1) check (steer_limit_mm between 0 and 100)
+        """,
+    ),
   ]
 }

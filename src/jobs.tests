@@ -50,7 +50,8 @@ test "jobs and purchases are the model's, however many choices tie" (seed: u64) 
   var rng = random.new(seed)
   (wear_limit_mm, tread_tolerance_mm) =
     (Millimeters.units(rng.below(50)), Millimeters.units(rng.below(5)))
-  (limits, last_day) = (Limits { wear_limit_mm, tread_tolerance_mm }, time.date(today))
+  (limits, last_day) =
+    (Limits { wear_limit_mm, tread_tolerance_mm, steer_limit_mm: none }, time.date(today))
   fleet = draw_fleet(edit rng, limits)
   shown_limits = json.decode<ShownLimits>(json.encode(limits))
   expected = model_work.work_list(as_read(fleet), shown_limits, ["Red", "Blue"], last_day)

@@ -7,7 +7,8 @@ import ./period { Period }
 pub type Millimeters = Decimal(1)
 pub type Depth = Millimeters where 0 <= it <= 100
 
-pub data Limits is Json, Row { wear_limit_mm: Depth, tread_tolerance_mm: Depth }
+pub data Limits is Row { wear_limit_mm: Depth, tread_tolerance_mm: Depth, steer_limit_mm: Depth? }
+pub Limits is Json { writes_null = true }
 
 pub data Measurement { at: Moment, depth: Depth }
 

@@ -1,10 +1,11 @@
-// The workshop's wear limit, and how far apart two partners' treads may be.
+// The workshop's wear limits, and how far apart two partners' treads may be.
+import json { Json }
 import server/db { Tx }
 import server/http { SignedIn, Staff }
 import server/row
 import server/verbs { Verbs }
 import ./access
-import ./wear { Limits }
+import ./wear { Depth, Limits }
 
 pub fn add_routes(edit router: http.Router<Text>) {
   router.query("GET /workshop", show)
@@ -17,10 +18,20 @@ pub fn limits(edit tx: Tx) -> Limits {
 
 fn show(_: SignedIn<Text>, edit tx: Tx) -> Limits { limits(edit tx) }
 
-fn set_limits(manager: Staff<Text>, edit tx: Tx, new: Limits) -> Limits {
+// A null clears the steer limit, and leaving it out keeps it.
+data NewLimits is Json { wear_limit_mm: Depth, tread_tolerance_mm: Depth, steer_limit_mm: Depth?? }
+
+fn set_limits(manager: Staff<Text>, edit tx: Tx, sent: NewLimits) -> Limits {
+  new = Limits {
+    wear_limit_mm: sent.wear_limit_mm,
+    tread_tolerance_mm: sent.tread_tolerance_mm,
+    steer_limit_mm: sent.steer_limit_mm else limits(edit tx).steer_limit_mm,
+  }
+
   tx.must_change("""
     update {access.workshop_for(manager)}
-    set wear_limit_mm = {new.wear_limit_mm}, tread_tolerance_mm = {new.tread_tolerance_mm}
+    set wear_limit_mm = {new.wear_limit_mm}, tread_tolerance_mm = {new.tread_tolerance_mm},
+      steer_limit_mm = {new.steer_limit_mm}
     """)
   new
 }
