@@ -48,9 +48,9 @@ pub fn load(edit tx: Tx, size: Text?) -> Records {
 }
 
 pub fn Records.outlooks(self) -> List<Outlook> {
-  claim every each in result { each.respects(@limits.wear_limit_mm) }
+  claim every each in result { each.respects(@limits) }
 
-  outlook.predict(@lives, @fleet, @limits.wear_limit_mm, @now)
+  outlook.predict(@lives, @fleet, @limits, @now)
 }
 
 pub data Prediction {
@@ -113,7 +113,7 @@ spec fn Partnered.keeps(self, limits: Limits) -> Bool {
 }
 
 fn partnered(tire: Outlook, outlooks: [Outlook], limits: Limits, most: Size) -> Partnered {
-  claim if tire.respects(limits.wear_limit_mm) { result.keeps(limits) }
+  claim if tire.respects(limits) { result.keeps(limits) }
 
   Partnered {
     prediction: Flat(shown(tire)),
@@ -176,7 +176,7 @@ fn show_partners(
       outlooks = records.outlooks()
       own = outlooks.first_where(each => each.tire.id == id)
         else panic("it was loaded with its size")
-      prove own.respects(records.limits.wear_limit_mm)
+      prove own.respects(records.limits)
       partnered(own, outlooks, records.limits, wanted.limit)
     })
   })

@@ -148,6 +148,7 @@ fn compare_forecast(records: Model) {
   (shown, outlooks) = (report<ShownForecast>("/forecast"), model_forecast.forecast(records))
   expect shown.limits.wear_limit_mm.units == records.wear_limit
   expect shown.limits.tread_tolerance_mm.units == records.tolerance
+  expect shown.limits.steer_limit_mm?.units == records.steer_limit.map(tenths => Int(tenths))
   expect shown.total == outlooks.size and shown.items.size == outlooks.size
   for i, own in outlooks {
     expect shown.items[i] == expected_item(records, own, 3)
@@ -161,6 +162,7 @@ fn compare_work(records: Model) {
   limits = ShownLimits {
     wear_limit_mm: Millimeters.units(records.wear_limit),
     tread_tolerance_mm: Millimeters.units(records.tolerance),
+    steer_limit_mm: records.steer_limit.map(tenths => Millimeters.units(tenths)),
   }
 
   names: List<Text> = ["red", "blue", "box", "flat"]
@@ -227,7 +229,7 @@ test "a long history with moves, corrections and deletions agrees with the model
 }
 
 // The comparison would still pass if a change to the drawing left every report empty.
-test "long histories often have estimates, rates of wear, dates and partners" {
+test "long histories often have estimates, rates of wear, dates, partners and steer tires" {
   var seen = Map<Text, Int>()
   for seed in 0..20 {
     var records = Model {}, rng = random.new(u64(seed))
@@ -243,12 +245,18 @@ test "long histories often have estimates, rates of wear, dates and partners" {
 
       seen.increment(own.status.name)
       if own.source is some(source) { seen.increment(source.name) }
+      if own != model_forecast.outlook_of(Model { ..records, steer_limit: none }, own.tire) {
+        seen.increment("steer_limit")
+      }
+
       if own.due_in is not none { seen.increment("date") }
       if model_forecast.partners(records, own).size > 1 { seen.increment("partners") }
     }
   }
 
-  for kind in ["estimate", "worn_out", "at_rest", "this_tire", "same_size", "date", "partners"] {
+  for kind in [
+    "estimate", "worn_out", "at_rest", "this_tire", "same_size", "date", "partners", "steer_limit",
+  ] {
     expect seen.get(kind) is some(count) and count >= 5
   }
 }

@@ -28,6 +28,8 @@ pub data Read { truck: Truck, at: Tick, miles: u16 }
 pub data Measure { tire: Tire, at: Tick, depth: Tenths }
 pub data Move { tire: Tire, to: Place? }
 
+pub type SteerLimit = left_out | null | given(Tenths)
+
 // A correction or a deletion is of a record that the model has.
 pub type Entry =
   | fit(Fit)
@@ -43,7 +45,7 @@ pub type Entry =
   | delete_measure(Measure)
   | scrap(Tire, Bool)
   | resize(tire: Tire, is_wide: Bool)
-  | set_limits(wear_limit: Tenths, tolerance: Tenths)
+  | set_limits(wear_limit: Tenths, tolerance: Tenths, steer_limit: SteerLimit)
 
 pub data Model {
   fits: List<Fit> = [],
@@ -54,6 +56,7 @@ pub data Model {
   wide: List<Tire> = [],  // The rest are of one other size.
   wear_limit: Tenths = 30,
   tolerance: Tenths = 15,
+  steer_limit: Tenths? = none,
 }
 
 pub fn Times.has(self, tick: Int) -> Bool { @from <= tick and tick < (@until else Int.max_value()) }
@@ -91,9 +94,14 @@ fn Model.apply(edit self, entry: Entry) {
       @wide.retain(each => each != tire)
       if is_wide { @wide.push(tire) }
     }
-    :set_limits(wear_limit, tolerance) => {
+    :set_limits(wear_limit, tolerance, steer_limit) => {
       @wear_limit = wear_limit
       @tolerance = tolerance
+      match steer_limit {
+        :left_out => {}
+        :null => @steer_limit = none
+        :given(tenths) => @steer_limit = tenths
+      }
     }
   }
 }
@@ -141,7 +149,7 @@ pub fn Model.enter(edit self, entry: Entry) -> Int {
   match entry {
     :fit(_) | :pull(_) | :reading(_) | :measure(_) => 201
     :moves(_, _) | :correct_fit(_, _) | :correct_pull(_, _) => 200
-    :scrap(_, _) | :resize(_, _) | :set_limits(_, _) => 200
+    :scrap(_, _) | :resize(_, _) | :set_limits(_, _, _) => 200
     :delete_fit(_) | :delete_pull(_) | :delete_reading(_) | :delete_measure(_) => 204
   }
 }

@@ -115,10 +115,14 @@ pub fn send(entry: Entry) -> Reply {
       admin().delete(path_of("/treads", "tire_id={tire_id(wrong.tire)}", "measured_at", wrong.at))
     :resize(tire, is_wide) =>
       admin().patch("/tires/{tire_id(tire)}", json.object().put("size", size_of(is_wide)).finish())
-    :set_limits(wear_limit, tolerance) => admin().put(
-      "/workshop",
-      "\{\"wear_limit_mm\":{millimeters(wear_limit)},\"tread_tolerance_mm\":{millimeters(tolerance)}}",
-    )
+    :set_limits(wear_limit, tolerance, steer_limit) => {
+      required = "\"wear_limit_mm\":{millimeters(wear_limit)},\"tread_tolerance_mm\":{millimeters(tolerance)}"
+      admin().put("/workshop", match steer_limit {
+        :left_out => "\{{required}}"
+        :null => "\{{required},\"steer_limit_mm\":null}"
+        :given(tenths) => "\{{required},\"steer_limit_mm\":{millimeters(tenths)}}"
+      })
+    }
     :scrap(tire, is_scrapped) => admin()
       .patch("/tires/{tire_id(tire)}", json.object().put("is_scrapped", is_scrapped).finish())
   }
@@ -175,6 +179,14 @@ fn draw_moves(edit rng: Rng, records: Model) -> Entry {
   :moves(rng.between(7, 12), moves)
 }
 
+fn draw_steer_limit(edit rng: Rng) -> model.SteerLimit {
+  match rng.below(5) {
+    0 => :left_out
+    1 => :null
+    else => :given(5 * rng.below(28))
+  }
+}
+
 // Returns none if it chose to change a kind of record that the model has none of.
 pub fn draw(edit rng: Rng, records: Model) -> Entry? {
   (tire, truck) = (one_of(edit rng, Tire.all), one_of(edit rng, Truck.all))
@@ -207,7 +219,7 @@ pub fn draw(edit rng: Rng, records: Model) -> Entry? {
     }
     27 => :delete_measure(try rng.choice(records.measures))
     28 => :resize(tire, rng.chance(0.4))
-    29 => :set_limits(5 * rng.below(18), 5 * rng.below(10))
+    29 => :set_limits(5 * rng.below(18), 5 * rng.below(10), draw_steer_limit(edit rng))
     else => :scrap(tire, rng.chance(0.3))
   }
 }

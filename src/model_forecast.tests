@@ -120,18 +120,31 @@ pub data Outlook {
   source: Source? = none,
 }
 
+// The model's left and right are on axle 1.
+fn limit_of(records: Model, tire: Tire) -> Int {
+  var limits: List<Int> = [records.wear_limit]
+  if records.place_now(tire) is some(place)
+      and place.carrier is :truck(_)
+      and place.position != :spare
+      and records.steer_limit is some(steer_limit) {
+    limits.push(steer_limit)
+  }
+
+  limits.max() else panic("there's always a wear limit")
+}
+
 pub fn outlook_of(records: Model, tire: Tire) -> Outlook {
+  limit = limit_of(records, tire)
   latest = measures_of(records, tire).last() else return Outlook { tire }
   since = work_of(records, tire, latest.at, ticks.size + 1)
   var outlook = Outlook { tire, status: :at_rest, latest, estimated: latest.depth }
   if rate_of(records, tire) is some((rate, source)) {
     outlook.source = source
     outlook.estimated = max(0, latest.depth - since.miles * rate.depth / rate.miles)
-    outlook.miles_left =
-      max(0, (latest.depth - records.wear_limit) * rate.miles / rate.depth - since.miles)
+    outlook.miles_left = max(0, (latest.depth - limit) * rate.miles / rate.depth - since.miles)
   }
 
-  if latest.depth <= records.wear_limit { outlook.miles_left = 0 }
+  if latest.depth <= limit { outlook.miles_left = 0 }
   if outlook.miles_left == some(0) {
     outlook.status = :worn_out
   } else if effort_to_fetch(records, tire) == :on_the_road {

@@ -1,4 +1,4 @@
-// Predicts when each tire will reach the wear limit.
+// Predicts when each tire will reach its wear limit.
 import json { Json }
 import time
 import ./access { VehicleId }
@@ -7,9 +7,18 @@ import ./odometer { Distance }
 import ./period { Period }
 import ./tires { Tire }
 import ./vehicles { Kind }
-import ./wear { Basis, Depth, Measurement, Pool, Tread }
+import ./wear { Basis, Depth, Limits, Measurement, Pool, Tread }
 
 pub data Place is Json { vehicle_id: VehicleId, kind: Kind, position: Text, is_spare: Bool }
+
+// Axle 1 of a truck, by the names that vehicles.stet gives to positions.
+pub fn Place.is_steer(self) -> Bool {
+  @kind == :truck and @position[..] is "1L" | "1R" | "1LO" | "1LI" | "1RI" | "1RO"
+}
+
+fn wear_limit_at(place: Place?, limits: Limits) -> Depth {
+  if place?.is_steer() == some(true) { limits.for_steer_tires() } else { limits.wear_limit_mm }
+}
 
 // All that's recorded about a tire. One with no place is in the storeroom.
 pub data Life {
@@ -110,14 +119,15 @@ pub spec fn Outlook.is_of(self, life: Life) -> Bool {
     and @tread?.measured == life.measurements.last()?.depth
 }
 
-// A tread that's measured or estimated to be at the limit has neither miles nor days left.
-pub spec fn Outlook.respects(self, limit: Depth) -> Bool {
+// A tread that's measured or estimated to be at its limit has neither miles nor days left.
+pub spec fn Outlook.respects(self, limits: Limits) -> Bool {
   tread = @tread else return @due is none
+  limit = wear_limit_at(@place, limits)
   if min(tread.measured, tread.estimated) <= limit { tread.miles_left == some(0) and @due is none }
 }
 
-fn Life.outlook(self, fleet: Fleet, rate: wear.Rate?, limit: Depth, now: Moment) -> Outlook {
-  claim result.is_of(self) and result.respects(limit)
+fn Life.outlook(self, fleet: Fleet, rate: wear.Rate?, limits: Limits, now: Moment) -> Outlook {
+  claim result.is_of(self) and result.respects(limits)
 
   // A tire isn't due before a measurement that found tread on it.
   claim if result.due is some(due) { result.measured_at is some(measured) and measured <= due }
@@ -129,7 +139,7 @@ fn Life.outlook(self, fleet: Fleet, rate: wear.Rate?, limit: Depth, now: Moment)
   latest = @measurements.last() else return unmeasured
   since = period.between(latest.at, now).map(during => @distance_during(fleet, during))
     else Distance {}
-  tread = wear.project(latest.depth, since.miles, rate, limit)
+  tread = wear.project(latest.depth, since.miles, rate, wear_limit_at(@place, limits))
 
   // Time on the road that no reading covers yet has probably been spent at the same speed.
   due = @time_left(fleet, tread, since.uncounted, now).map(left => max(now + left, latest.at))
@@ -160,9 +170,9 @@ spec fn is_more_urgent(one: Outlook, other: Outlook) -> Bool {
   due < other_due
 }
 
-// Returns the outlook of every tire in service, with those that will reach the limit first at the
-// front. A scrapped tire only adds to its size's pool.
-pub fn predict(lives: [Life], fleet: Fleet, limit: Depth, now: Moment) -> List<Outlook> {
+// Returns the outlook of every tire in service, with those that will reach their limits first at
+// the front. A scrapped tire only adds to its size's pool.
+pub fn predict(lives: [Life], fleet: Fleet, limits: Limits, now: Moment) -> List<Outlook> {
   claim result.size == lives.count(life => not life.tire.is_scrapped)
   claim every life in lives {
     life.tire.is_scrapped or any each in result { each.is_of(life) }
@@ -170,7 +180,7 @@ pub fn predict(lives: [Life], fleet: Fleet, limit: Depth, now: Moment) -> List<O
 
   claim every each in result { not each.tire.is_scrapped }
 
-  claim every each in result { each.respects(limit) }
+  claim every each in result { each.respects(limits) }
   claim every each in result {
     if each.due is some(due) { each.measured_at is some(measured) and measured <= due }
   }
@@ -186,7 +196,7 @@ pub fn predict(lives: [Life], fleet: Fleet, limit: Depth, now: Moment) -> List<O
 
   var outlooks = List.filled_by(lives.size, i => {
     of_size = by_size.get(lives[i].tire.size) else panic("every size was pooled")
-    lives[i].outlook(fleet, wear.rate(wears[i], of_size), limit, now)
+    lives[i].outlook(fleet, wear.rate(wears[i], of_size), limits, now)
   })
 
   outlooks.retain(outlook => not outlook.tire.is_scrapped)

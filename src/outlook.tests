@@ -5,6 +5,7 @@ import ./odometer { Odometer, Reading }
 const busy = VehicleId(1)
 const slow = VehicleId(2)
 const box = VehicleId(3)
+const usual = Limits { wear_limit_mm: 3, tread_tolerance_mm: 1.5, steer_limit_mm: none }
 
 fn day(n: Int) -> Moment { Moment.epoch() + 24h * n }
 
@@ -46,7 +47,7 @@ fn life(
   }
 }
 
-fn on_day(n: Int, lives: [Life]) -> List<Outlook> { predict(lives, small_fleet(), 3, day(n)) }
+fn on_day(n: Int, lives: [Life]) -> List<Outlook> { predict(lives, small_fleet(), usual, day(n)) }
 
 expect on_day(100, []).is_empty()
 
@@ -104,6 +105,6 @@ test "a tire that ran unread for decades, and is now seldom used, is due since i
   var seldom_used = life(1, box, [(-20_000, 5)])
   seldom_used.stays[0].period = days(-20_000, 100)
   fleet = Fleet { ..small_fleet(), couplings: Map.of_pairs([(box, pulls)]) }
-  outlooks = predict([seldom_used, life(2, busy, [(0, 15), (100, 5)])], fleet, 3, day(100))
+  outlooks = predict([seldom_used, life(2, busy, [(0, 15), (100, 5)])], fleet, usual, day(100))
   expect outlooks[0].due == some(day(-20_000))
 }

@@ -22,7 +22,13 @@ pub data ShownOutlook is Json {
 }
 
 pub data ShownItem is Json { own: Flat<ShownOutlook>, partners: List<ShownOutlook> }
-pub data ShownLimits is Json { wear_limit_mm: Millimeters, tread_tolerance_mm: Millimeters }
+
+pub data ShownLimits is Json {
+  wear_limit_mm: Millimeters,
+  tread_tolerance_mm: Millimeters,
+  steer_limit_mm: Millimeters?,
+}
+
 pub data ShownForecast is Json { limits: ShownLimits, total: Int, items: List<ShownItem> }
 
 pub data ShownTarget is Json { vehicle_id: Int, position: Text }

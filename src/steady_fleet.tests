@@ -7,7 +7,7 @@ import ./odometer { Odometer, Reading }
 import ./outlook { Life, Outlook, Place }
 import ./period { Period }
 import ./tires { Tire }
-import ./wear { Depth, Measurement, Millimeters }
+import ./wear { Depth, Limits, Measurement, Millimeters }
 
 const miles_a_day = 500
 const own_truck = VehicleId(1)
@@ -17,6 +17,10 @@ const trailer = VehicleId(3)
 fn day(n: Int) -> Moment { Moment.epoch() + 24h * n }
 
 type Doing = behind_own_truck | behind_hired_truck | parked | spare | stored
+
+fn wear_limit(depth: Depth) -> Limits {
+  Limits { wear_limit_mm: depth, tread_tolerance_mm: 1.5, steer_limit_mm: none }
+}
 
 // One trailer and one tire, which is at the wear limit when it has no tread left.
 data World {
@@ -72,7 +76,7 @@ fn World.life(self, id: Int) -> Life {
 }
 
 fn World.forecast(self, last_read: Int) -> Outlook {
-  outlook.predict([@life(1)], @fleet(last_read), 0, day(@today))[0]
+  outlook.predict([@life(1)], @fleet(last_read), wear_limit(0), day(@today))[0]
 }
 
 type Days = Int where 1 <= it <= 80
@@ -160,7 +164,12 @@ test "however many tires are measured, gauges' small errors aren't multiplied by
     lives[i].measurements[1].depth -= Millimeters.units(second)
   }
 
-  for told in outlook.predict(lives, world.fleet(last_read: world.today), 0, day(world.today)) {
+  for told in outlook.predict(
+    lives,
+    world.fleet(last_read: world.today),
+    wear_limit(0),
+    day(world.today),
+  ) {
     expect told.tread is some(tread) and tread.estimated.units > world.days_of_tread - 10
   }
 }
@@ -186,5 +195,7 @@ test "whatever is entered after a short run, every forecast is as if those tires
   }
 
   (fleet, now) = (world.fleet(last_read: world.today), day(world.today))
-  expect outlook.predict(lives, fleet, 3, now) == outlook.predict(measured_once, fleet, 3, now)
+  limits = wear_limit(3)
+  expect outlook.predict(lives, fleet, limits, now)
+    == outlook.predict(measured_once, fleet, limits, now)
 }

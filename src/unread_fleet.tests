@@ -104,7 +104,8 @@ fn life_on(vehicle: Vehicle, today: Int) -> Life {
 // The date of each tire that has one, by its id.
 fn Past.dates(self, today: Int) -> Map<Int, Moment> {
   lives = Vehicle.all.map(vehicle => life_on(vehicle, today))
-  outlooks = outlook.predict(lives, @fleet(today), 3, now_on(today))
+  limits = wear.Limits { wear_limit_mm: 3, tread_tolerance_mm: 1.5, steer_limit_mm: none }
+  outlooks = outlook.predict(lives, @fleet(today), limits, now_on(today))
   Map.of_pairs(outlooks.filter_map(each => (each.tire.id.value, try each.due)))
 }
 

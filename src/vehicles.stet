@@ -44,7 +44,8 @@ pub fn find_position(edit tx: Tx, id: VehicleId, name: Str) -> Text {
 type Axle = single | dual
 Axle is Json
 
-// Left and right, and on a dual axle outer and inner. wheels.stet reads these names.
+// Left and right, and on a dual axle outer and inner. wheels.stet and outlook.stet read these
+// names.
 table wheels(axle: Axle) -> List<Text> {
   :single => ["L", "R"]
   :dual   => ["LO", "LI", "RI", "RO"]

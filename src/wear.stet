@@ -10,6 +10,11 @@ pub type Depth = Millimeters where 0 <= it <= 100
 pub data Limits is Row { wear_limit_mm: Depth, tread_tolerance_mm: Depth, steer_limit_mm: Depth? }
 pub Limits is Json { writes_null = true }
 
+pub fn Limits.for_steer_tires(self) -> Depth {
+  steer_limit = @steer_limit_mm else return @wear_limit_mm
+  max(steer_limit, @wear_limit_mm)
+}
+
 pub data Measurement { at: Moment, depth: Depth }
 
 // Two gauges can differ by this much. A tread that grows by more has been recut or retreaded.

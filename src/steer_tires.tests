@@ -1,0 +1,151 @@
+// Unless a test says otherwise, the wear limit is 3.0, the tolerance 1.5 and the steer limit 5.0.
+import json { Json }
+import keys { KeyChecks }
+import time
+import server/scenarios
+import ./replies { ShownForecast, ShownItem, ShownOutlook, ShownWork }
+import ./scenes { add_vehicle, added, admin, fit, measure, post_tire, read_odometer, with_server }
+
+with scenarios, Keys, KeyChecks = scenes.server_keys()
+
+fn set_steer_limit(limit: Str) {
+  body = "\{\"wear_limit_mm\":3.0,\"tread_tolerance_mm\":1.5,\"steer_limit_mm\":{limit}}"
+  expect admin().put("/workshop", body).status() == 200
+}
+
+fn with_truck(scene: fn(Int)) {
+  with_server(() => {
+    set_steer_limit("5.0")
+    scene(add_vehicle("Red", "truck"))
+  })
+}
+
+fn add_truck_with_duals(axles: Size) -> Int {
+  body = json.object().put("name", "Rig").put("kind", "truck")
+  added(admin().post("/vehicles", body.put("axles", List.filled_by(axles, _ => "dual")).finish()))
+}
+
+fn add_tire() -> Int {
+  added(post_tire("T{admin().get("/tires").int_at("items.size")}"))
+}
+
+fn stored(depth: Str) -> Int {
+  id = add_tire()
+  _ = added(measure(id, 1, depth))
+  id
+}
+
+fn fitted(vehicle: Int, position: Str, depth: Str) -> Int {
+  id = stored(depth)
+  _ = added(fit(id, vehicle, position, from: 1))
+  id
+}
+
+fn report<T: Json + Owned>(path: Str) -> T { json.decode<T>(admin().get(path).body) }
+
+// The forecast and the tire's own route have to agree.
+fn shown(tire: Int) -> ShownOutlook {
+  item = report<ShownItem>("/tires/{tire}/partners?limit=3")
+  expect report<ShownForecast>("/forecast").items.has(item)
+  item.own.value
+}
+
+fn statuses(tires: [Int]) -> List<Text> { tires.map(tire => shown(tire).status) }
+
+// Each job's first position, reason, state and the depths that it fits, as in "1L due ready 7.5".
+fn jobs(query: Str = "") -> List<Text> {
+  report<ShownWork>("/work?{query}").items.map(job => {
+    place = job.tires[0].place else panic("it's on a wheel")
+    depths = job.fit.map(tire => " {json.encode(tire.estimated_mm)}").join("")
+    "{place.position} {job.reason} {job.state}{depths}"
+  })
+}
+
+fn do_first_job() {
+  moves = report<ShownWork>("/work").items[0].moves
+  expect admin().post("/moves", json.object().put("moves", moves).finish()).status() == 200
+}
+
+test "only a truck's first axle goes by the steer limit" {
+  with_truck(truck => {
+    others = [fitted(truck, "1R", "5.1"), fitted(truck, "2LO", "4.0"), fitted(truck, "S1", "4.0")]
+    box = added(admin().post("/vehicles", `{"name":"Box","kind":"trailer","axles":["single"]}`))
+    (towed, steer) = (fitted(box, "1L", "4.0"), fitted(truck, "1L", "5.0"))
+
+    first = report<ShownForecast>("/forecast").items[0].own.value
+    expect first.tire_id == steer and first.status == "worn_out"
+    expect first.miles_left == some(0) and first.due_on is none
+    expect statuses(others) == ["on_the_road", "on_the_road", "at_rest"]
+    expect shown(towed).status == "on_the_road"
+    expect jobs() == ["1L worn_out short"]
+    expect admin().get("/work").json_at("to_buy") == `[{"size":"11R22.5","count":1}]`
+  })
+}
+
+fn days_left(tire: Int) -> Int? {
+  shown(tire).due_on.map(day => day.day_number() - time.date(Clock.now()).day_number())
+}
+
+test "a steer tire has fewer miles and days left, at the same estimated depth" {
+  with_truck(truck => {
+    (rear, steer) = (add_tire(), add_tire())
+    _ = (fit(steer, truck, "1L", from: -41), fit(rear, truck, "2LO", from: -41))
+    for (days_ago, miles, depth) in [(101, 0, 12), (1, 40_000, 8)] {
+      at = Clock.now() - 24h * days_ago
+      reading = json.object().put("truck_id", truck).put("miles", miles).put("read_at", at)
+      _ = added(admin().post("/readings", reading.finish()))
+      for tire in [steer, rear] {
+        tread = json.object().put("tire_id", tire).put("depth_mm", depth).put("measured_at", at)
+        _ = added(admin().post("/treads", tread.finish()))
+      }
+    }
+
+    expect shown(steer).estimated_mm == some(8.0) and shown(rear).estimated_mm == some(8.0)
+    expect shown(steer).miles_left == some(30_000) and days_left(steer) == some(74)
+    expect shown(rear).miles_left == some(50_000) and days_left(rear) == some(124)
+    expect jobs("days=90") == ["1L due short"]
+
+    set_steer_limit("null")
+    expect shown(steer).miles_left == some(50_000) and shown(rear).miles_left == some(50_000)
+    expect jobs("days=90").is_empty()
+  })
+}
+
+test "a tire that's pulled from the front can finish its life on a trailer" {
+  with_truck(truck => {
+    (pulled, _) = (fitted(truck, "1L", "4.5"), stored("14.0"))
+    expect jobs() == ["1L worn_out ready 14.0"]
+    do_first_job()
+    expect jobs().is_empty() and shown(pulled).status == "at_rest"
+
+    box = add_vehicle("Box", "trailer")
+    move = "\{\"tire_id\":{pulled},\"to\":\{\"vehicle_id\":{box},\"position\":\"1L\"}}"
+    expect admin().post("/moves", "\{\"moves\":[{move}]}").status() == 200
+    expect shown(pulled).status == "on_the_road"
+  })
+}
+
+test "a dual first axle has four steer tires, and the tenth axle has none" {
+  with_truck(_ => {
+    rig = add_truck_with_duals(10)
+    tires = ["1LO", "1LI", "1RI", "1RO", "10LO"].map(position => fitted(rig, position, "4.0"))
+    expect statuses(tires) == ["worn_out", "worn_out", "worn_out", "worn_out", "on_the_road"]
+  })
+}
+
+test "a steer limit below the wear limit is accepted, and has no effect" {
+  with_truck(truck => {
+    set_steer_limit("2.0")
+    expect statuses([fitted(truck, "1L", "3.0"), fitted(truck, "1R", "3.1")])
+      == ["worn_out", "on_the_road"]
+  })
+}
+
+test "a worn-out steer tire is nobody's partner, though one as deep elsewhere is" {
+  with_truck(truck => {
+    (_, rear, sound) =
+      (fitted(truck, "1L", "4.5"), fitted(truck, "2LO", "4.5"), fitted(truck, "1R", "5.5"))
+    expect report<ShownItem>("/tires/{sound}/partners").partners.map(each => each.tire_id) == [rear]
+    expect report<ShownItem>("/tires/{rear}/partners").partners.map(each => each.tire_id) == [sound]
+  })
+}
