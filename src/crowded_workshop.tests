@@ -30,7 +30,12 @@ fn add_tire(edit rng: Rng, serial: Str, least_tenths: Int) -> Int {
 
 fn set_up(edit rng: Rng) {
   (limit, tolerance) = (millimeters(5 * rng.between(4, 8)), millimeters(5 * rng.below(5)))
-  _ = admin().put("/workshop", "\{\"wear_limit_mm\":{limit},\"tread_tolerance_mm\":{tolerance}}")
+  steer_limit = if rng.chance(0.7) { millimeters(5 * rng.between(4, 20)) } else { "null" }
+  _ = admin().put(
+    "/workshop",
+    "\{\"wear_limit_mm\":{limit},\"tread_tolerance_mm\":{tolerance},\"steer_limit_mm\":{steer_limit}}",
+  )
+
   for name in names {
     truck = add_vehicle(name, "truck")
     _ = (read_odometer(truck, 1, 0), read_odometer(truck, 51, 10_000))

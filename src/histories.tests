@@ -165,11 +165,20 @@ fn compare_work(records: Model) {
     steer_limit_mm: records.steer_limit.map(tenths => Millimeters.units(tenths)),
   }
 
+  all_steering = Model {
+    ..records,
+    wear_limit: max(records.wear_limit, records.steer_limit else 0),
+  }
+
+  at_steer_limit = Tire.all
+    .filter(tire => model_forecast.outlook_of(all_steering, tire).status == :worn_out)
+    .map(tire_id)
+
   names: List<Text> = ["red", "blue", "box", "flat"]
   for days in [0, 365] {
     last_day = time.date(moment_of(ticks.size + 1) + 24h * days)
     expect report<ShownWork>("/work?days={days}")
-      == model_work.work_list(tires, limits, names, last_day)
+      == model_work.work_list(tires, limits, names, last_day, at_steer_limit)
   }
 }
 

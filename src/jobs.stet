@@ -51,32 +51,37 @@ spec fn Job.has_fair_swaps(self, limits: Limits) -> Bool {
 
 spec fn Job.times_fitted(self, id: TireId) -> Int { @swaps.count(swap => swap.on.tire.id == id) }
 
-// The tires that come off, and where their replacements are in the storeroom. A pair is side by
-// side, so the second is at that index once the first is removed.
-data Choice { off: List<Outlook>, first: Size }
+// The tires that come off, and where their replacements are in the storeroom.
+data Choice { off: List<Outlook>, on: List<Size> }
 
 fn keep_one(wheel: Wheel, stock: Storeroom, last_day: Date) -> Choice? {
   [a, b] = wheel.tires else return none
   is_a_deeper = partners.estimated_tenths(a) >= partners.estimated_tenths(b)
   (deeper, shallower) = if is_a_deeper { (a, b) } else { (b, a) }
-  keep(deeper, shallower, stock, last_day) else keep(shallower, deeper, stock, last_day)
+  keep(wheel, deeper, shallower, stock, last_day)
+    else keep(wheel, shallower, deeper, stock, last_day)
 }
 
-fn keep(staying: Outlook, other: Outlook, stock: Storeroom, last_day: Date) -> Choice? {
+fn keep(
+  wheel: Wheel,
+  staying: Outlook,
+  other: Outlook,
+  stock: Storeroom,
+  last_day: Date,
+) -> Choice? {
   if staying.status() == :worn_out or wheels.is_due(staying, last_day) { return none }
-  Choice { off: [other], first: try stock.find_match(staying) }
+  Choice { off: [other], on: [try stock.find_match(wheel, staying)] }
 }
 
 fn replace_all(need: Need, stock: Storeroom) -> Choice? {
   if need.reason == :mismatched { return none }
-  size = need.wheel.tire_size()
-  first = if need.wheel.tires.size == 1 {
-    stock.find_deepest(size)
-  } else {
-    stock.find_deepest_pair(size)
+  off = need.wheel.tires
+  if off.size == 1 {
+    return Choice { off, on: [try stock.find_deepest(need.wheel)] }
   }
 
-  Choice { off: need.wheel.tires, first: try first }
+  (outer, inner) = try stock.find_deepest_pair(need.wheel)
+  Choice { off, on: [outer, inner] }
 }
 
 fn job_for(need: Need, edit stock: Storeroom, last_day: Date) -> Job {
@@ -97,9 +102,10 @@ fn job_for(need: Need, edit stock: Storeroom, last_day: Date) -> Job {
   // Its moves would be refused for the next few minutes.
   if choice.off.any(tire => tire.has_future_move) { return Job { wheel, reason, state: :inspect } }
 
-  var swaps: List<Swap> = [Swap { off: choice.off[0], on: stock.remove(choice.first) }]
+  var swaps: List<Swap> = [Swap { off: choice.off[0], on: stock.remove(choice.on[0]) }]
   if choice.off is [_, inner] {
-    swaps.push(Swap { off: inner, on: stock.remove(choice.first) })
+    // Removing the outer tire has moved this one up.
+    swaps.push(Swap { off: inner, on: stock.remove(choice.on[1] - 1) })
   }
 
   Job { wheel, reason, state: :ready, swaps }

@@ -19,8 +19,13 @@ fn draw_tire(edit rng: Rng, id: Int, place: Place?, limits: Limits) -> Outlook {
   depth = limits.wear_limit_mm + Millimeters.units(18 + rng.below(14))
   is_worn_out = rng.chance(if place is none { 0.05 } else { 0.2 })
   has_date = not is_worn_out and place?.is_spare == some(false) and rng.chance(0.5)
+
+  // A tire that's a tenth above the steer limit may be under a mile from it.
+  is_at_steer_limit =
+    limits.steer_limit_mm is some(limit) and depth <= limit + Millimeters.units(rng.below(2))
   Outlook {
     ..unmeasured,
+    is_too_worn_to_steer: is_worn_out or is_at_steer_limit,
     tread: Tread { measured: 20, estimated: depth, miles_left: if is_worn_out { 0 } else { 9 } },
     due: if has_date { today + 1h * rng.between(-48, 72) } else { none },
   }
@@ -29,7 +34,9 @@ fn draw_tire(edit rng: Rng, id: Int, place: Place?, limits: Limits) -> Outlook {
 fn draw_fleet(edit rng: Rng, limits: Limits) -> List<Outlook> {
   var places: List<Place?> = List.filled_by(rng.below(25), _ => none)
   for vehicle in 1..=2 {
-    for position in "1L 1R 2LO 2LI 2RI 2RO 11LO 11LI 11RI 11RO S2 S11".words() {
+    front = if vehicle == 1 { "1L 1R" } else { "1LO 1LI 1RI 1RO" }
+    axles = "{front} 2LO 2LI 2RI 2RO 11LO 11LI 11RI 11RO S2 S11"
+    for position in axles.words() {
       if rng.chance(0.2) { continue }
       is_spare = position.starts_with("S")
       places.push(Place { vehicle_id: VehicleId(vehicle), kind: :truck, position, is_spare })
@@ -50,11 +57,14 @@ test "jobs and purchases are the model's, however many choices tie" (seed: u64) 
   var rng = random.new(seed)
   (wear_limit_mm, tread_tolerance_mm) =
     (Millimeters.units(rng.below(50)), Millimeters.units(rng.below(5)))
+  among_depths = wear_limit_mm + Millimeters.units(18 + rng.below(14))
+  steer_limit_mm: wear.Depth? = if rng.chance(0.7) { among_depths } else { none }
   (limits, last_day) =
-    (Limits { wear_limit_mm, tread_tolerance_mm, steer_limit_mm: none }, time.date(today))
+    (Limits { wear_limit_mm, tread_tolerance_mm, steer_limit_mm }, time.date(today))
   fleet = draw_fleet(edit rng, limits)
   shown_limits = json.decode<ShownLimits>(json.encode(limits))
-  expected = model_work.work_list(as_read(fleet), shown_limits, ["Red", "Blue"], last_day)
+  too_worn = fleet.filter(tire => tire.is_too_worn_to_steer).map(tire => tire.tire.id.value)
+  expected = model_work.work_list(as_read(fleet), shown_limits, ["Red", "Blue"], last_day, too_worn)
 
   planned = plan(fleet, limits, last_day)
   expect planned.size == expected.total

@@ -79,12 +79,19 @@ fn urgency(job: ShownJob) -> (Bool, Int, Text) {
   }
 }
 
-// The vehicles' names are in order of id, from 1.
+fn is_steer_wheel(job: ShownJob) -> Bool {
+  place = job.tires[0].place else panic("it's on the wheel")
+  place.kind == "truck" and wheel_positions()[..4].any(names => names.has(place.position))
+}
+
+// The vehicles' names are in order of id, from 1. A tire just above the steer limit can be under a
+// mile from it, which its figures don't show, so the ids of any such are given.
 pub fn work_list(
   tires: [ShownOutlook],
   limits: ShownLimits,
   names: [Text],
   last_day: Date,
+  at_steer_limit: [Int] = [],
 ) -> ShownWork {
   rules = Rules { limits, last_day }
   var jobs = List<ShownJob>()
@@ -111,13 +118,19 @@ pub fn work_list(
   for edit job in jobs {
     size = copy job.tires[0].size
     if job.tires.any(tire => tire.size != size or tire.status == "unmeasured") { continue }
-    usable = tires.filter(
+    var usable = tires.filter(
       tire => tire.place is none
         and tire.status == "at_rest"
         and tire.size == size
         and depth(tire) - limits.wear_limit_mm.units >= 20
         and not chosen.has(tire)
     )
+
+    if is_steer_wheel(job) and limits.steer_limit_mm is some(steer_limit) {
+      usable.retain(
+        tire => depth(tire) > steer_limit.units and not at_steer_limit.has(tire.tire_id)
+      )
+    }
 
     for (off, on) in rules.changes(job, usable) {
       place = off.place else panic("it's on the wheel")

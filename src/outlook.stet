@@ -94,7 +94,10 @@ pub data Outlook {
   tread: Tread? = none,
   basis: Basis? = none,
   due: Moment? = none,
+  is_too_worn_to_steer: Bool = false,  // It would be worn out as a steer tire, wherever it is now.
 }
+
+pub fn Outlook.is_steer(self) -> Bool { @place?.is_steer() == some(true) }
 
 pub fn Outlook.status(self) -> Status {
   claim (result == :unmeasured) == (@tread is none)
@@ -140,10 +143,18 @@ fn Life.outlook(self, fleet: Fleet, rate: wear.Rate?, limits: Limits, now: Momen
   since = period.between(latest.at, now).map(during => @distance_during(fleet, during))
     else Distance {}
   tread = wear.project(latest.depth, since.miles, rate, wear_limit_at(@place, limits))
+  as_steer = wear.project(latest.depth, since.miles, rate, limits.for_steer_tires())
 
   // Time on the road that no reading covers yet has probably been spent at the same speed.
   due = @time_left(fleet, tread, since.uncounted, now).map(left => max(now + left, latest.at))
-  Outlook { ..unmeasured, measured_at: latest.at, tread, basis: rate?.basis, due }
+  Outlook {
+    ..unmeasured,
+    measured_at: latest.at,
+    tread,
+    basis: rate?.basis,
+    due,
+    is_too_worn_to_steer: as_steer.is_worn_out(),
+  }
 }
 
 fn Life.time_left(self, fleet: Fleet, tread: Tread, uncounted: Duration, now: Moment) -> Duration? {

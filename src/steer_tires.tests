@@ -149,3 +149,58 @@ test "a worn-out steer tire is nobody's partner, though one as deep elsewhere is
     expect report<ShownItem>("/tires/{rear}/partners").partners.map(each => each.tire_id) == [sound]
   })
 }
+
+// ## Choosing tires for a steer wheel
+
+test "a tire that would be worn out at the front is left for another wheel" {
+  with_truck(truck => {
+    _ = (fitted(truck, "1L", "4.5"), fitted(truck, "1R", "4.5"), fitted(truck, "2LO", "3.0"))
+    (just_above, _) = (stored("5.1"), stored("5.0"))
+    expect jobs() == ["1L worn_out ready 5.1", "1R worn_out short", "2LO worn_out ready 5.0"]
+    expect admin().get("/work").int_at("to_buy.0.count") == 1
+    do_first_job()
+    expect shown(just_above).status == "on_the_road"
+  })
+}
+
+test "a dual steer wheel's match, or its new pair, is above the steer limit" {
+  (depths, job) =
+    each(("5.0 6.9", "ready 6.9"), ("5.0 5.0 9.0 9.0", "ready 9.0 9.0"), ("5.0 5.0 9.0", "short"))
+
+  with_truck(_ => {
+    rig = add_truck_with_duals(1)
+    _ = (fitted(rig, "1LO", "4.5"), fitted(rig, "1LI", "5.5"))
+    for depth in depths.words() { _ = stored(depth) }
+    expect jobs() == ["1LO worn_out {job}"]
+  })
+}
+
+// It lost 3 mm in 10,000 miles, so it's 333 and a third from 5.0, and has done 333 since.
+fn stored_a_moment_from_the_limit() -> Int {
+  (tire, donor) = (add_tire(), add_vehicle("Donor", "truck"))
+  for (on_day, miles) in [(1, 0), (11, 10_000), (12, 10_333)] {
+    _ = added(read_odometer(donor, on_day, miles))
+  }
+
+  _ = (
+    fit(tire, donor, "2LO", from: 1, until: 12),
+    measure(tire, 1, "8.1"),
+    measure(tire, 11, "5.1"),
+  )
+  tire
+}
+
+test "a tire that's under a mile from the steer limit isn't fitted there, though it shows above it" {
+  with_truck(_ => {
+    rig = add_truck_with_duals(1)
+    _ = (fitted(rig, "1LO", "4.5"), fitted(rig, "1LI", "4.5"))
+    (outer, nearly) = (stored("5.1"), stored_a_moment_from_the_limit())
+    expect shown(nearly).estimated_mm == some(5.1) and jobs() == ["1LO worn_out short"]
+
+    inner = stored("5.1")
+    expect report<ShownWork>("/work").items[0].fit.map(tire => tire.tire_id) == [outer, inner]
+
+    _ = added(fit(nearly, rig, "1RO", from: 59))
+    expect shown(nearly).estimated_mm == some(5.1) and shown(nearly).status == "worn_out"
+  })
+}

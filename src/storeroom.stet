@@ -3,6 +3,7 @@ import ./access { TireId }
 import ./outlook { Outlook }
 import ./partners
 import ./wear { Limits, Millimeters }
+import ./wheels { Wheel }
 
 // A tire with less than this above the wear limit isn't worth fitting.
 const least_tread_left: Millimeters = 2.0
@@ -50,37 +51,49 @@ fn Storeroom.start_of_shelf(self, tire: Outlook) -> Size {
   @tires.partition_point(each => shelf(each.value) < shelf(tire))
 }
 
+// Returns the first index, from this one on, of a tire that the wheel can take.
+fn Storeroom.next_for(self, wheel: Wheel, from: Size) -> Size? {
+  from + try @tires[from..].find_where(each => wheel.can_take(each.value))
+}
+
 // Returns the index of the closest in depth within the tolerance, or the deeper of two.
-pub fn Storeroom.find_match(self, tire: Outlook) -> Size? {
+pub fn Storeroom.find_match(self, wheel: Wheel, tire: Outlook) -> Size? {
   claim if result is some(at) {
     at < @tires.size and partners.is_fair_match(tire, @tires[at].value, @limits)
   }
 
   no_deeper = @start_of_shelf(tire)
   var nearest = List<Size>()
-  if no_deeper > 0 { nearest.push(@start_of_shelf(@tires[no_deeper - 1].value)) }
-  if no_deeper < @tires.size { nearest.push(no_deeper) }
+  if @tires[..no_deeper].last_where(each => wheel.can_take(each.value)) is some(deeper)
+      and @next_for(wheel, @start_of_shelf(deeper.value)) is some(at) {
+    nearest.push(at)
+  }
+
+  if @next_for(wheel, no_deeper) is some(at) { nearest.push(at) }
   nearest.retain(at => partners.suits(tire, @tires[at].value, @limits))
   nearest.min_by(at => partners.tenths_apart(tire, @tires[at].value))
 }
 
-pub fn Storeroom.find_deepest(self, size: Str) -> Size? {
-  at = @tires.partition_point(each => each.tire.size < size)
-  if at < @tires.size and @tires[at].tire.size == size { at } else { none }
+pub fn Storeroom.find_deepest(self, wheel: Wheel) -> Size? {
+  size = wheel.tire_size()
+  at = try @next_for(wheel, @tires.partition_point(each => each.tire.size < size))
+  if @tires[at].tire.size == size { at } else { none }
 }
 
-// Returns the index of the deepest that has a match. That match is the next one, since any before
-// it would have a match too.
-pub fn Storeroom.find_deepest_pair(self, size: Str) -> Size? {
-  claim if result is some(at) {
-    at + 1 < @tires.size
-      and @tires[at].tire.size == size
-      and partners.is_fair_match(@tires[at].value, @tires[at + 1].value, @limits)
+// Returns the indexes of the deepest that has a match, and of that match. It's the next that the
+// wheel can take, since any before it would have a match too.
+pub fn Storeroom.find_deepest_pair(self, wheel: Wheel) -> (Size, Size)? {
+  claim if result is some((outer, inner)) {
+    outer < inner < @tires.size
+      and @tires[outer].tire.size == wheel.tire_size()
+      and partners.is_fair_match(@tires[outer].value, @tires[inner].value, @limits)
   }
 
-  for at in (try @find_deepest(size))..@tires.size - 1 {
-    if @tires[at].tire.size != size { break }
-    if partners.suits(@tires[at].value, @tires[at + 1].value, @limits) { return at }
+  var outer = try @find_deepest(wheel)
+  while @tires[outer].tire.size == wheel.tire_size() {
+    inner = try @next_for(wheel, outer + 1)
+    if partners.suits(@tires[outer].value, @tires[inner].value, @limits) { return (outer, inner) }
+    outer = inner
   }
 
   none

@@ -65,6 +65,11 @@ fn wheels_of(outlooks: [Outlook]) -> List<Wheel> {
 
 pub fn Wheel.tire_size(self) -> Str { @tires[0].tire.size }
 
+// A tire that's sound in the storeroom may be worn out as soon as it's a steer tire.
+pub fn Wheel.can_take(self, tire: Outlook) -> Bool {
+  not (tire.is_too_worn_to_steer and @tires.any(each => each.is_steer()))
+}
+
 pub fn Wheel.has_two_sizes(self) -> Bool { @tires is [a, b] and a.tire.size != b.tire.size }
 
 fn Wheel.is_uneven(self, limits: Limits) -> Bool {
