@@ -150,6 +150,15 @@ def check_work_list():
     print(f"{took:6.2f} s  /work with a full storeroom, against {usual:.2f} s for /forecast", flush=True)
     assert took < 2 * usual + 0.25
 
+    # Each steer wheel looks through the whole storeroom, and can take nothing.
+    call("/workshop", {**limits, "wear_limit_mm": 13, "steer_limit_mm": 100}, "PUT")
+    work = call(path)
+    assert work["total"] == 18 * TRUCKS
+    assert work["to_buy"] == [{"size": "11R22.5", "count": 2 * TRUCKS}]
+    took = best_time(path)
+    print(f"{took:6.2f} s  /work with no tire deep enough to steer", flush=True)
+    assert took < 2 * usual + 0.25
+
     run_sql(EMPTY_STOREROOM)
     call("/workshop", limits, "PUT")
 
