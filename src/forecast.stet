@@ -87,9 +87,20 @@ pub fn shown(each: Outlook) -> Prediction {
 
 data Partnered is Json { prediction: Flat<Prediction>, partners: List<Prediction> }
 
+spec fn Prediction.is_down_to(self, limit: Depth) -> Bool {
+  (@measured_mm is some(measured) and measured <= limit)
+    or (@estimated_mm is some(estimated) and estimated <= limit)
+}
+
+spec fn Prediction.is_on_steer_axle(self) -> Bool {
+  @place is some(place)
+    and place.kind == :truck
+    and place.position[..] is "1L" | "1LO" | "1LI" | "1R" | "1RO" | "1RI"
+}
+
 spec fn Prediction.is_at_limit(self, limits: Limits) -> Bool {
-  (@measured_mm is some(measured) and measured <= limits.wear_limit_mm)
-    or (@estimated_mm is some(estimated) and estimated <= limits.wear_limit_mm)
+  @is_down_to(limits.wear_limit_mm)
+    or (@is_on_steer_axle() and limits.steer_limit_mm is some(limit) and @is_down_to(limit))
 }
 
 spec fn are_close(one: Depth?, other: Depth?, limits: Limits) -> Bool {
@@ -113,7 +124,9 @@ spec fn Partnered.keeps(self, limits: Limits) -> Bool {
 }
 
 fn partnered(tire: Outlook, outlooks: [Outlook], limits: Limits, most: Size) -> Partnered {
-  claim if tire.respects(limits) { result.keeps(limits) }
+  claim if tire.respects(limits) and outlooks.all(each => each.respects(limits)) {
+    result.keeps(limits)
+  }
 
   Partnered {
     prediction: Flat(shown(tire)),

@@ -30,10 +30,12 @@ spec fn can_run_together(one: Outlook, other: Outlook, limits: Limits) -> Bool {
     and -tolerance <= a.estimated.units - b.estimated.units <= tolerance
 }
 
-// A ready job leaves no worn-out tire on its wheel, and no two that don't match.
+// A ready job leaves no worn-out tire on its wheel, fits none that would be worn out there, and
+// leaves no two that don't match.
 spec fn Job.mends_wheel(self, limits: Limits) -> Bool {
   if @state == :ready {
     (every tire in @wheel.tires { @in_place_of(tire).status() != :worn_out })
+      and (every swap in @swaps { not (swap.off.is_steer() and swap.on.is_too_worn_to_steer) })
       and if @wheel.tires is [a, b] { can_run_together(@in_place_of(a), @in_place_of(b), limits) }
   }
 }

@@ -122,15 +122,22 @@ pub spec fn Outlook.is_of(self, life: Life) -> Bool {
     and @tread?.measured == life.measurements.last()?.depth
 }
 
-// A tread that's measured or estimated to be at its limit has neither miles nor days left.
+// A tread that's measured or estimated to be at its limit has neither miles nor days left. One
+// that's at the steer limit is marked, wherever it is.
 pub spec fn Outlook.respects(self, limits: Limits) -> Bool {
   tread = @tread else return @due is none
-  limit = wear_limit_at(@place, limits)
-  if min(tread.measured, tread.estimated) <= limit { tread.miles_left == some(0) and @due is none }
+  depth = min(tread.measured, tread.estimated)
+  (if depth <= wear_limit_at(@place, limits) { tread.miles_left == some(0) and @due is none })
+    and if depth <= limits.for_steer_tires() { @is_too_worn_to_steer }
 }
 
 fn Life.outlook(self, fleet: Fleet, rate: wear.Rate?, limits: Limits, now: Moment) -> Outlook {
   claim result.is_of(self) and result.respects(limits)
+
+  // With no steer limit, any tire that isn't worn out can steer.
+  claim if limits.steer_limit_mm is none {
+    result.is_too_worn_to_steer == (result.status() == :worn_out)
+  }
 
   // A tire isn't due before a measurement that found tread on it.
   claim if result.due is some(due) { result.measured_at is some(measured) and measured <= due }
@@ -154,6 +161,41 @@ fn Life.outlook(self, fleet: Fleet, rate: wear.Rate?, limits: Limits, now: Momen
     basis: rate?.basis,
     due,
     is_too_worn_to_steer: as_steer.is_worn_out(),
+  }
+}
+
+// The steer limit changes no tire's estimated depth, and only a steer tire's miles left and date.
+pub proof fn steer_limit_changes_nothing_else(
+  life: Life,
+  fleet: Fleet,
+  rate: wear.Rate?,
+  limits: Limits,
+  now: Moment,
+) {
+  spec no_steer_limit = Limits { ..limits, steer_limit_mm: none }
+  claim if life.outlook(fleet, rate, limits, now) returns own
+      and life.outlook(fleet, rate, no_steer_limit, now) returns plain {
+    own.tread?.estimated == plain.tread?.estimated
+      and own.basis == plain.basis
+      and (own.is_steer() or (own.tread == plain.tread and own.due == plain.due))
+  }
+}
+
+// A tire is marked as too worn to steer just when it would be worn out once it was moved there.
+pub proof fn mark_foretells_status(
+  life: Life,
+  front: Place,
+  fleet: Fleet,
+  rate: wear.Rate?,
+  limits: Limits,
+  now: Moment,
+) {
+  require front.is_steer()
+
+  spec moved = Life { ..life, place: front }
+  claim if life.outlook(fleet, rate, limits, now) returns before
+      and moved.outlook(fleet, rate, limits, now) returns after {
+    before.is_too_worn_to_steer == (after.status() == :worn_out)
   }
 }
 

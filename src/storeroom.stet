@@ -59,7 +59,9 @@ fn Storeroom.next_for(self, wheel: Wheel, from: Size) -> Size? {
 // Returns the index of the closest in depth within the tolerance, or the deeper of two.
 pub fn Storeroom.find_match(self, wheel: Wheel, tire: Outlook) -> Size? {
   claim if result is some(at) {
-    at < @tires.size and partners.is_fair_match(tire, @tires[at].value, @limits)
+    at < @tires.size
+      and wheel.can_take(@tires[at].value)
+      and partners.is_fair_match(tire, @tires[at].value, @limits)
   }
 
   no_deeper = @start_of_shelf(tire)
@@ -85,6 +87,8 @@ pub fn Storeroom.find_deepest(self, wheel: Wheel) -> Size? {
 pub fn Storeroom.find_deepest_pair(self, wheel: Wheel) -> (Size, Size)? {
   claim if result is some((outer, inner)) {
     outer < inner < @tires.size
+      and wheel.can_take(@tires[outer].value)
+      and wheel.can_take(@tires[inner].value)
       and @tires[outer].tire.size == wheel.tire_size()
       and partners.is_fair_match(@tires[outer].value, @tires[inner].value, @limits)
   }

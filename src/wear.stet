@@ -11,6 +11,9 @@ pub data Limits is Row { wear_limit_mm: Depth, tread_tolerance_mm: Depth, steer_
 pub Limits is Json { writes_null = true }
 
 pub fn Limits.for_steer_tires(self) -> Depth {
+  claim result >= @wear_limit_mm and if @steer_limit_mm is some(limit) { result >= limit }
+  claim result == @wear_limit_mm or @steer_limit_mm == some(result)
+
   steer_limit = @steer_limit_mm else return @wear_limit_mm
   max(steer_limit, @wear_limit_mm)
 }
