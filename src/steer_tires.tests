@@ -150,6 +150,17 @@ test "a worn-out steer tire is nobody's partner, though one as deep elsewhere is
   })
 }
 
+test "a move that a fast clock dated changes a tire's limit as soon as its place" {
+  with_truck(truck => {
+    (off, on) = (fitted(truck, "1L", "4.5"), stored("4.5"))
+    to = json.object().put("vehicle_id", truck).put("position", "1L").finish()
+    moves = "[\{\"tire_id\":{off}},\{\"tire_id\":{on},\"to\":{to}}]"
+    expect admin().post("/moves", "\{\"at\":\"{Clock.now() + 2m}\",\"moves\":{moves}}").status()
+      == 200
+    expect shown(off).place is none and statuses([off, on]) == ["at_rest", "worn_out"]
+  })
+}
+
 // ## Choosing tires for a steer wheel
 
 test "a tire that would be worn out at the front is left for another wheel" {
