@@ -51,11 +51,13 @@ These lists take a `limit`, and an `after` that's the last page's `next`. An ent
 |-|-|
 | `GET /tires/:id/mileage` | The tire's miles, by fitting and by truck |
 | `GET /vehicles/:id/intervals?from&until` | A truck's miles, divided at each change of trailer or tire. It runs from the first reading to the last unless you say |
-| `GET /forecast?offset&limit` | Tires in service, in the order that they'll reach the limit, each with `estimated_mm`, `miles_left`, `due_on` and up to three `partners` |
+| `GET /forecast?offset&limit` | Tires in service, in the order that they'll reach their limits, each with `estimated_mm`, `miles_left`, `due_on` and up to three `partners` |
 | `GET /tires/:id/partners?limit` | One tire's forecast, with more partners |
 | `GET /work?days&vehicle_id&offset&limit` | A job for each wheel that's worn out, due within `days` (0 to 365, and 30 if left out) or mismatched, most urgent first, and the tires `to_buy` |
 
 Each distance has `miles`, `is_estimate` and `uncounted_seconds`. The last is time on the road before a truck's first reading or after its last, whose miles aren't known and aren't included.
+
+A steer tire is one that's now on axle 1 of a truck. Its wear limit is the higher of `steer_limit_mm` and `wear_limit_mm`, and every other tire's is `wear_limit_mm`. So one that's pulled from the front can finish its life on a trailer. No job fits a tire at the front that would be worn out there.
 
 Each job has a `reason`, the `tires` on its wheel and a `state`. One that's `ready` has the storeroom's tires to `fit`, and `moves` to send to `POST /moves` as `{"moves": …}`. One that's `short` lacks suitable tires. One that's `inspect` needs a look first, since its tires differ in size or one is unmeasured. It's also `inspect` for a few minutes if a fast clock dated the fitting of a tire that has to come off. NOTES.md says how tires are chosen. The list reserves nothing, so ask for it again after any other entry.
 
@@ -83,16 +85,18 @@ No proof can see what a SQL statement does, so each is about the records as they
 - Every tire in service is listed, with its latest measurement, in order of status and then of date. No scrapped tire is.
 - Wear over fewer than 2,000 miles adds nothing to a size's pool and has no bearing on its own tire's rate, and any other is pooled in full. A tire has its own rate just when it has worn 1 mm in 2,000 miles or more. Otherwise it has its pool's, if a tire there has done that and together they've lost depth. Finding each tire's wear, and putting it in its size's pool, are only tested.
 - At a given rate of wear and miles since a measurement, the estimated depth is what's left, rounded up to a tenth, and the miles left are the most that the tire can go. That each tire is given the right rate and miles is only tested. A tire that has only been a spare or in the storeroom keeps its measured depth.
+- At a given rate of wear, the steer limit changes no tire's estimated depth, and no miles left or date but a steer tire's. That it changes no rate or mileage is only tested.
+- At a given rate, a tire is marked as too worn to steer just when it would be worn out as a steer tire. Any that's at or below the steer limit is marked, and with no steer limit, only worn-out tires are.
 - No tire's date is before its latest measurement.
 - The search for partners finds as many as there are, up to the room in the list.
 
 **Proved of every answer from the forecast and partners handlers,** with the limits that the request read from the workshop's table:
-- A suggested partner is another tire of the same size, above the wear limit both as measured and as estimated, and with an estimated depth within the tolerance.
-- A tire that's measured or estimated to be at or below the limit is shown as worn out, with no miles left and no date.
+- A suggested partner is another tire of the same size, above its own wear limit both as measured and as estimated, and with an estimated depth within the tolerance.
+- A tire that's measured or estimated to be at or below the wear limit is shown as worn out, with no miles left and no date. So is one on axle 1 of a truck that's at or below the steer limit. That no other position counts as a steer tire's is only tested.
 
 **Proved of the work list's jobs,** for the forecast that they're planned from:
-- Once a `ready` job's tires are changed, its wheel has no worn-out tire, and two tires on it match in size and are within the tolerance.
-- Only a `ready` job changes tires. Each that it fits is from the storeroom, has the size of the one that it replaces, and is at least 2.0 mm above the wear limit.
+- Once a `ready` job's tires are changed, its wheel has no worn-out tire, and two tires on it match in size and are within the tolerance. No steer tire is replaced by one that's marked as too worn to steer.
+- Only a `ready` job changes tires. Each that it fits is from the storeroom, has the size of the one that it replaces, and is at least 2.0 mm above `wear_limit_mm`.
 - A tire that's in the forecast once is in one job at most, whether on the wheel or to be fitted.
 - Every worn-out tire on a vehicle is in a job.
 
@@ -100,13 +104,13 @@ The rest of the work list is only tested: which positions make a wheel, each job
 
 **Checked by the database on every write,** and tested with racing requests: a tire is in one position at a time, a position holds one tire, a trailer is behind one truck, a hitch holds one trailer, a scrapped tire is off its vehicle, and an odometer never runs backwards.
 
-**Only tested,** besides those named above: saving and loading the records, writing the JSON, totals of uncounted time, the miles since and between measurements, paces and dates, that a date isn't lost while a vehicle goes unread, that long-scrapped tires don't slow the forecast, the order of partners and of tires with the same date, that entries don't wait for a rush of reports, and who may write what.
+**Only tested,** besides those named above: saving and loading the records and settings, writing the JSON, totals of uncounted time, the miles since and between measurements, paces and dates, that a date isn't lost while a vehicle goes unread, that long-scrapped tires don't slow the forecast, the order of partners and of tires with the same date, that entries don't wait for a rush of reports, and who may write what.
 
 Generated histories, with moves, corrections, deletions and changes of limits, are run through the server and through a plain model that shares no code with it (src/histories.tests). The two have to agree on each entry's status, and on all five reports apart from fittings' ids. Those histories have five tires and four vehicles, and their times are ten days apart. They have no duals, so src/jobs.tests and src/crowded_workshop.tests also compare the work list with the model in larger workshops, and the second makes the ready jobs' moves in any order.
 
 The model follows the same rules as the server, so src/steady_fleet.tests also compares forecasts with a fleet whose true wear is known, and src/unread_fleet.tests lets time pass with no readings. The limits above name the cases where a forecast can still be far off.
 
 ## A large fleet
-With 500 trucks, 15,000 tires in service and five years of daily readings and couplings (slow/large_fleet.sh), a tire's mileage takes about 30 ms. The forecast and a tire's partners take about 4 s and up to about 200 MB, since they're worked out afresh each time. Scrapped tires that still count add their own histories: 7,500 that go back four years make it 8 to 9 s. Older ones aren't loaded. The work list takes as long as the forecast, even with a job for each of 9,000 wheels and 15,000 more tires in the storeroom. This runs that fleet on the test database, with a slower development build, in about ten minutes:
+With 500 trucks, 15,000 tires in service and five years of daily readings and couplings (slow/large_fleet.sh), a tire's mileage takes about 30 ms. The forecast and a tire's partners take about 4 s and up to about 200 MB, since they're worked out afresh each time. Scrapped tires that still count add their own histories: 7,500 that go back four years make it 8 to 9 s. Older ones aren't loaded. The work list takes as long as the forecast, even with a job for each of 9,000 wheels and 15,000 more tires in the storeroom, and about a tenth longer if none of those is deep enough to steer. This runs that fleet on the test database, with a slower development build, in about ten minutes:
 
     TRUCKS=500 DAYS=1825 stet test --scripts --only fleet.py --script-env TRUCKS,DAYS --script-limit 1200
