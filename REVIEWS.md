@@ -1,0 +1,38 @@
+# Reviews
+
+## 2027-01-07, of 4c566da
+One bug was found. "Day 100" is 100 days before now. Unless it says otherwise, the wear limit is 3.0, the tolerance 1.5, and tires are of one size.
+
+### Bug: an overdue tire's date jumps years ahead while its truck goes unread
+**Input.** A truck reads 0 on day 191, 40,000 on day 91 and 40,005 on day 88, after a quiet weekend. It hasn't been read since. Its tire at `1L` has been on since day 191, and measured 8.0 then and 4.0 on day 91.
+
+**Right answer.** The tire is overdue, and has a `due` job. It has 9,995 miles left, and its truck did about 400 a day. README.md says that an unread truck is "taken to be still driving, at its last known pace", and both it and NOTES.md say that its tires "stay overdue" until the odometer is read.
+
+**What it did.** `due_on` was 2045-01-07. The forecast listed the tire after a 14.0 with 110,000 miles left, and `GET /work?days=365` had no job for it and no tire to buy for it. Here is the same history, moved so that the last reading is of different ages:
+
+| Days unread | 30 | 60 | 80 | 86 | 88 | 91 |
+|-|-|-|-|-|-|-|
+| `due_on` | 4 days ago | 32 days ago | 44 days ago | in 13 days | in 18 years | 65 days ago |
+| Has a job | yes | yes | yes | yes | no | yes |
+
+It lasts longer after a longer rest. A truck did 40,000 miles in 100 days, then 10 miles in three weeks in the yard, and was last read then. Its tire went from 7.2 to 3.2 in those 100 days, and has 1,990 miles left. It was overdue after 20 and 60 days unread, due between 2037 and 2040 with no job after 70, 75, 80, 85 and 88, and overdue again after 91.
+
+Time alone does this: with no entry between them, two forecasts six seconds apart gave one tire 2034-12-25 and then 2026-11-04. These dates do follow NOTES.md's "pace of the last 90 days", so that rule and the promise can't both stand as they're written.
+
+### For the owner to decide
+Each of these follows the written rules, was seen, and could hurt a user. The worst is first.
+1. **A job can fit a worse tire than it takes off, and then undo itself.** The steer limit is 5.0. A truck reads 0 on day 101 and 40,000 on day 1, and its `1L` measured 10.0 and 6.0 then, so it's due in 24 days. The storeroom has one 5.1. The job is `ready` with the 5.1, shown with the 21,000 miles that it has by the storeroom's limit. Once fitted, it has 1,000 and is due in two days. The next list swaps the 6.0 back, and so on, and `to_buy` stays empty. This goes beyond NOTES.md's first question, since it needs no steer limit: with `days=365`, a 10.0 is swapped for a 5.0 and back. Should a replacement have to be deeper, or last beyond `days`?
+2. **An overdue tire can be fitted at the front as a sound one.** A truck reads 0 on day 300 and 40,000 on day 200, and not since. Its tire measured 14.0 and 10.0 then, and is 25 days overdue. Once it's moved to the storeroom, it's `at_rest` at 10.0 with 70,000 miles left, and a job fits it to another truck's `1L`. Neither report shows its 200 uncounted days on the road. Should it need measuring first?
+3. **One fitting that's entered from too late a date wears out a whole size.** A truck does 400 miles a day, and is read from day 400 to day 1. A tire measured 20.0 on day 400 and 8.0 on day 20, but its fitting is entered from day 30. It's shown as worn out at 0.0, and so is the tire across from it, which measured 14.0 on day 20. README.md gives this limit only for a trailer before its first coupling.
+4. **A steer tire is offered a partner that can't steer** (NOTES.md's second question). With a steer limit of 5.0, a stored 4.5 is suggested for a 5.5 at `1L`.
+5. **A tire with no date has no job, however near its limit.** A 3.1 with 930 miles left, on a trailer that's been parked for 100 days, is listed after a 16.0, and isn't in `GET /work?days=365`. Once the trailer is coupled, it's due the next day.
+
+The limits that the owner has already accepted behave as README.md says. The largest error was for a trailer five days back from a 95-day rest, whose tire had 21 days of driving left and was dated 360 days ahead.
+
+### Tried, and found sound
+All of it was on the built server, with Postgres.
+- 150 random fleets (3,600 tires), with irregular times, second trailers, duals, spares, retreads, unread trucks and steer limits. Mileage, estimated depths, miles left and dates (to within a day) agreed with a separate model in Python. Intervals added up, and the partners route agreed with the forecast. The 84 ready jobs' moves were accepted in a shuffled order, and fitted no tire that was then worn out.
+- Odd steer limits, names with NULs and emoji, leap seconds, the years 0 and 9999, huge offsets, bad cursors, paging through ties, and fitting a scrapped tire by each route. Nothing got a 500.
+- Each role, no token and a wrong token against twelve routes, and an `Idempotency-Key` that was repeated, changed and sent by another account.
+- Forty callers at once on a position, a trailer, an odometer, moves, the settings and one key, and a restart.
+- slow/large_fleet.sh, which passed. Forecasts and work lists took 5 to 6.5 s, and 8 s with four at once.
