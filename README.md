@@ -71,7 +71,7 @@ Each job has a `reason`, the `tires` on its wheel and a `state`. One that's `rea
 - **A truck that isn't read is taken to be still driving,** at its last known pace. So a laid-up truck's tires stay overdue until you enter a reading of its odometer.
 
 ## What's sure
-No proof can see what a SQL statement does, so each is about the records as they were loaded. Nor does one rule out a request's failing.
+No proof can see what a SQL statement does, so each is about the records as they were loaded. The proofs say what's true of an answer, and don't promise that every request gets one.
 
 **Proved of the arithmetic of miles.** Feeding it the right records, and putting its answers together into the mileage and interval reports, are only tested.
 - From one odometer reading to another, a truck's intervals add up to exactly the difference, wherever the changes fall. In any other window they add up to the window's miles. None is negative.
@@ -81,12 +81,12 @@ No proof can see what a SQL statement does, so each is about the records as they
 - A truck's uncounted time is just what falls outside its readings, and a fitting has at least as much as any of its parts.
 - A truck's distance with no mark and no uncounted time is just how far it went, however it was driven between its readings.
 
-**Proved of the forecast's arithmetic.** That the routes give it every tire in service and just those scrapped ones that were measured within 365 days, and that they show the right page, is only tested.
+**Proved of the forecast's arithmetic.** Feeding it is only tested: loading the right tires, finding each one's wear, putting that in its size's pool, and giving each tire the right rate, miles and limit. So it's only tested that a sound tire isn't shown as worn out, and that a steer tire's miles left count down to its higher limit. So is showing the right page.
 - Every tire in service is listed, with its latest measurement, in order of status and then of date. No scrapped tire is.
-- Wear over fewer than 2,000 miles adds nothing to a size's pool and has no bearing on its own tire's rate, and any other is pooled in full. A tire has its own rate just when it has worn 1 mm in 2,000 miles or more. Otherwise it has its pool's, if a tire there has done that and together they've lost depth. Finding each tire's wear, and putting it in its size's pool, are only tested.
-- At a given rate of wear and miles since a measurement, the estimated depth is what's left, rounded up to a tenth, and the miles left are the most that the tire can go. That each tire is given the right rate and miles is only tested. A tire that has only been a spare or in the storeroom keeps its measured depth.
+- Wear over fewer than 2,000 miles adds nothing to a size's pool and has no bearing on its own tire's rate, and any other is pooled in full. A tire has its own rate just when it has worn 1 mm in 2,000 miles or more. Otherwise it has its pool's, if a tire there has done that and together they've lost depth.
+- The estimated depth is what the tire's rate and miles leave of its last measurement, rounded up to a tenth. Its miles left are the most that it can go without passing the limit. A tire that has only been a spare or in the storeroom keeps its measured depth.
 - At a given rate of wear, the steer limit changes no tire's estimated depth, and no miles left or date but a steer tire's. That it changes no rate or mileage is only tested.
-- At a given rate, a tire is marked as too worn to steer just when it would be worn out as a steer tire. Any that's at or below the steer limit is marked, and with no steer limit, only worn-out tires are.
+- At a given rate, a tire counts as too worn to steer just when it would be worn out on axle 1 of a truck. That includes every tire at or below the steer limit. With no steer limit, it's only those that are worn out already. The work list uses this, and no reply shows it.
 - No tire's date is before its latest measurement.
 - The search for partners finds as many as there are, up to the room in the list.
 
@@ -94,10 +94,10 @@ No proof can see what a SQL statement does, so each is about the records as they
 - A suggested partner is another tire of the same size, above its own wear limit both as measured and as estimated, and with an estimated depth within the tolerance.
 - A tire that's measured or estimated to be at or below the wear limit is shown as worn out, with no miles left and no date. So is one on axle 1 of a truck that's at or below the steer limit. That no other position counts as a steer tire's is only tested.
 
-**Proved of the work list's jobs,** for the forecast that they're planned from:
-- Once a `ready` job's tires are changed, its wheel has no worn-out tire, and two tires on it match in size and are within the tolerance. No steer tire is replaced by one that's marked as too worn to steer.
-- Only a `ready` job changes tires. Each that it fits is from the storeroom, has the size of the one that it replaces, and is at least 2.0 mm above `wear_limit_mm`.
-- A tire that's in the forecast once is in one job at most, whether on the wheel or to be fitted.
+**Proved of the work list's jobs,** for the forecast and limits that they're planned from:
+- Once a `ready` job's tires are changed, its wheel has no worn-out tire, and two tires on it match in size and are within the tolerance. No steer tire is replaced by one that's too worn to steer.
+- Only a `ready` job changes tires. Each that it fits is from the storeroom, has the size of the one that it replaces, and is estimated to be at least 2.0 mm above `wear_limit_mm`. It may still be due soon, or be shallower than the one that it replaces.
+- No tire is in two jobs, whether on the wheel or to be fitted, so long as the forecast lists it once.
 - Every worn-out tire on a vehicle is in a job.
 
 The rest of the work list is only tested: which positions make a wheel, each job's reason and state, their order, which of the suitable tires is chosen, `to_buy`, turning the jobs into the reply, and that `POST /moves` accepts their moves.
@@ -108,7 +108,7 @@ The rest of the work list is only tested: which positions make a wheel, each job
 
 Generated histories, with moves, corrections, deletions and changes of limits, are run through the server and through a plain model that shares no code with it (src/histories.tests). The two have to agree on each entry's status, and on all five reports apart from fittings' ids. Those histories have five tires and four vehicles, and their times are ten days apart. They have no duals, so src/jobs.tests and src/crowded_workshop.tests also compare the work list with the model in larger workshops, and the second makes the ready jobs' moves in any order.
 
-The model follows the same rules as the server, so src/steady_fleet.tests also compares forecasts with a fleet whose true wear is known, and src/unread_fleet.tests lets time pass with no readings. The limits above name the cases where a forecast can still be far off.
+The model follows the same rules as the server, so src/steady_fleet.tests also compares forecasts with a fleet whose true wear is known, and src/unread_fleet.tests lets time pass with no readings. The limits above, and REVIEWS.md, name the known cases where a forecast can still be far off.
 
 ## A large fleet
 With 500 trucks, 15,000 tires in service and five years of daily readings and couplings (slow/large_fleet.sh), a tire's mileage takes about 30 ms. The forecast and a tire's partners take about 4 s and up to about 200 MB, since they're worked out afresh each time. Scrapped tires that still count add their own histories: 7,500 that go back four years make it 8 to 9 s. Older ones aren't loaded. The work list takes as long as the forecast, even with a job for each of 9,000 wheels and 15,000 more tires in the storeroom, and about a tenth longer if none of those is deep enough to steer. This runs that fleet on the test database, with a slower development build, in about ten minutes:
