@@ -81,7 +81,7 @@ No proof can see what a SQL statement does, so each is about the records as they
 - A truck's uncounted time is just what falls outside its readings, and a fitting has at least as much as any of its parts.
 - A truck's distance with no mark and no uncounted time is just how far it went, however it was driven between its readings.
 
-**Proved of the forecast's arithmetic.** Feeding it is only tested: loading the right tires, finding each one's wear, putting that in its size's pool, and giving each tire the right rate, miles and limit. So it's only tested that a sound tire isn't shown as worn out, and that a steer tire's miles left count down to its higher limit. So is showing the right page.
+**Proved of the forecast's arithmetic.** The steps around it are only tested: loading the right tires, finding each one's wear, putting that in its size's pool, giving each tire the right rate, miles and limit, and showing the right page. So it's only tested that a sound tire isn't shown as worn out, and that a steer tire's miles left count down to its higher limit.
 - Every tire in service is listed, with its latest measurement, in order of status and then of date. No scrapped tire is.
 - Wear over fewer than 2,000 miles adds nothing to a size's pool and has no bearing on its own tire's rate, and any other is pooled in full. A tire has its own rate just when it has worn 1 mm in 2,000 miles or more. Otherwise it has its pool's, if a tire there has done that and together they've lost depth.
 - The estimated depth is what the tire's rate and miles leave of its last measurement, rounded up to a tenth. Its miles left are the most that it can go without passing the limit. A tire that has only been a spare or in the storeroom keeps its measured depth.
