@@ -27,7 +27,7 @@ Each of these follows the written rules, was seen, and could hurt a user. The wo
 4. **A steer tire is offered a partner that can't steer** (NOTES.md's second question). With a steer limit of 5.0, a stored 4.5 is suggested for a 5.5 at `1L`.
 5. **A tire with no date has no job, however near its limit.** A 3.1 with 930 miles left, on a trailer that's been parked for 100 days, is listed after a 16.0, and isn't in `GET /work?days=365`. Once the trailer is coupled, it's due the next day.
 
-The limits that the owner has already accepted behave as README.md says. The largest error was for a trailer five days back from a 95-day rest, whose tire had 21 days of driving left and was dated 360 days ahead.
+The owner has already accepted late dates for a trailer that's back from a rest. Five days after a 95-day rest, a tire had 21 days of driving left and was dated 360 days ahead.
 
 ### Tried, and found sound
 All of it was on the built server, with Postgres.
