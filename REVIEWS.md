@@ -36,3 +36,32 @@ All of it was on the built server, with Postgres.
 - Each role, no token and a wrong token against twelve routes, and an `Idempotency-Key` that was repeated, changed and sent by another account.
 - Forty callers at once on a position, a trailer, an odometer, moves, the settings and one key, and a restart.
 - slow/large_fleet.sh, which passed. Forecasts and work lists took 5 to 6.5 s, and 8 s with four at once.
+
+## 2027-01-07, of 16b9ce0
+This second review looked where the first didn't, and found one more bug. The code is the same, so the first review's bug is still there. Days, limits and sizes are as above.
+
+### Bug: with hourly readings, one old spare stops every forecast and work list
+**Input.** 150 trucks have been read hourly for five years, as a tracking system would do it, which makes 6,570,000 readings (loaded by SQL). Each has a tire at `1L` that was fitted on day 365, and measured 18.0 then and 9.0 on day 30. So far the forecast takes 2 s. Now add one tire, measured at 18.0 on day 1,825, and fit it to one truck's `S1` from that day.
+
+**Right answer.** The same forecast and work list, with one more tire, which is `at_rest` at 18.0. A spare gains no miles, so no reading bears on it. Nothing limits how often a truck may be read, and this fleet has under a third of the trucks in README.md's large one.
+
+**What it did.** `GET /forecast?limit=1`, `GET /work` and another tire's `GET /tires/:id/partners` each got 507 after about 5 s: "this needs more than a request's memory limit of 1073741824 bytes: ask for less at a time". Asking for less doesn't help, even with `GET /work?vehicle_id=2&limit=1`, and nor does moving the spare to the storeroom. The reply doesn't point to the tire. The reports came back when its fitting was changed to day 1,600, which leaves 5,760,000 readings since then, and they took 2 s again once it was scrapped. So a fleet can also reach this with no new tire, just by going on reading its trucks.
+
+README.md's large fleet fails in the same way when its last four years have eight readings a day. With seven, its forecast takes 15 s.
+
+### For the owner to decide
+Each of these follows the written rules, was seen, and could hurt a user. The worst is first.
+1. **A worn-out steer tire waits while a trailer takes the only tire that could replace it.** The steer limit is 6.0. A trailer has 3.0 at `1L`, a truck that was entered after it has 1.0 at `1L`, and the storeroom has an 18.0 and a 5.5. The trailer gets the 18.0, and the truck's job is second and `short`, though the 5.5 would have done for the trailer. Should steer wheels choose first?
+2. **A depth that's corrected by measuring again still sets the rate.** A tire measured 16.0 on day 100. After 40,000 miles, with its truck standing still, it's entered as 14.0 and then, 90 seconds later, as the true 4.0. It's shown at 4.0 with 20,000 miles left, is due in 50 days and has no job. With the 14.0 deleted, as README.md advises, it has 3,333 miles and is due in 8 days. Nothing shows that the slip still counts.
+3. **A tire that has just been measured at 3.1 has no job if its truck's reading is two weeks late.** A truck reads 0 on day 100 and 34,000 on day 15. Its `1L`, the only tire of its size, measured 12.0 on day 100 and 3.1 on day 1. Over a tenth of that gap is uncounted, so it has no rate or date, and `GET /work?days=365` is empty. After the next reading it's due today. This is another way into the first review's fifth case.
+4. **One damaged tire can wear out a whole size, even once it's scrapped.** A truck does 400 miles a day, and gets ten tires at 16.0 on day 100. On day 90 one is flat-spotted, rightly measured at 2.0, taken off and scrapped. The other nine, which haven't been measured since, are all `worn_out` at 0.0, with nine to buy. README.md warns of this only for a mistyped depth.
+5. **An unread truck's intervals can look like an exact zero.** A truck was last read on day 30. With `from` on day 20 and no `until`, its report has 0 miles, no estimate and no uncounted time. With `until` set to now, it shows the 20 uncounted days.
+
+### Tried, and found sound
+All of it was on the release build, with Postgres.
+- Scrapping a tire while it's being fitted, or while its fitting is being reopened, and deleting a truck while it's being read, 150 times each. One of each pair was refused every time.
+- 480 rotations of twelve tires, each retried under its own `Idempotency-Key`, while the database's connections were cut several times a second. Calls got 200 or 503, and each rotation was made just once.
+- On the 500-truck fleet, 2,500 unrelated entries from 64 callers at once, and none was refused. In a rush of 24 forecasts, work lists and searches for partners, all were answered, and no rotation or mileage report took over 0.5 s. Thirty callers who hung up didn't hold up the next forecast.
+- A truck with 4 to 60 couplings a day for five years. Its 219,005 intervals at the most took 4 s, and added up.
+- A replaced token, which was refused at once, also with a key that it had used before.
+- Misplaced and repeated JSON fields, depths such as 7.90 and 1e999999999, times under a microsecond apart, and the largest ids and offsets. Nothing got a 500.
