@@ -284,6 +284,43 @@ test "a trailer behind an unread truck keeps its last known pace, unless it has 
   })
 }
 
+// It's due 25.8 days after the last reading, at the 387 miles a day of the 90 days before that.
+test "an overdue tire stays overdue, however long ago its truck's last quiet weekend was" {
+  (unread, overdue) = each((30, 5), (86, 61), (88, 63), (91, 66))
+  with_server(() => {
+    (first, second) = (unread + 103, unread + 3)
+    truck = truck_with("Red", [(first, 0), (second, 40_000), (unread, 40_005)])
+    tire = tire_with("A", [(first, "8.0"), (second, "4.0")])
+    _ = added(fit(tire, truck, "1L", from: ago(first)))
+    expect outlook_of(tire) == "on_the_road 4.0 9995 this_tire {date(ago(overdue))}"
+
+    work = admin().get("/work")
+    expect work.text_at("items.0.reason") == "due" and work.text_at("items.0.state") == "short"
+    expect work.json_at("to_buy") == `[{"size":"11R22.5","count":1}]`
+  })
+}
+
+test "a trailer's tire stays overdue too, when its truck was last read after a rest" {
+  with_server(() => {
+    truck = truck_with("Red", [(201, 0), (101, 40_000), (80, 40_010)])
+    (box, tire) = (add_vehicle("Box", "trailer"), tire_with("A", [(201, "7.8"), (101, "3.8")]))
+    _ = (added(couple(truck, box, from: ago(201))), added(fit(tire, box, "1L", from: ago(201))))
+    expect outlook_of(tire) == "on_the_road 3.8 7990 this_tire {date(ago(54))}"
+  })
+}
+
+test "a trailer that's been parked since its last counted mile goes by its last 90 days" {
+  with_server(() => {
+    truck = truck_with("Red", [(201, 0), (1, 80_000)])
+    (box, tire) = (add_vehicle("Box", "trailer"), tire_with("A", [(145, "14.0"), (45, "10.0")]))
+    _ = added(couple(truck, box, from: ago(201), until: ago(45)))
+    _ = added(fit(tire, box, "1L", from: ago(201)))
+
+    // At 200 miles a day, it's due a few seconds short of 350 days from now.
+    expect outlook_of(tire) == "on_the_road 10.0 70000 this_tire {date(ago(0) + 349)}"
+  })
+}
+
 // The first tire is entered a millimeter lower after these miles, and the second isn't measured
 // again.
 fn pair_with_slip(miles: Int) -> (Int, Int) {
