@@ -321,6 +321,19 @@ test "a trailer that's been parked since its last counted mile goes by its last 
   })
 }
 
+test "a date isn't put off in the minutes before a fitting that a fast clock dated" {
+  with_server(() => {
+    (truck, tire) =
+      (truck_with("Red", [(101, 0), (1, 40_000)]), tire_with("A", [(101, "8.0"), (1, "4.0")]))
+    _ = added(fit(tire, truck, "1L", from: ago(101), until: ago(1)))
+    move_clock(Clock.now().round_down(24h) - 2m - Clock.now())
+    _ = added(fit(tire, truck, "1L", from: ago(0)))
+    before_midnight = admin().get("/forecast").text_at("items.0.due_on")
+    move_clock(4m)
+    expect admin().get("/forecast").text_at("items.0.due_on") == before_midnight
+  })
+}
+
 // The first tire is entered a millimeter lower after these miles, and the second isn't measured
 // again.
 fn pair_with_slip(miles: Int) -> (Int, Int) {

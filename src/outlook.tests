@@ -62,6 +62,22 @@ test "a date doesn't slip while the odometer goes unread" {
   expect on_day(each(100, 110, 130), [life(1, busy, [(0, 15), (100, 5)])])[0].due == some(day(120))
 }
 
+type Micros = Int where 0 <= it <= 300_000_000
+
+// A slip of any length can cross midnight. A fast clock may have dated the latest measurement.
+test "not even a moment puts off a date while the odometer goes unread" (
+  measured: Micros,
+  waited: Micros,
+  longer: Micros,
+) {
+  var tire = life(1, each(busy, box), [(0, 15), (100, 5)])
+  tire.measurements[1].at += 1us * measured
+  early = day(100) + 1us * waited
+  expect predict([tire], small_fleet(), usual, early)[0].due is some(due)
+    and predict([tire], small_fleet(), usual, early + 1us * longer)[0].due is some(then)
+    and then <= due
+}
+
 test "a tire that was measured once goes by the others of its size" {
   outlooks = on_day(100, [
     life(1, busy, [(0, 15), (100, 5)]),

@@ -109,7 +109,7 @@ fn Past.dates(self, today: Int) -> Map<Int, Moment> {
   Map.of_pairs(outlooks.filter_map(each => (each.tire.id.value, try each.due)))
 }
 
-test "a tire on the road never loses its date just because time passes with no reading" (
+test "time with no reading never puts off or takes away the date of a tire on the road" (
   spells: Spells,
   left_behind: Truck,
   waits: [Days; 5],
@@ -118,7 +118,7 @@ test "a tire on the road never loses its date just because time passes with no r
   var today = 0
   for days in waits {
     later = past.dates(today + days)
-    for tire, _ in past.dates(today) { expect later.has(tire) }
+    for tire, due in past.dates(today) { expect later.get(tire) is some(then) and then <= due }
     today += days
   }
 }
