@@ -12,9 +12,7 @@
 5. A guess is never passed off as a fact. Miles that were split between two readings are marked as an estimate.
 6. A suggested partner matches in size, is above its wear limit, and has an estimated depth within the tread tolerance.
 7. A tire that's at or past its wear limit is never shown as having miles left, and never suggested as a partner.
-8. A tire never loses its date only because more time has passed with no reading, while its vehicle stays on the road and the date is within a century. There are two exceptions:
-   - When a size's only worn tire is scrapped, and its latest measurement passes 365 days, tires that had only its rate lose their dates.
-   - 90 days with under a second on the road give no pace. So a trailer whose only counted mile came from so short a coupling loses its dates once that mile is 90 days old.
+8. While a vehicle stays on the road unread, and rates of wear stay the same, time alone never puts off its tires' dates, or takes them away. Time can change a rate: a scrapped tire leaves its size's pool when its latest measurement passes 365 days, and if it was the only worn one, tires that had only its rate lose their dates.
 9. A tire with under 2,000 miles of measured wear never changes any tire's rate.
 10. No tire is in two jobs of a work list. Until something else is entered, the `ready` jobs' moves are all accepted, whichever of them are made and in any order.
 11. Once a job's moves are made, its wheel has no worn-out tire, and two tires on it match in size and are within the tolerance.
@@ -37,8 +35,9 @@
 - A tire's rate of wear is the depth that it lost between measurements, over the miles between them. A gap between two is left out if it has no miles, or if over a tenth of its time on the road is uncounted. A depth that rises by more than 1 mm begins a new tread, and earlier wear is ignored.
 - A tire's wear counts only once the gaps that make it up total 2,000 miles. Until then it gives no rate of its own, adds nothing to its size's pool, and isn't the tire whose 1 mm gives that size a rate.
 - Until a tire has worn 1 mm, it goes by the pooled wear of the tires of its size (`rate_from`). Until one of those has worn 1 mm, or if together they've lost no depth, it has no `miles_left`.
-- `estimated_mm` and `miles_left` include the miles up to the latest odometer readings. `due_on` assumes that the tire's present vehicle keeps its pace of the last 90 days, including since those readings, so it may be in the past, though never before the last measurement. There's no date without a pace, or beyond a century.
-- A vehicle whose last 90 days have no counted miles, but some uncounted time on the road, takes its pace from the 90 days that end at its latest counted moment on the road. If there's no such moment, or those have no miles either, it has no pace. So a laid-up truck's tires stay overdue until its odometer is read.
+- `estimated_mm` and `miles_left` include the miles up to the latest odometer readings. `due_on` assumes that the tire's present vehicle keeps its pace, including since those readings, so it may be in the past, though never before the last measurement. There's no date without a pace, or beyond a century.
+- A vehicle's pace comes from the last 90 days, unless it has gone unread. Then it comes from the 90 days that end at its latest counted moment on the road. It has gone unread if it has been on the road both in the last 90 days and since that moment, as a truck has since its last reading, or if those days have some uncounted time on the road and no counted miles. So a laid-up truck's tires stay overdue until its odometer is read.
+- There's no pace if a vehicle has no counted moment, or if its 90 days have no miles or under a second on the road.
 - A pace includes the days that a vehicle stood still. Uncounted time on the road is taken to be driven at the same speed as the rest. The time before a trailer's very first coupling is left out.
 - The forecast lists `worn_out` tires, then those `on_the_road`, then those `at_rest` (spares and the storeroom), then the `unmeasured`. Within each, they go by date, miles left and depth.
 - Forecasts, work lists and searches for partners run four at a time on each server, and so do mileage and interval reports. One that has waited 90 s for its turn gets 429.

@@ -115,21 +115,21 @@ test "a tire that was rotated keeps its earlier miles in the forecast" {
   })
 }
 
-test "a date goes by the pace of the last 90 days, and no others" {
+test "a truck's date goes by the 90 days up to its last reading, and no others" {
   with_server(() => {
     (tire, truck) = (added(post_tire("A")), add_vehicle("Red", "truck"))
 
-    // The 90 days begin at 09:00 on day -30. They have 3,000 of that day's miles, and 6,000 more.
-    for (on_day, miles) in [(-200, 0), (-30, 95_200), (-29, 100_000), (60, 106_000)] {
+    // The 90 days begin with day -30. They have that day's 3,000 miles, and 6,000 more.
+    for (on_day, miles) in [(-200, 0), (-31, 94_000), (-29, 100_000), (60, 106_000)] {
       _ = added(read_odometer(truck, on_day, miles))
     }
 
     _ = (fit(tire, truck, "1L", from: -200), measure(tire, -200, "15"), measure(tire, 60, "9"))
 
-    // 106,000 miles take 1,055 days, at 9,000 in the 89 days and 15 hours that were read.
+    // 106,000 miles take 1,060 days, at 100 a day.
     forecast = admin().get("/forecast")
     expect forecast.int_at("items.0.miles_left") == 106_000
-    expect forecast.text_at("items.0.due_on") == "2030-01-19"
+    expect forecast.text_at("items.0.due_on") == "2030-01-24"
   })
 }
 

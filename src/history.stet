@@ -50,6 +50,7 @@ pub fn lives_of(edit tx: Tx, wanted: [Tire], now: Moment) -> List<Life> {
     if fitting.removed_at is none {
       Fitting { vehicle_id, kind, position, is_spare, .. } = fitting
       life.place = Place { vehicle_id, kind, position, is_spare }
+      life.fitted_at = fitting.fitted_at
     }
   }
 
@@ -69,37 +70,13 @@ pub fn lives_of(edit tx: Tx, wanted: [Tire], now: Moment) -> List<Life> {
 // Returns enough of the fleet to predict these tires' wear.
 pub fn fleet_for_lives(edit tx: Tx, lives: [Life], now: Moment) -> Fleet {
   recent = Set.of(lives.filter_map(life => life.recent_work(now))).keys()
-  stays = lives.flat_map(life => life.stays) + recent
+  last_known = last_known_work(edit tx, recent.map(work => work.vehicle), now)
+  stays = lives.flat_map(life => life.stays) + recent + last_known
   since = stays.map(stay => stay.period.from).min() else return Fleet {}
-  var fleet = Fleet {
+  Fleet {
     couplings: couplings_for(edit tx, stays, now),
     odometers: odometers_since(edit tx, access.vehicles(), since),
   }
-
-  unread = recent.filter(work => outlook.is_unread(fleet.distance(work))).map(work => work.vehicle)
-  if unread.is_empty() { return fleet }
-
-  // A last known pace can be older than its vehicle's stays. Only the trailers and trucks that it
-  // concerns are loaded again, from further back.
-  by_vehicle = stays.group_by(stay => stay.vehicle)
-  older = last_known_work(edit tx, unread, now).filter(work => {
-    own = by_vehicle.get(work.vehicle) else panic("its recent work is a stay")
-    own.all(stay => work.period.from < stay.period.from)
-  })
-
-  for trailer, couplings in couplings_for(edit tx, older, now) {
-    fleet.couplings[trailer] = couplings
-  }
-
-  hauls = older.flat_map(work => fleet.hauls(work)).filter(haul => haul.period.from < since)
-  if hauls.map(haul => haul.period.from).min() is some(earliest) {
-    trucks = access.vehicles().where("id = any({hauls.map(haul => haul.truck)})")
-    for truck, gauge in odometers_since(edit tx, trucks, earliest) {
-      fleet.odometers[truck] = gauge
-    }
-  }
-
-  fleet
 }
 
 data LastCounted is Row { id: VehicleId, kind: Kind, moment: Moment }
@@ -107,6 +84,7 @@ data LastCounted is Row { id: VehicleId, kind: Kind, moment: Moment }
 // For each of these vehicles that has one, the 90 days that end at its latest counted moment on the
 // road.
 fn last_known_work(edit tx: Tx, vehicle_ids: [VehicleId], now: Moment) -> List<Stay> {
+  if vehicle_ids.is_empty() { return [] }
   rows = tx.all<LastCounted>("""
     with span as materialized (
       select id as truck_id, first_read, last_read from {access.vehicles()}, lateral (
@@ -154,10 +132,12 @@ data Coupling is Row {
 // For each trailer in the stays, its couplings from the last one that began no later than they did.
 // That one may have ended long before, but it shows that the trailer isn't new to the records.
 fn couplings_for(edit tx: Tx, stays: [Stay], now: Moment) -> Map<VehicleId, Couplings> {
+  towed = stays.filter(stay => stay.kind == :trailer)
+  if towed.is_empty() { return Map() }
   rows = tx.all<Coupling>("""
     with wanted as (
       select vehicle_id, min(since) as since
-      from unnest({stays.map(stay => stay.vehicle)}::bigint[], {stays.map(stay => stay.period.from)}::timestamptz[])
+      from unnest({towed.map(stay => stay.vehicle)}::bigint[], {towed.map(stay => stay.period.from)}::timestamptz[])
         as stay (vehicle_id, since)
       group by vehicle_id
     ), start as materialized (

@@ -84,8 +84,12 @@ fn seconds_of(part: [Tick], window: [Tick]) -> Int {
 fn pace_window(records: Model, place: model.Place) -> List<Tick> {
   last_90_days = copy ticks.last_items(9)
   lately = work_during(records, last_90_days, _ => place)
-  if lately.miles > 0 or lately.unread.is_empty() { return last_90_days }
-  latest = work_during(records, ticks, _ => place).counted.last() else return []
+  ever = work_during(records, ticks, _ => place)
+  is_in_use = lately.counted.size + lately.unread.size > 0
+  has_gone_on = ever.unread.any(tick => ever.counted.all(counted => counted < tick))
+  shows_no_miles = lately.miles == 0 and not lately.unread.is_empty()
+  if not ((is_in_use and has_gone_on) or shows_no_miles) { return last_90_days }
+  latest = ever.counted.last() else return []
   ticks.filter(tick => latest - 9 < tick <= latest)
 }
 

@@ -24,6 +24,7 @@ fn wear_limit_at(place: Place?, limits: Limits) -> Depth {
 pub data Life {
   tire: Tire,
   place: Place? = none,
+  fitted_at: Moment? = none,      // in that place
   has_future_move: Bool = false,  // A fast clock dated it, and no move can come before it.
   stays: List<Stay> = [],
   measurements: List<Measurement> = [],  // oldest first
@@ -52,18 +53,24 @@ fn Life.distance_during(self, fleet: Fleet, during: Period) -> Distance {
 // much it's used from all of its time on the road, so late readings change neither.
 data Pace { distance: Distance, elapsed: Duration } where distance.miles > 0
 
-// The vehicle has been on the road, but no reading shows that it went anywhere.
-pub fn is_unread(lately: Distance) -> Bool { lately.miles == 0 and lately.uncounted > 0s }
+// The vehicle has been on the road lately, and either that has gone on since its latest counted
+// moment, or some is uncounted and no reading shows that it went anywhere.
+fn is_unread(fleet: Fleet, recent: Stay) -> Bool {
+  latest = fleet.hauls(recent).last() else return false
+  if fleet.last_counted(recent) != some(latest.period.until) { return true }
+  lately = fleet.distance(recent)
+  lately.miles == 0 and lately.uncounted > 0s
+}
 
-// One that has lately gone unread keeps its last known pace.
+// One that has gone unread keeps its last known pace, which time alone doesn't change.
 fn pace_of(fleet: Fleet, recent: Stay) -> Pace? {
-  var work = recent, distance = fleet.distance(recent)
-  if is_unread(distance) {
+  var work = recent
+  if is_unread(fleet, recent) {
     ever = Stay { ..recent, period: try period.between(Moment.epoch(), recent.period.until) }
-    work.period = pace_window(try fleet.last_counted(ever))
-    distance = fleet.distance(work)
+    work.period = pace_window(try (fleet.last_counted(recent) else fleet.last_counted(ever)))
   }
 
+  distance = fleet.distance(work)
   if distance.miles == 0 { return none }
 
   // A trailer that's new to the records is timed from its first coupling, so that it doesn't seem
@@ -79,7 +86,10 @@ fn Pace.time_for(self, miles: Int, driven: Duration) -> Duration? {
   on_road = try @distance.counted.seconds().mul_div(miles, @distance.miles, :floor)
   to_drive = on_road - driven.seconds()
   seconds = try to_drive.mul_div(@elapsed.seconds(), @distance.time_on_road().seconds(), :floor)
-  if seconds <= 100 * 365 * 86_400 { Duration.from_seconds(seconds) } else { none }
+  if seconds > 100 * 365 * 86_400 { return none }
+
+  // The part of a second that was dropped has been driven too, or the date would creep with it.
+  Duration.from_seconds(seconds) - (driven - driven.round_down(1s))
 }
 
 // In order of urgency.
@@ -152,8 +162,10 @@ fn Life.outlook(self, fleet: Fleet, rate: wear.Rate?, limits: Limits, now: Momen
   tread = wear.project(latest.depth, since.miles, rate, wear_limit_at(@place, limits))
   as_steer = wear.project(latest.depth, since.miles, rate, limits.for_steer_tires())
 
-  // Time on the road that no reading covers yet has probably been spent at the same speed.
-  due = @time_left(fleet, tread, since.uncounted, now).map(left => max(now + left, latest.at))
+  // Time on the road that no reading covers yet has probably been spent at the same speed. If a
+  // fast clock dated the measurement or the fitting, the time that's left runs from then.
+  start = max(now, max(latest.at, @fitted_at else now))
+  due = @time_left(fleet, tread, since.uncounted, now).map(left => max(start + left, latest.at))
   Outlook {
     ..unmeasured,
     measured_at: latest.at,
