@@ -174,6 +174,18 @@ test "a tire that would be worn out at the front is left for another wheel" {
   })
 }
 
+test "a steer wheel's tire has 2 mm above the steer limit, and one with less is left for another" {
+  with_truck(truck => {
+    _ = (fitted(truck, "1L", "4.5"), fitted(truck, "2LO", "2.0"), stored("6.9"))
+    expect jobs() == ["1L worn_out short", "2LO worn_out ready 6.9"]
+    expect admin().get("/work").json_at("to_buy") == `[{"size":"11R22.5","count":1}]`
+
+    _ = stored("7.0")
+    expect jobs() == ["1L worn_out ready 7.0", "2LO worn_out ready 6.9"]
+    expect admin().get("/work").json_at("to_buy") == "[]"
+  })
+}
+
 test "a dual steer wheel's match, or its new pair, is above the steer limit" {
   (depths, job) =
     each(("5.0 6.9", "ready 6.9"), ("5.0 5.0 9.0 9.0", "ready 9.0 9.0"), ("5.0 5.0 9.0", "short"))

@@ -261,6 +261,24 @@ test "a worn tire chooses before one that's due, whichever vehicle is asked abou
   })
 }
 
+test "a due tire is only replaced by one that's a millimeter deeper" {
+  with_server(() => {
+    (truck, tire) = (add_vehicle("Red", "truck"), stored(""))
+    _ = (read_odometer(truck, -41, 0), read_odometer(truck, 59, 40_000))
+    _ = (fit(tire, truck, "1L", from: -41), measure(tire, -41, "14.0"), measure(tire, 59, "10.0"))
+    stock_up("5.0 10.9")
+    expect listed("days=365") == ["Red 1L due"] and chosen("days=365") == ["short"]
+    expect to_buy("days=365") == ["1 of 11R22.5"]
+
+    stock_up("11.0")
+    expect chosen("days=365") == ["ready 1L=11.0"] and to_buy("days=365").is_empty()
+
+    // The new tire is due within the year too, but the old one isn't sent back in its place.
+    expect admin().post("/moves", moves_of(admin().get("/work?days=365"), 0)).status() == 200
+    expect listed("days=365") == ["Red 1L due"] and chosen("days=365") == ["short"]
+  })
+}
+
 // ## Entries from a clock that runs fast
 
 fn move_in_two_minutes(tire: Int, vehicle: Int, position: Str?) {
