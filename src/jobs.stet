@@ -5,7 +5,7 @@ import ./access { TireId }
 import ./outlook { Outlook }
 import ./partners
 import ./storeroom { Storeroom }
-import ./wear { Limits }
+import ./wear { Depth, Limits }
 import ./wheels { Need, Reason, Wheel }
 
 pub type State = ready | inspect | short
@@ -51,6 +51,30 @@ spec fn Job.has_fair_swaps(self, limits: Limits) -> Bool {
   }
 }
 
+spec fn is_deeper(tire: Outlook, than: Depth, tenths: Int) -> Bool {
+  tire.tread is some(tread) and tread.estimated.units - than.units >= tenths
+}
+
+spec fn counts_as_due(tire: Outlook, last_day: Date) -> Bool {
+  tire.due_on() is some(day) and day <= last_day
+}
+
+// Each tire that's fitted has 2 mm to wear where it's going. In a `due` job, it also has 1 mm more
+// than each due tire on the wheel, so no such job makes the wheel worse or undoes the last one.
+spec fn Job.is_worth_doing(self, limits: Limits, last_day: Date) -> Bool {
+  every swap in @swaps {
+    is_deeper(swap.on, limits.wear_limit_mm, 20)
+      and (if swap.off.is_steer() and limits.steer_limit_mm is some(limit) {
+        is_deeper(swap.on, limit, 20)
+      })
+      and every tire in @wheel.tires {
+        if @reason == :due and counts_as_due(tire, last_day) and tire.tread is some(tread) {
+          is_deeper(swap.on, tread.estimated, 10)
+        }
+      }
+  }
+}
+
 spec fn Job.times_fitted(self, id: TireId) -> Int { @swaps.count(swap => swap.on.tire.id == id) }
 
 // The tires that come off, and where their replacements are in the storeroom.
@@ -89,6 +113,7 @@ fn replace_all(need: Need, stock: Storeroom) -> Choice? {
 fn job_for(need: Need, edit stock: Storeroom, last_day: Date) -> Job {
   claim result.wheel == need.wheel and stock.limits == old stock.limits
   claim result.mends_wheel(stock.limits) and result.has_fair_swaps(stock.limits)
+  claim result.is_worth_doing(stock.limits, last_day)
   claim every id: TireId {
     result.times_fitted(id) + stock.count(id) == (old stock).count(id)
   }
@@ -116,6 +141,7 @@ fn job_for(need: Need, edit stock: Storeroom, last_day: Date) -> Job {
 // The whole fleet's jobs up to the end of `last_day`, in the order that they chose their tires.
 pub fn plan(outlooks: [Outlook], limits: Limits, last_day: Date) -> List<Job> {
   claim every job in result { job.mends_wheel(limits) and job.has_fair_swaps(limits) }
+  claim every job in result { job.is_worth_doing(limits, last_day) }
 
   // A tire that the forecast lists once is in one job at most, whether on the wheel or to be
   // fitted.
