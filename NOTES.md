@@ -1,7 +1,6 @@
 # Notes
 
 ## Open questions
-- **How much tread should a tire need to be fitted as a steer tire?** The steer limit's ticket doesn't change which tires are usable, but a job that fitted one at or below the steer limit would break rule 11. So a steer wheel passes over just the tires that would be worn out on it. The 2.0 mm margin is still above `wear_limit_mm`, so with limits of 3.0 and 5.0, a steer wheel can be given a 5.1 that will soon be due. Should that margin be above the steer limit?
 - **Should a steer tire's partners have to be above the steer limit?** Each goes by the limit of the place that it's in now. So with those limits, a 4.5 in the storeroom is suggested for a steer tire at 5.5, though the two could only run together on another axle. The work list never fits it there.
 
 ## Rules that must always hold
@@ -19,6 +18,7 @@
 12. A steer tire at or below its limit is always shown as worn out.
 13. The steer limit never changes any mileage, rate of wear or estimated depth.
 14. With no steer limit, a steer tire is treated as any other tire is.
+15. A `due` job never replaces a due tire with a shallower one.
 
 ## Other rules
 - Entries may come late and in any order. Their times run from 1970 to five minutes from now.
@@ -47,7 +47,7 @@ The work list goes by the forecast's figures, and its "depth" is `estimated_mm`:
 - A wheel is a single position, a spare, or the two positions on one side of a dual axle. Empty positions are ignored.
 - A wheel has one job at most, with the first `reason` that applies: `worn_out` if one of its tires is, `due` if a tire's `due_on` is past or at most `days` after today (in UTC), and `mismatched` if its two tires differ in size, or in depth by more than the tolerance. An unmeasured tire has no depth to differ in.
 - Jobs go in that order of reasons, `due` ones by their earliest date, except that spares come last of all. Ties go by vehicle id, axle or spare number, and then left before right.
-- Jobs choose tires in that order. A usable tire is in the storeroom, isn't scrapped or worn out, has the wheel's size and a depth at least 2.0 mm above `wear_limit_mm`, and wasn't chosen by an earlier job. For a steer wheel, it also mustn't be one that would be worn out there. Tires that come off aren't reused.
+- Jobs choose tires in that order. A usable tire is in the storeroom, isn't scrapped or worn out, has the wheel's size, and wasn't chosen by an earlier job. It's at least 2.0 mm above the limit that it would have on that wheel, and wouldn't be worn out there. For a `due` job, it's also at least 1.0 mm deeper than each due tire on the wheel. One that's passed over is left for later jobs, and tires that come off aren't reused.
 - A fast clock can date a fitting or a removal in the next five minutes, and `POST /moves` refuses that tire until the time has come. So until then a tire that's coming off isn't usable, and a job that would be `ready` to take off a tire that's going on is `inspect`, and chooses nothing.
 - A tire's match is the other usable tire closest to it in depth, within the tolerance. Ties in any choice go to the deeper, then the lower id.
 - The first step that applies gives a job's `state`:

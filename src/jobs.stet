@@ -6,7 +6,7 @@ import ./outlook { Outlook }
 import ./partners
 import ./storeroom { Storeroom }
 import ./wear { Depth, Limits }
-import ./wheels { Need, Reason, Wheel }
+import ./wheels { Need, Reason, Requirement, Wheel }
 
 pub type State = ready | inspect | short
 pub State is Json
@@ -42,11 +42,11 @@ spec fn Job.mends_wheel(self, limits: Limits) -> Bool {
 
 // Only a ready job moves tires. It takes them off its own wheel, and fits usable ones of their
 // size.
-spec fn Job.has_fair_swaps(self, limits: Limits) -> Bool {
+spec fn Job.has_fair_swaps(self) -> Bool {
   (@state == :ready) == (@swaps.size > 0) and every swap in @swaps {
     @wheel.tires.has(swap.off)
       and not swap.off.has_future_move
-      and storeroom.is_fit_to_use(swap.on, limits)
+      and storeroom.is_fit_to_use(swap.on)
       and swap.on.tire.size == swap.off.tire.size
   }
 }
@@ -80,39 +80,36 @@ spec fn Job.times_fitted(self, id: TireId) -> Int { @swaps.count(swap => swap.on
 // The tires that come off, and where their replacements are in the storeroom.
 data Choice { off: List<Outlook>, on: List<Size> }
 
-fn keep_one(wheel: Wheel, stock: Storeroom, last_day: Date) -> Choice? {
+fn keep_one(wheel: Wheel, wanted: Requirement, stock: Storeroom, last_day: Date) -> Choice? {
   [a, b] = wheel.tires else return none
   is_a_deeper = partners.estimated_tenths(a) >= partners.estimated_tenths(b)
   (deeper, shallower) = if is_a_deeper { (a, b) } else { (b, a) }
-  keep(wheel, deeper, shallower, stock, last_day)
-    else keep(wheel, shallower, deeper, stock, last_day)
+  keep(deeper, shallower, wanted, stock, last_day)
+    else keep(shallower, deeper, wanted, stock, last_day)
 }
 
 fn keep(
-  wheel: Wheel,
   staying: Outlook,
   other: Outlook,
+  wanted: Requirement,
   stock: Storeroom,
   last_day: Date,
 ) -> Choice? {
   if staying.status() == :worn_out or wheels.is_due(staying, last_day) { return none }
-  Choice { off: [other], on: [try stock.find_match(wheel, staying)] }
+  Choice { off: [other], on: [try stock.find_match(wanted, staying)] }
 }
 
-fn replace_all(need: Need, stock: Storeroom) -> Choice? {
+fn replace_all(need: Need, wanted: Requirement, stock: Storeroom) -> Choice? {
   if need.reason == :mismatched { return none }
   off = need.wheel.tires
-  if off.size == 1 {
-    return Choice { off, on: [try stock.find_deepest(need.wheel)] }
-  }
-
-  (outer, inner) = try stock.find_deepest_pair(need.wheel)
+  if off.size == 1 { return Choice { off, on: [try stock.find_deepest(wanted)] } }
+  (outer, inner) = try stock.find_deepest_pair(wanted)
   Choice { off, on: [outer, inner] }
 }
 
 fn job_for(need: Need, edit stock: Storeroom, last_day: Date) -> Job {
   claim result.wheel == need.wheel and stock.limits == old stock.limits
-  claim result.mends_wheel(stock.limits) and result.has_fair_swaps(stock.limits)
+  claim result.mends_wheel(stock.limits) and result.has_fair_swaps()
   claim result.is_worth_doing(stock.limits, last_day)
   claim every id: TireId {
     result.times_fitted(id) + stock.count(id) == (old stock).count(id)
@@ -123,7 +120,8 @@ fn job_for(need: Need, edit stock: Storeroom, last_day: Date) -> Job {
     return Job { wheel, reason, state: :inspect }
   }
 
-  choice = (keep_one(wheel, stock, last_day) else replace_all(need, stock))
+  wanted = need.requirement(stock.limits, last_day)
+  choice = (keep_one(wheel, wanted, stock, last_day) else replace_all(need, wanted, stock))
     else return Job { wheel, reason, state: :short }
 
   // Its moves would be refused for the next few minutes.
@@ -140,7 +138,7 @@ fn job_for(need: Need, edit stock: Storeroom, last_day: Date) -> Job {
 
 // The whole fleet's jobs up to the end of `last_day`, in the order that they chose their tires.
 pub fn plan(outlooks: [Outlook], limits: Limits, last_day: Date) -> List<Job> {
-  claim every job in result { job.mends_wheel(limits) and job.has_fair_swaps(limits) }
+  claim every job in result { job.mends_wheel(limits) and job.has_fair_swaps() }
   claim every job in result { job.is_worth_doing(limits, last_day) }
 
   // A tire that the forecast lists once is in one job at most, whether on the wheel or to be

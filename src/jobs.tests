@@ -9,20 +9,21 @@ import ./wear { Millimeters, Tread }
 
 const today = Moment.epoch() + 24h * 20_000
 
-// Depths are within a few tenths of each other and of the limits, and dates within a few days.
+// Depths are within a few tenths of each other and of the least that can be fitted, and dates are
+// within a few days.
 fn draw_tire(edit rng: Rng, id: Int, place: Place?, limits: Limits) -> Outlook {
   size = if rng.chance(0.85) { "B" } else if rng.chance(0.5) { "A" } else { "C" }
   tire = Tire { id: TireId(id), serial: "{id}", size, is_scrapped: false }
   unmeasured = Outlook { tire, place, has_future_move: false }
   if rng.chance(0.05) { return unmeasured }
 
-  depth = limits.wear_limit_mm + Millimeters.units(18 + rng.below(14))
+  least = if place is not none and rng.chance(0.4) { 8 } else { 18 }
+  depth = limits.wear_limit_mm + Millimeters.units(least + rng.below(14))
   is_worn_out = rng.chance(if place is none { 0.05 } else { 0.2 })
   has_date = not is_worn_out and place?.is_spare == some(false) and rng.chance(0.5)
 
-  // A tire that's a tenth above the steer limit may be under a mile from it.
-  is_at_steer_limit =
-    limits.steer_limit_mm is some(limit) and depth <= limit + Millimeters.units(rng.below(2))
+  // A tire that's above the steer limit may be under a mile from it, if it wears fast enough.
+  is_at_steer_limit = limits.steer_limit_mm is some(limit) and (depth <= limit or rng.chance(0.1))
   Outlook {
     ..unmeasured,
     is_too_worn_to_steer: is_worn_out or is_at_steer_limit,
@@ -57,7 +58,7 @@ test "jobs and purchases are the model's, however many choices tie" (seed: u64) 
   var rng = random.new(seed)
   (wear_limit_mm, tread_tolerance_mm) =
     (Millimeters.units(rng.below(50)), Millimeters.units(rng.below(5)))
-  among_depths = wear_limit_mm + Millimeters.units(18 + rng.below(14))
+  among_depths = wear_limit_mm + Millimeters.units(rng.below(if rng.chance(0.7) { 12 } else { 32 }))
   steer_limit_mm: wear.Depth? = if rng.chance(0.7) { among_depths } else { none }
   (limits, last_day) =
     (Limits { wear_limit_mm, tread_tolerance_mm, steer_limit_mm }, time.date(today))

@@ -84,7 +84,7 @@ fn is_steer_wheel(job: ShownJob) -> Bool {
   place.kind == "truck" and wheel_positions()[..4].any(names => names.has(place.position))
 }
 
-// The vehicles' names are in order of id, from 1. A tire just above the steer limit can be under a
+// The vehicles' names are in order of id, from 1. A tire above the steer limit can be under a
 // mile from it, which its figures don't show, so the ids of any such are given.
 pub fn work_list(
   tires: [ShownOutlook],
@@ -128,8 +128,14 @@ pub fn work_list(
 
     if is_steer_wheel(job) and limits.steer_limit_mm is some(steer_limit) {
       usable.retain(
-        tire => depth(tire) > steer_limit.units and not at_steer_limit.has(tire.tire_id)
+        tire => depth(tire) - steer_limit.units >= 20 and not at_steer_limit.has(tire.tire_id)
       )
+    }
+
+    for old_tire in job.tires {
+      if job.reason == "due" and rules.is_due(old_tire) {
+        usable.retain(tire => depth(tire) - depth(old_tire) >= 10)
+      }
     }
 
     for (off, on) in rules.changes(job, usable) {

@@ -166,11 +166,11 @@ test "a move that a fast clock dated changes a tire's limit as soon as its place
 test "a tire that would be worn out at the front is left for another wheel" {
   with_truck(truck => {
     _ = (fitted(truck, "1L", "4.5"), fitted(truck, "1R", "4.5"), fitted(truck, "2LO", "3.0"))
-    (just_above, _) = (stored("5.1"), stored("5.0"))
-    expect jobs() == ["1L worn_out ready 5.1", "1R worn_out short", "2LO worn_out ready 5.0"]
+    (deep_enough, _) = (stored("7.0"), stored("5.0"))
+    expect jobs() == ["1L worn_out ready 7.0", "1R worn_out short", "2LO worn_out ready 5.0"]
     expect admin().get("/work").int_at("to_buy.0.count") == 1
     do_first_job()
-    expect shown(just_above).status == "on_the_road"
+    expect shown(deep_enough).status == "on_the_road"
   })
 }
 
@@ -186,13 +186,13 @@ test "a steer wheel's tire has 2 mm above the steer limit, and one with less is 
   })
 }
 
-test "a dual steer wheel's match, or its new pair, is above the steer limit" {
+test "a dual steer wheel's match, or its new pair, is 2 mm above the steer limit" {
   (depths, job) =
-    each(("5.0 6.9", "ready 6.9"), ("5.0 5.0 9.0 9.0", "ready 9.0 9.0"), ("5.0 5.0 9.0", "short"))
+    each(("6.9 7.0", "ready 7.0"), ("6.9 6.9 9.0 9.0", "ready 9.0 9.0"), ("6.9 6.9 8.0", "short"))
 
   with_truck(_ => {
     rig = add_truck_with_duals(1)
-    _ = (fitted(rig, "1LO", "4.5"), fitted(rig, "1LI", "5.5"))
+    _ = (fitted(rig, "1LO", "4.5"), fitted(rig, "1LI", "6.0"))
     for depth in depths.words() { _ = stored(depth) }
     expect jobs() == ["1LO worn_out {job}"]
   })
@@ -217,10 +217,10 @@ test "a tire that's under a mile from the steer limit isn't fitted there, though
   with_truck(_ => {
     rig = add_truck_with_duals(1)
     _ = (fitted(rig, "1LO", "4.5"), fitted(rig, "1LI", "4.5"))
-    (outer, nearly) = (stored("5.1"), stored_a_moment_from_the_limit())
+    (outer, nearly) = (stored("7.0"), stored_a_moment_from_the_limit())
     expect shown(nearly).estimated_mm == some(5.1) and jobs() == ["1LO worn_out short"]
 
-    inner = stored("5.1")
+    inner = stored("7.0")
     expect report<ShownWork>("/work").items[0].fit.map(tire => tire.tire_id) == [outer, inner]
 
     _ = added(fit(nearly, rig, "1RO", from: 59))

@@ -4,7 +4,7 @@ import time { Date }
 import ./access { TireId, VehicleId }
 import ./outlook { Outlook, Place }
 import ./partners
-import ./wear { Limits }
+import ./wear { Limits, Millimeters }
 
 // A single position, a spare, or the two positions on one side of a dual axle.
 pub data Hub { vehicle_id: VehicleId, is_spare: Bool, number: Int, is_right: Bool }
@@ -65,11 +65,6 @@ fn wheels_of(outlooks: [Outlook]) -> List<Wheel> {
 
 pub fn Wheel.tire_size(self) -> Str { @tires[0].tire.size }
 
-// A tire that's sound in the storeroom may be worn out as soon as it's a steer tire.
-pub fn Wheel.can_take(self, tire: Outlook) -> Bool {
-  not (tire.is_too_worn_to_steer and @tires.any(each => each.is_steer()))
-}
-
 pub fn Wheel.has_two_sizes(self) -> Bool { @tires is [a, b] and a.tire.size != b.tire.size }
 
 fn Wheel.is_uneven(self, limits: Limits) -> Bool {
@@ -94,6 +89,36 @@ fn Wheel.reason(self, limits: Limits, last_day: Date) -> Reason? {
 }
 
 pub data Need { wheel: Wheel, reason: Reason }
+
+// A tire with less than this above its limit on the wheel isn't worth fitting.
+const least_tread_left: Millimeters = 2.0
+
+// Nor is one that has less than this more than a tire that's due.
+const least_gain: Millimeters = 1.0
+
+// What a job asks of each tire that it fits.
+pub data Requirement { size: Text, least_depth: Millimeters, is_steer: Bool }
+
+pub fn Need.requirement(self, limits: Limits, last_day: Date) -> Requirement {
+  is_steer = @wheel.tires.any(tire => tire.is_steer())
+  limit = if is_steer { limits.for_steer_tires() } else { limits.wear_limit_mm }
+  var least_depth: Millimeters = limit + least_tread_left
+  for tire in @wheel.tires {
+    if @reason == :due and is_due(tire, last_day) and tire.tread is some(tread) {
+      least_depth = max(least_depth, tread.estimated + least_gain)
+    }
+  }
+
+  Requirement { size: @wheel.tire_size(), least_depth, is_steer }
+}
+
+// Whatever its depth, a tire that wears fast enough may be worn out as soon as it's a steer tire.
+pub fn Requirement.is_met_by(self, tire: Outlook) -> Bool {
+  tire.tire.size == @size
+    and tire.tread is some(tread)
+    and tread.estimated >= @least_depth
+    and not (@is_steer and tire.is_too_worn_to_steer)
+}
 
 // Only `due` wheels go by date, and the time of day doesn't break a tie.
 fn Need.rank(self) -> ((Bool, Int, Int), (Int, Int, Bool)) {
