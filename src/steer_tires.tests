@@ -77,8 +77,8 @@ test "only a truck's first axle goes by the steer limit" {
     expect first.miles_left == some(0) and first.due_on is none
     expect statuses(others) == ["on_the_road", "on_the_road", "at_rest"]
     expect shown(towed).status == "on_the_road"
-    expect jobs() == ["1L worn_out short"]
-    expect admin().get("/work").json_at("to_buy") == `[{"size":"11R22.5","count":1}]`
+    expect jobs() == ["1L worn_out short", "1R due short"]
+    expect admin().get("/work").json_at("to_buy") == `[{"size":"11R22.5","count":2}]`
   })
 }
 
@@ -158,6 +158,23 @@ test "a move that a fast clock dated changes a tire's limit as soon as its place
     expect admin().post("/moves", "\{\"at\":\"{Clock.now() + 2m}\",\"moves\":{moves}}").status()
       == 200
     expect shown(off).place is none and statuses([off, on]) == ["at_rest", "worn_out"]
+  })
+}
+
+test "a tire within half a millimeter of its own limit is due, after those that have dates" {
+  with_truck(truck => {
+    _ = (fitted(truck, "1L", "5.5"), fitted(truck, "1R", "5.6"), fitted(truck, "S1", "3.1"))
+    _ = (fitted(truck, "2LI", "3.6"), fitted(truck, "2RO", "3.6"), stored("5.0"))
+    replaced = fitted(truck, "2LO", "3.5")
+    expect jobs() == ["1L due short", "2LO due ready 5.0"]
+    expect report<ShownWork>("/work").items[1].moves[0].tire_id == replaced
+    expect admin().get("/work").json_at("to_buy") == `[{"size":"11R22.5","count":1}]`
+
+    (blue, dated) = (add_vehicle("Blue", "truck"), add_tire())
+    _ = (read_odometer(blue, -41, 0), read_odometer(blue, 59, 40_000))
+    _ = (fit(dated, blue, "2RO", from: -41), measure(dated, -41, "8.0"), measure(dated, 59, "4.0"))
+    expect jobs() == ["2RO due ready 5.0", "1L due short", "2LO due short"]
+    expect admin().get("/work").json_at("to_buy") == `[{"size":"11R22.5","count":3}]`
   })
 }
 

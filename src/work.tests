@@ -279,6 +279,33 @@ test "a due tire is only replaced by one that's a millimeter deeper" {
   })
 }
 
+// ## Tires that are nearly worn out
+
+test "a tire that's nearly worn out has a job, though its truck's reading is late" {
+  with_server(() => {
+    (truck, tire) = (add_vehicle("Red", "truck"), stored(""))
+    _ = (read_odometer(truck, -40, 0), read_odometer(truck, 45, 34_000))
+    _ = (fit(tire, truck, "1L", from: -40), measure(tire, -40, "12.0"), measure(tire, 59, "3.1"))
+    shown = admin().get("/tires/{tire}/partners")
+    expect shown.text_at("status") == "on_the_road"
+    expect shown.json_at("miles_left") == "null" and shown.json_at("due_on") == "null"
+    expect listed("days=0") == ["Red 1L due"] and chosen("days=0") == ["short"]
+    expect to_buy("days=0") == ["1 of 11R22.5"]
+  })
+}
+
+test "on a parked trailer, a tire that's nearly worn out doesn't stay beside its match" {
+  with_server(() => {
+    box = add_vehicle("Box", "trailer")
+    _ = admin().put("/workshop", `{"wear_limit_mm":3.0,"tread_tolerance_mm":2.0}`)
+    _ = (fitted(box, "2LO", "2.0"), fitted(box, "2LI", "3.5"))
+    _ = (fitted(box, "2RO", "3.5"), fitted(box, "2RI", "3.6"))
+    stock_up("12.0 12.0 5.0")
+    expect listed() == ["Box 2LO+2LI worn_out", "Box 2RO+2RI due"]
+    expect chosen() == ["ready 2LO=12.0 2LI=12.0", "ready 2RO=5.0"]
+  })
+}
+
 // ## Entries from a clock that runs fast
 
 fn move_in_two_minutes(tire: Int, vehicle: Int, position: Str?) {
