@@ -55,8 +55,9 @@ spec fn is_deeper(tire: Outlook, than: Depth, tenths: Int) -> Bool {
   tire.tread is some(tread) and tread.estimated.units - than.units >= tenths
 }
 
-spec fn counts_as_due(tire: Outlook, last_day: Date) -> Bool {
-  tire.due_on() is some(day) and day <= last_day
+spec fn counts_as_due(tire: Outlook, limits: Limits, last_day: Date) -> Bool {
+  (tire.due_on() is some(day) and day <= last_day)
+    or (tire.status() == :on_the_road and wheels.is_near_limit(tire, limits))
 }
 
 // Each tire that's fitted has 2 mm to wear where it's going. In a `due` job, it also has 1 mm more
@@ -68,7 +69,7 @@ spec fn Job.is_worth_doing(self, limits: Limits, last_day: Date) -> Bool {
         is_deeper(swap.on, limit, 20)
       })
       and every tire in @wheel.tires {
-        if @reason == :due and counts_as_due(tire, last_day) and tire.tread is some(tread) {
+        if @reason == :due and counts_as_due(tire, limits, last_day) and tire.tread is some(tread) {
           is_deeper(swap.on, tread.estimated, 10)
         }
       }
@@ -148,9 +149,9 @@ pub fn plan(outlooks: [Outlook], limits: Limits, last_day: Date) -> List<Job> {
       <= outlooks.count(each => each.tire.id == id)
   }
 
-  // No worn-out tire is left on a vehicle without a job.
+  // No tire is left without a job if it's worn out on a vehicle, or nearly so on the road.
   claim every tire in outlooks {
-    if tire.place is not none and tire.status() == :worn_out {
+    if wheels.cannot_wait(tire, limits) {
       any job in result { job.wheel.tires.has(tire) }
     }
   }

@@ -78,6 +78,20 @@ pub fn is_due(tire: Outlook, last_day: Date) -> Bool {
   tire.due_on() is some(day) and day <= last_day
 }
 
+// It's on the road, and within half a millimeter of a limit that applies there.
+pub spec fn is_near_limit(tire: Outlook, limits: Limits) -> Bool {
+  tire.place?.is_spare == some(false)
+    and tire.tread is some(tread)
+    and (tread.estimated.units - limits.wear_limit_mm.units <= 5
+      or (tire.is_steer()
+        and limits.steer_limit_mm is some(limit)
+        and tread.estimated.units - limit.units <= 5))
+}
+
+pub spec fn cannot_wait(tire: Outlook, limits: Limits) -> Bool {
+  (tire.place is not none and tire.status() == :worn_out) or is_near_limit(tire, limits)
+}
+
 // In order of urgency.
 pub type Reason = worn_out | due | mismatched
 pub Reason is Json
@@ -136,7 +150,7 @@ pub fn needs(outlooks: [Outlook], limits: Limits, last_day: Date) -> List<Need> 
   }
 
   claim every tire in outlooks {
-    if tire.place is not none and tire.status() == :worn_out {
+    if cannot_wait(tire, limits) {
       any need in result { need.wheel.tires.has(tire) }
     }
   }
@@ -149,7 +163,7 @@ pub fn needs(outlooks: [Outlook], limits: Limits, last_day: Date) -> List<Need> 
     }
 
     invariant every each in all_wheels[..at] {
-      if each.tires.any(tire => tire.status() == :worn_out) {
+      if each.tires.any(tire => cannot_wait(tire, limits)) {
         any need in found { need.wheel == each }
       }
     }
