@@ -19,6 +19,7 @@
 13. The steer limit never changes any mileage, rate of wear or estimated depth.
 14. With no steer limit, a steer tire is treated as any other tire is.
 15. A `due` job never replaces a due tire with a shallower one.
+16. A tire on the road within 0.5 mm of its limit always has a job.
 
 ## Other rules
 - Entries may come late and in any order. Their times run from 1970 to five minutes from now.
@@ -45,8 +46,9 @@
 
 The work list goes by the forecast's figures, and its "depth" is `estimated_mm`:
 - A wheel is a single position, a spare, or the two positions on one side of a dual axle. Empty positions are ignored.
-- A wheel has one job at most, with the first `reason` that applies: `worn_out` if one of its tires is, `due` if a tire's `due_on` is past or at most `days` after today (in UTC), and `mismatched` if its two tires differ in size, or in depth by more than the tolerance. An unmeasured tire has no depth to differ in.
-- Jobs go in that order of reasons, `due` ones by their earliest date, except that spares come last of all. Ties go by vehicle id, axle or spare number, and then left before right.
+- A tire is due if its `due_on` is past or at most `days` after today (in UTC). One that's `on_the_road` is also due if its depth is at most 0.5 mm above its own limit, whatever its date.
+- A wheel has one job at most, with the first `reason` that applies: `worn_out` if one of its tires is, `due` if one is, and `mismatched` if its two tires differ in size, or in depth by more than the tolerance. An unmeasured tire has no depth to differ in.
+- Jobs go in that order of reasons, except that spares come last of all. `due` ones go by the earliest `due_on` on the wheel, and those with none come after those with one. Ties go by vehicle id, axle or spare number, and then left before right.
 - Jobs choose tires in that order. A usable tire is in the storeroom, isn't scrapped or worn out, has the wheel's size, and wasn't chosen by an earlier job. It's at least 2.0 mm above the limit that it would have on that wheel, and wouldn't be worn out there. For a `due` job, it's also at least 1.0 mm deeper than each due tire on the wheel. One that's passed over is left for later jobs, and tires that come off aren't reused.
 - A fast clock can date a fitting or a removal in the next five minutes, and `POST /moves` refuses that tire until the time has come. So until then a tire that's coming off isn't usable, and a job that would be `ready` to take off a tire that's going on is `inspect`, and chooses nothing.
 - A tire's match is the other usable tire closest to it in depth, within the tolerance. Ties in any choice go to the deeper, then the lower id.

@@ -53,11 +53,11 @@ These lists take a `limit`, and an `after` that's the last page's `next`. An ent
 | `GET /vehicles/:id/intervals?from&until` | A truck's miles, divided at each change of trailer or tire. It runs from the first reading to the last unless you say |
 | `GET /forecast?offset&limit` | Tires in service, in the order that they'll reach their limits, each with `estimated_mm`, `miles_left`, `due_on` and up to three `partners` |
 | `GET /tires/:id/partners?limit` | One tire's forecast, with more partners |
-| `GET /work?days&vehicle_id&offset&limit` | A job for each wheel that's worn out, due within `days` (0 to 365, and 30 if left out) or mismatched, most urgent first, and the tires `to_buy` |
+| `GET /work?days&vehicle_id&offset&limit` | A job for each wheel that's worn out, due or mismatched, most urgent first, and the tires `to_buy`. A tire is due if its date is within `days` (0 to 365, and 30 if left out), or if it's on the road and within 0.5 mm of its limit |
 
 Each distance has `miles`, `is_estimate` and `uncounted_seconds`. The last is time on the road before a truck's first reading or after its last, whose miles aren't known and aren't included.
 
-A steer tire is one that's now on axle 1 of a truck. Its wear limit is the higher of `steer_limit_mm` and `wear_limit_mm`, and every other tire's is `wear_limit_mm`. So one that's pulled from the front can finish its life on a trailer. No job fits a tire at the front that would be worn out there.
+A steer tire is one that's now on axle 1 of a truck. Its wear limit is the higher of `steer_limit_mm` and `wear_limit_mm`, and every other tire's is `wear_limit_mm`. So one that's pulled from the front can finish its life on a trailer. A job only fits a tire that's at least 2.0 mm above the limit that it would have on that wheel.
 
 Each job has a `reason`, the `tires` on its wheel and a `state`. One that's `ready` has the storeroom's tires to `fit`, and `moves` to send to `POST /moves` as `{"moves": …}`. One that's `short` lacks suitable tires. One that's `inspect` needs a look first, since its tires differ in size or one is unmeasured. It's also `inspect` for a few minutes if a fast clock dated the fitting of a tire that has to come off. NOTES.md says how tires are chosen. The list reserves nothing, so ask for it again after any other entry.
 
@@ -68,6 +68,7 @@ Each job has a `reason`, the `tires` on its wheel and a `state`. One that's `rea
 - **A trailer counts as parked before its first coupling,** so measure its tires when its records begin. Otherwise the wear since an older measurement is all put down to the later miles, and they're shown as worn out too soon.
 - **Accounts aren't closed.** When someone leaves, replace their token with `POST /accounts/:id/token`, and give the new one to nobody. After a manager leaves, do that for every account, `admin` included, since they could have taken a token for any, and hand the new ones to those who stay. If they knew `ADMIN_TOKEN`, restart the server with a new one.
 - **A mistyped depth is taken for wear once its tire has 2,000 miles between measurements.** Before that it gives no rate. After a longer run a slip can't be told from wear, and skews the rate of that tire and of its size. To correct one, find it with `GET /treads?tire_id`, remove it with `DELETE /treads/:id`, and `POST /treads` the right depth with the same `measured_at`. The next forecast uses it.
+- **A tire with no date has no job until it's within 0.5 mm of its limit,** whatever `days` is. It has no date if there's no rate of wear for it, or no pace for its vehicle, as when readings are late or a trailer has been parked for 90 days. Look in `GET /forecast` for `on_the_road` tires whose `due_on` is null, which come after those with dates. Enter any readings and couplings that are missing, and until those tires have dates, measure them often, and before a parked trailer goes out.
 - **A truck that isn't read is taken to be still driving,** at its last known pace. So a laid-up truck's tires stay overdue until you enter a reading of its odometer.
 
 ## What's sure
@@ -96,9 +97,10 @@ No proof can see what a SQL statement does, so each is about the records as they
 
 **Proved of the work list's jobs,** for the forecast and limits that they're planned from:
 - Once a `ready` job's tires are changed, its wheel has no worn-out tire, and two tires on it match in size and are within the tolerance. No steer tire is replaced by one that's too worn to steer.
-- Only a `ready` job changes tires. Each that it fits is from the storeroom, has the size of the one that it replaces, and is estimated to be at least 2.0 mm above `wear_limit_mm`. It may still be due soon, or be shallower than the one that it replaces.
+- Only a `ready` job changes tires. Each that it fits is from the storeroom, has the size of the one that it replaces, and is estimated to be at least 2.0 mm above `wear_limit_mm`, and as much above the steer limit if it replaces a steer tire.
+- In a job whose reason is `due`, each tire that's fitted is at least 1.0 mm deeper than each due tire on the wheel. It may still be due within `days` itself, or be shallower than a tire that isn't due and comes off with the other.
 - No tire is in two jobs, whether on the wheel or to be fitted, so long as the forecast lists it once.
-- Every worn-out tire on a vehicle is in a job.
+- Every worn-out tire on a vehicle is in a job. So is every tire on the road that's estimated to be within 0.5 mm of its limit.
 
 The rest of the work list is only tested: which positions make a wheel, each job's reason and state, their order, which of the suitable tires is chosen, `to_buy`, turning the jobs into the reply, and that `POST /moves` accepts their moves.
 

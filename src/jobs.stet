@@ -55,11 +55,6 @@ spec fn is_deeper(tire: Outlook, than: Depth, tenths: Int) -> Bool {
   tire.tread is some(tread) and tread.estimated.units - than.units >= tenths
 }
 
-spec fn counts_as_due(tire: Outlook, limits: Limits, last_day: Date) -> Bool {
-  (tire.due_on() is some(day) and day <= last_day)
-    or (tire.status() == :on_the_road and wheels.is_near_limit(tire, limits))
-}
-
 // Each tire that's fitted has 2 mm to wear where it's going. In a `due` job, it also has 1 mm more
 // than each due tire on the wheel, so no such job makes the wheel worse or undoes the last one.
 spec fn Job.is_worth_doing(self, limits: Limits, last_day: Date) -> Bool {
@@ -69,7 +64,9 @@ spec fn Job.is_worth_doing(self, limits: Limits, last_day: Date) -> Bool {
         is_deeper(swap.on, limit, 20)
       })
       and every tire in @wheel.tires {
-        if @reason == :due and counts_as_due(tire, limits, last_day) and tire.tread is some(tread) {
+        if @reason == :due
+            and wheels.counts_as_due(tire, limits, last_day)
+            and tire.tread is some(tread) {
           is_deeper(swap.on, tread.estimated, 10)
         }
       }
@@ -96,7 +93,7 @@ fn keep(
   stock: Storeroom,
   last_day: Date,
 ) -> Choice? {
-  if staying.status() == :worn_out or wheels.is_due(staying, last_day) { return none }
+  if staying.status() == :worn_out or wheels.is_due(staying, stock.limits, last_day) { return none }
   Choice { off: [other], on: [try stock.find_match(wanted, staying)] }
 }
 

@@ -9,15 +9,15 @@ import ./wear { Millimeters, Tread }
 
 const today = Moment.epoch() + 24h * 20_000
 
-// Depths are within a few tenths of each other and of the least that can be fitted, and dates are
-// within a few days.
+// Depths are within a few tenths of each other, and of the least that can be fitted or that isn't
+// due. Dates are within a few days.
 fn draw_tire(edit rng: Rng, id: Int, place: Place?, limits: Limits) -> Outlook {
   size = if rng.chance(0.85) { "B" } else if rng.chance(0.5) { "A" } else { "C" }
   tire = Tire { id: TireId(id), serial: "{id}", size, is_scrapped: false }
   unmeasured = Outlook { tire, place, has_future_move: false }
   if rng.chance(0.05) { return unmeasured }
 
-  least = if place is not none and rng.chance(0.4) { 8 } else { 18 }
+  least = if place is not none and rng.chance(0.4) { 3 } else { 18 }
   depth = limits.wear_limit_mm + Millimeters.units(least + rng.below(14))
   is_worn_out = rng.chance(if place is none { 0.05 } else { 0.2 })
   has_date = not is_worn_out and place?.is_spare == some(false) and rng.chance(0.5)

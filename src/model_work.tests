@@ -30,7 +30,17 @@ fn deepest_first(tires: [ShownOutlook]) -> List<ShownOutlook> {
 
 data Rules { limits: ShownLimits, last_day: Date }
 
-fn Rules.is_due(self, tire: ShownOutlook) -> Bool { tire.due_on is some(day) and day <= @last_day }
+fn is_steer(tire: ShownOutlook) -> Bool {
+  place = tire.place else panic("it's on a wheel")
+  place.kind == "truck" and wheel_positions()[..4].any(names => names.has(place.position))
+}
+
+fn Rules.is_due(self, tire: ShownOutlook) -> Bool {
+  if tire.status != "on_the_road" { return false }
+  (tire.due_on is some(day) and day <= @last_day)
+    or depth(tire) - @limits.wear_limit_mm.units <= 5
+    or (is_steer(tire) and @limits.steer_limit_mm is some(limit) and depth(tire) - limit.units <= 5)
+}
 
 fn Rules.reason(self, on: [ShownOutlook]) -> Text? {
   if on.any(tire => tire.status == "worn_out") { return "worn_out" }
@@ -71,17 +81,13 @@ fn Rules.changes(
 
 fn urgency(job: ShownJob) -> (Bool, Int, Text) {
   is_spare = job.tires[0].place?.is_spare == some(true)
+  dates = job.tires.filter_map(tire => tire.due_on).map(day => "{day}")
   match job.reason[..] {
     "worn_out" => (is_spare, 1, "")
-    "due" =>
-      (is_spare, 2, job.tires.filter_map(tire => tire.due_on).map(day => "{day}").sorted()[0])
-    else => (is_spare, 3, "")
+    "due" if dates.size > 0 => (is_spare, 2, dates.sorted()[0])
+    "due" => (is_spare, 3, "")
+    else => (is_spare, 4, "")
   }
-}
-
-fn is_steer_wheel(job: ShownJob) -> Bool {
-  place = job.tires[0].place else panic("it's on the wheel")
-  place.kind == "truck" and wheel_positions()[..4].any(names => names.has(place.position))
 }
 
 // The vehicles' names are in order of id, from 1. A tire above the steer limit can be under a
@@ -126,7 +132,7 @@ pub fn work_list(
         and not chosen.has(tire)
     )
 
-    if is_steer_wheel(job) and limits.steer_limit_mm is some(steer_limit) {
+    if is_steer(job.tires[0]) and limits.steer_limit_mm is some(steer_limit) {
       usable.retain(
         tire => depth(tire) - steer_limit.units >= 20 and not at_steer_limit.has(tire.tire_id)
       )

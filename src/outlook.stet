@@ -16,7 +16,7 @@ pub fn Place.is_steer(self) -> Bool {
   @kind == :truck and @position[..] is "1L" | "1R" | "1LO" | "1LI" | "1RI" | "1RO"
 }
 
-fn wear_limit_at(place: Place?, limits: Limits) -> Depth {
+pub fn wear_limit_at(place: Place?, limits: Limits) -> Depth {
   if place?.is_steer() == some(true) { limits.for_steer_tires() } else { limits.wear_limit_mm }
 }
 

@@ -74,8 +74,16 @@ fn Wheel.is_uneven(self, limits: Limits) -> Bool {
     and not partners.is_close(one.estimated, other.estimated, limits)
 }
 
-pub fn is_due(tire: Outlook, last_day: Date) -> Bool {
-  tire.due_on() is some(day) and day <= last_day
+// A tire on the road with no more than this above its limit is due, whatever its date.
+const nearly_worn_out: Millimeters = 0.5
+
+pub fn is_due(tire: Outlook, limits: Limits, last_day: Date) -> Bool {
+  claim result == counts_as_due(tire, limits, last_day)
+
+  if tire.due_on() is some(day) and day <= last_day { return true }
+  tire.status() == :on_the_road
+    and tire.tread is some(tread)
+    and tread.estimated <= outlook.wear_limit_at(tire.place, limits) + nearly_worn_out
 }
 
 // It's on the road, and within half a millimeter of a limit that applies there.
@@ -88,6 +96,11 @@ pub spec fn is_near_limit(tire: Outlook, limits: Limits) -> Bool {
         and tread.estimated.units - limit.units <= 5))
 }
 
+pub spec fn counts_as_due(tire: Outlook, limits: Limits, last_day: Date) -> Bool {
+  (tire.due_on() is some(day) and day <= last_day)
+    or (tire.status() == :on_the_road and is_near_limit(tire, limits))
+}
+
 pub spec fn cannot_wait(tire: Outlook, limits: Limits) -> Bool {
   (tire.place is not none and tire.status() == :worn_out) or is_near_limit(tire, limits)
 }
@@ -98,7 +111,7 @@ pub Reason is Json
 
 fn Wheel.reason(self, limits: Limits, last_day: Date) -> Reason? {
   if @tires.any(tire => tire.status() == :worn_out) { return :worn_out }
-  if @tires.any(tire => is_due(tire, last_day)) { return :due }
+  if @tires.any(tire => is_due(tire, limits, last_day)) { return :due }
   if @has_two_sizes() or @is_uneven(limits) { :mismatched } else { none }
 }
 
@@ -114,11 +127,17 @@ const least_gain: Millimeters = 1.0
 pub data Requirement { size: Text, least_depth: Millimeters, is_steer: Bool }
 
 pub fn Need.requirement(self, limits: Limits, last_day: Date) -> Requirement {
+  claim every tire in @wheel.tires {
+    if @reason == :due and counts_as_due(tire, limits, last_day) and tire.tread is some(tread) {
+      result.least_depth.units - tread.estimated.units >= 10
+    }
+  }
+
   is_steer = @wheel.tires.any(tire => tire.is_steer())
   limit = if is_steer { limits.for_steer_tires() } else { limits.wear_limit_mm }
   var least_depth: Millimeters = limit + least_tread_left
   for tire in @wheel.tires {
-    if @reason == :due and is_due(tire, last_day) and tire.tread is some(tread) {
+    if @reason == :due and is_due(tire, limits, last_day) and tire.tread is some(tread) {
       least_depth = max(least_depth, tread.estimated + least_gain)
     }
   }
@@ -134,11 +153,12 @@ pub fn Requirement.is_met_by(self, tire: Outlook) -> Bool {
     and not (@is_steer and tire.is_too_worn_to_steer)
 }
 
-// Only `due` wheels go by date, and the time of day doesn't break a tie.
+// Only `due` wheels go by date, with those that have none last. The time of day doesn't break a
+// tie.
 fn Need.rank(self) -> ((Bool, Int, Int), (Int, Int, Bool)) {
   Hub { vehicle_id, is_spare, number, is_right } = @wheel.hub
   earliest = @wheel.tires.filter_map(tire => tire.due_on()?.day_number()).min()
-  day = if @reason == :due { earliest else panic("a tire that's due has a date") } else { 0 }
+  day = if @reason == :due { earliest else Int.max_value() } else { 0 }
   ((is_spare, Int(@reason), day), (vehicle_id.value, number, is_right))
 }
 
