@@ -150,6 +150,20 @@ test "a worn-out steer tire is nobody's partner, though one as deep elsewhere is
   })
 }
 
+fn partners_of(tire: Int) -> List<Int> {
+  report<ShownItem>("/tires/{tire}/partners").partners.map(each => each.tire_id)
+}
+
+test "a steer tire's partners can all steer, and another tire's needn't" {
+  with_truck(truck => {
+    (steer, rear) = (fitted(truck, "1L", "5.5"), fitted(truck, "2LO", "5.5"))
+    (below, at, above, deep) = (stored("4.5"), stored("5.0"), stored("5.1"), stored("6.5"))
+    expect partners_of(steer) == [above, deep, rear]
+    expect shown(steer).status == "on_the_road"  // The forecast has the same three.
+    expect partners_of(rear) == [above, at, below, deep, steer]
+  })
+}
+
 test "a move that a fast clock dated changes a tire's limit as soon as its place" {
   with_truck(truck => {
     (off, on) = (fitted(truck, "1L", "4.5"), stored("4.5"))
@@ -228,6 +242,14 @@ fn stored_a_moment_from_the_limit() -> Int {
     measure(tire, 11, "5.1"),
   )
   tire
+}
+
+test "a tire that's under a mile from the steer limit is no steer tire's partner" {
+  with_truck(truck => {
+    (steer, rear) = (fitted(truck, "1L", "5.5"), fitted(truck, "2LO", "5.5"))
+    nearly = stored_a_moment_from_the_limit()
+    expect partners_of(steer) == [rear] and partners_of(rear) == [nearly, steer]
+  })
 }
 
 test "a tire that's under a mile from the steer limit isn't fitted there, though it shows above it" {
