@@ -120,6 +120,9 @@ spec fn Partnered.keeps(self, limits: Limits) -> Bool {
         and are_close(own.estimated_mm, other.estimated_mm, limits)
         and not other.is_at_limit(limits)
         and other.status != :worn_out
+        and if own.is_on_steer_axle() and limits.steer_limit_mm is some(limit) {
+          not other.is_down_to(limit)
+        }
     }
 }
 

@@ -47,6 +47,7 @@ pub spec fn is_fair_match(tire: Outlook, other: Outlook, limits: Limits) -> Bool
     and theirs.measured > limits.wear_limit_mm
     and theirs.estimated > limits.wear_limit_mm
     and theirs.miles_left != some(0)
+    and if tire.is_steer() { not other.is_too_worn_to_steer }
 }
 
 pub fn suggest(tire: Outlook, others: [Outlook], limits: Limits, most: Size) -> List<Outlook> {
