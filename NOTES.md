@@ -1,7 +1,7 @@
 # Notes
 
 ## Open questions
-- **Should a steer tire's partners have to be above the steer limit?** Each goes by the limit of the place that it's in now. So with those limits, a 4.5 in the storeroom is suggested for a steer tire at 5.5, though the two could only run together on another axle. The work list never fits it there.
+None.
 
 ## Rules that must always hold
 1. A tire is never in two positions at once, and a position never holds two tires.
@@ -9,7 +9,7 @@
 3. A tire gains miles only while it's on the road: on a truck, or on a trailer that a truck is pulling. Spares and tires in the storeroom gain none.
 4. The whole miles divided among a truck's intervals add up to its odometer difference, and no interval gets fewer than none.
 5. A guess is never passed off as a fact. Miles that were split between two readings are marked as an estimate.
-6. A suggested partner matches in size, is above its wear limit, and has an estimated depth within the tread tolerance.
+6. A suggested partner matches in size, is above its wear limit, and has an estimated depth within the tread tolerance. A steer tire's partner wouldn't be worn out as a steer tire.
 7. A tire that's at or past its wear limit is never shown as having miles left, and never suggested as a partner.
 8. While a vehicle stays on the road unread, and rates of wear stay the same, time alone never puts off its tires' dates, or takes them away. Time can change a rate: a scrapped tire leaves its size's pool when its latest measurement passes 365 days, and if it was the only worn one, tires that had only its rate lose their dates.
 9. A tire with under 2,000 miles of measured wear never changes any tire's rate.

@@ -57,7 +57,7 @@ These lists take a `limit`, and an `after` that's the last page's `next`. An ent
 
 Each distance has `miles`, `is_estimate` and `uncounted_seconds`. The last is time on the road before a truck's first reading or after its last, whose miles aren't known and aren't included.
 
-A steer tire is one that's now on axle 1 of a truck. Its wear limit is the higher of `steer_limit_mm` and `wear_limit_mm`, and every other tire's is `wear_limit_mm`. So one that's pulled from the front can finish its life on a trailer. A job only fits a tire that's at least 2.0 mm above the limit that it would have on that wheel.
+A steer tire is one that's now on axle 1 of a truck. Its wear limit is the higher of `steer_limit_mm` and `wear_limit_mm`, and every other tire's is `wear_limit_mm`. So one that's pulled from the front can finish its life on a trailer. A job only fits a tire that's at least 2.0 mm above the limit that it would have on that wheel, and no tire that would be worn out at the front is suggested as a steer tire's partner.
 
 Each job has a `reason`, the `tires` on its wheel and a `state`. One that's `ready` has the storeroom's tires to `fit`, and `moves` to send to `POST /moves` as `{"moves": …}`. One that's `short` lacks suitable tires. One that's `inspect` needs a look first, since its tires differ in size or one is unmeasured. It's also `inspect` for a few minutes if a fast clock dated the fitting of a tire that has to come off. NOTES.md says how tires are chosen. The list reserves nothing, so ask for it again after any other entry.
 
@@ -87,12 +87,12 @@ No proof can see what a SQL statement does, so each is about the records as they
 - Wear over fewer than 2,000 miles adds nothing to a size's pool and has no bearing on its own tire's rate, and any other is pooled in full. A tire has its own rate just when it has worn 1 mm in 2,000 miles or more. Otherwise it has its pool's, if a tire there has done that and together they've lost depth.
 - The estimated depth is what the tire's rate and miles leave of its last measurement, rounded up to a tenth. Its miles left are the most that it can go without passing the limit. A tire that has only been a spare or in the storeroom keeps its measured depth.
 - At a given rate of wear, the steer limit changes no tire's estimated depth, and no miles left or date but a steer tire's. That it changes no rate or mileage is only tested.
-- At a given rate, a tire counts as too worn to steer just when it would be worn out on axle 1 of a truck. That includes every tire at or below the steer limit. With no steer limit, it's only those that are worn out already. The work list uses this, and no reply shows it.
+- At a given rate, a tire counts as too worn to steer just when it would be worn out on axle 1 of a truck. That includes every tire at or below the steer limit. With no steer limit, it's only those that are worn out already. The work list and the search for partners use this, and no reply shows it.
 - No tire's date is before its latest measurement.
 - The search for partners finds as many as there are, up to the room in the list.
 
 **Proved of every answer from the forecast and partners handlers,** with the limits that the request read from the workshop's table:
-- A suggested partner is another tire of the same size, above its own wear limit both as measured and as estimated, and with an estimated depth within the tolerance.
+- A suggested partner is another tire of the same size, above its own wear limit both as measured and as estimated, and with an estimated depth within the tolerance. A steer tire's partner is above the steer limit too.
 - A tire that's measured or estimated to be at or below the wear limit is shown as worn out, with no miles left and no date. So is one on axle 1 of a truck that's at or below the steer limit. That no other position counts as a steer tire's is only tested.
 
 **Proved of the work list's jobs,** for the forecast and limits that they're planned from:

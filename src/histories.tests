@@ -165,14 +165,8 @@ fn compare_work(records: Model) {
     steer_limit_mm: records.steer_limit.map(tenths => Millimeters.units(tenths)),
   }
 
-  all_steering = Model {
-    ..records,
-    wear_limit: max(records.wear_limit, records.steer_limit else 0),
-  }
-
-  at_steer_limit = Tire.all
-    .filter(tire => model_forecast.outlook_of(all_steering, tire).status == :worn_out)
-    .map(tire_id)
+  at_steer_limit =
+    Tire.all.filter(tire => model_forecast.would_be_worn_out_steering(records, tire)).map(tire_id)
 
   names: List<Text> = ["red", "blue", "box", "flat"]
   for days in [0, 365] {

@@ -125,16 +125,26 @@ pub data Outlook {
 }
 
 // The model's left and right are on axle 1.
+fn is_steer(records: Model, tire: Tire) -> Bool {
+  records.place_now(tire) is some(place) and place.carrier is :truck(_) and place.position != :spare
+}
+
 fn limit_of(records: Model, tire: Tire) -> Int {
   var limits: List<Int> = [records.wear_limit]
-  if records.place_now(tire) is some(place)
-      and place.carrier is :truck(_)
-      and place.position != :spare
-      and records.steer_limit is some(steer_limit) {
+  if is_steer(records, tire) and records.steer_limit is some(steer_limit) {
     limits.push(steer_limit)
   }
 
   limits.max() else panic("there's always a wear limit")
+}
+
+pub fn would_be_worn_out_steering(records: Model, tire: Tire) -> Bool {
+  all_steering = Model {
+    ..records,
+    wear_limit: max(records.wear_limit, records.steer_limit else 0),
+  }
+
+  outlook_of(all_steering, tire).status == :worn_out
 }
 
 pub fn outlook_of(records: Model, tire: Tire) -> Outlook {
@@ -190,6 +200,7 @@ pub fn partners(records: Model, own: Outlook) -> List<Outlook> {
   for tire in of_same_size(records, own.tire) {
     other = outlook_of(records, tire)
     if tire == own.tire or records.scrapped.has(tire) or other.status == :worn_out { continue }
+    if is_steer(records, own.tire) and would_be_worn_out_steering(records, tire) { continue }
     difference = ((other.estimated else continue) - estimated).abs()
     if difference <= records.tolerance { found.push((difference, other)) }
   }

@@ -13,6 +13,7 @@ pub fn suits(tire: Outlook, other: Outlook, limits: Limits) -> Bool {
   is_close(own.estimated, theirs.estimated, limits)
     and min(theirs.measured, theirs.estimated) > limits.wear_limit_mm
     and not theirs.is_worn_out()
+    and not (other.is_too_worn_to_steer and tire.is_steer())
     and other.tire.id != tire.tire.id
     and other.tire.size == tire.tire.size
 }

@@ -141,17 +141,17 @@ test "a steer limit below the wear limit is accepted, and has no effect" {
   })
 }
 
-test "a worn-out steer tire is nobody's partner, though one as deep elsewhere is" {
-  with_truck(truck => {
-    (_, rear, sound) =
-      (fitted(truck, "1L", "4.5"), fitted(truck, "2LO", "4.5"), fitted(truck, "1R", "5.5"))
-    expect report<ShownItem>("/tires/{sound}/partners").partners.map(each => each.tire_id) == [rear]
-    expect report<ShownItem>("/tires/{rear}/partners").partners.map(each => each.tire_id) == [sound]
-  })
-}
-
 fn partners_of(tire: Int) -> List<Int> {
   report<ShownItem>("/tires/{tire}/partners").partners.map(each => each.tire_id)
+}
+
+test "a worn-out steer tire is nobody's partner, though one as deep elsewhere is" {
+  with_truck(truck => {
+    (worn, rear) = (fitted(truck, "1L", "4.5"), fitted(truck, "2LO", "4.5"))
+    (steer, sound) = (fitted(truck, "1R", "5.5"), fitted(truck, "2RO", "5.5"))
+    expect partners_of(sound) == [steer, rear] and partners_of(rear) == [steer, sound]
+    expect partners_of(steer) == [sound] and partners_of(worn) == [steer, sound]
+  })
 }
 
 test "a steer tire's partners can all steer, and another tire's needn't" {
