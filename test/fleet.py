@@ -1,14 +1,14 @@
 #!/usr/bin/env python3
 """Runs the built server on a generated fleet, checks its reports and times them.
 
-Needs PROGRAM, PORT and an empty database in DATABASE_URL. TRUCKS and DAYS set the fleet's size.
+TRUCKS and DAYS set the fleet's size.
 """
-import json, os, shutil, subprocess, sys, time, timeit, urllib.error, urllib.request
+import os, timeit
 from concurrent.futures import ThreadPoolExecutor
 
+from server import call, run_sql, running_server, timed
+
 TRUCKS, DAYS = int(os.environ.get("TRUCKS", 20)), int(os.environ.get("DAYS", 400))
-TOKEN = "a-token-for-this-script-only"
-URL = "http://127.0.0.1:" + os.environ["PORT"]
 
 # Each truck drives 400 miles a day and is read at midnight. It takes another of twice as many
 # trailers each noon. Each of a vehicle's ten positions gets a new tire every 730 days, which is
@@ -77,35 +77,6 @@ delete from tread where tire_id in (select id from tire where serial like 'STORE
 delete from tire where serial like 'STORED%';
 analyze tire, tread;
 """
-
-
-def run_sql(script):
-    psql = ["psql", "-q", "-v", "ON_ERROR_STOP=1", os.environ["DATABASE_URL"]]
-    subprocess.run(psql, input=script, text=True, check=True, stdout=subprocess.DEVNULL)
-
-
-def call(path, body=None, method=None):
-    data = None if body is None else json.dumps(body).encode()
-    headers = {"Authorization": "Bearer " + TOKEN, "Content-Type": "application/json"}
-    request = urllib.request.Request(URL + path, data, headers, method=method)
-    with urllib.request.urlopen(request, timeout=120) as r:
-        return json.load(r)
-
-
-def timed(path, body=None):
-    began = time.monotonic()
-    reply = call(path, body)
-    print(f"{time.monotonic() - began:6.2f} s  {path}", flush=True)
-    return reply
-
-
-def wait_until_up():
-    for _ in range(600):
-        try:
-            return call("/workshop")
-        except urllib.error.URLError:
-            time.sleep(0.1)
-    sys.exit("the server didn't start")
 
 
 def check_reports():
@@ -202,22 +173,9 @@ def check_largest_vehicle():
     assert call(path)["total"] == 0
 
 
-if not shutil.which("psql"):
-    with open(os.environ["SKIP_FILE"], "w") as reason:
-        reason.write("psql is needed to load the fleet")
-    sys.exit(0)
-
-with open("server.log", "w") as log:
-    server = subprocess.Popen([os.environ["PROGRAM"]], env={**os.environ, "ADMIN_TOKEN": TOKEN}, stderr=log)
-try:
-    wait_until_up()
+with running_server():
     run_sql(HISTORY)
     check_reports()
     check_work_list()
     check_neglected_fleet()
     check_largest_vehicle()
-except urllib.error.HTTPError as refusal:
-    sys.exit(f"{refusal.url}: {refusal.code} {refusal.read().decode()}")
-finally:
-    server.terminate()
-    server.wait()
