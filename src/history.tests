@@ -1,0 +1,140 @@
+// A forecast loads only a part of the history. These fleets have trucks that are read hourly,
+// seldom or never, at speeds that vary, so that leaving out a reading that matters changes an
+// answer.
+import keys { KeyChecks }
+import random { Rng }
+import time
+import server/scenarios
+import server/test_db
+import ./forecast
+import ./scenes { add_vehicle, added, couple, fit, measure, post_tire, with_server }
+
+with scenarios, Keys, KeyChecks = scenes.server_keys()
+
+const trucks: List<Int> = [1, 2, 3]
+const trailers: List<Int> = [4, 5]
+
+// The scenes begin on day 60.
+const first_day = -340
+const last_day = 60
+
+fn midnight(day: Int) -> Moment { time.parse(scenes.day(day)) else panic("it's a time") }
+
+// Some days in order, with none twice.
+fn draw_days(edit rng: Rng, most: Size) -> List<Int> {
+  var days = List.filled_by(rng.below(most + 1), _ => rng.between(first_day, last_day)).sorted()
+  days.dedup()
+  days
+}
+
+// The readings may begin late and stop early, and only sometimes fall on a midnight.
+fn draw_odometer(edit rng: Rng, truck: Int) -> Odometer {
+  hours = [1, 7, 50, 900, 9000][rng.below(5)]
+  var at = midnight(first_day + rng.below(100)), miles = 0, gauge = Odometer()
+  end = midnight(last_day - if rng.chance(0.5) { rng.below(250) } else { 0 })
+  while at <= end {
+    expect gauge.add(Reading { at, miles })
+    at += 1h * hours + 20m * rng.below(3)
+    if rng.chance(0.7) { miles += rng.below(50 * hours) }
+  }
+
+  (times, shown) = (gauge.readings.map(each => each.at), gauge.readings.map(each => each.miles))
+  db.transaction(tx => tx.execute("""
+    insert into reading (truck_id, read_at, miles)
+    select {truck}, * from unnest({times}::timestamptz[], {shown}::bigint[])
+    """))
+  gauge
+}
+
+// Each trailer has a hitch of its own. Returns each coupling's truck, start and any end.
+fn draw_couplings(edit rng: Rng, trailer: Int) -> List<(Int, Int, Int?)> {
+  days = draw_days(edit rng, 8)
+  var drawn = List<(Int, Int, Int?)>()
+  for i, from in days {
+    if rng.chance(0.3) { continue }
+    (truck, until) = (trucks[rng.below(trucks.size)], days.get(i + 1).map(day => Int(day)))
+    _ = added(couple(truck, trailer, from, until, hitch: trailer - 3))
+    drawn.push((truck, from, until))
+  }
+
+  drawn
+}
+
+// Each tire has a position of its own, on whichever vehicle.
+fn draw_tire(edit rng: Rng, position: Str) {
+  (tire, days) = (added(post_tire(position)), draw_days(edit rng, 3))
+  for i, from in days {
+    if rng.chance(0.1) { continue }
+    _ = added(fit(tire, rng.between(1, 5), position, from, days.get(i + 1).map(day => Int(day))))
+  }
+
+  for day in draw_days(edit rng, 4) { _ = added(measure(tire, day, "{15 - day / 50}")) }
+}
+
+// Returns what a forecast loads, and the whole history.
+fn draw_and_load(seed: u64) -> (forecast.Records, Fleet) {
+  var rng = random.new(seed), whole = Fleet {}
+  for id in trucks + trailers {
+    expect add_vehicle("V{id}", if trucks.has(id) { "truck" } else { "trailer" }) == id
+  }
+
+  for position in "1L 1R 2LO 2LI 2RI 2RO S1".words() { draw_tire(edit rng, position) }
+  pulls = trailers.map(trailer => draw_couplings(edit rng, trailer))
+  with db.Pool = db.new_pool(), db.Db = test_db.of_scene() {
+    for truck in trucks {
+      whole.odometers[VehicleId(truck)] = draw_odometer(edit rng, truck)
+    }
+
+    records = db.snapshot(tx => forecast.load(edit tx, none))
+    for i, trailer in trailers {
+      for (truck, from, until) in pulls[i] {
+        during = period.Period {
+          from: midnight(from),
+          until: until.map(day => midnight(day)) else records.now,
+        }
+
+        edit own = whole.couplings.get_or_insert(VehicleId(trailer), Couplings())
+        expect own.add(Haul { truck: VehicleId(truck), period: during })
+      }
+    }
+
+    (records, whole)
+  }
+}
+
+fn readings_in(fleet: Fleet) -> Int { fleet.odometers.values().sum(gauge => gauge.readings.size) }
+
+test "however often trucks are read, a few readings for each other entry give the whole forecast" (
+  seed: u64,
+) {
+  set_time_limit(5m)
+  with_server(() => {
+    (loaded, whole) = draw_and_load(seed)
+    expect loaded.outlooks() == outlook.predict(loaded.lives, whole, loaded.limits, loaded.now)
+
+    entries = test_db.rows(
+      "select 1 from fitting union all select 1 from tread union all select 1 from coupling"
+    ).size
+    expect readings_in(loaded.fleet) <= 20 * (entries + trucks.size + trailers.size)
+  })
+}
+
+test "a tire that has no wear to work out loads no more history, however old it is" {
+  (position, depth) = each(("S1", "18"), ("1R", ""))
+  with_server(() => {
+    (truck, box) = (add_vehicle("Red", "truck"), add_vehicle("Box", "trailer"))
+    for day in -340..60 by 40 {
+      _ = added(couple(truck, box, from: day, until: day + 20))
+      _ = added(scenes.read_odometer(truck, day, 100 * (day + 340)))
+    }
+
+    (usual, old_tire) = (added(post_tire("A")), added(post_tire("B")))
+    _ = (added(fit(usual, box, "1L", from: 1)), added(measure(usual, 1, "18")))
+    with db.Pool = db.new_pool(), db.Db = test_db.of_scene() {
+      before = db.snapshot(tx => forecast.load(edit tx, none)).fleet
+      _ = added(fit(old_tire, box, position, from: -340))
+      if depth != "" { _ = added(measure(old_tire, -340, depth)) }
+      expect db.snapshot(tx => forecast.load(edit tx, none)).fleet == before
+    }
+  })
+}
