@@ -16,9 +16,9 @@ import ./turns
 import ./wear { Basis, Depth, Limits }
 import ./workshop
 
-// A forecast reads the whole fleet's history, back to the first fitting of the oldest tire that
-// counts. Decoding a large fleet's rows can't go in `compute`, and can take more than the usual
-// 250 ms at a stretch.
+// A forecast reads the history of every tire that counts, and its trailers' couplings since it was
+// first measured. Decoding a large fleet's rows can't go in `compute`, and can take more than the
+// usual 250 ms at a stretch.
 pub fn route_options() -> http.Options {
   http.Options { memory: 1 << 30, cpu: 10s, time_limit: turns.time_limit }
 }

@@ -6,7 +6,7 @@ import ./access { FittingId, TireId, VehicleId }
 import ./mileage { Couplings, Fleet, Haul, Stay }
 import ./odometer { Miles, Odometer, Reading }
 import ./outlook { Life, Place }
-import ./period
+import ./period { Period }
 import ./tires { Tire }
 import ./vehicles { Kind }
 import ./wear { Depth, Measurement }
@@ -67,38 +67,65 @@ pub fn lives_of(edit tx: Tx, wanted: [Tire], now: Moment) -> List<Life> {
   lives.values()
 }
 
-// Returns enough of the fleet to predict these tires' wear.
+// Returns enough of the fleet to predict these tires' wear. Its size goes by their measurements and
+// their trailers' couplings, however often the trucks are read.
 pub fn fleet_for_lives(edit tx: Tx, lives: [Life], now: Moment) -> Fleet {
-  recent = Set.of(lives.filter_map(life => life.recent_work(now))).keys()
+  places = lives.filter_map(life => life.recent_work(now))
+  recent = Set.of(places.filter(work => not work.is_spare)).keys()
   last_known = last_known_work(edit tx, recent.map(work => work.vehicle), now)
-  stays = lives.flat_map(life => life.stays) + recent + last_known
-  since = stays.map(stay => stay.period.from).min() else return Fleet {}
-  Fleet {
-    couplings: couplings_for(edit tx, stays, now),
-    odometers: odometers_since(edit tx, access.vehicles(), since),
+  stays = lives.flat_map(life => life.measured_stays(now)) + recent + last_known
+  var fleet = Fleet { couplings: couplings_for(edit tx, stays, now) }
+  fleet.odometers = odometers_at(edit tx, ends_of_hauls(fleet, stays))
+  fleet
+}
+
+// For each truck, in order, the moments when it began or ended a haul in any of these stays. A
+// trailer's tires share its couplings, so its time is cut up once for all of them.
+fn ends_of_hauls(fleet: Fleet, stays: [Stay]) -> Map<VehicleId, List<Moment>> {
+  var ends = Map<VehicleId, List<Moment>>()
+  for _, own in stays.group_by(stay => stay.vehicle) {
+    cuts = in_order(own.map(stay => stay.period.from) + own.map(stay => stay.period.until))
+    for i in 1..cuts.size {
+      piece = Stay { ..own[0], period: Period { from: cuts[i - 1], until: cuts[i] } }
+      for haul in fleet.hauls(piece) {
+        ends.get_or_insert(haul.truck, []).extend([haul.period.from, haul.period.until])
+      }
+    }
   }
+
+  for _, edit moments in ends { moments = in_order(moments) }
+  ends
+}
+
+fn in_order(take moments: List<Moment>) -> List<Moment> {
+  moments.sort_by_int(moment => moment.micros())
+  moments.dedup()
+  moments
 }
 
 data LastCounted is Row { id: VehicleId, kind: Kind, moment: Moment }
 
 // For each of these vehicles that has one, the 90 days that end at its latest counted moment on the
-// road.
+// road. A trailer's couplings are searched backwards from the fleet's last reading, and `is true`
+// has Postgres skip those of unread trucks by a hash. The `unnest` keeps it from compiling the
+// statement, which takes longer than running it.
 fn last_known_work(edit tx: Tx, vehicle_ids: [VehicleId], now: Moment) -> List<Stay> {
   if vehicle_ids.is_empty() { return [] }
   rows = tx.all<LastCounted>("""
-    with span as materialized (
+    with span as not materialized (
       select id as truck_id, first_read, last_read from {access.vehicles()}, lateral (
         select min(read_at) as first_read, least(max(read_at), {now}) as last_read
         from {access.readings()} where truck_id = vehicle.id) ends
-      where first_read < last_read
-    ), counted as (
-      select truck_id as vehicle_id, last_read as until from span
+      where first_read < last_read)
+    select id, kind, moment from {access.vehicles()}, lateral (
+      select last_read as moment from span where truck_id = vehicle.id
       union all
-      select trailer_id, max(least(uncoupled_at, last_read)) from {access.couplings()} join span using (truck_id)
-      where trailer_id = any({vehicle_ids}) and greatest(coupled_at, first_read) < least(uncoupled_at, last_read)
-      group by trailer_id)
-    select id, kind, until as moment from counted join {access.vehicles()} on id = vehicle_id
-    where id = any({vehicle_ids})
+      (select least(uncoupled_at, last_read) from {access.couplings()} join span using (truck_id)
+        where trailer_id = vehicle.id and coupled_at < (select max(last_read) from span)
+          and (coupling.truck_id in (select truck_id from span)) is true
+          and greatest(coupled_at, first_read) < least(uncoupled_at, last_read)
+        order by coupled_at desc limit 1)
+    ) counted where id = any(array(select unnest({vehicle_ids}::bigint[])))
     """)
 
   rows.map(row => Stay {
@@ -132,25 +159,27 @@ data Coupling is Row {
 // For each trailer in the stays, its couplings from the last one that began no later than they did.
 // That one may have ended long before, but it shows that the trailer isn't new to the records.
 fn couplings_for(edit tx: Tx, stays: [Stay], now: Moment) -> Map<VehicleId, Couplings> {
-  towed = stays.filter(stay => stay.kind == :trailer)
-  if towed.is_empty() { return Map() }
-  rows = tx.all<Coupling>("""
-    with wanted as (
-      select vehicle_id, min(since) as since
-      from unnest({towed.map(stay => stay.vehicle)}::bigint[], {towed.map(stay => stay.period.from)}::timestamptz[])
-        as stay (vehicle_id, since)
-      group by vehicle_id
-    ), start as materialized (
+  var starts = Map<VehicleId, Moment>()
+  for stay in stays {
+    if stay.kind == :truck { continue }
+    edit start = starts.get_or_insert(stay.vehicle, stay.period.from)
+    start = min(start, stay.period.from)
+  }
+
+  if starts.is_empty() { return Map() }
+  var rows = tx.all<Coupling>("""
+    with start as materialized (
       select vehicle_id, coalesce(
         (select max(coupled_at) from {access.couplings()}
           where trailer_id = wanted.vehicle_id and coupled_at <= wanted.since),
         since) as moment
-      from wanted)
+      from unnest({starts.keys()}::bigint[], {starts.values()}::timestamptz[]) as wanted (vehicle_id, since))
     select truck_id, trailer_id, coupled_at, uncoupled_at from {access.couplings()}
     join start on start.vehicle_id = trailer_id and coupled_at >= start.moment
-    order by trailer_id, coupled_at
     """)
 
+  // Postgres would sort a large fleet's on disk, which takes longer than finding them.
+  rows.sort_by_int(row => row.coupled_at.micros())
   var couplings = Map<VehicleId, Couplings>()
   for row in rows {
     so_far = period.between(row.coupled_at, row.uncoupled_at else now) else continue
@@ -180,32 +209,67 @@ pub fn odometers_around(edit tx: Tx, moments: [(VehicleId, Moment)]) -> Map<Vehi
     """))
 }
 
-// Each truck's readings, from its last one that's no later than `since`. Without `materialized`,
-// Postgres looks that one up again for every row.
-fn odometers_since(
-  edit tx: Tx,
-  trucks: sql.Rows<access.Vehicles>,
-  since: Moment,
-) -> Map<VehicleId, Odometer> {
-  odometers_of(tx.all<TruckReading>("""
-    with start as materialized (
-      select id, coalesce(
-        (select max(read_at) from {access.readings()} where truck_id = vehicle.id and read_at <= {since}),
-        {since}) as moment
-      from {trucks})
-    select truck_id, read_at, miles from {access.readings()}
-    join start on start.id = truck_id and read_at >= start.moment order by truck_id, read_at
-    """))
+// Looking up the readings around one moment takes longer than reading this many in a row.
+const readings_per_lookup = 8
+
+// One truck's readings, in order.
+data Run is Row { truck_id: VehicleId, times: List<Moment>, miles: List<Miles> }
+
+// Has the readings on either side of each truck's moments, which are in order. If a truck has few
+// others between those, they're all read in one run, which is quicker than looking each one up.
+fn odometers_at(edit tx: Tx, moments: Map<VehicleId, List<Moment>>) -> Map<VehicleId, Odometer> {
+  if moments.is_empty() { return Map() }
+  runs = tx.all<Run>("""
+    with seldom_read as materialized (
+      select truck,
+        coalesce((select max(read_at) from {access.readings()}
+          where truck_id = wanted.truck and read_at <= wanted.since), since) as since,
+        coalesce((select min(read_at) from {access.readings()}
+          where truck_id = wanted.truck and read_at > wanted.until), until) as until
+      from unnest(
+        {moments.keys()}::bigint[],
+        {moments.map((_, own) => own[0])}::timestamptz[],
+        {moments.map((_, own) => own[own.size - 1])}::timestamptz[],
+        {moments.map((_, own) => own.size * readings_per_lookup)}::bigint[]
+      ) as wanted (truck, since, until, most)
+      where not exists (
+        select from {access.readings()}
+        where truck_id = wanted.truck and read_at between wanted.since and wanted.until
+        order by read_at offset wanted.most limit 1))
+    select truck as truck_id, run.* from seldom_read, lateral (
+      select coalesce(array_agg(read_at), array[]::timestamptz[]) as times,
+        coalesce(array_agg(miles), array[]::integer[]) as miles
+      from (
+        select read_at, miles from {access.readings()} where truck_id = seldom_read.truck
+          and read_at between seldom_read.since and seldom_read.until order by read_at) in_order) run
+    """)
+
+  var odometers = Map<VehicleId, Odometer>()
+  for run in runs {
+    edit gauge = odometers.get_or_insert(run.truck_id, Odometer())
+    for i, at in run.times { add_reading(edit gauge, Reading { at, miles: run.miles[i] }) }
+  }
+
+  var left = List<(VehicleId, Moment)>()
+  for truck, own in moments {
+    if not odometers.has(truck) { left += own.map(moment => (truck, moment)) }
+  }
+
+  if left.is_empty() { return odometers }
+  for truck, gauge in odometers_around(edit tx, left) { odometers[truck] = gauge }
+  odometers
 }
 
 fn odometers_of(rows: [TruckReading]) -> Map<VehicleId, Odometer> {
   var odometers = Map<VehicleId, Odometer>()
   for row in rows {
     edit gauge = odometers.get_or_insert(row.truck_id, Odometer())
-    if not gauge.add(Reading { at: row.read_at, miles: row.miles }) {
-      panic("the database keeps each truck's readings in order")
-    }
+    add_reading(edit gauge, Reading { at: row.read_at, miles: row.miles })
   }
 
   odometers
+}
+
+fn add_reading(edit gauge: Odometer, reading: Reading) {
+  if not gauge.add(reading) { panic("the database keeps each truck's readings in order") }
 }

@@ -93,9 +93,11 @@ pub fn Fleet.first_coupled(self, vehicle: VehicleId) -> Moment? {
 
 // The end of the last part of a stay that was on the road, and within its truck's readings.
 pub fn Fleet.last_counted(self, stay: Stay) -> Moment? {
-  @hauls(stay)
-    .filter_map(haul => @odometers.get(haul.truck)?.span()?.overlap(haul.period)?.until)
-    .max()
+  for haul in reverse @hauls(stay) {
+    if @odometers.get(haul.truck)?.span()?.overlap(haul.period) is some(part) { return part.until }
+  }
+
+  none
 }
 
 pub fn Fleet.hauled(self, haul: Haul) -> Distance {

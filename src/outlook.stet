@@ -40,6 +40,22 @@ pub fn Life.recent_work(self, now: Moment) -> Stay? {
   Stay { vehicle: place.vehicle_id, kind: place.kind, is_spare: place.is_spare, period: recently }
 }
 
+// Its time on the road from each measurement to the next, and from the latest until now. Apart from
+// its vehicle's pace, these are the only distances that its outlook needs.
+pub fn Life.measured_stays(self, now: Moment) -> List<Stay> {
+  var found = List<Stay>()
+  for i, measurement in @measurements {
+    gap = period.between(measurement.at, @measurements.get(i + 1)?.at else now) else continue
+    for stay in @stays {
+      if not stay.is_spare and stay.period.overlap(gap) is some(part) {
+        found.push(Stay { ..stay, period: part })
+      }
+    }
+  }
+
+  found
+}
+
 fn Life.distance_during(self, fleet: Fleet, during: Period) -> Distance {
   claim if @stays.all(stay => stay.is_spare) { result.miles == 0 }
 
