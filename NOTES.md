@@ -36,11 +36,12 @@ None.
 - A tire's rate of wear is the depth that it lost between measurements, over the miles between them. A gap between two is left out if it has no miles, or if over a tenth of its time on the road is uncounted. A depth that rises by more than 1 mm begins a new tread, and earlier wear is ignored.
 - A tire's wear counts only once the gaps that make it up total 2,000 miles. Until then it gives no rate of its own, adds nothing to its size's pool, and isn't the tire whose 1 mm gives that size a rate.
 - Until a tire has worn 1 mm, it goes by the pooled wear of the tires of its size (`rate_from`). Until one of those has worn 1 mm, or if together they've lost no depth, it has no `miles_left`.
-- `estimated_mm` and `miles_left` include the miles up to the latest odometer readings. `due_on` assumes that the tire's present vehicle keeps its pace, including since those readings, so it may be in the past, though never before the last measurement. There's no date without a pace, or beyond a century.
+- `estimated_mm` and `miles_left` include the miles up to the latest odometer readings. `due_on` assumes that the tire's present vehicle keeps its pace, including since those readings, so it may be in the past, though never before the last measurement. If a fast clock dated that measurement or the tire's fitting, the time that's left runs from then. There's no date without a pace, or beyond a century.
 - A vehicle's pace comes from the last 90 days, unless it has gone unread. Then it comes from the 90 days that end at its latest counted moment on the road. It has gone unread if it has been on the road both in the last 90 days and since that moment, as a truck has since its last reading, or if those days have some uncounted time on the road and no counted miles. So a laid-up truck's tires stay overdue until its odometer is read.
 - There's no pace if a vehicle has no counted moment, or if its 90 days have no miles or under a second on the road.
 - A pace includes the days that a vehicle stood still. Uncounted time on the road is taken to be driven at the same speed as the rest. The time before a trailer's very first coupling is left out.
 - The forecast lists `worn_out` tires, then those `on_the_road`, then those `at_rest` (spares and the storeroom), then the `unmeasured`. Within each, they go by date, miles left and depth.
+- Trucks may be read as often as anyone likes. No reading is refused or dropped to keep the reports working.
 - Forecasts, work lists and searches for partners run four at a time on each server, and so do mileage and interval reports. One that has waited 90 s for its turn gets 429.
 - The tread tolerance is about `estimated_mm` alone, which is the measured depth if there's no rate. A difference equal to it is within it. Partners in the storeroom come first, then spares, then those on the road, and within each the closest in depth.
 

@@ -63,6 +63,7 @@ Each job has a `reason`, the `tires` on its wheel and a `state`. One that's `rea
 
 ## Limits, and what to do about them
 - **One server keeps one fleet,** and everyone who's signed in can read all of it. For another fleet, run another server with a database of its own.
+- **A forecast has to fit in 1 GiB,** and so do the work list and partners, or they get 507. What fills that is the measurements of the tires that count, and their trailers' couplings since each was first measured. However often trucks are read, only a few readings are loaded for each of those. With hourly readings, 1.5 million couplings and a million measurements took 730 MB and 40 s, so expect the limit at about 2 million couplings. Nearer that, scrap the tires that are out of use, or divide the fleet between servers.
 - **A reading that runs backwards is refused,** also after an odometer is replaced or rolls over. From then on, enter that truck's readings with the old total added on.
 - **A trailer that's back from a rest goes by all of its 90 days,** rest included, so its tires' dates can be late. Until it has been back for 90 days, go by their `miles_left`, and look at them before they're due.
 - **A trailer counts as parked before its first coupling,** so measure its tires when its records begin. Otherwise the wear since an older measurement is all put down to the later miles, and they're shown as worn out too soon.
@@ -106,13 +107,17 @@ The rest of the work list is only tested: which positions make a wheel, each job
 
 **Checked by the database on every write,** and tested with racing requests: a tire is in one position at a time, a position holds one tire, a trailer is behind one truck, a hitch holds one trailer, a scrapped tire is off its vehicle, and an odometer never runs backwards.
 
-**Only tested,** besides those named above: saving and loading the records and settings, writing the JSON, totals of uncounted time, the miles since and between measurements, paces and dates, that a date isn't lost while a vehicle goes unread, that long-scrapped tires don't slow the forecast, the order of partners and of tires with the same date, that entries don't wait for a rush of reports, and who may write what.
+**Only tested,** besides those named above: saving and loading the records and settings, writing the JSON, totals of uncounted time, the miles since and between measurements, paces and dates, that time alone doesn't put off a date or take it away while a vehicle goes unread, that a forecast loads enough readings and not many more, that long-scrapped tires don't slow the forecast, the order of partners and of tires with the same date, that entries don't wait for a rush of reports, and who may write what.
 
 Generated histories, with moves, corrections, deletions and changes of limits, are run through the server and through a plain model that shares no code with it (src/histories.tests). The two have to agree on each entry's status, and on all five reports apart from fittings' ids. Those histories have five tires and four vehicles, and their times are ten days apart. They have no duals, so src/jobs.tests and src/crowded_workshop.tests also compare the work list with the model in larger workshops, and the second makes the ready jobs' moves in any order.
 
-The model follows the same rules as the server, so src/steady_fleet.tests also compares forecasts with a fleet whose true wear is known, and src/unread_fleet.tests lets time pass with no readings. The limits above, and REVIEWS.md, name the known cases where a forecast can still be far off.
+The model follows the same rules as the server, so src/steady_fleet.tests also compares forecasts with a fleet whose true wear is known, and src/unread_fleet.tests lets time pass with no readings. src/history.tests compares forecasts with those that the whole history gives, for trucks that are read hourly, seldom or never. The limits above, and REVIEWS.md, name the known cases where a forecast can still be far off.
 
 ## A large fleet
-With 500 trucks, 15,000 tires in service and five years of daily readings and couplings (slow/large_fleet.sh), a tire's mileage takes about 30 ms. The forecast and a tire's partners take about 4 s and up to about 200 MB, since they're worked out afresh each time. Scrapped tires that still count add their own histories: 7,500 that go back four years make it 8 to 9 s. Older ones aren't loaded. The work list takes as long as the forecast, even with a job for each of 9,000 wheels and 15,000 more tires in the storeroom, and about a tenth longer if none of those is deep enough to steer. This runs that fleet on the test database, with a slower development build, in about ten minutes:
+With 500 trucks, 15,000 tires in service and five years of daily readings and couplings (slow/large_fleet.sh), a tire's mileage takes about 30 ms. The forecast and a tire's partners take about 4 s and up to about 250 MB, since they're worked out afresh each time. Scrapped tires that still count add their own histories: 7,500 that go back four years make it 8 to 9 s. Older ones aren't loaded. The work list takes as long as the forecast, even with a job for each of 9,000 wheels and 15,000 more tires in the storeroom. If that fleet is read hourly, a forecast takes about four times as long, and 400 MB. This runs that fleet on the test database, with a slower development build, in about ten minutes:
 
     TRUCKS=500 DAYS=1825 stet test --scripts --only fleet.py --script-env TRUCKS,DAYS --script-limit 1200
+
+150 trucks with no trailers, read hourly for five years, get their forecast in about 0.1 s, however old their tires are (slow/hourly_readings.sh). This runs them, in about two minutes:
+
+    TRUCKS=150 stet test --scripts --only hourly_readings.py --script-env TRUCKS --script-limit 1200

@@ -1,4 +1,5 @@
 # Reviews
+Both bugs below have since been fixed. So have the first review's cases 1 and 4, and its case 5 and the second review's case 3 for a tire within 0.5 mm of its limit. The owner has left the other cases as they are.
 
 ## 2027-01-07, of 4c566da
 One bug was found. "Day 100" is 100 days before now. Unless it says otherwise, the wear limit is 3.0, the tolerance 1.5, and tires are of one size.
