@@ -56,7 +56,7 @@ spec fn is_deeper(tire: Outlook, than: Depth, tenths: Int) -> Bool {
 }
 
 // Each tire that's fitted has 2 mm to wear where it's going. In a `due` job, it also has 1 mm more
-// than each due tire on the wheel, so no such job makes the wheel worse or undoes the last one.
+// than each due tire on the wheel, so two tires aren't swapped back and forth.
 spec fn Job.is_worth_doing(self, limits: Limits, last_day: Date) -> Bool {
   every swap in @swaps {
     is_deeper(swap.on, limits.wear_limit_mm, 20)

@@ -120,7 +120,7 @@ pub data Need { wheel: Wheel, reason: Reason }
 // A tire with less than this above its limit on the wheel isn't worth fitting.
 const least_tread_left: Millimeters = 2.0
 
-// Nor is one that has less than this more than a tire that's due.
+// A `due` job's tires have to be this much deeper than those that are due.
 const least_gain: Millimeters = 1.0
 
 // What a job asks of each tire that it fits.
