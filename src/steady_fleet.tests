@@ -134,7 +134,7 @@ test "however far behind the readings are, a date is within ten days of the trut
   while future.days_of_tread > 0 { future.spend(1, routine[future.today % 10]) }
   truth = day(future.today)
 
-  days_of_routine = if days_unread <= 80 { 120 } else { days_unread + 100 }
+  days_of_routine = max(120, days_unread + 100)
   for n in 0..days_of_routine { world.spend(1, routine[n % 10]) }
   told = world.forecast(last_read: world.today - days_unread)
   if told.status() == :worn_out {
