@@ -2,7 +2,8 @@ import json
 import keys { KeyChecks }
 import tasks
 import server/scenarios { Reply }
-import ./scenes { add_vehicle, added, admin, couple, day, is_conflict, with_server }
+import ./calendar { day }
+import ./scenes { add_vehicle, added, admin, couple, is_conflict, with_server }
 
 with scenarios, Keys, KeyChecks = scenes.server_keys()
 

@@ -2,7 +2,8 @@ import json
 import keys { KeyChecks }
 import tasks
 import server/scenarios { Reply }
-import ./scenes { add_vehicle, added, admin, day, fit, is_conflict, post_tire, with_server }
+import ./calendar { day }
+import ./scenes { add_vehicle, added, admin, fit, is_conflict, post_tire, with_server }
 
 with scenarios, Keys, KeyChecks = scenes.server_keys()
 
@@ -95,7 +96,7 @@ test "tires trade places in one move, or not at all" {
     expect admin().get("/vehicles/{truck}").int_at("positions.0.tire_id") == a
 
     swap = post_moves(truck, 20, [(a, "1R"), (b, "1L")])
-    expect swap.text_at("ended.0.removed_at") == day(20) and swap.int_at("begun.size") == 2
+    expect swap.text_at("ended.0.removed_at") == "{day(20)}" and swap.int_at("begun.size") == 2
     expect admin().get("/vehicles/{truck}").int_at("positions.0.tire_id") == b
 
     expect post_moves(truck, 30, [(a, "S1"), (a, none)]).status() == 400
@@ -150,7 +151,7 @@ test "when several mechanics move one tire at once, it ends up in one place" {
     expect statuses.sorted() == [200, 409, 409]
 
     listed = admin().get("/fittings")
-    expect listed.int_at("items.size") == 2 and listed.text_at("items.1.removed_at") == day(20)
+    expect listed.int_at("items.size") == 2 and listed.text_at("items.1.removed_at") == "{day(20)}"
     expect positions.find(listed.text_at("items.0.position")) == statuses.find(200)
   })
 }

@@ -1,7 +1,8 @@
 import keys { KeyChecks }
 import server/scenarios { Reply, move_clock }
+import ./calendar { ago, date, day }
 import ./scenes {
-  add_vehicle, added, admin, couple, day, fit, measure, post_tire, read_odometer, with_server,
+  add_vehicle, added, admin, couple, fit, measure, post_tire, read_odometer, with_server,
 }
 
 with scenarios, Keys, KeyChecks = scenes.server_keys()
@@ -216,11 +217,6 @@ test "a second gauge's readings don't wear out the other tires of that size" {
 }
 
 // ## Histories that count back from now
-
-// The number of the day that began this many days before the scene's first.
-fn ago(days: Int) -> Int { 60 - days }
-
-fn date(on_day: Int) -> Text { day(on_day).first_bytes(10) }
 
 // The clock is put back to midnight, so that every entry is a whole number of days old.
 fn get_at_midnight(path: Str) -> Reply {

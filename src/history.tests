@@ -3,9 +3,9 @@
 // answer.
 import keys { KeyChecks }
 import random { Rng }
-import time
 import server/scenarios
 import server/test_db
+import ./calendar { ago, day }
 import ./forecast
 import ./scenes { add_vehicle, added, couple, fit, measure, post_tire, with_server }
 
@@ -14,11 +14,8 @@ with scenarios, Keys, KeyChecks = scenes.server_keys()
 const trucks: List<Int> = [1, 2, 3]
 const trailers: List<Int> = [4, 5]
 
-// The scenes begin on day 60.
-const first_day = -340
-const last_day = 60
-
-fn midnight(day: Int) -> Moment { time.parse(scenes.day(day)) else panic("it's a time") }
+const first_day = ago(400)
+const last_day = ago(0)
 
 // Some days in order, with none twice.
 fn draw_days(edit rng: Rng, most: Size) -> List<Int> {
@@ -30,8 +27,8 @@ fn draw_days(edit rng: Rng, most: Size) -> List<Int> {
 // The readings may begin late and stop early, and only sometimes fall on a midnight.
 fn draw_odometer(edit rng: Rng, truck: Int) -> Odometer {
   hours = [1, 7, 50, 900, 9000][rng.below(5)]
-  var at = midnight(first_day + rng.below(100)), miles = 0, gauge = Odometer()
-  end = midnight(last_day - if rng.chance(0.5) { rng.below(250) } else { 0 })
+  var at = day(first_day + rng.below(100)), miles = 0, gauge = Odometer()
+  end = day(last_day - if rng.chance(0.5) { rng.below(250) } else { 0 })
   while at <= end {
     expect gauge.add(Reading { at, miles })
     at += 1h * hours + 20m * rng.below(3)
@@ -52,7 +49,7 @@ fn draw_couplings(edit rng: Rng, trailer: Int) -> List<(Int, Int, Int?)> {
   var drawn = List<(Int, Int, Int?)>()
   for i, from in days {
     if rng.chance(0.3) { continue }
-    (truck, until) = (trucks[rng.below(trucks.size)], days.get(i + 1).map(day => Int(day)))
+    (truck, until) = (trucks[rng.below(trucks.size)], days.get(i + 1).map(next => Int(next)))
     _ = added(couple(truck, trailer, from, until, hitch: trailer - 3))
     drawn.push((truck, from, until))
   }
@@ -65,10 +62,10 @@ fn draw_tire(edit rng: Rng, position: Str) {
   (tire, days) = (added(post_tire(position)), draw_days(edit rng, 3))
   for i, from in days {
     if rng.chance(0.1) { continue }
-    _ = added(fit(tire, rng.between(1, 5), position, from, days.get(i + 1).map(day => Int(day))))
+    _ = added(fit(tire, rng.between(1, 5), position, from, days.get(i + 1).map(next => Int(next))))
   }
 
-  for day in draw_days(edit rng, 4) { _ = added(measure(tire, day, "{15 - day / 50}")) }
+  for on_day in draw_days(edit rng, 4) { _ = added(measure(tire, on_day, "{15 - on_day / 50}")) }
 }
 
 // Returns what a forecast loads, and the whole history.
@@ -89,8 +86,8 @@ fn draw_and_load(seed: u64) -> (forecast.Records, Fleet) {
     for i, trailer in trailers {
       for (truck, from, until) in pulls[i] {
         during = period.Period {
-          from: midnight(from),
-          until: until.map(day => midnight(day)) else records.now,
+          from: day(from),
+          until: until.map(end => day(end)) else records.now,
         }
 
         edit own = whole.couplings.get_or_insert(VehicleId(trailer), Couplings())
@@ -123,17 +120,17 @@ test "a tire that has no wear to work out loads no more history, however old it 
   (position, depth) = each(("S1", "18"), ("1R", ""))
   with_server(() => {
     (truck, box) = (add_vehicle("Red", "truck"), add_vehicle("Box", "trailer"))
-    for day in -340..60 by 40 {
-      _ = added(couple(truck, box, from: day, until: day + 20))
-      _ = added(scenes.read_odometer(truck, day, 100 * (day + 340)))
+    for from in first_day..last_day by 40 {
+      _ = added(couple(truck, box, from, until: from + 20))
+      _ = added(scenes.read_odometer(truck, from, 100 * (from - first_day)))
     }
 
     (usual, old_tire) = (added(post_tire("A")), added(post_tire("B")))
     _ = (added(fit(usual, box, "1L", from: 1)), added(measure(usual, 1, "18")))
     with db.Pool = db.new_pool(), db.Db = test_db.of_scene() {
       before = db.snapshot(tx => forecast.load(edit tx, none)).fleet
-      _ = added(fit(old_tire, box, position, from: -340))
-      if depth != "" { _ = added(measure(old_tire, -340, depth)) }
+      _ = added(fit(old_tire, box, position, from: first_day))
+      if depth != "" { _ = added(measure(old_tire, first_day, depth)) }
       expect db.snapshot(tx => forecast.load(edit tx, none)).fleet == before
     }
   })

@@ -1,8 +1,7 @@
 import keys { KeyChecks }
 import server/scenarios { Reply }
-import ./scenes {
-  add_vehicle, added, admin, couple, day, fit, post_tire, read_odometer, with_server,
-}
+import ./calendar { day }
+import ./scenes { add_vehicle, added, admin, couple, fit, post_tire, read_odometer, with_server }
 
 with scenarios, Keys, KeyChecks = scenes.server_keys()
 

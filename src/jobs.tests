@@ -1,5 +1,6 @@
 import random { Rng }
 import ./access { TireId, VehicleId }
+import ./calendar { ago, day }
 import ./forecast
 import ./model_work
 import ./outlook { Place }
@@ -7,7 +8,7 @@ import ./replies { ShownLimits, ShownOutlook }
 import ./tires { Tire }
 import ./wear { Millimeters, Tread }
 
-const today = Moment.epoch() + 24h * 20_000
+const today = day(ago(0))
 
 // Depths are within a few tenths of each other, and of the least that can be fitted or that isn't
 // due. Dates are within a few days.

@@ -1,13 +1,13 @@
 // Draws the model's entries, and sends them to the server.
 import json
 import random { Rng }
-import time
 import server/scenarios { Reply }
+import ./calendar { ago, day }
 import ./model {
   Carrier, Entry, Fit, Measure, Model, Move, Place, Position, Pull, Read, Tick, Times, Tire,
   Trailer, Truck,
 }
-import ./scenes { add_vehicle, added, admin, couple, day, fit, measure, post_tire, read_odometer }
+import ./scenes { add_vehicle, added, admin, couple, fit, measure, post_tire, read_odometer }
 
 // ## The server's names for the model's things
 
@@ -23,11 +23,11 @@ pub fn vehicle_id(carrier: Carrier) -> Int {
 }
 
 // The last tick's ten days end at the first midnight of the scene.
-fn day_of(tick: Int) -> Int { 10 * tick - 69 }
+fn day_of(tick: Int) -> Int { ago(129 - 10 * tick) }
 
-fn time_of(tick: Int) -> Text { day(day_of(tick)) }
+fn time_of(tick: Int) -> Text { "{moment_of(tick)}" }
 
-pub fn moment_of(tick: Int) -> Moment { time.parse(time_of(tick)) else panic("it's RFC 3339") }
+pub fn moment_of(tick: Int) -> Moment { day(day_of(tick)) }
 
 pub fn size_of(is_wide: Bool) -> Text {
   if is_wide { "385/65R22.5" } else { "11R22.5" }

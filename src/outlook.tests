@@ -1,4 +1,5 @@
 import ./access { TireId }
+import ./calendar { day, days }
 import ./mileage { Couplings, Haul }
 import ./odometer { Odometer, Reading }
 
@@ -6,10 +7,6 @@ const busy = VehicleId(1)
 const slow = VehicleId(2)
 const box = VehicleId(3)
 const usual = Limits { wear_limit_mm: 3, tread_tolerance_mm: 1.5, steer_limit_mm: none }
-
-fn day(n: Int) -> Moment { Moment.epoch() + 24h * n }
-
-fn days(from: Int, until: Int) -> Period { Period { from: day(from), until: day(until) } }
 
 fn read_until_day_100(miles_a_day: Int) -> Odometer {
   var gauge = Odometer()

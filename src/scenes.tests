@@ -1,10 +1,11 @@
 // What the tests of the routes share. They run the real server beside an empty database, on a
-// simulated network and a clock that starts on 2027-03-01, just after 09:00 UTC.
+// simulated network and clock. Days are numbered as in calendar.tests.
 import json
 import keys { FakeKeys }
 import server/db { Schema }
 import server/scenarios { Reply, TestClient, as_user }
 import server/test_db
+import ./calendar { day }
 import ./database
 import ./main
 
@@ -47,10 +48,6 @@ pub fn add_vehicle(name: Str, kind: Str) -> Int {
   body = json.object().put("name", name).put("kind", kind).put("axles", ["single", "dual"])
   added(admin().post("/vehicles", body.put("spares", 1).finish()))
 }
-
-// Midnight at the start of a day in 2027, counting from 1 for January 1. The scenes begin on
-// day 60.
-pub fn day(number: Int) -> Text { "{Moment.from_seconds(1_798_761_600) + 24h * (number - 1)}" }
 
 pub fn fit(tire: Int, vehicle: Int, position: Str, from: Int, until: Int? = none) -> Reply {
   var body = json.object().put("tire_id", tire).put("vehicle_id", vehicle).put("position", position)

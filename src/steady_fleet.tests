@@ -2,6 +2,7 @@
 // takes a tenth of a millimeter off each tire. Unlike the model, this knows none of the forecast's
 // rules, so it can show that a rule is wrong.
 import ./access { TireId, VehicleId }
+import ./calendar { day }
 import ./mileage { Couplings, Fleet, Haul, Stay }
 import ./odometer { Odometer, Reading }
 import ./outlook { Life, Outlook, Place }
@@ -13,8 +14,6 @@ const miles_a_day = 500
 const own_truck = VehicleId(1)
 const hired_truck = VehicleId(2)  // Nobody reads its odometer.
 const trailer = VehicleId(3)
-
-fn day(n: Int) -> Moment { Moment.epoch() + 24h * n }
 
 type Doing = behind_own_truck | behind_hired_truck | parked | spare | stored
 

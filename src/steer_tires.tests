@@ -3,6 +3,7 @@ import json { Json }
 import keys { KeyChecks }
 import time
 import server/scenarios
+import ./calendar { ago }
 import ./replies { ShownForecast, ShownItem, ShownOutlook, ShownWork }
 import ./scenes { add_vehicle, added, admin, fit, measure, post_tire, read_odometer, with_server }
 
@@ -89,7 +90,7 @@ fn days_left(tire: Int) -> Int? {
 test "a steer tire has fewer miles and days left, at the same estimated depth" {
   with_truck(truck => {
     (rear, steer) = (add_tire(), add_tire())
-    _ = (fit(steer, truck, "1L", from: -41), fit(rear, truck, "2LO", from: -41))
+    _ = (fit(steer, truck, "1L", from: ago(101)), fit(rear, truck, "2LO", from: ago(101)))
     for (days_ago, miles, depth) in [(101, 0, 12), (1, 40_000, 8)] {
       at = Clock.now() - 24h * days_ago
       reading = json.object().put("truck_id", truck).put("miles", miles).put("read_at", at)
@@ -185,8 +186,12 @@ test "a tire within half a millimeter of its own limit is due, after those that 
     expect admin().get("/work").json_at("to_buy") == `[{"size":"11R22.5","count":1}]`
 
     (blue, dated) = (add_vehicle("Blue", "truck"), add_tire())
-    _ = (read_odometer(blue, -41, 0), read_odometer(blue, 59, 40_000))
-    _ = (fit(dated, blue, "2RO", from: -41), measure(dated, -41, "8.0"), measure(dated, 59, "4.0"))
+    _ = (read_odometer(blue, ago(101), 0), read_odometer(blue, ago(1), 40_000))
+    _ = (
+      fit(dated, blue, "2RO", from: ago(101)),
+      measure(dated, ago(101), "8.0"),
+      measure(dated, ago(1), "4.0"),
+    )
     expect jobs() == ["2RO due ready 5.0", "1L due short", "2LO due short"]
     expect admin().get("/work").json_at("to_buy") == `[{"size":"11R22.5","count":3}]`
   })
@@ -262,7 +267,7 @@ test "a tire that's under a mile from the steer limit isn't fitted there, though
     inner = stored("7.0")
     expect report<ShownWork>("/work").items[0].fit.map(tire => tire.tire_id) == [outer, inner]
 
-    _ = added(fit(nearly, rig, "1RO", from: 59))
+    _ = added(fit(nearly, rig, "1RO", from: ago(1)))
     expect shown(nearly).estimated_mm == some(5.1) and shown(nearly).status == "worn_out"
   })
 }

@@ -4,6 +4,7 @@ import keys { KeyChecks }
 import time
 import server/scenarios { move_clock }
 import ./access { TireId, VehicleId }
+import ./calendar { ago, day }
 import ./mileage { Couplings, Fleet, Haul, Stay }
 import ./odometer { Odometer, Reading }
 import ./outlook { Life, Place }
@@ -25,9 +26,6 @@ fn Vehicle.kind(self) -> Kind {
   if self == :box { :trailer } else { :truck }
 }
 
-// Days are counted from midnight on the first day of a scene, so those in the past are negative.
-fn day(n: Int) -> Moment { Moment.from_seconds(1_803_859_200) + 24h * n }
-
 // A request arrives a fraction of a second after the clock is set. Paces go by whole seconds, so
 // any fraction will do here.
 fn now_on(today: Int) -> Moment { day(today) + 1ms }
@@ -42,7 +40,7 @@ data Past { reads: List<Read> = [], pulls: List<Pull> = [] }
 
 // The spells end ten days ago. From then on the trailer stays behind one truck, or is parked.
 fn past_of(spells: Spells, left_behind: Truck?) -> Past {
-  var past = Past {}, today = -10 - spells.sum(spell => spell.days), miles = 0
+  var past = Past {}, today = ago(10) - spells.sum(spell => spell.days), miles = 0
   past.reads.push(Read { truck: :red, day: today - 1, miles })
   for spell in spells {
     if spell.read is some(truck) { past.reads.push(Read { truck, day: today, miles }) }
@@ -55,8 +53,8 @@ fn past_of(spells: Spells, left_behind: Truck?) -> Past {
   }
 
   if left_behind is some(truck) { past.pulls.push(Pull { truck, from: today, until: none }) }
-  past.reads.push(Read { truck: :yardstick, day: -10, miles: 0 })
-  past.reads.push(Read { truck: :yardstick, day: -5, miles: 2000 })
+  past.reads.push(Read { truck: :yardstick, day: ago(10), miles: 0 })
+  past.reads.push(Read { truck: :yardstick, day: ago(5), miles: 2000 })
   past
 }
 
@@ -88,16 +86,16 @@ fn life_on(vehicle: Vehicle, today: Int) -> Life {
         vehicle: id,
         kind,
         is_spare: false,
-        period: Period { from: day(-10), until: now_on(today) },
+        period: Period { from: day(ago(10)), until: now_on(today) },
       },
     ],
   }
 
   if vehicle == :yardstick {
-    life.measurements.push(Measurement { at: day(-10), depth: 4.1 })
+    life.measurements.push(Measurement { at: day(ago(10)), depth: 4.1 })
   }
 
-  life.measurements.push(Measurement { at: day(-5), depth: 3.1 })
+  life.measurements.push(Measurement { at: day(ago(5)), depth: 3.1 })
   life
 }
 
@@ -115,7 +113,7 @@ test "time with no reading never puts off or takes away the date of a tire on th
   waits: [Days; 5],
 ) {
   past = past_of(spells, left_behind)
-  var today = 0
+  var today = ago(0)
   for days in waits {
     later = past.dates(today + days)
     for tire, due in past.dates(today) { expect later.get(tire) is some(then) and then <= due }
@@ -123,25 +121,22 @@ test "time with no reading never puts off or takes away the date of a tire on th
   }
 }
 
-// The scenes' own numbers for days begin on January 1.
-fn in_scene(n: Int) -> Int { n + 60 }
-
 fn Past.enter(self) {
   for vehicle in Vehicle.all {
     id = vehicle.id().value
     expect add_vehicle(vehicle.name, vehicle.kind().name) == id
       and added(post_tire(vehicle.name)) == id
-    _ = (added(fit(id, id, "1L", from: in_scene(-10))), added(measure(id, in_scene(-5), "3.1")))
+    _ = (added(fit(id, id, "1L", from: ago(10))), added(measure(id, ago(5), "3.1")))
   }
 
-  _ = added(measure(Vehicle.yardstick.id().value, in_scene(-10), "4.1"))
+  _ = added(measure(Vehicle.yardstick.id().value, ago(10), "4.1"))
   for each in @reads {
-    _ = added(read_odometer(each.truck.id().value, in_scene(each.day), each.miles))
+    _ = added(read_odometer(each.truck.id().value, each.day, each.miles))
   }
 
   for each in @pulls {
     (truck, box) = (each.truck.id().value, Vehicle.box.id().value)
-    _ = added(couple(truck, box, in_scene(each.from), each.until.map(n => in_scene(n))))
+    _ = added(couple(truck, box, each.from, each.until))
   }
 }
 
@@ -149,8 +144,8 @@ fn Past.enter(self) {
 fn compare_with_server(past: Past) {
   with_server(() => {
     past.enter()
-    move_clock(day(0) - Clock.now())
-    (forecast, dates) = (admin().get("/forecast"), past.dates(0))
+    move_clock(day(ago(0)) - Clock.now())
+    (forecast, dates) = (admin().get("/forecast"), past.dates(ago(0)))
     for i in 0..Vehicle.all.size {
       expected = dates.get(forecast.int_at("items.{i}.tire_id")).map(due => time.date(due))
       expect forecast.json_at("items.{i}.due_on") == json.encode(expected)
@@ -179,6 +174,7 @@ test "a trailer's last known pace is found behind later couplings that nobody re
     :blue,
   )
 
-  expect past.dates(0).has(Vehicle.red.id().value) and past.dates(0).has(Vehicle.box.id().value)
+  expect past.dates(ago(0)).has(Vehicle.red.id().value)
+    and past.dates(ago(0)).has(Vehicle.box.id().value)
   compare_with_server(past)
 }

@@ -3,6 +3,7 @@ import json
 import keys { KeyChecks }
 import time
 import server/scenarios { Reply, anonymous, wait }
+import ./calendar { ago }
 import ./scenes {
   add_account, add_vehicle, added, admin, fit, measure, post_tire, read_odometer, with_server,
 }
@@ -94,15 +95,15 @@ test "jobs go by reason, vehicle, axle and side, with spares last" {
 // The truck does 1,000 miles a day, and was last read at the start of today.
 fn busy_truck(name: Str) -> Int {
   truck = add_vehicle(name, "truck")
-  _ = (read_odometer(truck, -40, 0), read_odometer(truck, 60, 100_000))
+  _ = (read_odometer(truck, ago(100), 0), read_odometer(truck, ago(0), 100_000))
   truck
 }
 
 // It loses a tenth of a millimeter every eight hours.
 fn wearing(truck: Int, position: Str, tenths_left: Int) {
   id = added(post_tire("W{truck}{position}"))
-  _ = added(fit(id, truck, position, from: 50))
-  for (on_day, tenths) in [(50, 60 + tenths_left), (60, 30 + tenths_left)] {
+  _ = added(fit(id, truck, position, from: ago(10)))
+  for (on_day, tenths) in [(ago(10), 60 + tenths_left), (ago(0), 30 + tenths_left)] {
     _ = added(measure(id, on_day, "{tenths / 10}.{tenths % 10}"))
   }
 }
@@ -243,8 +244,12 @@ test "a wheel with two sizes or an unmeasured tire is inspected, and takes no ti
 test "a worn tire chooses before one that's due, whichever vehicle is asked about" {
   with_server(() => {
     (a, b, tire) = (add_vehicle("A", "truck"), add_vehicle("B", "truck"), stored(""))
-    _ = (read_odometer(a, -41, 0), read_odometer(a, 59, 40_000), fit(tire, a, "1L", from: -41))
-    _ = (measure(tire, -41, "9.0"), measure(tire, 59, "4.0"), fitted(b, "2RI", "3.0"))
+    _ = (
+      read_odometer(a, ago(101), 0),
+      read_odometer(a, ago(1), 40_000),
+      fit(tire, a, "1L", from: ago(101)),
+    )
+    _ = (measure(tire, ago(101), "9.0"), measure(tire, ago(1), "4.0"), fitted(b, "2RI", "3.0"))
     stock_up("12.0")
     expect listed() == ["B 2RI worn_out", "A 1L due"]
     expect chosen() == ["ready 2RI=12.0", "short"] and to_buy() == ["1 of 11R22.5"]
@@ -264,8 +269,12 @@ test "a worn tire chooses before one that's due, whichever vehicle is asked abou
 test "a due tire is only replaced by one that's a millimeter deeper" {
   with_server(() => {
     (truck, tire) = (add_vehicle("Red", "truck"), stored(""))
-    _ = (read_odometer(truck, -41, 0), read_odometer(truck, 59, 40_000))
-    _ = (fit(tire, truck, "1L", from: -41), measure(tire, -41, "14.0"), measure(tire, 59, "10.0"))
+    _ = (read_odometer(truck, ago(101), 0), read_odometer(truck, ago(1), 40_000))
+    _ = (
+      fit(tire, truck, "1L", from: ago(101)),
+      measure(tire, ago(101), "14.0"),
+      measure(tire, ago(1), "10.0"),
+    )
     stock_up("5.0 10.9")
     expect listed("days=365") == ["Red 1L due"] and chosen("days=365") == ["short"]
     expect to_buy("days=365") == ["1 of 11R22.5"]
@@ -284,8 +293,12 @@ test "a due tire is only replaced by one that's a millimeter deeper" {
 test "a tire that's nearly worn out has a job, though its truck's reading is late" {
   with_server(() => {
     (truck, tire) = (add_vehicle("Red", "truck"), stored(""))
-    _ = (read_odometer(truck, -40, 0), read_odometer(truck, 45, 34_000))
-    _ = (fit(tire, truck, "1L", from: -40), measure(tire, -40, "12.0"), measure(tire, 59, "3.1"))
+    _ = (read_odometer(truck, ago(100), 0), read_odometer(truck, ago(15), 34_000))
+    _ = (
+      fit(tire, truck, "1L", from: ago(100)),
+      measure(tire, ago(100), "12.0"),
+      measure(tire, ago(1), "3.1"),
+    )
     shown = admin().get("/tires/{tire}/partners")
     expect shown.text_at("status") == "on_the_road"
     expect shown.json_at("miles_left") == "null" and shown.json_at("due_on") == "null"
