@@ -8,18 +8,19 @@ import time
 import server/scenarios
 import ./model_work
 import ./replies { ShownForecast, ShownJob, ShownOutlook, ShownWork }
-import ./scenes { add_vehicle, added, admin, fit, measure, post_tire, read_odometer, with_server }
+import ./scenes {
+  add_vehicle, added, admin, fit, measure, millimeters, post_tire, read_odometer, set_limits,
+  with_server,
+}
 
 with scenarios, Keys, KeyChecks = scenes.server_keys()
 
 const names: List<Text> = ["Red", "Blue", "Green"]
 const positions: List<Text> = ["1L", "1R", "2LO", "2LI", "2RI", "2RO", "S1"]
 
-fn millimeters(tenths: Int) -> Text { "{tenths / 10}.{tenths % 10}" }
-
 // Depths are mostly in steps of half a millimeter, as the limits are. Some tires have worn since
 // day 1, which gives their size a rate.
-fn add_tire(edit rng: Rng, serial: Str, least_tenths: Int) -> Int {
+fn draw_tire(edit rng: Rng, serial: Str, least_tenths: Int) -> Int {
   id = added(post_tire(serial, if rng.chance(0.1) { "10R20" } else { "11R22.5" }))
   if rng.chance(0.05) { return id }
   tenths = least_tenths + 5 * rng.below(16) + if rng.chance(0.2) { 1 } else { 0 }
@@ -31,21 +32,18 @@ fn add_tire(edit rng: Rng, serial: Str, least_tenths: Int) -> Int {
 fn set_up(edit rng: Rng) {
   (limit, tolerance) = (millimeters(5 * rng.between(4, 8)), millimeters(5 * rng.below(5)))
   steer_limit = if rng.chance(0.7) { millimeters(5 * rng.between(4, 20)) } else { "null" }
-  _ = admin().put(
-    "/workshop",
-    "\{\"wear_limit_mm\":{limit},\"tread_tolerance_mm\":{tolerance},\"steer_limit_mm\":{steer_limit}}",
-  )
+  set_limits(limit, tolerance, steer_limit)
 
   for name in names {
     truck = add_vehicle(name, "truck")
     _ = (read_odometer(truck, 1, 0), read_odometer(truck, 51, 10_000))
     for position in positions {
       if rng.chance(0.15) { continue }
-      _ = added(fit(add_tire(edit rng, name + position, 15), truck, position, from: 1))
+      _ = added(fit(draw_tire(edit rng, name + position, 15), truck, position, from: 1))
     }
   }
 
-  for n in 0..rng.below(16) { _ = add_tire(edit rng, "STORED{n}", 45) }
+  for n in 0..rng.below(16) { _ = draw_tire(edit rng, "STORED{n}", 45) }
 }
 
 fn report<T: Json + Owned>(path: Str) -> T {

@@ -3,7 +3,7 @@ import keys { KeyChecks }
 import tasks
 import server/scenarios { Reply }
 import ./calendar { day }
-import ./scenes { add_vehicle, added, admin, fit, is_conflict, post_tire, with_server }
+import ./scenes { add_vehicle, added, admin, fit, is_conflict, post_moves, post_tire, with_server }
 
 with scenarios, Keys, KeyChecks = scenes.server_keys()
 
@@ -78,31 +78,21 @@ test "a scrapped tire isn't on a vehicle" {
   })
 }
 
-// Each pair is a tire and its new position, or none for the storeroom.
-fn post_moves(vehicle_id: Int, on_day: Int, pairs: [(Int, Text?)]) -> Reply {
-  moves = pairs.map(((tire, place)) => Move {
-    tire_id: TireId(tire),
-    to: place.map(position => Place { vehicle_id: VehicleId(vehicle_id), position }),
-  })
-
-  admin().post("/moves", json.object().put("at", day(on_day)).put("moves", moves).finish())
-}
-
 test "tires trade places in one move, or not at all" {
   with_server(() => {
     (a, b, truck) = (added(post_tire("A")), added(post_tire("B")), add_vehicle("T1", "truck"))
-    expect post_moves(truck, 10, [(a, "1L"), (b, "1R")]).int_at("ended.size") == 0
-    expect is_conflict(post_moves(truck, 20, [(a, "1R")]), "position_taken")
+    expect post_moves(truck, day(10), [(a, "1L"), (b, "1R")]).int_at("ended.size") == 0
+    expect is_conflict(post_moves(truck, day(20), [(a, "1R")]), "position_taken")
     expect admin().get("/vehicles/{truck}").int_at("positions.0.tire_id") == a
 
-    swap = post_moves(truck, 20, [(a, "1R"), (b, "1L")])
+    swap = post_moves(truck, day(20), [(a, "1R"), (b, "1L")])
     expect swap.text_at("ended.0.removed_at") == "{day(20)}" and swap.int_at("begun.size") == 2
     expect admin().get("/vehicles/{truck}").int_at("positions.0.tire_id") == b
 
-    expect post_moves(truck, 30, [(a, "S1"), (a, none)]).status() == 400
-    expect post_moves(truck, 30, [(a, none)]).int_at("ended.size") == 1
-    expect is_conflict(post_moves(truck, 25, [(a, none)]), "out_of_order")
-    expect is_conflict(post_moves(truck, 20, [(b, none)]), "out_of_order")
+    expect post_moves(truck, day(30), [(a, "S1"), (a, none)]).status() == 400
+    expect post_moves(truck, day(30), [(a, none)]).int_at("ended.size") == 1
+    expect is_conflict(post_moves(truck, day(25), [(a, none)]), "out_of_order")
+    expect is_conflict(post_moves(truck, day(20), [(b, none)]), "out_of_order")
   })
 }
 
@@ -147,7 +137,7 @@ test "when several mechanics move one tire at once, it ends up in one place" {
     (tire, truck) = (added(post_tire("A")), add_vehicle("T1", "truck"))
     _ = added(fit(tire, truck, "1L", from: 10))
     positions: List<Text> = ["1R", "2LO", "S1"]
-    statuses = tasks.map_index(3, i => post_moves(truck, 20, [(tire, positions[i])]).status())
+    statuses = tasks.map_index(3, i => post_moves(truck, day(20), [(tire, positions[i])]).status())
     expect statuses.sorted() == [200, 409, 409]
 
     listed = admin().get("/fittings")
@@ -179,6 +169,6 @@ test "a correction or a move can't be dated in the future" {
       expect admin().patch("/fittings/{fitting}", body).text_at("field") == field
     }
 
-    expect post_moves(truck, 61, [(tire, none)]).text_at("field") == "at"
+    expect post_moves(truck, day(61), [(tire, none)]).text_at("field") == "at"
   })
 }

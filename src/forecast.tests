@@ -1,8 +1,10 @@
 import keys { KeyChecks }
 import server/scenarios { Reply, move_clock }
 import ./calendar { ago, date, day }
+import ./fixtures { fitted_with, stored, tire_with, truck_with }
 import ./scenes {
-  add_vehicle, added, admin, couple, fit, measure, post_tire, read_odometer, with_server,
+  add_vehicle, added, admin, couple, fit, measure, post_tire, read_odometer, scrap, set_limits,
+  wide_size, with_server,
 }
 
 with scenarios, Keys, KeyChecks = scenes.server_keys()
@@ -16,7 +18,7 @@ test "the forecast follows readings, couplings, depths and the workshop's limit"
     expect admin().get("/forecast").int_at("total") == 0
     (truck, box) = (add_vehicle("Red", "truck"), add_vehicle("Box", "trailer"))
     _ = (read_odometer(truck, 1, 0), read_odometer(truck, 51, 25_000), couple(truck, box, from: 11))
-    [steer, rear, spare, _, scrap] = ["STEER", "REAR", "SPARE", "NEW", "SCRAP"].map(
+    [steer, rear, spare, _, scrapped] = ["STEER", "REAR", "SPARE", "NEW", "SCRAP"].map(
       serial => added(post_tire(serial))
     ) else panic("five tires")
     _ = (
@@ -26,8 +28,8 @@ test "the forecast follows readings, couplings, depths and the workshop's limit"
     )
     _ = (measure(steer, 11, "14"), measure(steer, 31, "13"))
     _ = (measure(rear, 5, "12"), measure(rear, 31, "9"))
-    _ = (measure(spare, 5, "4"), measure(scrap, 5, "1"))
-    _ = admin().patch("/tires/{scrap}", `{"is_scrapped":true}`)
+    _ = (measure(spare, 5, "4"), measure(scrapped, 5, "1"))
+    scrap(scrapped)
 
     // The trailer's tire lost 3 mm in 10,000 miles, and has gone as far again since.
     forecast = admin().get("/forecast")
@@ -41,35 +43,29 @@ test "the forecast follows readings, couplings, depths and the workshop's limit"
     expect serials(admin().get("/forecast?offset=1&limit=2"), "items") == ["STEER", "SPARE"]
     expect serials(admin().get("/forecast?offset=9"), "items").is_empty()
 
-    _ = admin().put("/workshop", `{"wear_limit_mm":4,"tread_tolerance_mm":1}`)
+    set_limits(wear_limit: "4", tolerance: "1")
     stricter = admin().get("/forecast")
     expect stricter.text_at("items.0.serial") == "SPARE"
     expect stricter.text_at("items.0.status") == "worn_out"
   })
 }
 
-fn measured_tire(serial: Str, depth: Str, size: Str = "11R22.5") -> Int {
-  id = added(post_tire(serial, size))
-  _ = added(measure(id, 1, depth))
-  id
-}
-
 test "partners match in size and depth, and those in the storeroom come first" {
   with_server(() => {
-    (tire, box) = (measured_tire("OWN", "4.5"), add_vehicle("Box", "trailer"))
-    _ = fit(measured_tire("FITTED", "4.5"), box, "1L", from: 1)
-    _ = fit(measured_tire("SPARE", "4.6"), box, "S1", from: 1)
-    _ = (measured_tire("EDGE", "6.0"), measured_tire("NEAR", "4.0", "11 r22.5"))
-    _ = (measured_tire("DEEP", "6.1"), measured_tire("WORN", "3.0"))
-    _ = measured_tire("WIDE", "4.5", "385/65R22.5")
-    (scrap, unmeasured) = (measured_tire("SCRAP", "4.5"), added(post_tire("NEW")))
-    _ = admin().patch("/tires/{scrap}", `{"is_scrapped":true}`)
+    (tire, box) = (stored("4.5", serial: "OWN"), add_vehicle("Box", "trailer"))
+    _ = fit(stored("4.5", serial: "FITTED"), box, "1L", from: 1)
+    _ = fit(stored("4.6", serial: "SPARE"), box, "S1", from: 1)
+    _ = (stored("6.0", serial: "EDGE"), stored("4.0", "11 r22.5", serial: "NEAR"))
+    _ = (stored("6.1", serial: "DEEP"), stored("3.0", serial: "WORN"))
+    _ = stored("4.5", wide_size, serial: "WIDE")
+    (scrapped, unmeasured) = (stored("4.5", serial: "SCRAP"), added(post_tire("NEW")))
+    scrap(scrapped)
 
     expect serials(admin().get("/tires/{tire}/partners"), "partners")
       == ["NEAR", "EDGE", "SPARE", "FITTED"]
     expect serials(admin().get("/tires/{tire}/partners?limit=1"), "partners") == ["NEAR"]
     expect serials(admin().get("/tires/{unmeasured}/partners"), "partners").is_empty()
-    expect admin().get("/tires/{scrap}/partners").status() == 409
+    expect admin().get("/tires/{scrapped}/partners").status() == 409
 
     forecast = admin().get("/forecast")
     expect forecast.text_at("items.1.serial") == "FITTED"
@@ -79,22 +75,22 @@ test "partners match in size and depth, and those in the storeroom come first" {
 
 test "a tire that has worn since it was measured is no longer a partner" {
   with_server(() => {
-    (stored, running) = (measured_tire("STORED", "10"), measured_tire("RUNNING", "12"))
+    (waiting, running) = (stored("10", serial: "STORED"), stored("12", serial: "RUNNING"))
     truck = add_vehicle("Red", "truck")
     _ = (fit(running, truck, "1L", from: 1), measure(running, 20, "10"))
     _ = (read_odometer(truck, 1, 0), read_odometer(truck, 20, 10_000))
-    expect serials(admin().get("/tires/{stored}/partners"), "partners") == ["RUNNING"]
+    expect serials(admin().get("/tires/{waiting}/partners"), "partners") == ["RUNNING"]
     _ = read_odometer(truck, 40, 20_000)
-    expect serials(admin().get("/tires/{stored}/partners"), "partners").is_empty()
+    expect serials(admin().get("/tires/{waiting}/partners"), "partners").is_empty()
   })
 }
 
 test "partners are chosen by the tolerance that the workshop has set" {
   with_server(() => {
-    tire = measured_tire("OWN", "8")
-    _ = (measured_tire("NEAR", "8.5"), measured_tire("MID", "9"), measured_tire("FAR", "11"))
+    tire = stored("8", serial: "OWN")
+    _ = (stored("8.5", serial: "NEAR"), stored("9", serial: "MID"), stored("11", serial: "FAR"))
     for (tolerance, count) in [("0", 0), ("0.5", 1), ("2.9", 2), ("3", 3)] {
-      _ = admin().put("/workshop", "\{\"wear_limit_mm\":3,\"tread_tolerance_mm\":{tolerance}}")
+      set_limits(tolerance: tolerance)
       nearest_first: List<Text> = ["NEAR", "MID", "FAR"]
       expect serials(admin().get("/tires/{tire}/partners"), "partners") == nearest_first[..count]
       expect serials(admin().get("/forecast"), "items.0.partners") == nearest_first[..count]
@@ -104,7 +100,7 @@ test "partners are chosen by the tolerance that the workshop has set" {
 
 test "a tire that was rotated keeps its earlier miles in the forecast" {
   with_server(() => {
-    (tire, truck) = (measured_tire("A", "12"), add_vehicle("Red", "truck"))
+    (tire, truck) = (stored("12"), add_vehicle("Red", "truck"))
     _ = (read_odometer(truck, 1, 0), read_odometer(truck, 41, 40_000))
     _ = (fit(tire, truck, "1L", from: 1, until: 11), fit(tire, truck, "1R", from: 11, until: 31))
     _ = (fit(tire, truck, "2LO", from: 31), measure(tire, 21, "10"))
@@ -118,14 +114,9 @@ test "a tire that was rotated keeps its earlier miles in the forecast" {
 
 test "a truck's date goes by the 90 days up to its last reading, and no others" {
   with_server(() => {
-    (tire, truck) = (added(post_tire("A")), add_vehicle("Red", "truck"))
-
-    // The 90 days begin with day -30. They have that day's 3,000 miles, and 6,000 more.
-    for (on_day, miles) in [(-200, 0), (-31, 94_000), (-29, 100_000), (60, 106_000)] {
-      _ = added(read_odometer(truck, on_day, miles))
-    }
-
-    _ = (fit(tire, truck, "1L", from: -200), measure(tire, -200, "15"), measure(tire, 60, "9"))
+    // The 90 days begin with 3,000 miles in one day, and have 6,000 more.
+    truck = truck_with("Red", [(260, 0), (91, 94_000), (89, 100_000), (0, 106_000)])
+    _ = fitted_with(truck, "1L", [(260, "15"), (0, "9")])
 
     // 106,000 miles take 1,060 days, at 100 a day.
     forecast = admin().get("/forecast")
@@ -137,7 +128,7 @@ test "a truck's date goes by the 90 days up to its last reading, and no others" 
 test "a trailer's pace includes the days that it was parked, unless it's new to the records" {
   with_server(() => {
     (truck, box) = (add_vehicle("Red", "truck"), add_vehicle("Box", "trailer"))
-    tire = measured_tire("A", "5")
+    tire = stored("5")
     _ = (read_odometer(truck, 40, 0), read_odometer(truck, 50, 9000))
     _ = (couple(truck, box, from: 40, until: 50), fit(tire, box, "1L", from: 1))
     _ = measure(tire, 50, "4")
@@ -146,25 +137,25 @@ test "a trailer's pace includes the days that it was parked, unless it's new to 
     expect admin().get("/forecast").text_at("items.0.due_on") == "2027-03-21"
 
     // Now they're all that it has done in 90.
-    _ = added(couple(truck, box, from: -300, until: -290))
+    _ = added(couple(truck, box, from: ago(360), until: ago(350)))
     expect admin().get("/forecast").text_at("items.0.due_on") == "2027-05-30"
   })
 }
 
 test "a spare's first weeks on the road give no rate until the odometer is read" {
   with_server(() => {
-    (truck, spare) = (add_vehicle("Red", "truck"), added(post_tire("SPARE")))
-    _ = (read_odometer(truck, -340, 0), read_odometer(truck, 31, 185_500))
-    _ = (fit(spare, truck, "S1", from: -340, until: 30), fit(spare, truck, "1L", from: 30))
-    _ = (measure(spare, -340, "12"), measure(spare, 60, "10.5"))
-    other = measured_tire("OTHER", "14")
+    truck = truck_with("Red", [(400, 0), (29, 185_500)])
+    spare = tire_with([(400, "12"), (0, "10.5")])
+    _ = fit(spare, truck, "S1", from: ago(400), until: ago(30))
+    _ = fit(spare, truck, "1L", from: ago(30))
+    other = stored("14")
     _ = fit(other, truck, "1R", from: 1)
 
     // Only one of its 30 days on the road is counted.
     expect admin().get("/tires/{spare}/partners").json_at("miles_left") == "null"
     expect admin().get("/tires/{other}/partners").text_at("status") == "on_the_road"
 
-    _ = read_odometer(truck, 60, 200_000)
+    _ = read_odometer(truck, ago(0), 200_000)
     expect admin().get("/tires/{spare}/partners").int_at("miles_left") == 75_000
   })
 }
@@ -174,7 +165,7 @@ test "wear from before a trailer's couplings were recorded isn't put down to lat
     (truck, box) = (add_vehicle("Red", "truck"), add_vehicle("Box", "trailer"))
     tire = added(post_tire("A"))
     _ = (read_odometer(truck, 1, 0), read_odometer(truck, 41, 20_000), couple(truck, box, from: 1))
-    _ = (fit(tire, box, "1L", from: -600), measure(tire, -600, "18"))
+    _ = (fit(tire, box, "1L", from: ago(660)), measure(tire, ago(660), "18"))
     _ = (measure(tire, 1, "9"), measure(tire, 21, "8"))
 
     // It lost 1 mm in 10,000 miles, and has gone as far again since.
@@ -188,13 +179,17 @@ test "a trailer's date doesn't slip while its truck goes unread" {
   with_server(() => {
     (truck, box) = (add_vehicle("Red", "truck"), add_vehicle("Box", "trailer"))
     tire = added(post_tire("A"))
-    for from in -115..60 by 10 { _ = added(couple(truck, box, from, until: from + 1)) }
-    _ = (fit(tire, box, "1L", from: -120), measure(tire, -120, "6"), measure(tire, -20, "5"))
-    _ = read_odometer(truck, -120, 0)
+    for from in ago(175)..ago(0) by 10 { _ = added(couple(truck, box, from, until: from + 1)) }
+    _ = (
+      fit(tire, box, "1L", from: ago(180)),
+      measure(tire, ago(180), "6"),
+      measure(tire, ago(80), "5"),
+    )
+    _ = read_odometer(truck, ago(180), 0)
 
     // It goes 500 miles in every ten days, and has 6,000 left.
-    for on_day in [0, 30, 60] {
-      _ = added(read_odometer(truck, on_day, (on_day + 120) * 500))
+    for days in [60, 30, 0] {
+      _ = added(read_odometer(truck, ago(days), (180 - days) * 500))
       expect admin().get("/forecast").text_at("items.0.due_on") == "2027-06-29"
     }
   })
@@ -202,12 +197,12 @@ test "a trailer's date doesn't slip while its truck goes unread" {
 
 test "a second gauge's readings don't wear out the other tires of that size" {
   with_server(() => {
-    (truck, other) = (add_vehicle("Red", "truck"), measured_tire("OTHER", "14"))
+    (truck, other) = (add_vehicle("Red", "truck"), stored("14"))
     _ = (read_odometer(truck, 1, 0), read_odometer(truck, 31, 15_000))
     _ = fit(other, truck, "1L", from: 1)
     measured_on = each(2, 5)  // after 500 miles, or 2,000
     for position in ["2LO", "2LI", "2RI", "2RO"] {
-      tire = measured_tire(position, "14")
+      tire = stored("14")
       _ = (fit(tire, truck, position, from: 1), measure(tire, measured_on, "13.6"))
 
       shown = admin().get("/tires/{other}/partners")
@@ -237,27 +232,12 @@ fn outlook_of(tire: Int) -> Text {
   fields.map(field => own.json_at(field)).join(" ").replace("\"", "")
 }
 
-// Each pair is a number of days ago, and the odometer then.
-fn truck_with(name: Str, readings: [(Int, Int)]) -> Int {
-  truck = add_vehicle(name, "truck")
-  for (days, miles) in readings { _ = added(read_odometer(truck, ago(days), miles)) }
-  truck
-}
-
-// Each pair is a number of days ago, and the depth then.
-fn tire_with(serial: Str, depths: [(Int, Str)]) -> Int {
-  tire = added(post_tire(serial))
-  for (days, depth) in depths { _ = added(measure(tire, ago(days), depth)) }
-  tire
-}
-
 test "an overdue tire keeps its date while its truck goes unread, until it's seen to be laid up" {
   with_server(() => {
-    healthy = tire_with("HEALTHY", [(101, "15"), (1, "14")])
-    _ = fit(healthy, truck_with("Blue", [(101, 0), (1, 40_000)]), "1L", from: ago(101))
+    blue = truck_with("Blue", [(101, 0), (1, 40_000)])
+    _ = fitted_with(blue, "1L", [(101, "15"), (1, "14")], serial: "HEALTHY")
     truck = truck_with("Red", [(340, 0), (100, 96_000)])
-    overdue = tire_with("OVERDUE", [(340, "15"), (100, "5")])
-    _ = fit(overdue, truck, "1L", from: ago(340))
+    overdue = fitted_with(truck, "1L", [(340, "15"), (100, "5")], serial: "OVERDUE")
     expect outlook_of(overdue) == "on_the_road 5.0 19200 this_tire {date(ago(52))}"
     expect serials(admin().get("/forecast"), "items") == ["OVERDUE", "HEALTHY"]
 
@@ -271,8 +251,7 @@ test "a trailer behind an unread truck keeps its last known pace, unless it has 
     (truck, box) = (truck_with("Red", [(340, 0), (100, 96_000)]), add_vehicle("Box", "trailer"))
     _ = added(couple(truck, box, from: ago(340), until: ago(190)))
     second = added(couple(truck, box, from: ago(145)))
-    tire = tire_with("A", [(340, "15"), (190, "9")])
-    _ = fit(tire, box, "1L", from: ago(340))
+    tire = fitted_with(box, "1L", [(340, "15"), (190, "9")])
     expect outlook_of(tire) == "on_the_road 7.2 42000 this_tire {date(ago(0) + 10)}"
 
     _ = admin().patch("/couplings/{second}", "\{\"uncoupled_at\":\"{day(ago(95))}\"}")
@@ -286,8 +265,7 @@ test "an overdue tire stays overdue, however long ago its truck's last quiet wee
   with_server(() => {
     (first, second) = (unread + 103, unread + 3)
     truck = truck_with("Red", [(first, 0), (second, 40_000), (unread, 40_005)])
-    tire = tire_with("A", [(first, "8.0"), (second, "4.0")])
-    _ = added(fit(tire, truck, "1L", from: ago(first)))
+    tire = fitted_with(truck, "1L", [(first, "8.0"), (second, "4.0")])
     expect outlook_of(tire) == "on_the_road 4.0 9995 this_tire {date(ago(overdue))}"
 
     work = admin().get("/work")
@@ -299,7 +277,7 @@ test "an overdue tire stays overdue, however long ago its truck's last quiet wee
 test "a trailer's tire stays overdue too, when its truck was last read after a rest" {
   with_server(() => {
     truck = truck_with("Red", [(201, 0), (101, 40_000), (80, 40_010)])
-    (box, tire) = (add_vehicle("Box", "trailer"), tire_with("A", [(201, "7.8"), (101, "3.8")]))
+    (box, tire) = (add_vehicle("Box", "trailer"), tire_with([(201, "7.8"), (101, "3.8")]))
     _ = (added(couple(truck, box, from: ago(201))), added(fit(tire, box, "1L", from: ago(201))))
     expect outlook_of(tire) == "on_the_road 3.8 7990 this_tire {date(ago(54))}"
   })
@@ -308,7 +286,7 @@ test "a trailer's tire stays overdue too, when its truck was last read after a r
 test "a trailer that's been parked since its last counted mile goes by its last 90 days" {
   with_server(() => {
     truck = truck_with("Red", [(201, 0), (1, 80_000)])
-    (box, tire) = (add_vehicle("Box", "trailer"), tire_with("A", [(145, "14.0"), (45, "10.0")]))
+    (box, tire) = (add_vehicle("Box", "trailer"), tire_with([(145, "14.0"), (45, "10.0")]))
     _ = added(couple(truck, box, from: ago(201), until: ago(45)))
     _ = added(fit(tire, box, "1L", from: ago(201)))
 
@@ -320,7 +298,7 @@ test "a trailer that's been parked since its last counted mile goes by its last 
 test "a date isn't put off in the minutes before a fitting that a fast clock dated" {
   with_server(() => {
     (truck, tire) =
-      (truck_with("Red", [(101, 0), (1, 40_000)]), tire_with("A", [(101, "8.0"), (1, "4.0")]))
+      (truck_with("Red", [(101, 0), (1, 40_000)]), tire_with([(101, "8.0"), (1, "4.0")]))
     _ = added(fit(tire, truck, "1L", from: ago(101), until: ago(1)))
     move_clock(Clock.now().round_down(24h) - 2m - Clock.now())
     _ = added(fit(tire, truck, "1L", from: ago(0)))
@@ -334,9 +312,7 @@ test "a date isn't put off in the minutes before a fitting that a fast clock dat
 // again.
 fn pair_with_slip(miles: Int) -> (Int, Int) {
   truck = truck_with("Red", [(31, 0), (30, miles), (1, 12_000)])
-  (a, b) = (tire_with("A", [(31, "14"), (30, "13")]), tire_with("B", [(31, "14")]))
-  _ = (added(fit(a, truck, "1L", from: ago(31))), added(fit(b, truck, "1R", from: ago(31))))
-  (a, b)
+  (fitted_with(truck, "1L", [(31, "14"), (30, "13")]), fitted_with(truck, "1R", [(31, "14")]))
 }
 
 test "a slip after under 2,000 miles gives no rate to its tire or its size" {
@@ -362,8 +338,7 @@ test "a millimeter in 2,000 miles is taken for wear, until the depth is correcte
 test "a slip after a short run adds nothing to the rate that another tire gives its size" {
   with_server(() => {
     (a, b) = pair_with_slip(400)
-    c = tire_with("C", [(101, "15"), (1, "11")])
-    _ = fit(c, truck_with("Blue", [(101, 0), (1, 40_000)]), "1L", from: ago(101))
+    _ = fitted_with(truck_with("Blue", [(101, 0), (1, 40_000)]), "1L", [(101, "15"), (1, "11")])
     expect outlook_of(a).starts_with("on_the_road 11.9 88400 same_size ")
     expect outlook_of(b).starts_with("on_the_road 12.8 98000 same_size ")
   })
@@ -371,28 +346,28 @@ test "a slip after a short run adds nothing to the rate that another tire gives 
 
 test "partners go by the tread that they have today, whatever they last measured" {
   with_server(() => {
-    a = tire_with("A", [(300, "15"), (100, "9")])
-    _ = fit(a, truck_with("Red", [(300, 0), (100, 60_000), (1, 90_000)]), "1L", from: ago(300))
-    stored = ["6.0", "7.5", "7.6", "9.0"].map(depth => tire_with(depth, [(1, depth)]))
+    truck = truck_with("Red", [(300, 0), (100, 60_000), (1, 90_000)])
+    a = fitted_with(truck, "1L", [(300, "15"), (100, "9")], serial: "A")
+    waiting = ["6.0", "7.5", "7.6", "9.0"].map(depth => tire_with([(1, depth)], serial: depth))
     expect outlook_of(a).starts_with("on_the_road 6.0 ")
     expect serials(admin().get("/tires/{a}/partners"), "partners") == ["6.0", "7.5"]
     expect serials(admin().get("/forecast"), "items.0.partners") == ["6.0", "7.5"]
-    expect serials(admin().get("/tires/{stored[0]}/partners"), "partners") == ["7.5", "A"]
+    expect serials(admin().get("/tires/{waiting[0]}/partners"), "partners") == ["7.5", "A"]
   })
 }
 
 // It loses 12 mm in 120,000 miles, which end this many days ago.
 fn scrap_worn_tire(days: Int) {
   (truck, worn) =
-    (truck_with("Red", [(600, 0), (days, 120_000)]), tire_with("A", [(600, "15"), (days, "3")]))
+    (truck_with("Red", [(600, 0), (days, 120_000)]), tire_with([(600, "15"), (days, "3")]))
   _ = added(fit(worn, truck, "1L", from: ago(600), until: ago(days)))
-  expect admin().patch("/tires/{worn}", `{"is_scrapped":true}`).status() == 200
+  scrap(worn)
 }
 
 test "a scrapped tire gives its size a rate, and isn't listed" {
   with_server(() => {
     scrap_worn_tire(364)
-    (fresh, wide) = (tire_with("B", [(1, "15")]), measured_tire("WIDE", "15", "385/65R22.5"))
+    (fresh, wide) = (tire_with([(1, "15")], serial: "B"), stored("15", wide_size, serial: "WIDE"))
     expect outlook_of(fresh) == "at_rest 15.0 120000 same_size null"
     expect outlook_of(wide) == "at_rest 15.0 null null null"
     forecast = admin().get("/forecast")
@@ -404,7 +379,7 @@ test "a scrapped tire counts until its latest measurement is over 365 days old" 
   with_server(() => {
     days = each(365, 366)
     scrap_worn_tire(days)
-    fresh = tire_with("B", [(1, "15")])
+    fresh = tire_with([(1, "15")], serial: "B")
 
     // The request arrives just after midnight.
     expect outlook_of(fresh) == "at_rest 15.0 null null null"
@@ -420,7 +395,7 @@ test "a scrapped tire's wear is pooled by the same rules as any other's" {
   with_server(() => {
     (a, b) = pair_with_slip(400)
     _ = admin().post("/moves", "\{\"moves\":[\{\"tire_id\":{a}}]}")
-    expect admin().patch("/tires/{a}", `{"is_scrapped":true}`).status() == 200
+    scrap(a)
     expect outlook_of(b) == "on_the_road 14.0 null null null"
   })
 }
@@ -432,7 +407,11 @@ test "a trailer is taken to have been parked until its first coupling, even if i
     (truck, box) = (add_vehicle("Red", "truck"), add_vehicle("Box", "trailer"))
     tire = added(post_tire("A"))
     _ = (read_odometer(truck, 1, 0), read_odometer(truck, 21, 10_000), couple(truck, box, from: 1))
-    _ = (fit(tire, box, "1L", from: -600), measure(tire, -600, "18"), measure(tire, 21, "8"))
+    _ = (
+      fit(tire, box, "1L", from: ago(660)),
+      measure(tire, ago(660), "18"),
+      measure(tire, 21, "8"),
+    )
     expect admin().get("/forecast").int_at("items.0.miles_left") == 5000
   })
 }

@@ -4,7 +4,7 @@ import server/access_test { Customer }
 import server/scenarios { anonymous, kill, start, wait }
 import ./scenes {
   add_account, add_vehicle, added, admin, couple, fit, measure, post_tire, read_odometer,
-  with_server,
+  set_limits, with_server,
 }
 
 with scenarios, Keys, KeyChecks = scenes.server_keys()
@@ -45,7 +45,7 @@ fn set_up_workshop(name: Str) -> Customer {
   _ = admin().get("/vehicles/{truck}/intervals")
   moves = [tire, added(post_tire("{name} 2"))].map(id => json.object().put("tire_id", id).finish())
   _ = mechanic.post("/moves", "\{\"moves\":[{moves.join(",")}]}")
-  _ = admin().put("/workshop", `{"wear_limit_mm":3,"tread_tolerance_mm":1}`)
+  set_limits(tolerance: "1")
   Customer {
     people: [admin(), mechanic, dispatcher],
     refused: [

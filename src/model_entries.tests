@@ -7,7 +7,10 @@ import ./model {
   Carrier, Entry, Fit, Measure, Model, Move, Place, Position, Pull, Read, Tick, Times, Tire,
   Trailer, Truck,
 }
-import ./scenes { add_vehicle, added, admin, couple, fit, measure, post_tire, read_odometer }
+import ./scenes {
+  add_vehicle, added, admin, couple, fit, limits_json, measure, millimeters, post_tire,
+  read_odometer,
+}
 
 // ## The server's names for the model's things
 
@@ -32,8 +35,6 @@ pub fn moment_of(tick: Int) -> Moment { day(day_of(tick)) }
 pub fn size_of(is_wide: Bool) -> Text {
   if is_wide { "385/65R22.5" } else { "11R22.5" }
 }
-
-fn millimeters(tenths: Int) -> Text { "{tenths / 10}.{tenths % 10}" }
 
 pub fn register_fleet() {
   for truck in Truck.all { expect add_vehicle(truck.name, "truck") == truck_id(truck) }
@@ -116,12 +117,13 @@ pub fn send(entry: Entry) -> Reply {
     :resize(tire, is_wide) =>
       admin().patch("/tires/{tire_id(tire)}", json.object().put("size", size_of(is_wide)).finish())
     :set_limits(wear_limit, tolerance, steer_limit) => {
-      required = "\"wear_limit_mm\":{millimeters(wear_limit)},\"tread_tolerance_mm\":{millimeters(tolerance)}"
-      admin().put("/workshop", match steer_limit {
-        :left_out => "\{{required}}"
-        :null => "\{{required},\"steer_limit_mm\":null}"
-        :given(tenths) => "\{{required},\"steer_limit_mm\":{millimeters(tenths)}}"
-      })
+      steer: Text? = match steer_limit {
+        :left_out => none
+        :null => "null"
+        :given(tenths) => millimeters(tenths)
+      }
+
+      admin().put("/workshop", limits_json(millimeters(wear_limit), millimeters(tolerance), steer))
     }
     :scrap(tire, is_scrapped) => admin()
       .patch("/tires/{tire_id(tire)}", json.object().put("is_scrapped", is_scrapped).finish())

@@ -4,42 +4,20 @@ import keys { KeyChecks }
 import time
 import server/scenarios
 import ./calendar { ago }
+import ./fixtures { add_tire, fitted, fitted_with, stock_up, stored, truck_with }
 import ./replies { ShownForecast, ShownItem, ShownOutlook, ShownWork }
-import ./scenes { add_vehicle, added, admin, fit, measure, post_tire, read_odometer, with_server }
+import ./scenes {
+  add_vehicle, added, admin, fit, measure, post_moves, post_tire, read_odometer, set_limits,
+  with_server,
+}
 
 with scenarios, Keys, KeyChecks = scenes.server_keys()
 
-fn set_steer_limit(limit: Str) {
-  body = "\{\"wear_limit_mm\":3.0,\"tread_tolerance_mm\":1.5,\"steer_limit_mm\":{limit}}"
-  expect admin().put("/workshop", body).status() == 200
-}
-
 fn with_truck(scene: fn(Int)) {
   with_server(() => {
-    set_steer_limit("5.0")
+    set_limits(steer_limit: "5.0")
     scene(add_vehicle("Red", "truck"))
   })
-}
-
-fn add_truck_with_duals(axles: Size) -> Int {
-  body = json.object().put("name", "Rig").put("kind", "truck")
-  added(admin().post("/vehicles", body.put("axles", List.filled_by(axles, _ => "dual")).finish()))
-}
-
-fn add_tire() -> Int {
-  added(post_tire("T{admin().get("/tires").int_at("items.size")}"))
-}
-
-fn stored(depth: Str) -> Int {
-  id = add_tire()
-  _ = added(measure(id, 1, depth))
-  id
-}
-
-fn fitted(vehicle: Int, position: Str, depth: Str) -> Int {
-  id = stored(depth)
-  _ = added(fit(id, vehicle, position, from: 1))
-  id
 }
 
 fn report<T: Json + Owned>(path: Str) -> T { json.decode<T>(admin().get(path).body) }
@@ -70,7 +48,7 @@ fn do_first_job() {
 test "only a truck's first axle goes by the steer limit" {
   with_truck(truck => {
     others = [fitted(truck, "1R", "5.1"), fitted(truck, "2LO", "4.0"), fitted(truck, "S1", "4.0")]
-    box = added(admin().post("/vehicles", `{"name":"Box","kind":"trailer","axles":["single"]}`))
+    box = add_vehicle("Box", "trailer", "single", spares: 0)
     (towed, steer) = (fitted(box, "1L", "4.0"), fitted(truck, "1L", "5.0"))
 
     first = report<ShownForecast>("/forecast").items[0].own.value
@@ -106,7 +84,7 @@ test "a steer tire has fewer miles and days left, at the same estimated depth" {
     expect shown(rear).miles_left == some(50_000) and days_left(rear) == some(124)
     expect jobs("days=90") == ["1L due short"]
 
-    set_steer_limit("null")
+    set_limits(steer_limit: "null")
     expect shown(steer).miles_left == some(50_000) and shown(rear).miles_left == some(50_000)
     expect jobs("days=90").is_empty()
   })
@@ -120,15 +98,14 @@ test "a tire that's pulled from the front can finish its life on a trailer" {
     expect jobs().is_empty() and shown(pulled).status == "at_rest"
 
     box = add_vehicle("Box", "trailer")
-    move = "\{\"tire_id\":{pulled},\"to\":\{\"vehicle_id\":{box},\"position\":\"1L\"}}"
-    expect admin().post("/moves", "\{\"moves\":[{move}]}").status() == 200
+    expect post_moves(box, Clock.now(), [(pulled, "1L")]).status() == 200
     expect shown(pulled).status == "on_the_road"
   })
 }
 
 test "a dual first axle has four steer tires, and the tenth axle has none" {
   with_truck(_ => {
-    rig = add_truck_with_duals(10)
+    rig = add_vehicle("Rig", "truck", "dual ".repeat(10), spares: 0)
     tires = ["1LO", "1LI", "1RI", "1RO", "10LO"].map(position => fitted(rig, position, "4.0"))
     expect statuses(tires) == ["worn_out", "worn_out", "worn_out", "worn_out", "on_the_road"]
   })
@@ -136,7 +113,7 @@ test "a dual first axle has four steer tires, and the tenth axle has none" {
 
 test "a steer limit below the wear limit is accepted, and has no effect" {
   with_truck(truck => {
-    set_steer_limit("2.0")
+    set_limits(steer_limit: "2.0")
     expect statuses([fitted(truck, "1L", "3.0"), fitted(truck, "1R", "3.1")])
       == ["worn_out", "on_the_road"]
   })
@@ -168,10 +145,7 @@ test "a steer tire's partners can all steer, and another tire's needn't" {
 test "a move that a fast clock dated changes a tire's limit as soon as its place" {
   with_truck(truck => {
     (off, on) = (fitted(truck, "1L", "4.5"), stored("4.5"))
-    to = json.object().put("vehicle_id", truck).put("position", "1L").finish()
-    moves = "[\{\"tire_id\":{off}},\{\"tire_id\":{on},\"to\":{to}}]"
-    expect admin().post("/moves", "\{\"at\":\"{Clock.now() + 2m}\",\"moves\":{moves}}").status()
-      == 200
+    expect post_moves(truck, Clock.now() + 2m, [(off, none), (on, "1L")]).status() == 200
     expect shown(off).place is none and statuses([off, on]) == ["at_rest", "worn_out"]
   })
 }
@@ -185,13 +159,8 @@ test "a tire within half a millimeter of its own limit is due, after those that 
     expect report<ShownWork>("/work").items[1].moves[0].tire_id == replaced
     expect admin().get("/work").json_at("to_buy") == `[{"size":"11R22.5","count":1}]`
 
-    (blue, dated) = (add_vehicle("Blue", "truck"), add_tire())
-    _ = (read_odometer(blue, ago(101), 0), read_odometer(blue, ago(1), 40_000))
-    _ = (
-      fit(dated, blue, "2RO", from: ago(101)),
-      measure(dated, ago(101), "8.0"),
-      measure(dated, ago(1), "4.0"),
-    )
+    blue = truck_with("Blue", [(101, 0), (1, 40_000)])
+    _ = fitted_with(blue, "2RO", [(101, "8.0"), (1, "4.0")])
     expect jobs() == ["2RO due ready 5.0", "1L due short", "2LO due short"]
     expect admin().get("/work").json_at("to_buy") == `[{"size":"11R22.5","count":3}]`
   })
@@ -227,9 +196,9 @@ test "a dual steer wheel's match, or its new pair, is 2 mm above the steer limit
     each(("6.9 7.0", "ready 7.0"), ("6.9 6.9 9.0 9.0", "ready 9.0 9.0"), ("6.9 6.9 8.0", "short"))
 
   with_truck(_ => {
-    rig = add_truck_with_duals(1)
+    rig = add_vehicle("Rig", "truck", "dual", spares: 0)
     _ = (fitted(rig, "1LO", "4.5"), fitted(rig, "1LI", "6.0"))
-    for depth in depths.words() { _ = stored(depth) }
+    stock_up(depths)
     expect jobs() == ["1LO worn_out {job}"]
   })
 }
@@ -259,7 +228,7 @@ test "a tire that's under a mile from the steer limit is no steer tire's partner
 
 test "a tire that's under a mile from the steer limit isn't fitted there, though it shows above it" {
   with_truck(_ => {
-    rig = add_truck_with_duals(1)
+    rig = add_vehicle("Rig", "truck", "dual", spares: 0)
     _ = (fitted(rig, "1LO", "4.5"), fitted(rig, "1LI", "4.5"))
     (outer, nearly) = (stored("7.0"), stored_a_moment_from_the_limit())
     expect shown(nearly).estimated_mm == some(5.1) and jobs() == ["1LO worn_out short"]

@@ -1,30 +1,14 @@
 // The wear limit is 3.0 and the tolerance is 1.5.
-import json
 import keys { KeyChecks }
 import time
 import server/scenarios { Reply, anonymous, wait }
-import ./calendar { ago }
+import ./fixtures { fitted, fitted_with, stock_up, stored, truck_with }
 import ./scenes {
-  add_account, add_vehicle, added, admin, fit, measure, post_tire, read_odometer, with_server,
+  add_account, add_vehicle, added, admin, fit, measure, millimeters, post_moves, post_tire,
+  read_odometer, scrap, set_limits, wide_size, with_server,
 }
 
 with scenarios, Keys, KeyChecks = scenes.server_keys()
-
-const usual: Str = "11R22.5"
-const wide: Str = "385/65R22.5"
-
-// A tire whose depth is "" is unmeasured.
-fn stored(depth: Str, size: Str = usual) -> Int {
-  id = added(post_tire("T{admin().get("/tires").int_at("items.size")}", size))
-  if depth != "" { _ = added(measure(id, 1, depth)) }
-  id
-}
-
-fn fitted(vehicle: Int, position: Str, depth: Str, size: Str = usual) -> Int {
-  id = stored(depth, size)
-  _ = added(fit(id, vehicle, position, from: 1))
-  id
-}
 
 fn texts(reply: Reply, list: Str, field: Str) -> List<Text> {
   List.filled_by(reply.int_at("{list}.size"), i => reply.text_at("{list}.{i}.{field}"))
@@ -61,13 +45,7 @@ test "anyone who's signed in may ask for the work list, with a good query" {
 
 test "jobs go by reason, vehicle, axle and side, with spares last" {
   with_server(() => {
-    axles = List.filled(10, `"dual"`).join(",")
-    rig = added(
-      admin().post(
-        "/vehicles",
-        "\{\"name\":\"Rig\",\"kind\":\"trailer\",\"axles\":[{axles}],\"spares\":10}",
-      )
-    )
+    rig = add_vehicle("Rig", "trailer", "dual ".repeat(10), spares: 10)
     red = add_vehicle("Red", "truck")
     for position in ["1R", "1L", "S1"] { _ = fitted(red, position, "1") }
     for position in ["S10", "S2", "10LI", "2RI", "2RO", "2LO"] { _ = fitted(rig, position, "2") }
@@ -93,19 +71,12 @@ test "jobs go by reason, vehicle, axle and side, with spares last" {
 }
 
 // The truck does 1,000 miles a day, and was last read at the start of today.
-fn busy_truck(name: Str) -> Int {
-  truck = add_vehicle(name, "truck")
-  _ = (read_odometer(truck, ago(100), 0), read_odometer(truck, ago(0), 100_000))
-  truck
-}
+fn busy_truck(name: Str) -> Int { truck_with(name, [(100, 0), (0, 100_000)]) }
 
 // It loses a tenth of a millimeter every eight hours.
 fn wearing(truck: Int, position: Str, tenths_left: Int) {
-  id = added(post_tire("W{truck}{position}"))
-  _ = added(fit(id, truck, position, from: ago(10)))
-  for (on_day, tenths) in [(ago(10), 60 + tenths_left), (ago(0), 30 + tenths_left)] {
-    _ = added(measure(id, on_day, "{tenths / 10}.{tenths % 10}"))
-  }
+  (before, now) = (millimeters(60 + tenths_left), millimeters(30 + tenths_left))
+  _ = fitted_with(truck, position, [(10, before), (0, now)])
 }
 
 test "due jobs go by their earliest date and not its hour, and others ignore dates" {
@@ -165,10 +136,6 @@ fn to_buy(query: Str = "") -> List<Text> {
   })
 }
 
-fn stock_up(depths: Str) {
-  for depth in depths.words() { _ = stored(depth) }
-}
-
 fn moves_of(reply: Reply, job: Int) -> Text { "\{\"moves\":{reply.json_at("items.{job}.moves")}}" }
 
 test "single tires get the deepest usable ones, until those run out" {
@@ -176,8 +143,8 @@ test "single tires get the deepest usable ones, until those run out" {
     truck = add_vehicle("Red", "truck")
     _ = (fitted(truck, "1L", "3.0"), fitted(truck, "1R", "2.0"), fitted(truck, "S1", "2.5"))
     stock_up("12.0 5.0 4.9")
-    _ = (stored(""), stored("15.0", wide))
-    _ = admin().patch("/tires/{stored("15.0")}", `{"is_scrapped":true}`)
+    _ = (stored(""), stored("15.0", wide_size))
+    scrap(stored("15.0"))
 
     expect listed() == ["Red 1L worn_out", "Red 1R worn_out", "Red S1 worn_out"]
     expect chosen() == ["ready 1L=12.0", "ready 1R=5.0", "short"]
@@ -233,7 +200,11 @@ test "a mismatched wheel keeps one of its tires, and nothing is bought for it" {
 test "a wheel with two sizes or an unmeasured tire is inspected, and takes no tires" {
   with_server(() => {
     truck = add_vehicle("Red", "truck")
-    _ = (fitted(truck, "1L", ""), fitted(truck, "2LO", "9.0"), fitted(truck, "2LI", "9.0", wide))
+    _ = (
+      fitted(truck, "1L", ""),
+      fitted(truck, "2LO", "9.0"),
+      fitted(truck, "2LI", "9.0", wide_size),
+    )
     _ = (fitted(truck, "2RO", "2.0"), fitted(truck, "2RI", ""), fitted(truck, "S1", "2.0"))
     stock_up("9.0")
     expect listed() == ["Red 2RO+2RI worn_out", "Red 2LO+2LI mismatched", "Red S1 worn_out"]
@@ -243,13 +214,8 @@ test "a wheel with two sizes or an unmeasured tire is inspected, and takes no ti
 
 test "a worn tire chooses before one that's due, whichever vehicle is asked about" {
   with_server(() => {
-    (a, b, tire) = (add_vehicle("A", "truck"), add_vehicle("B", "truck"), stored(""))
-    _ = (
-      read_odometer(a, ago(101), 0),
-      read_odometer(a, ago(1), 40_000),
-      fit(tire, a, "1L", from: ago(101)),
-    )
-    _ = (measure(tire, ago(101), "9.0"), measure(tire, ago(1), "4.0"), fitted(b, "2RI", "3.0"))
+    (a, b) = (truck_with("A", [(101, 0), (1, 40_000)]), add_vehicle("B", "truck"))
+    _ = (fitted_with(a, "1L", [(101, "9.0"), (1, "4.0")]), fitted(b, "2RI", "3.0"))
     stock_up("12.0")
     expect listed() == ["B 2RI worn_out", "A 1L due"]
     expect chosen() == ["ready 2RI=12.0", "short"] and to_buy() == ["1 of 11R22.5"]
@@ -268,13 +234,8 @@ test "a worn tire chooses before one that's due, whichever vehicle is asked abou
 
 test "a due tire is only replaced by one that's a millimeter deeper" {
   with_server(() => {
-    (truck, tire) = (add_vehicle("Red", "truck"), stored(""))
-    _ = (read_odometer(truck, ago(101), 0), read_odometer(truck, ago(1), 40_000))
-    _ = (
-      fit(tire, truck, "1L", from: ago(101)),
-      measure(tire, ago(101), "14.0"),
-      measure(tire, ago(1), "10.0"),
-    )
+    truck = truck_with("Red", [(101, 0), (1, 40_000)])
+    _ = fitted_with(truck, "1L", [(101, "14.0"), (1, "10.0")])
     stock_up("5.0 10.9")
     expect listed("days=365") == ["Red 1L due"] and chosen("days=365") == ["short"]
     expect to_buy("days=365") == ["1 of 11R22.5"]
@@ -292,13 +253,8 @@ test "a due tire is only replaced by one that's a millimeter deeper" {
 
 test "a tire that's nearly worn out has a job, though its truck's reading is late" {
   with_server(() => {
-    (truck, tire) = (add_vehicle("Red", "truck"), stored(""))
-    _ = (read_odometer(truck, ago(100), 0), read_odometer(truck, ago(15), 34_000))
-    _ = (
-      fit(tire, truck, "1L", from: ago(100)),
-      measure(tire, ago(100), "12.0"),
-      measure(tire, ago(1), "3.1"),
-    )
+    truck = truck_with("Red", [(100, 0), (15, 34_000)])
+    tire = fitted_with(truck, "1L", [(100, "12.0"), (1, "3.1")])
     shown = admin().get("/tires/{tire}/partners")
     expect shown.text_at("status") == "on_the_road"
     expect shown.json_at("miles_left") == "null" and shown.json_at("due_on") == "null"
@@ -310,7 +266,7 @@ test "a tire that's nearly worn out has a job, though its truck's reading is lat
 test "on a parked trailer, a tire that's nearly worn out doesn't stay beside its match" {
   with_server(() => {
     box = add_vehicle("Box", "trailer")
-    _ = admin().put("/workshop", `{"wear_limit_mm":3.0,"tread_tolerance_mm":2.0}`)
+    set_limits(tolerance: "2.0")
     _ = (fitted(box, "2LO", "2.0"), fitted(box, "2LI", "3.5"))
     _ = (fitted(box, "2RO", "3.5"), fitted(box, "2RI", "3.6"))
     stock_up("12.0 12.0 5.0")
@@ -321,14 +277,8 @@ test "on a parked trailer, a tire that's nearly worn out doesn't stay beside its
 
 // ## Entries from a clock that runs fast
 
-fn move_in_two_minutes(tire: Int, vehicle: Int, position: Str?) {
-  var move = json.object().put("tire_id", tire)
-  if position is some(name) {
-    move = move.object("to", json.object().put("vehicle_id", vehicle).put("position", name))
-  }
-
-  body = "\{\"at\":\"{Clock.now() + 2m}\",\"moves\":[{move.finish()}]}"
-  expect admin().post("/moves", body).status() == 200
+fn move_in_two_minutes(tire: Int, vehicle: Int, position: Text?) {
+  expect post_moves(vehicle, Clock.now() + 2m, [(tire, position)]).status() == 200
 }
 
 test "a tire isn't chosen until the time of its removal has come" {
@@ -347,13 +297,13 @@ test "a job isn't ready to take a tire off until the time of its fitting has com
   with_server(() => {
     truck = add_vehicle("Red", "truck")
     move_in_two_minutes(stored("2.0"), truck, "1L")
-    move_in_two_minutes(stored("2.0", wide), truck, "1R")
+    move_in_two_minutes(stored("2.0", wide_size), truck, "1R")
     move_in_two_minutes(stored("9.0"), truck, "2LI")
     _ = fitted(truck, "2LO", "2.0")
     stock_up("12.0 9.0")
 
     // The tire at 2LI stays, so it's no obstacle.
-    expect chosen() == ["inspect", "short", "ready 2LO=9.0"] and to_buy() == ["1 of {wide}"]
+    expect chosen() == ["inspect", "short", "ready 2LO=9.0"] and to_buy() == ["1 of {wide_size}"]
     expect admin().post("/moves", moves_of(admin().get("/work"), 2)).status() == 200
     wait(2m)
     expect chosen() == ["ready 1L=12.0", "short"]
