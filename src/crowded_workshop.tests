@@ -1,6 +1,6 @@
 // The generated histories have five tires and no duals. These workshops have many tires of nearly
 // the same depth, so that jobs compete for them and choices tie.
-import json { Json }
+import json
 import keys { KeyChecks }
 import random { Rng }
 import tasks
@@ -8,6 +8,7 @@ import time
 import server/scenarios
 import ./model_work
 import ./replies { ShownForecast, ShownJob, ShownOutlook, ShownWork }
+import ./reports { report }
 import ./scenes {
   add_vehicle, added, admin, fit, measure, millimeters, post_tire, read_odometer, set_limits,
   with_server,
@@ -44,12 +45,6 @@ fn set_up(edit rng: Rng) {
   }
 
   for n in 0..rng.below(16) { _ = draw_tire(edit rng, "STORED{n}", 45) }
-}
-
-fn report<T: Json + Owned>(path: Str) -> T {
-  reply = admin().get(path)
-  expect reply.status() == 200
-  json.decode<T>(reply.body)
 }
 
 fn checked_work_list(days: Int) -> ShownWork {

@@ -1,17 +1,14 @@
 import keys { KeyChecks }
-import server/scenarios { Reply, move_clock }
+import server/scenarios { move_clock }
 import ./calendar { ago, date, day }
 import ./fixtures { fitted_with, stored, tire_with, truck_with }
+import ./reports { outlook_of, serials }
 import ./scenes {
   add_vehicle, added, admin, couple, fit, measure, post_tire, read_odometer, scrap, set_limits,
   wide_size, with_server,
 }
 
 with scenarios, Keys, KeyChecks = scenes.server_keys()
-
-fn serials(reply: Reply, list: Str) -> List<Text> {
-  List.filled_by(reply.int_at("{list}.size"), i => reply.text_at("{list}.{i}.serial"))
-}
 
 test "the forecast follows readings, couplings, depths and the workshop's limit" {
   with_server(() => {
@@ -212,25 +209,6 @@ test "a second gauge's readings don't wear out the other tires of that size" {
 }
 
 // ## Histories that count back from now
-
-// The clock is put back to midnight, so that every entry is a whole number of days old.
-fn get_at_midnight(path: Str) -> Reply {
-  move_clock(Clock.now().round_down(24h) - Clock.now())
-  admin().get(path)
-}
-
-// A tire's status, estimated_mm, miles_left, rate_from and due_on, as both routes have to show
-// them.
-fn outlook_of(tire: Int) -> Text {
-  (own, all) = (get_at_midnight("/tires/{tire}/partners"), get_at_midnight("/forecast"))
-  row = serials(all, "items").find(own.text_at("serial")) else panic("it's listed")
-  fields = ["status", "estimated_mm", "miles_left", "rate_from", "due_on"]
-  for field in fields {
-    expect all.json_at("items.{row}.{field}") == own.json_at(field)
-  }
-
-  fields.map(field => own.json_at(field)).join(" ").replace("\"", "")
-}
 
 test "an overdue tire keeps its date while its truck goes unread, until it's seen to be laid up" {
   with_server(() => {

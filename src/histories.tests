@@ -12,7 +12,8 @@ import ./model_work
 import ./replies {
   Millimeters, ShownForecast, ShownItem, ShownLimits, ShownOutlook, ShownPlace, ShownWork,
 }
-import ./scenes { admin, with_server }
+import ./reports { report }
+import ./scenes { with_server }
 
 with scenarios, Keys, KeyChecks = scenes.server_keys()
 
@@ -23,11 +24,9 @@ fn enter_in_both(edit records: Model, entry: Entry) {
 
 // Each request takes some of the scene's time, so the clock is put back to just after the model's
 // now.
-fn report<T: Json + Owned>(path: Str) -> T {
+fn report_now<T: Json + Owned>(path: Str) -> T {
   move_clock(moment_of(ticks.size + 1) + 5ms - Clock.now())
-  reply = admin().get(path)
-  expect reply.status() == 200
-  json.decode<T>(reply.body)
+  report<T>(path)
 }
 
 data ShownLeg is Json { truck_id: Int, from: Moment, until: Moment, mileage: Flat<Mileage> }
@@ -64,7 +63,7 @@ fn expected_fitting(records: Model, fit: Fit) -> ShownFitting {
 }
 
 fn compare_mileage(records: Model, tire: Tire) {
-  var shown = report<ShownTire>("/tires/{tire_id(tire)}/mileage")
+  var shown = report_now<ShownTire>("/tires/{tire_id(tire)}/mileage")
   for edit fitting in shown.fittings {
     for edit leg in fitting.legs { leg.until = leg.until.round_down(1s) }  // It may be now.
   }
@@ -100,7 +99,7 @@ fn expected_truck(records: Model, truck: Truck, run: [Tick]) -> ShownTruck {
 fn compare_intervals(records: Model, truck: Truck) {
   path = "/vehicles/{truck_id(truck)}/intervals"
   own = records.reads.filter(each => each.truck == truck)
-  whole = report<ShownTruck>(path)
+  whole = report_now<ShownTruck>(path)
   covered =
     ticks.filter(tick => own.any(each => each.at <= tick) and own.any(each => each.at > tick))
   expect whole == expected_truck(records, truck, covered)
@@ -110,7 +109,7 @@ fn compare_intervals(records: Model, truck: Truck) {
     == (shown.max() else 0) - (shown.min() else 0)
 
   for (from, until) in [(1, 7), (5, 12)] {
-    expect report<ShownTruck>("{path}?from={moment_of(from)}&until={moment_of(until)}")
+    expect report_now<ShownTruck>("{path}?from={moment_of(from)}&until={moment_of(until)}")
       == expected_truck(records, truck, ticks.filter(tick => from <= tick < until))
   }
 }
@@ -145,14 +144,14 @@ fn expected_item(records: Model, own: Outlook, most_partners: Size) -> ShownItem
 }
 
 fn compare_forecast(records: Model) {
-  (shown, outlooks) = (report<ShownForecast>("/forecast"), model_forecast.forecast(records))
+  (shown, outlooks) = (report_now<ShownForecast>("/forecast"), model_forecast.forecast(records))
   expect shown.limits.wear_limit_mm.units == records.wear_limit
   expect shown.limits.tread_tolerance_mm.units == records.tolerance
   expect shown.limits.steer_limit_mm?.units == records.steer_limit.map(tenths => Int(tenths))
   expect shown.total == outlooks.size and shown.items.size == outlooks.size
   for i, own in outlooks {
     expect shown.items[i] == expected_item(records, own, 3)
-    expect report<ShownItem>("/tires/{tire_id(own.tire)}/partners")
+    expect report_now<ShownItem>("/tires/{tire_id(own.tire)}/partners")
       == expected_item(records, own, 20)
   }
 }
@@ -171,7 +170,7 @@ fn compare_work(records: Model) {
   names: List<Text> = ["red", "blue", "box", "flat"]
   for days in [0, 365] {
     last_day = time.date(moment_of(ticks.size + 1) + 24h * days)
-    expect report<ShownWork>("/work?days={days}")
+    expect report_now<ShownWork>("/work?days={days}")
       == model_work.work_list(tires, limits, names, last_day, at_steer_limit)
   }
 }

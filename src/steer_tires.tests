@@ -1,11 +1,12 @@
 // Unless a test says otherwise, the wear limit is 3.0, the tolerance 1.5 and the steer limit 5.0.
-import json { Json }
+import json
 import keys { KeyChecks }
 import time
 import server/scenarios
 import ./calendar { ago }
 import ./fixtures { add_tire, fitted, fitted_with, stock_up, stored, truck_with }
-import ./replies { ShownForecast, ShownItem, ShownOutlook, ShownWork }
+import ./replies { ShownForecast, ShownItem, ShownWork }
+import ./reports { do_job, jobs, report, shown }
 import ./scenes {
   add_vehicle, added, admin, fit, measure, post_moves, post_tire, read_odometer, set_limits,
   with_server,
@@ -20,30 +21,7 @@ fn with_truck(scene: fn(Int)) {
   })
 }
 
-fn report<T: Json + Owned>(path: Str) -> T { json.decode<T>(admin().get(path).body) }
-
-// The forecast and the tire's own route have to agree.
-fn shown(tire: Int) -> ShownOutlook {
-  item = report<ShownItem>("/tires/{tire}/partners?limit=3")
-  expect report<ShownForecast>("/forecast").items.has(item)
-  item.own.value
-}
-
 fn statuses(tires: [Int]) -> List<Text> { tires.map(tire => shown(tire).status) }
-
-// Each job's first position, reason, state and the depths that it fits, as in "1L due ready 7.5".
-fn jobs(query: Str = "") -> List<Text> {
-  report<ShownWork>("/work?{query}").items.map(job => {
-    place = job.tires[0].place else panic("it's on a wheel")
-    depths = job.fit.map(tire => " {json.encode(tire.estimated_mm)}").join("")
-    "{place.position} {job.reason} {job.state}{depths}"
-  })
-}
-
-fn do_first_job() {
-  moves = report<ShownWork>("/work").items[0].moves
-  expect admin().post("/moves", json.object().put("moves", moves).finish()).status() == 200
-}
 
 test "only a truck's first axle goes by the steer limit" {
   with_truck(truck => {
@@ -56,7 +34,7 @@ test "only a truck's first axle goes by the steer limit" {
     expect first.miles_left == some(0) and first.due_on is none
     expect statuses(others) == ["on_the_road", "on_the_road", "at_rest"]
     expect shown(towed).status == "on_the_road"
-    expect jobs() == ["1L worn_out short", "1R due short"]
+    expect jobs() == ["Red 1L worn_out short", "Red 1R due short"]
     expect admin().get("/work").json_at("to_buy") == `[{"size":"11R22.5","count":2}]`
   })
 }
@@ -82,7 +60,7 @@ test "a steer tire has fewer miles and days left, at the same estimated depth" {
     expect shown(steer).estimated_mm == some(8.0) and shown(rear).estimated_mm == some(8.0)
     expect shown(steer).miles_left == some(30_000) and days_left(steer) == some(74)
     expect shown(rear).miles_left == some(50_000) and days_left(rear) == some(124)
-    expect jobs("days=90") == ["1L due short"]
+    expect jobs("days=90") == ["Red 1L due short"]
 
     set_limits(steer_limit: "null")
     expect shown(steer).miles_left == some(50_000) and shown(rear).miles_left == some(50_000)
@@ -93,8 +71,8 @@ test "a steer tire has fewer miles and days left, at the same estimated depth" {
 test "a tire that's pulled from the front can finish its life on a trailer" {
   with_truck(truck => {
     (pulled, _) = (fitted(truck, "1L", "4.5"), stored("14.0"))
-    expect jobs() == ["1L worn_out ready 14.0"]
-    do_first_job()
+    expect jobs() == ["Red 1L worn_out ready 1L=14.0"]
+    do_job(0)
     expect jobs().is_empty() and shown(pulled).status == "at_rest"
 
     box = add_vehicle("Box", "trailer")
@@ -155,13 +133,13 @@ test "a tire within half a millimeter of its own limit is due, after those that 
     _ = (fitted(truck, "1L", "5.5"), fitted(truck, "1R", "5.6"), fitted(truck, "S1", "3.1"))
     _ = (fitted(truck, "2LI", "3.6"), fitted(truck, "2RO", "3.6"), stored("5.0"))
     replaced = fitted(truck, "2LO", "3.5")
-    expect jobs() == ["1L due short", "2LO due ready 5.0"]
+    expect jobs() == ["Red 1L due short", "Red 2LO+2LI due ready 2LO=5.0"]
     expect report<ShownWork>("/work").items[1].moves[0].tire_id == replaced
     expect admin().get("/work").json_at("to_buy") == `[{"size":"11R22.5","count":1}]`
 
     blue = truck_with("Blue", [(101, 0), (1, 40_000)])
     _ = fitted_with(blue, "2RO", [(101, "8.0"), (1, "4.0")])
-    expect jobs() == ["2RO due ready 5.0", "1L due short", "2LO due short"]
+    expect jobs() == ["Blue 2RO due ready 2RO=5.0", "Red 1L due short", "Red 2LO+2LI due short"]
     expect admin().get("/work").json_at("to_buy") == `[{"size":"11R22.5","count":3}]`
   })
 }
@@ -172,9 +150,10 @@ test "a tire that would be worn out at the front is left for another wheel" {
   with_truck(truck => {
     _ = (fitted(truck, "1L", "4.5"), fitted(truck, "1R", "4.5"), fitted(truck, "2LO", "3.0"))
     (deep_enough, _) = (stored("7.0"), stored("5.0"))
-    expect jobs() == ["1L worn_out ready 7.0", "1R worn_out short", "2LO worn_out ready 5.0"]
+    expect jobs()
+      == ["Red 1L worn_out ready 1L=7.0", "Red 1R worn_out short", "Red 2LO worn_out ready 2LO=5.0"]
     expect admin().get("/work").int_at("to_buy.0.count") == 1
-    do_first_job()
+    do_job(0)
     expect shown(deep_enough).status == "on_the_road"
   })
 }
@@ -182,24 +161,27 @@ test "a tire that would be worn out at the front is left for another wheel" {
 test "a steer wheel's tire has 2 mm above the steer limit, and one with less is left for another" {
   with_truck(truck => {
     _ = (fitted(truck, "1L", "4.5"), fitted(truck, "2LO", "2.0"), stored("6.9"))
-    expect jobs() == ["1L worn_out short", "2LO worn_out ready 6.9"]
+    expect jobs() == ["Red 1L worn_out short", "Red 2LO worn_out ready 2LO=6.9"]
     expect admin().get("/work").json_at("to_buy") == `[{"size":"11R22.5","count":1}]`
 
     _ = stored("7.0")
-    expect jobs() == ["1L worn_out ready 7.0", "2LO worn_out ready 6.9"]
+    expect jobs() == ["Red 1L worn_out ready 1L=7.0", "Red 2LO worn_out ready 2LO=6.9"]
     expect admin().get("/work").json_at("to_buy") == "[]"
   })
 }
 
 test "a dual steer wheel's match, or its new pair, is 2 mm above the steer limit" {
-  (depths, job) =
-    each(("6.9 7.0", "ready 7.0"), ("6.9 6.9 9.0 9.0", "ready 9.0 9.0"), ("6.9 6.9 8.0", "short"))
+  (depths, job) = each(
+    ("6.9 7.0", "ready 1LO=7.0"),
+    ("6.9 6.9 9.0 9.0", "ready 1LO=9.0 1LI=9.0"),
+    ("6.9 6.9 8.0", "short"),
+  )
 
   with_truck(_ => {
     rig = add_vehicle("Rig", "truck", "dual", spares: 0)
     _ = (fitted(rig, "1LO", "4.5"), fitted(rig, "1LI", "6.0"))
     stock_up(depths)
-    expect jobs() == ["1LO worn_out {job}"]
+    expect jobs() == ["Rig 1LO+1LI worn_out {job}"]
   })
 }
 
@@ -231,7 +213,7 @@ test "a tire that's under a mile from the steer limit isn't fitted there, though
     rig = add_vehicle("Rig", "truck", "dual", spares: 0)
     _ = (fitted(rig, "1LO", "4.5"), fitted(rig, "1LI", "4.5"))
     (outer, nearly) = (stored("7.0"), stored_a_moment_from_the_limit())
-    expect shown(nearly).estimated_mm == some(5.1) and jobs() == ["1LO worn_out short"]
+    expect shown(nearly).estimated_mm == some(5.1) and jobs() == ["Rig 1LO+1LI worn_out short"]
 
     inner = stored("7.0")
     expect report<ShownWork>("/work").items[0].fit.map(tire => tire.tire_id) == [outer, inner]

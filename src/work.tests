@@ -1,27 +1,15 @@
 // The wear limit is 3.0 and the tolerance is 1.5.
 import keys { KeyChecks }
 import time
-import server/scenarios { Reply, anonymous, wait }
+import server/scenarios { anonymous, wait }
 import ./fixtures { fitted, fitted_with, stock_up, stored, truck_with }
+import ./reports { do_job, jobs, moves_of, to_buy }
 import ./scenes {
   add_account, add_vehicle, added, admin, fit, measure, millimeters, post_moves, post_tire,
   read_odometer, scrap, set_limits, wide_size, with_server,
 }
 
 with scenarios, Keys, KeyChecks = scenes.server_keys()
-
-fn texts(reply: Reply, list: Str, field: Str) -> List<Text> {
-  List.filled_by(reply.int_at("{list}.size"), i => reply.text_at("{list}.{i}.{field}"))
-}
-
-// Each job's vehicle, positions and reason, as in "Red 2LO+2LI worn_out".
-fn listed(query: Str = "") -> List<Text> {
-  reply = admin().get("/work?{query}")
-  List.filled_by(reply.int_at("items.size"), i => {
-    positions = texts(reply, "items.{i}.tires", "place.position").join("+")
-    "{reply.text_at("items.{i}.vehicle_name")} {positions} {reply.text_at("items.{i}.reason")}"
-  })
-}
 
 test "anyone who's signed in may ask for the work list, with a good query" {
   with_server(() => {
@@ -55,18 +43,18 @@ test "jobs go by reason, vehicle, axle and side, with spares last" {
     _ = (fitted(rig, "3LI", "9"), fitted(rig, "3LO", "7.5"), fitted(rig, "S1", "3.1"))
     _ = (fitted(rig, "4LI", "9"), fitted(rig, "4LO", ""), stored("1"))
 
-    expect listed() == [
-      "Rig 2LO worn_out",
-      "Rig 2RO+2RI worn_out",
-      "Rig 10LI worn_out",
-      "Red 1L worn_out",
-      "Red 1R worn_out",
-      "Rig 1LO+1LI mismatched",
-      "Rig S2 worn_out",
-      "Rig S10 worn_out",
-      "Red S1 worn_out",
+    expect jobs() == [
+      "Rig 2LO worn_out short",
+      "Rig 2RO+2RI worn_out short",
+      "Rig 10LI worn_out short",
+      "Red 1L worn_out short",
+      "Red 1R worn_out short",
+      "Rig 1LO+1LI mismatched short",
+      "Rig S2 worn_out short",
+      "Rig S10 worn_out short",
+      "Red S1 worn_out short",
     ]
-    expect listed("vehicle_id={red}&offset=1&limit=1") == ["Red 1R worn_out"]
+    expect jobs("vehicle_id={red}&offset=1&limit=1") == ["Red 1R worn_out short"]
   })
 }
 
@@ -98,45 +86,20 @@ test "due jobs go by their earliest date and not its hour, and others ignore dat
     }
 
     // Red's 1L is due in 31 days, which is one more than the default.
-    expect listed() == [
-      "Red 2RO+2RI worn_out",
-      "Blue 2RO+2RI worn_out",
-      "Blue 1R due",
-      "Red 2LO+2LI due",
-      "Blue 1L due",
-      "Red 1R due",
+    expect jobs() == [
+      "Red 2RO+2RI worn_out short",
+      "Blue 2RO+2RI worn_out short",
+      "Blue 1R due short",
+      "Red 2LO+2LI due short",
+      "Blue 1L due short",
+      "Red 1R due short",
     ]
-    expect listed("days=31&offset=6") == ["Red 1L due"]
-    expect listed("days=4&offset=2") == ["Blue 1R due", "Red 2LO+2LI mismatched"]
+    expect jobs("days=31&offset=6") == ["Red 1L due short"]
+    expect jobs("days=4&offset=2") == ["Blue 1R due short", "Red 2LO+2LI mismatched short"]
   })
 }
 
 // ## Choosing tires
-
-// Each job's state, and the depth that it sends to each position, as in "ready 2LO=7.5".
-fn chosen(query: Str = "") -> List<Text> {
-  reply = admin().get("/work?{query}")
-  List.filled_by(reply.int_at("items.size"), i => {
-    var summary = reply.text_at("items.{i}.state")
-    expect reply.int_at("items.{i}.moves.size") == 2 * reply.int_at("items.{i}.fit.size")
-    for k in 0..reply.int_at("items.{i}.fit.size") {
-      (tire, move) = ("items.{i}.fit.{k}", "items.{i}.moves.{2 * k + 1}")
-      expect reply.int_at("{move}.tire_id") == reply.int_at("{tire}.tire_id")
-      summary += " {reply.text_at("{move}.to.position")}={reply.json_at("{tire}.estimated_mm")}"
-    }
-
-    summary
-  })
-}
-
-fn to_buy(query: Str = "") -> List<Text> {
-  reply = admin().get("/work?{query}")
-  List.filled_by(reply.int_at("to_buy.size"), i => {
-    "{reply.int_at("to_buy.{i}.count")} of {reply.text_at("to_buy.{i}.size")}"
-  })
-}
-
-fn moves_of(reply: Reply, job: Int) -> Text { "\{\"moves\":{reply.json_at("items.{job}.moves")}}" }
 
 test "single tires get the deepest usable ones, until those run out" {
   with_server(() => {
@@ -146,10 +109,10 @@ test "single tires get the deepest usable ones, until those run out" {
     _ = (stored(""), stored("15.0", wide_size))
     scrap(stored("15.0"))
 
-    expect listed() == ["Red 1L worn_out", "Red 1R worn_out", "Red S1 worn_out"]
-    expect chosen() == ["ready 1L=12.0", "ready 1R=5.0", "short"]
+    expect jobs()
+      == ["Red 1L worn_out ready 1L=12.0", "Red 1R worn_out ready 1R=5.0", "Red S1 worn_out short"]
     expect to_buy() == ["1 of 11R22.5"]
-    expect chosen("offset=1&limit=1") == ["ready 1R=5.0"]
+    expect jobs("offset=1&limit=1") == ["Red 1R worn_out ready 1R=5.0"]
     expect to_buy("offset=1&limit=1") == ["1 of 11R22.5"]
     expect admin().get("/work?offset=1&limit=1").int_at("total") == 3
   })
@@ -160,14 +123,13 @@ test "a sound tire stays beside its match, and a mechanic can post the moves as 
     truck = add_vehicle("Red", "truck")
     (worn, sound) = (fitted(truck, "2LO", "2.8"), fitted(truck, "2LI", "7.0"))
     stock_up("15.0 15.0 8.5 6.5 7.5")
-    expect listed() == ["Red 2LO+2LI worn_out"] and chosen() == ["ready 2LO=7.5"]
+    expect jobs() == ["Red 2LO+2LI worn_out ready 2LO=7.5"]
 
-    work = admin().get("/work")
-    expect work.json_at("items.0.fit.0")
+    expect admin().get("/work").json_at("items.0.fit.0")
       == admin().get("/tires/{sound}/partners").json_at("partners.1")
-    expect add_account("mo", "mechanic").post("/moves", moves_of(work, 0)).status() == 200
+    expect add_account("mo", "mechanic").post("/moves", moves_of(0)).status() == 200
     expect admin().get("/tires/{worn}/partners").json_at("place") == "null"
-    expect listed().is_empty()
+    expect jobs().is_empty()
   })
 }
 
@@ -179,7 +141,7 @@ test "when the sound tire has no match, the wheel gets the deepest pair" {
     truck = add_vehicle("Red", "truck")
     _ = (fitted(truck, "2LO", "2.8"), fitted(truck, "2LI", "7.0"))
     stock_up(depths)
-    expect chosen() == [job]
+    expect jobs() == ["Red 2LO+2LI worn_out {job}"]
     expect to_buy().join("") == if count == 0 { "" } else { "{count} of 11R22.5" }
   })
 }
@@ -192,8 +154,7 @@ test "a mismatched wheel keeps one of its tires, and nothing is bought for it" {
     _ = (fitted(truck, "2LO", "10.0"), fitted(truck, "2LI", "8.4"))
     _ = (fitted(truck, "2RO", "10.0"), fitted(truck, "2RI", "8.5"))
     stock_up(depths)
-    expect listed() == ["Red 2LO+2LI mismatched"]
-    expect chosen() == [job] and to_buy().is_empty()
+    expect jobs() == ["Red 2LO+2LI mismatched {job}"] and to_buy().is_empty()
   })
 }
 
@@ -207,8 +168,12 @@ test "a wheel with two sizes or an unmeasured tire is inspected, and takes no ti
     )
     _ = (fitted(truck, "2RO", "2.0"), fitted(truck, "2RI", ""), fitted(truck, "S1", "2.0"))
     stock_up("9.0")
-    expect listed() == ["Red 2RO+2RI worn_out", "Red 2LO+2LI mismatched", "Red S1 worn_out"]
-    expect chosen() == ["inspect", "inspect", "ready S1=9.0"] and to_buy().is_empty()
+    expect jobs() == [
+      "Red 2RO+2RI worn_out inspect",
+      "Red 2LO+2LI mismatched inspect",
+      "Red S1 worn_out ready S1=9.0",
+    ]
+    expect to_buy().is_empty()
   })
 }
 
@@ -217,18 +182,19 @@ test "a worn tire chooses before one that's due, whichever vehicle is asked abou
     (a, b) = (truck_with("A", [(101, 0), (1, 40_000)]), add_vehicle("B", "truck"))
     _ = (fitted_with(a, "1L", [(101, "9.0"), (1, "4.0")]), fitted(b, "2RI", "3.0"))
     stock_up("12.0")
-    expect listed() == ["B 2RI worn_out", "A 1L due"]
-    expect chosen() == ["ready 2RI=12.0", "short"] and to_buy() == ["1 of 11R22.5"]
+    expect jobs() == ["B 2RI worn_out ready 2RI=12.0", "A 1L due short"]
+    expect to_buy() == ["1 of 11R22.5"]
     expect admin().get("/work?vehicle_id={a}").int_at("total") == 1
-    expect chosen("vehicle_id={a}") == ["short"]
+    expect jobs("vehicle_id={a}") == ["A 1L due short"]
     expect to_buy("vehicle_id={b}") == ["1 of 11R22.5"]
 
     due_on = time.Date.parse(admin().get("/work").text_at("items.1.tires.0.due_on"))
       else panic("it's a date")
     days = due_on.day_number() - time.date(Clock.now()).day_number()
     expect 18 <= days <= 19
-    expect listed("days={days}") == ["B 2RI worn_out", "A 1L due"]
-    expect listed("days={days - 1}") == ["B 2RI worn_out"] and to_buy("days={days - 1}").is_empty()
+    expect jobs("days={days}") == ["B 2RI worn_out ready 2RI=12.0", "A 1L due short"]
+    expect jobs("days={days - 1}") == ["B 2RI worn_out ready 2RI=12.0"]
+      and to_buy("days={days - 1}").is_empty()
   })
 }
 
@@ -237,15 +203,15 @@ test "a due tire is only replaced by one that's a millimeter deeper" {
     truck = truck_with("Red", [(101, 0), (1, 40_000)])
     _ = fitted_with(truck, "1L", [(101, "14.0"), (1, "10.0")])
     stock_up("5.0 10.9")
-    expect listed("days=365") == ["Red 1L due"] and chosen("days=365") == ["short"]
+    expect jobs("days=365") == ["Red 1L due short"]
     expect to_buy("days=365") == ["1 of 11R22.5"]
 
     stock_up("11.0")
-    expect chosen("days=365") == ["ready 1L=11.0"] and to_buy("days=365").is_empty()
+    expect jobs("days=365") == ["Red 1L due ready 1L=11.0"] and to_buy("days=365").is_empty()
 
     // The new tire is due within the year too, but the old one isn't sent back in its place.
-    expect admin().post("/moves", moves_of(admin().get("/work?days=365"), 0)).status() == 200
-    expect listed("days=365") == ["Red 1L due"] and chosen("days=365") == ["short"]
+    do_job(0, "days=365")
+    expect jobs("days=365") == ["Red 1L due short"]
   })
 }
 
@@ -258,7 +224,7 @@ test "a tire that's nearly worn out has a job, though its truck's reading is lat
     shown = admin().get("/tires/{tire}/partners")
     expect shown.text_at("status") == "on_the_road"
     expect shown.json_at("miles_left") == "null" and shown.json_at("due_on") == "null"
-    expect listed("days=0") == ["Red 1L due"] and chosen("days=0") == ["short"]
+    expect jobs("days=0") == ["Red 1L due short"]
     expect to_buy("days=0") == ["1 of 11R22.5"]
   })
 }
@@ -270,8 +236,8 @@ test "on a parked trailer, a tire that's nearly worn out doesn't stay beside its
     _ = (fitted(box, "2LO", "2.0"), fitted(box, "2LI", "3.5"))
     _ = (fitted(box, "2RO", "3.5"), fitted(box, "2RI", "3.6"))
     stock_up("12.0 12.0 5.0")
-    expect listed() == ["Box 2LO+2LI worn_out", "Box 2RO+2RI due"]
-    expect chosen() == ["ready 2LO=12.0 2LI=12.0", "ready 2RO=5.0"]
+    expect jobs()
+      == ["Box 2LO+2LI worn_out ready 2LO=12.0 2LI=12.0", "Box 2RO+2RI due ready 2RO=5.0"]
   })
 }
 
@@ -286,10 +252,10 @@ test "a tire isn't chosen until the time of its removal has come" {
     truck = add_vehicle("Red", "truck")
     _ = (fitted(truck, "1L", "2.0"), fitted(truck, "S1", "2.0"), stored("9.0"))
     move_in_two_minutes(fitted(truck, "1R", "12.0"), truck, none)
-    expect admin().post("/moves", moves_of(admin().get("/work"), 0)).status() == 200
-    expect chosen() == ["short"]
+    do_job(0)
+    expect jobs() == ["Red S1 worn_out short"]
     wait(2m)
-    expect chosen() == ["ready S1=12.0"]
+    expect jobs() == ["Red S1 worn_out ready S1=12.0"]
   })
 }
 
@@ -303,10 +269,12 @@ test "a job isn't ready to take a tire off until the time of its fitting has com
     stock_up("12.0 9.0")
 
     // The tire at 2LI stays, so it's no obstacle.
-    expect chosen() == ["inspect", "short", "ready 2LO=9.0"] and to_buy() == ["1 of {wide_size}"]
-    expect admin().post("/moves", moves_of(admin().get("/work"), 2)).status() == 200
+    expect jobs()
+      == ["Red 1L worn_out inspect", "Red 1R worn_out short", "Red 2LO+2LI worn_out ready 2LO=9.0"]
+    expect to_buy() == ["1 of {wide_size}"]
+    do_job(2)
     wait(2m)
-    expect chosen() == ["ready 1L=12.0", "short"]
-    expect admin().post("/moves", moves_of(admin().get("/work"), 0)).status() == 200
+    expect jobs() == ["Red 1L worn_out ready 1L=12.0", "Red 1R worn_out short"]
+    do_job(0)
   })
 }
