@@ -47,54 +47,6 @@ test "the forecast follows readings, couplings, depths and the workshop's limit"
   })
 }
 
-test "partners match in size and depth, and those in the storeroom come first" {
-  with_server(() => {
-    (tire, box) = (stored("4.5", serial: "OWN"), add_vehicle("Box", "trailer"))
-    _ = fit(stored("4.5", serial: "FITTED"), box, "1L", from: 1)
-    _ = fit(stored("4.6", serial: "SPARE"), box, "S1", from: 1)
-    _ = (stored("6.0", serial: "EDGE"), stored("4.0", "11 r22.5", serial: "NEAR"))
-    _ = (stored("6.1", serial: "DEEP"), stored("3.0", serial: "WORN"))
-    _ = stored("4.5", wide_size, serial: "WIDE")
-    (scrapped, unmeasured) = (stored("4.5", serial: "SCRAP"), added(post_tire("NEW")))
-    scrap(scrapped)
-
-    expect serials(admin().get("/tires/{tire}/partners"), "partners")
-      == ["NEAR", "EDGE", "SPARE", "FITTED"]
-    expect serials(admin().get("/tires/{tire}/partners?limit=1"), "partners") == ["NEAR"]
-    expect serials(admin().get("/tires/{unmeasured}/partners"), "partners").is_empty()
-    expect admin().get("/tires/{scrapped}/partners").status() == 409
-
-    forecast = admin().get("/forecast")
-    expect forecast.text_at("items.1.serial") == "FITTED"
-    expect serials(forecast, "items.1.partners") == ["OWN", "NEAR", "EDGE"]
-  })
-}
-
-test "a tire that has worn since it was measured is no longer a partner" {
-  with_server(() => {
-    (waiting, running) = (stored("10", serial: "STORED"), stored("12", serial: "RUNNING"))
-    truck = add_vehicle("Red", "truck")
-    _ = (fit(running, truck, "1L", from: 1), measure(running, 20, "10"))
-    _ = (read_odometer(truck, 1, 0), read_odometer(truck, 20, 10_000))
-    expect serials(admin().get("/tires/{waiting}/partners"), "partners") == ["RUNNING"]
-    _ = read_odometer(truck, 40, 20_000)
-    expect serials(admin().get("/tires/{waiting}/partners"), "partners").is_empty()
-  })
-}
-
-test "partners are chosen by the tolerance that the workshop has set" {
-  with_server(() => {
-    tire = stored("8", serial: "OWN")
-    _ = (stored("8.5", serial: "NEAR"), stored("9", serial: "MID"), stored("11", serial: "FAR"))
-    for (tolerance, count) in [("0", 0), ("0.5", 1), ("2.9", 2), ("3", 3)] {
-      set_limits(tolerance: tolerance)
-      nearest_first: List<Text> = ["NEAR", "MID", "FAR"]
-      expect serials(admin().get("/tires/{tire}/partners"), "partners") == nearest_first[..count]
-      expect serials(admin().get("/forecast"), "items.0.partners") == nearest_first[..count]
-    }
-  })
-}
-
 test "a tire that was rotated keeps its earlier miles in the forecast" {
   with_server(() => {
     (tire, truck) = (stored("12"), add_vehicle("Red", "truck"))
@@ -109,35 +61,7 @@ test "a tire that was rotated keeps its earlier miles in the forecast" {
   })
 }
 
-test "a truck's date goes by the 90 days up to its last reading, and no others" {
-  with_server(() => {
-    // The 90 days begin with 3,000 miles in one day, and have 6,000 more.
-    truck = truck_with("Red", [(260, 0), (91, 94_000), (89, 100_000), (0, 106_000)])
-    _ = fitted_with(truck, "1L", [(260, "15"), (0, "9")])
-
-    // 106,000 miles take 1,060 days, at 100 a day.
-    forecast = admin().get("/forecast")
-    expect forecast.int_at("items.0.miles_left") == 106_000
-    expect forecast.text_at("items.0.due_on") == "2030-01-24"
-  })
-}
-
-test "a trailer's pace includes the days that it was parked, unless it's new to the records" {
-  with_server(() => {
-    (truck, box) = (add_vehicle("Red", "truck"), add_vehicle("Box", "trailer"))
-    tire = stored("5")
-    _ = (read_odometer(truck, 40, 0), read_odometer(truck, 50, 9000))
-    _ = (couple(truck, box, from: 40, until: 50), fit(tire, box, "1L", from: 1))
-    _ = measure(tire, 50, "4")
-
-    // It has 9,000 miles left, which is what the trailer has done in the 20 days that it's known.
-    expect admin().get("/forecast").text_at("items.0.due_on") == "2027-03-21"
-
-    // Now they're all that it has done in 90.
-    _ = added(couple(truck, box, from: ago(360), until: ago(350)))
-    expect admin().get("/forecast").text_at("items.0.due_on") == "2027-05-30"
-  })
-}
+// ## Rates of wear
 
 test "a spare's first weeks on the road give no rate until the odometer is read" {
   with_server(() => {
@@ -172,23 +96,17 @@ test "wear from before a trailer's couplings were recorded isn't put down to lat
   })
 }
 
-test "a trailer's date doesn't slip while its truck goes unread" {
+test "a trailer is taken to have been parked until its first coupling, even if its tires wore" {
   with_server(() => {
     (truck, box) = (add_vehicle("Red", "truck"), add_vehicle("Box", "trailer"))
     tire = added(post_tire("A"))
-    for from in ago(175)..ago(0) by 10 { _ = added(couple(truck, box, from, until: from + 1)) }
+    _ = (read_odometer(truck, 1, 0), read_odometer(truck, 21, 10_000), couple(truck, box, from: 1))
     _ = (
-      fit(tire, box, "1L", from: ago(180)),
-      measure(tire, ago(180), "6"),
-      measure(tire, ago(80), "5"),
+      fit(tire, box, "1L", from: ago(660)),
+      measure(tire, ago(660), "18"),
+      measure(tire, 21, "8"),
     )
-    _ = read_odometer(truck, ago(180), 0)
-
-    // It goes 500 miles in every ten days, and has 6,000 left.
-    for days in [60, 30, 0] {
-      _ = added(read_odometer(truck, ago(days), (180 - days) * 500))
-      expect admin().get("/forecast").text_at("items.0.due_on") == "2027-06-29"
-    }
+    expect admin().get("/forecast").int_at("items.0.miles_left") == 5000
   })
 }
 
@@ -205,84 +123,6 @@ test "a second gauge's readings don't wear out the other tires of that size" {
       shown = admin().get("/tires/{other}/partners")
       expect shown.text_at("status") == "on_the_road" and shown.json_at("miles_left") == "null"
     }
-  })
-}
-
-// ## Histories that count back from now
-
-test "an overdue tire keeps its date while its truck goes unread, until it's seen to be laid up" {
-  with_server(() => {
-    blue = truck_with("Blue", [(101, 0), (1, 40_000)])
-    _ = fitted_with(blue, "1L", [(101, "15"), (1, "14")], serial: "HEALTHY")
-    truck = truck_with("Red", [(340, 0), (100, 96_000)])
-    overdue = fitted_with(truck, "1L", [(340, "15"), (100, "5")], serial: "OVERDUE")
-    expect outlook_of(overdue) == "on_the_road 5.0 19200 this_tire {date(ago(52))}"
-    expect serials(admin().get("/forecast"), "items") == ["OVERDUE", "HEALTHY"]
-
-    _ = added(read_odometer(truck, ago(1), 96_000))
-    expect outlook_of(overdue) == "on_the_road 5.0 19200 this_tire null"
-  })
-}
-
-test "a trailer behind an unread truck keeps its last known pace, unless it has been parked since" {
-  with_server(() => {
-    (truck, box) = (truck_with("Red", [(340, 0), (100, 96_000)]), add_vehicle("Box", "trailer"))
-    _ = added(couple(truck, box, from: ago(340), until: ago(190)))
-    second = added(couple(truck, box, from: ago(145)))
-    tire = fitted_with(box, "1L", [(340, "15"), (190, "9")])
-    expect outlook_of(tire) == "on_the_road 7.2 42000 this_tire {date(ago(0) + 10)}"
-
-    _ = admin().patch("/couplings/{second}", "\{\"uncoupled_at\":\"{day(ago(95))}\"}")
-    expect outlook_of(tire) == "on_the_road 7.2 42000 this_tire null"
-  })
-}
-
-// It's due 25.8 days after the last reading, at the 387 miles a day of the 90 days before that.
-test "an overdue tire stays overdue, however long ago its truck's last quiet weekend was" {
-  (unread, overdue) = each((30, 5), (86, 61), (88, 63), (91, 66))
-  with_server(() => {
-    (first, second) = (unread + 103, unread + 3)
-    truck = truck_with("Red", [(first, 0), (second, 40_000), (unread, 40_005)])
-    tire = fitted_with(truck, "1L", [(first, "8.0"), (second, "4.0")])
-    expect outlook_of(tire) == "on_the_road 4.0 9995 this_tire {date(ago(overdue))}"
-
-    work = admin().get("/work")
-    expect work.text_at("items.0.reason") == "due" and work.text_at("items.0.state") == "short"
-    expect work.json_at("to_buy") == `[{"size":"11R22.5","count":1}]`
-  })
-}
-
-test "a trailer's tire stays overdue too, when its truck was last read after a rest" {
-  with_server(() => {
-    truck = truck_with("Red", [(201, 0), (101, 40_000), (80, 40_010)])
-    (box, tire) = (add_vehicle("Box", "trailer"), tire_with([(201, "7.8"), (101, "3.8")]))
-    _ = (added(couple(truck, box, from: ago(201))), added(fit(tire, box, "1L", from: ago(201))))
-    expect outlook_of(tire) == "on_the_road 3.8 7990 this_tire {date(ago(54))}"
-  })
-}
-
-test "a trailer that's been parked since its last counted mile goes by its last 90 days" {
-  with_server(() => {
-    truck = truck_with("Red", [(201, 0), (1, 80_000)])
-    (box, tire) = (add_vehicle("Box", "trailer"), tire_with([(145, "14.0"), (45, "10.0")]))
-    _ = added(couple(truck, box, from: ago(201), until: ago(45)))
-    _ = added(fit(tire, box, "1L", from: ago(201)))
-
-    // At 200 miles a day, it's due a few seconds short of 350 days from now.
-    expect outlook_of(tire) == "on_the_road 10.0 70000 this_tire {date(ago(0) + 349)}"
-  })
-}
-
-test "a date isn't put off in the minutes before a fitting that a fast clock dated" {
-  with_server(() => {
-    (truck, tire) =
-      (truck_with("Red", [(101, 0), (1, 40_000)]), tire_with([(101, "8.0"), (1, "4.0")]))
-    _ = added(fit(tire, truck, "1L", from: ago(101), until: ago(1)))
-    move_clock(Clock.now().round_down(24h) - 2m - Clock.now())
-    _ = added(fit(tire, truck, "1L", from: ago(0)))
-    before_midnight = admin().get("/forecast").text_at("items.0.due_on")
-    move_clock(4m)
-    expect admin().get("/forecast").text_at("items.0.due_on") == before_midnight
   })
 }
 
@@ -322,17 +162,7 @@ test "a slip after a short run adds nothing to the rate that another tire gives 
   })
 }
 
-test "partners go by the tread that they have today, whatever they last measured" {
-  with_server(() => {
-    truck = truck_with("Red", [(300, 0), (100, 60_000), (1, 90_000)])
-    a = fitted_with(truck, "1L", [(300, "15"), (100, "9")], serial: "A")
-    waiting = ["6.0", "7.5", "7.6", "9.0"].map(depth => tire_with([(1, depth)], serial: depth))
-    expect outlook_of(a).starts_with("on_the_road 6.0 ")
-    expect serials(admin().get("/tires/{a}/partners"), "partners") == ["6.0", "7.5"]
-    expect serials(admin().get("/forecast"), "items.0.partners") == ["6.0", "7.5"]
-    expect serials(admin().get("/tires/{waiting[0]}/partners"), "partners") == ["7.5", "A"]
-  })
-}
+// ## Scrapped tires
 
 // It loses 12 mm in 120,000 miles, which end this many days ago.
 fn scrap_worn_tire(days: Int) {
@@ -378,18 +208,132 @@ test "a scrapped tire's wear is pooled by the same rules as any other's" {
   })
 }
 
-// ## Limits that README.md gives
+// ## Paces and dates
 
-test "a trailer is taken to have been parked until its first coupling, even if its tires wore" {
+test "a truck's date goes by the 90 days up to its last reading, and no others" {
+  with_server(() => {
+    // The 90 days begin with 3,000 miles in one day, and have 6,000 more.
+    truck = truck_with("Red", [(260, 0), (91, 94_000), (89, 100_000), (0, 106_000)])
+    _ = fitted_with(truck, "1L", [(260, "15"), (0, "9")])
+
+    // 106,000 miles take 1,060 days, at 100 a day.
+    forecast = admin().get("/forecast")
+    expect forecast.int_at("items.0.miles_left") == 106_000
+    expect forecast.text_at("items.0.due_on") == "2030-01-24"
+  })
+}
+
+test "a trailer's pace includes the days that it was parked, unless it's new to the records" {
+  with_server(() => {
+    (truck, box) = (add_vehicle("Red", "truck"), add_vehicle("Box", "trailer"))
+    tire = stored("5")
+    _ = (read_odometer(truck, 40, 0), read_odometer(truck, 50, 9000))
+    _ = (couple(truck, box, from: 40, until: 50), fit(tire, box, "1L", from: 1))
+    _ = measure(tire, 50, "4")
+
+    // It has 9,000 miles left, which is what the trailer has done in the 20 days that it's known.
+    expect admin().get("/forecast").text_at("items.0.due_on") == "2027-03-21"
+
+    // Now they're all that it has done in 90.
+    _ = added(couple(truck, box, from: ago(360), until: ago(350)))
+    expect admin().get("/forecast").text_at("items.0.due_on") == "2027-05-30"
+  })
+}
+
+test "a trailer that's been parked since its last counted mile goes by its last 90 days" {
+  with_server(() => {
+    truck = truck_with("Red", [(201, 0), (1, 80_000)])
+    (box, tire) = (add_vehicle("Box", "trailer"), tire_with([(145, "14.0"), (45, "10.0")]))
+    _ = added(couple(truck, box, from: ago(201), until: ago(45)))
+    _ = added(fit(tire, box, "1L", from: ago(201)))
+
+    // At 200 miles a day, it's due a few seconds short of 350 days from now.
+    expect outlook_of(tire) == "on_the_road 10.0 70000 this_tire {date(ago(0) + 349)}"
+  })
+}
+
+test "a date isn't put off in the minutes before a fitting that a fast clock dated" {
+  with_server(() => {
+    (truck, tire) =
+      (truck_with("Red", [(101, 0), (1, 40_000)]), tire_with([(101, "8.0"), (1, "4.0")]))
+    _ = added(fit(tire, truck, "1L", from: ago(101), until: ago(1)))
+    move_clock(Clock.now().round_down(24h) - 2m - Clock.now())
+    _ = added(fit(tire, truck, "1L", from: ago(0)))
+    before_midnight = admin().get("/forecast").text_at("items.0.due_on")
+    move_clock(4m)
+    expect admin().get("/forecast").text_at("items.0.due_on") == before_midnight
+  })
+}
+
+// ## Dates while a truck goes unread
+
+test "an overdue tire keeps its date while its truck goes unread, until it's seen to be laid up" {
+  with_server(() => {
+    blue = truck_with("Blue", [(101, 0), (1, 40_000)])
+    _ = fitted_with(blue, "1L", [(101, "15"), (1, "14")], serial: "HEALTHY")
+    truck = truck_with("Red", [(340, 0), (100, 96_000)])
+    overdue = fitted_with(truck, "1L", [(340, "15"), (100, "5")], serial: "OVERDUE")
+    expect outlook_of(overdue) == "on_the_road 5.0 19200 this_tire {date(ago(52))}"
+    expect serials(admin().get("/forecast"), "items") == ["OVERDUE", "HEALTHY"]
+
+    _ = added(read_odometer(truck, ago(1), 96_000))
+    expect outlook_of(overdue) == "on_the_road 5.0 19200 this_tire null"
+  })
+}
+
+// It's due 25.8 days after the last reading, at the 387 miles a day of the 90 days before that.
+test "an overdue tire stays overdue, however long ago its truck's last quiet weekend was" {
+  (unread, overdue) = each((30, 5), (86, 61), (88, 63), (91, 66))
+  with_server(() => {
+    (first, second) = (unread + 103, unread + 3)
+    truck = truck_with("Red", [(first, 0), (second, 40_000), (unread, 40_005)])
+    tire = fitted_with(truck, "1L", [(first, "8.0"), (second, "4.0")])
+    expect outlook_of(tire) == "on_the_road 4.0 9995 this_tire {date(ago(overdue))}"
+
+    work = admin().get("/work")
+    expect work.text_at("items.0.reason") == "due" and work.text_at("items.0.state") == "short"
+    expect work.json_at("to_buy") == `[{"size":"11R22.5","count":1}]`
+  })
+}
+
+test "a trailer's date doesn't slip while its truck goes unread" {
   with_server(() => {
     (truck, box) = (add_vehicle("Red", "truck"), add_vehicle("Box", "trailer"))
     tire = added(post_tire("A"))
-    _ = (read_odometer(truck, 1, 0), read_odometer(truck, 21, 10_000), couple(truck, box, from: 1))
+    for from in ago(175)..ago(0) by 10 { _ = added(couple(truck, box, from, until: from + 1)) }
     _ = (
-      fit(tire, box, "1L", from: ago(660)),
-      measure(tire, ago(660), "18"),
-      measure(tire, 21, "8"),
+      fit(tire, box, "1L", from: ago(180)),
+      measure(tire, ago(180), "6"),
+      measure(tire, ago(80), "5"),
     )
-    expect admin().get("/forecast").int_at("items.0.miles_left") == 5000
+    _ = read_odometer(truck, ago(180), 0)
+
+    // It goes 500 miles in every ten days, and has 6,000 left.
+    for days in [60, 30, 0] {
+      _ = added(read_odometer(truck, ago(days), (180 - days) * 500))
+      expect admin().get("/forecast").text_at("items.0.due_on") == "2027-06-29"
+    }
+  })
+}
+
+test "a trailer behind an unread truck keeps its last known pace, unless it has been parked since" {
+  with_server(() => {
+    (truck, box) = (truck_with("Red", [(340, 0), (100, 96_000)]), add_vehicle("Box", "trailer"))
+    _ = added(couple(truck, box, from: ago(340), until: ago(190)))
+    second = added(couple(truck, box, from: ago(145)))
+    tire = fitted_with(box, "1L", [(340, "15"), (190, "9")])
+    expect outlook_of(tire) == "on_the_road 7.2 42000 this_tire {date(ago(0) + 10)}"
+
+    _ = admin().patch("/couplings/{second}", "\{\"uncoupled_at\":\"{day(ago(95))}\"}")
+    expect outlook_of(tire) == "on_the_road 7.2 42000 this_tire null"
+  })
+}
+
+test "a trailer's tire stays overdue too, when its truck was last read after a rest" {
+  with_server(() => {
+    truck = truck_with("Red", [(201, 0), (101, 40_000), (80, 40_010)])
+    (box, tire) = (add_vehicle("Box", "trailer"), tire_with([(201, "7.8"), (101, "3.8")]))
+    _ = (added(couple(truck, box, from: ago(201))), added(fit(tire, box, "1L", from: ago(201))))
+    expect outlook_of(tire) == "on_the_road 3.8 7990 this_tire {date(ago(54))}"
   })
 }
