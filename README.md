@@ -109,7 +109,7 @@ The rest of the work list is only tested: which positions make a wheel, each job
 
 **Only tested,** besides those named above: saving and loading the records and settings, writing the JSON, totals of uncounted time, the miles since and between measurements, paces and dates, that time alone doesn't put off a date or take it away while a vehicle goes unread, that a forecast loads enough readings and not many more, that long-scrapped tires don't slow the forecast, the order of partners and of tires with the same date, that entries don't wait for a rush of reports, and who may write what.
 
-Generated histories, with moves, corrections, deletions and changes of limits, are run through the server and through a plain model that shares no code with it (src/histories.tests). The two have to agree on each entry's status, and on all five reports apart from fittings' ids. Those histories have five tires and four vehicles, and their times are ten days apart. They have no duals, so src/jobs.tests and src/crowded_workshop.tests also compare the work list with the model in larger workshops, and the second makes the ready jobs' moves in any order.
+Generated histories, with moves, corrections, deletions and changes of limits, are run through the server and through a plain model that shares no code with it (src/against_model.tests). The two have to agree on each entry's status, and on all five reports apart from fittings' ids. Those histories have five tires and four vehicles, and their times are ten days apart. They have no duals, so src/jobs.tests and src/crowded_workshop.tests also compare the work list with the model in larger workshops, and the second makes the ready jobs' moves in any order.
 
 The model follows the same rules as the server, so src/steady_fleet.tests also compares forecasts with a fleet whose true wear is known, and src/unread_fleet.tests lets time pass with no readings. src/history.tests compares forecasts with those that the whole history gives, for trucks that are read hourly, seldom or never. The limits above, and REVIEWS.md, name the known cases where a forecast can still be far off.
 
