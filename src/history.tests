@@ -5,9 +5,11 @@ import keys { KeyChecks }
 import random { Rng }
 import server/scenarios
 import server/test_db
-import ./calendar { ago, day }
+import ./calendar { ago, date, day }
+import ./fixtures { fitted_with, truck_with }
 import ./forecast
-import ./scenes { add_vehicle, added, couple, fit, measure, post_tire, with_server }
+import ./reports { outlook_of }
+import ./scenes { add_vehicle, added, admin, couple, fit, measure, post_tire, with_server }
 
 with scenarios, Keys, KeyChecks = scenes.server_keys()
 
@@ -133,5 +135,34 @@ test "a tire that has no wear to work out loads no more history, however old it 
       if depth != "" { _ = added(measure(old_tire, first_day, depth)) }
       expect db.snapshot(tx => forecast.load(edit tx, none)).fleet == before
     }
+  })
+}
+
+test "a trailer's tire is followed from a truck that's read hourly to one that's seldom read" {
+  with_server(() => {
+    (hourly, seldom) = (add_vehicle("Red", "truck"), truck_with("Blue", [(100, 0), (1, 29_700)]))
+    with db.Pool = db.new_pool(), db.Db = test_db.of_scene() {
+      db.transaction(tx => tx.execute("""
+        insert into reading (truck_id, read_at, miles)
+        select {hourly}, {day(ago(100))}::timestamptz + hour * interval '1h', 20 * hour
+        from generate_series(0, 99 * 24) hour
+        """))
+    }
+
+    box = add_vehicle("Box", "trailer")
+    _ = added(couple(hourly, box, from: ago(100), until: ago(50)))
+    _ = added(couple(seldom, box, from: ago(50)))
+    tire = fitted_with(box, "1L", [(100, "14.0"), (30, "11.0")])
+
+    gone = admin().get("/tires/{tire}/mileage")
+    expect gone.int_at("miles") == 38_700
+    for i, (truck, miles, is_estimate) in [(hourly, 24_000, false), (seldom, 14_700, true)] {
+      leg = "fittings.0.legs.{i}"
+      expect gone.int_at("{leg}.truck_id") == truck and gone.int_at("{leg}.miles") == miles
+      expect gone.json_at("{leg}.is_estimate") == "{is_estimate}"
+    }
+
+    // At 382 miles a day from its last reading, it has 185.6 days left at midnight.
+    expect outlook_of(tire) == "on_the_road 10.2 71300 this_tire {date(ago(0) + 185)}"
   })
 }

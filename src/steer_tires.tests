@@ -4,7 +4,7 @@ import keys { KeyChecks }
 import time
 import server/scenarios
 import ./calendar { ago }
-import ./fixtures { add_tire, fitted, fitted_with, stock_up, stored, truck_with }
+import ./fixtures { add_tire, fitted, fitted_with, stock_up, stored, tire_with, truck_with }
 import ./replies { ShownForecast, ShownItem, ShownWork }
 import ./reports { do_job, jobs, report, shown }
 import ./scenes {
@@ -86,6 +86,22 @@ test "a dual first axle has four steer tires, and the tenth axle has none" {
     rig = add_vehicle("Rig", "truck", "dual ".repeat(10), spares: 0)
     tires = ["1LO", "1LI", "1RI", "1RO", "10LO"].map(position => fitted(rig, position, "4.0"))
     expect statuses(tires) == ["worn_out", "worn_out", "worn_out", "worn_out", "on_the_road"]
+  })
+}
+
+test "a long truck's positions go in order of number, and its eleventh axle doesn't steer" {
+  with_truck(_ => {
+    rig = add_vehicle("Rig", "truck", "single ".repeat(11), spares: 10)
+    layout = admin().get("/vehicles/{rig}")
+    names =
+      List.filled_by(layout.int_at("positions.size"), i => layout.text_at("positions.{i}.name"))
+    expect names.join(" ")
+      == "1L 1R 2L 2R 3L 3R 4L 4R 5L 5R 6L 6R 7L 7R 8L 8R 9L 9R 10L 10R 11L 11R "
+        + "S1 S2 S3 S4 S5 S6 S7 S8 S9 S10"
+
+    (front, back) = (tire_with([(1, "4.0")]), tire_with([(1, "4.0")]))
+    _ = (added(fit(front, rig, "1R", from: ago(2))), added(fit(back, rig, "11R", from: ago(2))))
+    expect statuses([front, back]) == ["worn_out", "on_the_road"]
   })
 }
 
