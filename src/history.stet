@@ -74,33 +74,7 @@ pub fn fleet_for_lives(edit tx: Tx, lives: [Life], now: Moment) -> Fleet {
   recent = Set.of(places.filter(work => not work.is_spare)).keys()
   last_known = last_known_work(edit tx, recent.map(work => work.vehicle), now)
   stays = lives.flat_map(life => life.measured_stays(now)) + recent + last_known
-  var fleet = Fleet { couplings: couplings_for(edit tx, stays, now) }
-  fleet.odometers = odometers_at(edit tx, ends_of_hauls(fleet, stays))
-  fleet
-}
-
-// For each truck, in order, the moments when it began or ended a haul in any of these stays. A
-// trailer's tires share its couplings, so its time is cut up once for all of them.
-fn ends_of_hauls(fleet: Fleet, stays: [Stay]) -> Map<VehicleId, List<Moment>> {
-  var ends = Map<VehicleId, List<Moment>>()
-  for _, own in stays.group_by(stay => stay.vehicle) {
-    cuts = in_order(own.map(stay => stay.period.from) + own.map(stay => stay.period.until))
-    for i in 1..cuts.size {
-      piece = Stay { ..own[0], period: Period { from: cuts[i - 1], until: cuts[i] } }
-      for haul in fleet.hauls(piece) {
-        ends.get_or_insert(haul.truck, []).extend([haul.period.from, haul.period.until])
-      }
-    }
-  }
-
-  for _, edit moments in ends { moments = in_order(moments) }
-  ends
-}
-
-fn in_order(take moments: List<Moment>) -> List<Moment> {
-  moments.sort_by_int(moment => moment.micros())
-  moments.dedup()
-  moments
+  fleet_for(edit tx, stays, now)
 }
 
 data LastCounted is Row { id: VehicleId, kind: Kind, moment: Moment }
@@ -136,17 +110,53 @@ fn last_known_work(edit tx: Tx, vehicle_ids: [VehicleId], now: Moment) -> List<S
   })
 }
 
-// Returns enough of the fleet to find the distances of these stays, and of no others.
+// Returns enough of the fleet to find the distances of these stays, and of no others. Its size goes
+// by the stays and their trailers' couplings, however often the trucks are read.
 pub fn fleet_for(edit tx: Tx, stays: [Stay], now: Moment) -> Fleet {
-  var fleet = Fleet { couplings: couplings_for(edit tx, stays, now) }
-  var ends = List<(VehicleId, Moment)>()
-  for haul in stays.flat_map(stay => fleet.hauls(stay)) {
-    ends.push((haul.truck, haul.period.from))
-    ends.push((haul.truck, haul.period.until))
+  pieces = pieces_on_the_road(stays)
+  var fleet = Fleet { couplings: couplings_for(edit tx, pieces, now) }
+  var ends: Moments = Map()
+  for piece in pieces {
+    for haul in fleet.hauls(piece) {
+      ends.get_or_insert(haul.truck, []).extend([haul.period.from, haul.period.until])
+    }
   }
 
+  for _, edit moments in ends { moments = in_order(moments) }
   fleet.odometers = odometers_around(edit tx, ends)
   fleet
+}
+
+// Cuts the time that these stays cover, apart from spares', wherever one of them begins or ends. A
+// trailer's tires share its couplings, so this way each is gone through once for all of them.
+fn pieces_on_the_road(stays: [Stay]) -> List<Stay> {
+  var pieces = List<Stay>()
+  for _, own in stays.filter(stay => not stay.is_spare).group_by(stay => stay.vehicle) {
+    cuts = in_order(own.map(stay => stay.period.from) + own.map(stay => stay.period.until))
+
+    // How many more stays begin than end at each cut.
+    var changes = List.filled(cuts.size, 0)
+    for stay in own {
+      changes[cuts.partition_point(cut => cut < stay.period.from)] += 1
+      changes[cuts.partition_point(cut => cut < stay.period.until)] -= 1
+    }
+
+    var under_way = 0
+    for i in 1..cuts.size {
+      under_way += changes[i - 1]
+      if under_way > 0 {
+        pieces.push(Stay { ..own[0], period: Period { from: cuts[i - 1], until: cuts[i] } })
+      }
+    }
+  }
+
+  pieces
+}
+
+fn in_order(take moments: List<Moment>) -> List<Moment> {
+  moments.sort_by_int(moment => moment.micros())
+  moments.dedup()
+  moments
 }
 
 data Coupling is Row {
@@ -192,22 +202,20 @@ fn couplings_for(edit tx: Tx, stays: [Stay], now: Moment) -> Map<VehicleId, Coup
   couplings
 }
 
-data TruckReading is Row { truck_id: VehicleId, read_at: Moment, miles: Miles }
+// For each of some trucks, at least one moment. They're in order.
+pub type Moments = Map<VehicleId, List<Moment>>
 
-// Has just the readings on either side of each truck's moments, since no others bear on them.
-pub fn odometers_around(edit tx: Tx, moments: [(VehicleId, Moment)]) -> Map<VehicleId, Odometer> {
-  (trucks, times) = (moments.map(pair => pair.0), moments.map(pair => pair.1))
-  odometers_of(tx.all<TruckReading>("""
-    select distinct near.*
-    from unnest({trucks}::bigint[], {times}::timestamptz[]) as wanted (truck, moment), lateral (
-      (select truck_id, read_at, miles from {access.readings()}
-        where truck_id = wanted.truck and read_at <= wanted.moment order by read_at desc limit 1)
-      union all
-      (select truck_id, read_at, miles from {access.readings()}
-        where truck_id = wanted.truck and read_at > wanted.moment order by read_at limit 1)
-    ) near order by truck_id, read_at
-    """))
+// Has the readings on either side of each moment, since no others bear on it. Each truck's are
+// fetched in whichever of two ways is quicker.
+pub fn odometers_around(edit tx: Tx, wanted: Moments) -> Map<VehicleId, Odometer> {
+  var odometers = read_through(edit tx, wanted.filter((_, own) => own.size > lookups_per_run))
+  left = wanted.filter((truck, _) => not odometers.has(truck))
+  for truck, gauge in look_up(edit tx, left) { odometers[truck] = gauge }
+  odometers
 }
+
+// Finding where a truck's run of readings begins and ends takes about as long as this many lookups.
+const lookups_per_run = 6
 
 // Looking up the readings around one moment takes longer than reading this many in a row.
 const readings_per_lookup = 8
@@ -215,10 +223,10 @@ const readings_per_lookup = 8
 // One truck's readings, in order.
 data Run is Row { truck_id: VehicleId, times: List<Moment>, miles: List<Miles> }
 
-// Has the readings on either side of each truck's moments, which are in order. If a truck has few
-// others between those, they're all read in one run, which is quicker than looking each one up.
-fn odometers_at(edit tx: Tx, moments: Map<VehicleId, List<Moment>>) -> Map<VehicleId, Odometer> {
-  if moments.is_empty() { return Map() }
+// Has every reading from before a truck's first moment to after its last. A truck is left out if it
+// has so many that lookups would be quicker.
+fn read_through(edit tx: Tx, wanted: Moments) -> Map<VehicleId, Odometer> {
+  if wanted.is_empty() { return Map() }
   runs = tx.all<Run>("""
     with seldom_read as materialized (
       select truck,
@@ -227,10 +235,10 @@ fn odometers_at(edit tx: Tx, moments: Map<VehicleId, List<Moment>>) -> Map<Vehic
         coalesce((select min(read_at) from {access.readings()}
           where truck_id = wanted.truck and read_at > wanted.until), until) as until
       from unnest(
-        {moments.keys()}::bigint[],
-        {moments.map((_, own) => own[0])}::timestamptz[],
-        {moments.map((_, own) => own[own.size - 1])}::timestamptz[],
-        {moments.map((_, own) => own.size * readings_per_lookup)}::bigint[]
+        {wanted.keys()}::bigint[],
+        {wanted.map((_, own) => own[0])}::timestamptz[],
+        {wanted.map((_, own) => own[own.size - 1])}::timestamptz[],
+        {wanted.map((_, own) => own.size * readings_per_lookup)}::bigint[]
       ) as wanted (truck, since, until, most)
       where not exists (
         select from {access.readings()}
@@ -244,32 +252,51 @@ fn odometers_at(edit tx: Tx, moments: Map<VehicleId, List<Moment>>) -> Map<Vehic
           and read_at between seldom_read.since and seldom_read.until order by read_at) in_order) run
     """)
 
-  var odometers = Map<VehicleId, Odometer>()
-  for run in runs {
-    edit gauge = odometers.get_or_insert(run.truck_id, Odometer())
-    for i, at in run.times { add_reading(edit gauge, Reading { at, miles: run.miles[i] }) }
-  }
-
-  var left = List<(VehicleId, Moment)>()
-  for truck, own in moments {
-    if not odometers.has(truck) { left += own.map(moment => (truck, moment)) }
-  }
-
-  if left.is_empty() { return odometers }
-  for truck, gauge in odometers_around(edit tx, left) { odometers[truck] = gauge }
-  odometers
+  Map.of(
+    runs,
+    run => (
+      run.truck_id,
+      odometer_of(run.times.size, i => Reading { at: run.times[i], miles: run.miles[i] }),
+    ),
+  )
 }
 
-fn odometers_of(rows: [TruckReading]) -> Map<VehicleId, Odometer> {
-  var odometers = Map<VehicleId, Odometer>()
-  for row in rows {
-    edit gauge = odometers.get_or_insert(row.truck_id, Odometer())
-    add_reading(edit gauge, Reading { at: row.read_at, miles: row.miles })
+data TruckReading is Row { truck_id: VehicleId, read_at: Moment, miles: Miles }
+
+// Has just the readings on either side of each moment.
+fn look_up(edit tx: Tx, wanted: Moments) -> Map<VehicleId, Odometer> {
+  if wanted.is_empty() { return Map() }
+  var trucks = List<VehicleId>(), times = List<Moment>()
+  for truck, own in wanted {
+    trucks.grow_by(own.size, truck)
+    times.extend(own)
   }
 
-  odometers
+  rows = tx.all<TruckReading>("""
+    select distinct near.*
+    from unnest({trucks}::bigint[], {times}::timestamptz[]) as wanted (truck, moment), lateral (
+      (select truck_id, read_at, miles from {access.readings()}
+        where truck_id = wanted.truck and read_at <= wanted.moment order by read_at desc limit 1)
+      union all
+      (select truck_id, read_at, miles from {access.readings()}
+        where truck_id = wanted.truck and read_at > wanted.moment order by read_at limit 1)
+    ) near order by truck_id, read_at
+    """)
+
+  Map.of(
+    rows.chunks_by(row => row.truck_id),
+    own => (
+      own[0].truck_id,
+      odometer_of(own.size, i => Reading { at: own[i].read_at, miles: own[i].miles }),
+    ),
+  )
 }
 
-fn add_reading(edit gauge: Odometer, reading: Reading) {
-  if not gauge.add(reading) { panic("the database keeps each truck's readings in order") }
+fn odometer_of(count: Size, reading: fn(Size) -> Reading) -> Odometer {
+  var gauge = Odometer()
+  for i in 0..count {
+    if not gauge.add(reading(i)) { panic("the database keeps each truck's readings in order") }
+  }
+
+  gauge
 }

@@ -118,6 +118,31 @@ test "however often trucks are read, a few readings for each other entry give th
   })
 }
 
+// Some trucks are read through and others are looked up, by how many moments and readings they
+// have.
+test "the readings around any moments give the distances that all of them do" (seed: u64) {
+  set_time_limit(5m)
+  with_server(() => {
+    var rng = random.new(seed), whole = Map<VehicleId, Odometer>()
+    var wanted = Map<VehicleId, List<Moment>>()
+    with db.Pool = db.new_pool(), db.Db = test_db.of_scene() {
+      for truck in trucks {
+        expect add_vehicle("V{truck}", "truck") == truck
+        whole[VehicleId(truck)] = draw_odometer(edit rng, truck)
+        cuts = draw_days(edit rng, [4, 40][rng.below(2)]).map(number => day(number))
+        if not cuts.is_empty() { wanted[VehicleId(truck)] = cuts }
+      }
+
+      loaded = db.snapshot(tx => odometers_around(edit tx, wanted))
+      for truck, cuts in wanted {
+        (part, all) = (loaded.get(truck) else Odometer(), whole.get(truck) else panic("it's drawn"))
+        expect part.divide(cuts) == all.divide(cuts)
+        expect part.readings.size <= 8 * cuts.size + 2
+      }
+    }
+  })
+}
+
 test "a tire that has no wear to work out loads no more history, however old it is" {
   (position, depth) = each(("S1", "18"), ("1R", ""))
   with_server(() => {
@@ -165,4 +190,19 @@ test "a trailer's tire is followed from a truck that's read hourly to one that's
     // At 382 miles a day from its last reading, it has 185.6 days left at midnight.
     expect outlook_of(tire) == "on_the_road 10.2 71300 this_tire {date(ago(0) + 185)}"
   })
+}
+
+test "stays are cut where they overlap, without the time between them or on a spare's carrier" {
+  box = VehicleId(1)
+  stays = [(1, 10, false), (5, 20, false), (20, 30, true), (40, 50, false)].map(
+    ((from, until, is_spare)) => Stay {
+      vehicle: box,
+      kind: :trailer,
+      is_spare,
+      period: calendar.days(from, until),
+    }
+  )
+
+  expect pieces_on_the_road(stays).map(piece => piece.period)
+    == [calendar.days(1, 5), calendar.days(5, 10), calendar.days(10, 20), calendar.days(40, 50)]
 }

@@ -41,7 +41,7 @@ fn report(edit tx: Tx, id: VehicleId, window: Window) -> Report {
     else return Report { truck_id: id, mileage: shown(Distance {}), intervals: [] }
 
   cuts = [during.from] + changes(edit tx, id, during) + [during.until]
-  gauge = history.odometers_around(edit tx, cuts.map(cut => (id, cut))).get(id) else Odometer()
+  gauge = history.odometers_around(edit tx, Map.of_pairs([(id, cuts)])).get(id) else Odometer()
   var intervals = gauge.divide(cuts).map(part => Interval {
     from: part.period.from,
     until: part.period.until,
