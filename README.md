@@ -111,7 +111,7 @@ The rest of the work list is only tested: which positions make a wheel, each job
 
 Generated histories, with moves, corrections, deletions and changes of limits, are run through the server and through a plain model that shares no code with it (src/against_model.tests). The two have to agree on each entry's status, and on all five reports apart from fittings' ids. Those histories have five tires and four vehicles, and their times are ten days apart. They have no duals, so src/jobs.tests and src/crowded_workshop.tests also compare the work list with the model in larger workshops, and the second makes the ready jobs' moves in any order.
 
-The model follows the same rules as the server, so src/steady_fleet.tests also compares forecasts with a fleet whose true wear is known, and src/unread_fleet.tests lets time pass with no readings. src/history.tests compares forecasts with those that the whole history gives, for trucks that are read hourly, seldom or never. The limits above, and REVIEWS.md, name the known cases where a forecast can still be far off.
+The model follows the same rules as the server, so src/steady_fleet.tests also compares forecasts with a fleet whose true wear is known, and src/unread_fleet.tests lets time pass with no readings. src/fleet_history.tests compares forecasts with those that the whole history gives, for trucks that are read hourly, seldom or never. The limits above, and REVIEWS.md, name the known cases where a forecast can still be far off.
 
 ## A large fleet
 With 500 trucks, 15,000 tires in service and five years of daily readings and couplings (slow/large_fleet.sh), a tire's mileage takes about 30 ms. The forecast and a tire's partners take about 4 s and up to about 250 MB, since they're worked out afresh each time. Scrapped tires that still count add their own histories: 7,500 that go back four years make it 8 to 9 s. Older ones aren't loaded. The work list takes as long as the forecast, even with a job for each of 9,000 wheels and 15,000 more tires in the storeroom. If that fleet is read hourly, a forecast takes about four times as long, and 400 MB. This runs that fleet on the test database, with a slower development build, in about ten minutes:

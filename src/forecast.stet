@@ -3,13 +3,12 @@ import error
 import format { Flat }
 import json { Json }
 import time
-import server/db { Tx }
+import server/db
 import server/http { SignedIn }
 import server/verbs { Verbs }
 import ./access { TireId }
-import ./history
-import ./mileage { Fleet }
-import ./outlook { Life, Outlook, Place, Status }
+import ./forecast_records
+import ./outlook { Outlook, Place, Status }
 import ./partners
 import ./tires
 import ./turns
@@ -28,29 +27,6 @@ pub fn add_routes(edit router: http.Router<Text>) {
     group.read("GET /forecast", show_forecast)
     group.read("GET /tires/:id/partners", show_partners)
   })
-}
-
-pub data Records { lives: List<Life>, fleet: Fleet, limits: Limits, now: Moment }
-
-// A scrapped tire counts toward its size's rate for this long after its latest measurement.
-const scrapped_tires_count_for = 24h * 365
-
-pub fn load(edit tx: Tx, size: Text?) -> Records {
-  claim if succeeds {
-    last workshop.limits returned stored and result.limits == stored
-  }
-
-  now = Clock.now()
-  wanted = tires.in_service_or_measured(edit tx, size, now - scrapped_tires_count_for)
-  lives = history.lives_of(edit tx, wanted, now)
-  fleet = history.fleet_for_lives(edit tx, lives, now)
-  Records { lives, fleet, limits: workshop.limits(edit tx), now }
-}
-
-pub fn Records.outlooks(self) -> List<Outlook> {
-  claim every each in result { each.respects(@limits) }
-
-  outlook.predict(@lives, @fleet, @limits, @now)
 }
 
 pub data Prediction {
@@ -159,7 +135,7 @@ fn show_forecast(_: SignedIn<Text>, request: http.Request, wanted: Wanted) -> Fo
   }
 
   turns.run(:forecasts, () => {
-    records = db.snapshot(tx => load(edit tx, none))
+    records = db.snapshot(tx => forecast_records.load(edit tx, none))
     request.compute(() => {
       outlooks = records.outlooks()
       listed = page(outlooks, wanted.offset, wanted.limit)
@@ -185,7 +161,7 @@ fn show_partners(
     records = db.snapshot(tx => {
       tire = tires.find(edit tx, id)
       if tire.is_scrapped { fail error.conflict("That tire is scrapped.", "scrapped") }
-      load(edit tx, tire.size)
+      forecast_records.load(edit tx, tire.size)
     })
 
     request.compute(() => {

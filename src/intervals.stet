@@ -7,7 +7,7 @@ import server/db { Tx }
 import server/http { SignedIn }
 import server/verbs { Verbs }
 import ./access { VehicleId }
-import ./history
+import ./fleet_history
 import ./mileage_reports { Mileage, shown }
 import ./odometer { Distance, Odometer }
 import ./period { Period }
@@ -41,7 +41,8 @@ fn report(edit tx: Tx, id: VehicleId, window: Window) -> Report {
     else return Report { truck_id: id, mileage: shown(Distance {}), intervals: [] }
 
   cuts = [during.from] + changes(edit tx, id, during) + [during.until]
-  gauge = history.odometers_around(edit tx, Map.of_pairs([(id, cuts)])).get(id) else Odometer()
+  gauge =
+    fleet_history.odometers_around(edit tx, Map.of_pairs([(id, cuts)])).get(id) else Odometer()
   var intervals = gauge.divide(cuts).map(part => Interval {
     from: part.period.from,
     until: part.period.until,

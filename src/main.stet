@@ -3,7 +3,8 @@
 //
 // NOTES.md has the rules. Those about records are constraints in database.stet. Those about miles
 // and wear are claims in odometer, mileage, wear, outlook and partners, which use no database.
-// history.stet loads the records for them, and forecast.stet carries their claims to its replies.
+// tire_history and fleet_history load the records for them, and forecast.stet carries their claims
+// to its replies.
 // Those about the work list are claims in wheels, storeroom and jobs.
 
 import cores
@@ -11,7 +12,7 @@ import keys
 import settings
 import system
 import server/config
-import server/db { Db, Tx }
+import server/db { Db }
 import server/http
 import server/slots { Slots }
 import ./access { Role }

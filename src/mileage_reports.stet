@@ -5,9 +5,10 @@ import server/db { Tx }
 import server/http { SignedIn }
 import server/verbs { Verbs }
 import ./access { FittingId, TireId, VehicleId }
-import ./history
+import ./fleet_history
 import ./mileage { Fleet }
 import ./odometer { Distance }
+import ./tire_history
 import ./tires
 import ./turns
 
@@ -65,9 +66,9 @@ fn show(_: SignedIn<Text>, id: TireId) -> TireMileage {
 fn tire_mileage(edit tx: Tx, id: TireId) -> TireMileage {
   _ = tires.find(edit tx, id)
   now = Clock.now()
-  fittings = history.fittings_of(edit tx, [id])
+  fittings = tire_history.fittings_of(edit tx, [id])
   stays = fittings.filter_map(fitting => fitting.stay(now))
-  fleet = history.fleet_for(edit tx, stays, now)
+  fleet = fleet_history.load(edit tx, stays, now)
   TireMileage {
     tire_id: id,
     mileage: shown(mileage.total(stays.map(stay => fleet.distance(stay)))),

@@ -8,8 +8,7 @@ import ./fixtures { add_tire, fitted, fitted_with, stock_up, stored, tire_with, 
 import ./replies { ShownForecast, ShownItem, ShownWork }
 import ./reports { do_job, jobs, report, shown }
 import ./scenes {
-  add_vehicle, added, admin, fit, measure, post_moves, post_tire, read_odometer, set_limits,
-  with_server,
+  add_vehicle, added, admin, fit, measure, post_moves, read_odometer, set_limits, with_server,
 }
 
 with scenarios, Keys, KeyChecks = scenes.server_keys()

@@ -7,6 +7,7 @@ import server/verbs { Verbs }
 import ./access { VehicleId }
 import ./fittings { Move }
 import ./forecast { Count, Prediction }
+import ./forecast_records
 import ./jobs { Job, Purchase, State, Swap }
 import ./turns
 import ./vehicles
@@ -60,7 +61,7 @@ fn show(_: SignedIn<Text>, request: http.Request, wanted: Wanted) -> WorkList {
   turns.run(:forecasts, () => {
     (records, names) = db.snapshot(tx => {
       if wanted.vehicle_id is some(id) { _ = vehicles.find(edit tx, id) }
-      (forecast.load(edit tx, none), vehicles.names(edit tx))
+      (forecast_records.load(edit tx, none), vehicles.names(edit tx))
     })
 
     request.compute(() => {

@@ -5,8 +5,8 @@ import server/scenarios { anonymous, wait }
 import ./fixtures { fitted, fitted_with, stock_up, stored, truck_with }
 import ./reports { do_job, jobs, moves_of, to_buy }
 import ./scenes {
-  add_account, add_vehicle, added, admin, fit, measure, millimeters, post_moves, post_tire,
-  read_odometer, scrap, set_limits, wide_size, with_server,
+  add_account, add_vehicle, admin, millimeters, post_moves, scrap, set_limits, wide_size,
+  with_server,
 }
 
 with scenarios, Keys, KeyChecks = scenes.server_keys()

@@ -1,4 +1,4 @@
-// A forecast loads only a part of the history. These fleets have trucks that are read hourly,
+// A report loads only a part of the history. These fleets have trucks that are read hourly,
 // seldom or never, at speeds that vary, so that leaving out a reading that matters changes an
 // answer.
 import keys { KeyChecks }
@@ -7,9 +7,10 @@ import server/scenarios
 import server/test_db
 import ./calendar { ago, date, day }
 import ./fixtures { fitted_with, truck_with }
-import ./forecast
+import ./forecast_records
 import ./reports { outlook_of }
 import ./scenes { add_vehicle, added, admin, couple, fit, measure, post_tire, with_server }
+import ./outlook
 
 with scenarios, Keys, KeyChecks = scenes.server_keys()
 
@@ -71,7 +72,7 @@ fn draw_tire(edit rng: Rng, position: Str) {
 }
 
 // Returns what a forecast loads, and the whole history.
-fn draw_and_load(seed: u64) -> (forecast.Records, Fleet) {
+fn draw_and_load(seed: u64) -> (forecast_records.Records, Fleet) {
   var rng = random.new(seed), whole = Fleet {}
   for id in trucks + trailers {
     expect add_vehicle("V{id}", if trucks.has(id) { "truck" } else { "trailer" }) == id
@@ -84,7 +85,7 @@ fn draw_and_load(seed: u64) -> (forecast.Records, Fleet) {
       whole.odometers[VehicleId(truck)] = draw_odometer(edit rng, truck)
     }
 
-    records = db.snapshot(tx => forecast.load(edit tx, none))
+    records = db.snapshot(tx => forecast_records.load(edit tx, none))
     for i, trailer in trailers {
       for (truck, from, until) in pulls[i] {
         during = period.Period {
@@ -155,10 +156,10 @@ test "a tire that has no wear to work out loads no more history, however old it 
     (usual, old_tire) = (added(post_tire("A")), added(post_tire("B")))
     _ = (added(fit(usual, box, "1L", from: 1)), added(measure(usual, 1, "18")))
     with db.Pool = db.new_pool(), db.Db = test_db.of_scene() {
-      before = db.snapshot(tx => forecast.load(edit tx, none)).fleet
+      before = db.snapshot(tx => forecast_records.load(edit tx, none)).fleet
       _ = added(fit(old_tire, box, position, from: first_day))
       if depth != "" { _ = added(measure(old_tire, first_day, depth)) }
-      expect db.snapshot(tx => forecast.load(edit tx, none)).fleet == before
+      expect db.snapshot(tx => forecast_records.load(edit tx, none)).fleet == before
     }
   })
 }

@@ -1,118 +1,16 @@
-// Loads the records that mileage is worked out from. No total is stored, so a late entry or a
-// correction shows in the next report.
+// Loads the couplings and readings that distances are worked out from. A report about tires calls
+// `load` with their stays, and one about a truck alone calls `odometers_around`. No total is
+// stored, so a late entry or a correction shows in the next report.
 import sql { Row }
 import server/db { Tx }
-import ./access { FittingId, TireId, VehicleId }
+import ./access { VehicleId }
 import ./mileage { Couplings, Fleet, Haul, Stay }
 import ./odometer { Miles, Odometer, Reading }
-import ./outlook { Life, Place }
 import ./period { Period }
-import ./tires { Tire }
-import ./vehicles { Kind }
-import ./wear { Depth, Measurement }
-
-pub data Fitting is Row {
-  id: FittingId,
-  tire_id: TireId,
-  vehicle_id: VehicleId,
-  kind: Kind,
-  position: Text,
-  is_spare: Bool,
-  fitted_at: Moment,
-  removed_at: Moment?,
-}
-
-// Returns none if the fitting has only just begun.
-pub fn Fitting.stay(self, now: Moment) -> Stay? {
-  so_far = try period.between(@fitted_at, @removed_at else now)
-  Stay { vehicle: @vehicle_id, kind: @kind, is_spare: @is_spare, period: so_far }
-}
-
-// Oldest first.
-pub fn fittings_of(edit tx: Tx, tire_ids: [TireId]) -> List<Fitting> {
-  tx.all<Fitting>("""
-    select fitting.*, kind, is_spare from {access.fittings()}
-    join {access.vehicles()} on vehicle.id = fitting.vehicle_id
-    join {access.positions()} on position.vehicle_id = vehicle.id and position.name = fitting.position
-    where tire_id = any({tire_ids}) order by fitted_at
-    """)
-}
-
-data Tread is Row { tire_id: TireId, measured_at: Moment, depth_mm: Depth }
-
-pub fn lives_of(edit tx: Tx, wanted: [Tire], now: Moment) -> List<Life> {
-  var lives = Map.of(wanted, tire => (tire.id, Life { tire }))
-  ids = lives.keys()
-  for fitting in fittings_of(edit tx, ids) {
-    edit life = lives.get(fitting.tire_id) else panic("only these tires were asked for")
-    if fitting.stay(now) is some(stay) { life.stays.push(stay) }
-    if (fitting.removed_at else fitting.fitted_at) >= now { life.has_future_move = true }
-    if fitting.removed_at is none {
-      Fitting { vehicle_id, kind, position, is_spare, .. } = fitting
-      life.place = Place { vehicle_id, kind, position, is_spare }
-      life.fitted_at = fitting.fitted_at
-    }
-  }
-
-  treads = tx.all<Tread>("""
-    select tire_id, measured_at, depth_mm from {access.treads()} where tire_id = any({ids})
-    order by tire_id, measured_at
-    """)
-
-  for tread in treads {
-    edit life = lives.get(tread.tire_id) else panic("only these tires were asked for")
-    life.measurements.push(Measurement { at: tread.measured_at, depth: tread.depth_mm })
-  }
-
-  lives.values()
-}
-
-// Returns enough of the fleet to predict these tires' wear. Its size goes by their measurements and
-// their trailers' couplings, however often the trucks are read.
-pub fn fleet_for_lives(edit tx: Tx, lives: [Life], now: Moment) -> Fleet {
-  places = lives.filter_map(life => life.recent_work(now))
-  recent = Set.of(places.filter(work => not work.is_spare)).keys()
-  last_known = last_known_work(edit tx, recent.map(work => work.vehicle), now)
-  stays = lives.flat_map(life => life.measured_stays(now)) + recent + last_known
-  fleet_for(edit tx, stays, now)
-}
-
-data LastCounted is Row { id: VehicleId, kind: Kind, moment: Moment }
-
-// For each of these vehicles that has one, the 90 days that end at its latest counted moment on the
-// road. A trailer's couplings are searched backwards from the fleet's last reading, and `is true`
-// has Postgres skip those of unread trucks by a hash. The `unnest` keeps it from compiling the
-// statement, which takes longer than running it.
-fn last_known_work(edit tx: Tx, vehicle_ids: [VehicleId], now: Moment) -> List<Stay> {
-  if vehicle_ids.is_empty() { return [] }
-  rows = tx.all<LastCounted>("""
-    with span as not materialized (
-      select id as truck_id, first_read, last_read from {access.vehicles()}, lateral (
-        select min(read_at) as first_read, least(max(read_at), {now}) as last_read
-        from {access.readings()} where truck_id = vehicle.id) ends
-      where first_read < last_read)
-    select id, kind, moment from {access.vehicles()}, lateral (
-      select last_read as moment from span where truck_id = vehicle.id
-      union all
-      (select least(uncoupled_at, last_read) from {access.couplings()} join span using (truck_id)
-        where trailer_id = vehicle.id and coupled_at < (select max(last_read) from span)
-          and (coupling.truck_id in (select truck_id from span)) is true
-          and greatest(coupled_at, first_read) < least(uncoupled_at, last_read)
-        order by coupled_at desc limit 1)
-    ) counted where id = any(array(select unnest({vehicle_ids}::bigint[])))
-    """)
-
-  rows.map(row => Stay {
-    vehicle: row.id,
-    kind: row.kind,
-    is_spare: false,
-    period: outlook.pace_window(row.moment),
-  })
-}
 
 // Returns enough of the fleet to find the distances of these stays, and of no others. Its size goes
 // by the stays and their trailers' couplings, however often the trucks are read.
-pub fn fleet_for(edit tx: Tx, stays: [Stay], now: Moment) -> Fleet {
+pub fn load(edit tx: Tx, stays: [Stay], now: Moment) -> Fleet {
   pieces = pieces_on_the_road(stays)
   var fleet = Fleet { couplings: couplings_for(edit tx, pieces, now) }
   var ends: Moments = Map()
@@ -159,6 +57,8 @@ fn in_order(take moments: List<Moment>) -> List<Moment> {
   moments
 }
 
+// ## Couplings
+
 data Coupling is Row {
   truck_id: VehicleId,
   trailer_id: VehicleId,
@@ -201,6 +101,8 @@ fn couplings_for(edit tx: Tx, stays: [Stay], now: Moment) -> Map<VehicleId, Coup
 
   couplings
 }
+
+// ## Readings
 
 // For each of some trucks, at least one moment. They're in order.
 pub type Moments = Map<VehicleId, List<Moment>>
