@@ -8,9 +8,9 @@ import server/test_db
 import ./calendar { ago, date, day }
 import ./fixtures { fitted_with, truck_with }
 import ./forecast_records
+import ./outlook
 import ./reports { outlook_of }
 import ./scenes { add_vehicle, added, admin, couple, fit, measure, post_tire, with_server }
-import ./outlook
 
 with scenarios, Keys, KeyChecks = scenes.server_keys()
 

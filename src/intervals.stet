@@ -15,9 +15,7 @@ import ./turns
 import ./vehicles
 
 pub fn add_routes(edit router: http.Router<Text>) {
-  router.with(http.Options { time_limit: turns.time_limit }, group => {
-    group.read("GET /vehicles/:id/intervals", show)
-  })
+  router.with(turns.miles_options(), group => group.read("GET /vehicles/:id/intervals", show))
 }
 
 data Window is http.Query { from: Moment?, until: Moment? }
@@ -32,7 +30,7 @@ data Interval is Json {
 data Report is Json { truck_id: VehicleId, mileage: Flat<Mileage>, intervals: List<Interval> }
 
 fn show(_: SignedIn<Text>, id: VehicleId, window: Window) -> Report {
-  turns.run(:miles, () => db.snapshot(tx => report(edit tx, id, window)))
+  turns.run_miles(tx => report(edit tx, id, window))
 }
 
 fn report(edit tx: Tx, id: VehicleId, window: Window) -> Report {

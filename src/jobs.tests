@@ -1,9 +1,9 @@
 import random { Rng }
 import ./access { TireId, VehicleId }
 import ./calendar { ago, day }
-import ./forecast
 import ./model_work
 import ./outlook { Place }
+import ./predictions
 import ./replies { ShownLimits, ShownOutlook }
 import ./tires { Tire }
 import ./wear { Millimeters, Tread }
@@ -52,7 +52,7 @@ fn draw_fleet(edit rng: Rng, limits: Limits) -> List<Outlook> {
 }
 
 fn as_read(tires: [Outlook]) -> List<ShownOutlook> {
-  json.decode<List<ShownOutlook>>(json.encode(tires.map(tire => forecast.shown(tire))))
+  json.decode<List<ShownOutlook>>(json.encode(tires.map(tire => predictions.shown(tire))))
 }
 
 test "jobs and purchases are the model's, however many choices tie" (seed: u64) {

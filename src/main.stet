@@ -3,8 +3,8 @@
 //
 // NOTES.md has the rules. Those about records are constraints in database.stet. Those about miles
 // and wear are claims in odometer, mileage, wear, outlook and partners, which use no database.
-// tire_history and fleet_history load the records for them, and forecast.stet carries their claims
-// to its replies.
+// tire_history and fleet_history load the records for them, and predictions and forecast carry
+// their claims to the replies.
 // Those about the work list are claims in wheels, storeroom and jobs.
 
 import cores

@@ -13,9 +13,7 @@ import ./tires
 import ./turns
 
 pub fn add_routes(edit router: http.Router<Text>) {
-  router.with(http.Options { time_limit: turns.time_limit }, group => {
-    group.read("GET /tires/:id/mileage", show)
-  })
+  router.with(turns.miles_options(), group => group.read("GET /tires/:id/mileage", show))
 }
 
 pub data Mileage is Json { miles: Int, is_estimate: Bool, uncounted_seconds: Int }
@@ -60,7 +58,7 @@ fn legs_of(fleet: Fleet, stay: mileage.Stay) -> List<Leg> {
 }
 
 fn show(_: SignedIn<Text>, id: TireId) -> TireMileage {
-  turns.run(:miles, () => db.snapshot(tx => tire_mileage(edit tx, id)))
+  turns.run_miles(tx => tire_mileage(edit tx, id))
 }
 
 fn tire_mileage(edit tx: Tx, id: TireId) -> TireMileage {

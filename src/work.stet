@@ -1,20 +1,21 @@
 // The work list: which wheels to change, with which tires, and what to buy.
 import json { Json }
 import time
-import server/db
+import server/db { Tx }
 import server/http { SignedIn }
 import server/verbs { Verbs }
 import ./access { VehicleId }
 import ./fittings { Move }
-import ./forecast { Count, Prediction }
-import ./forecast_records
+import ./forecast_records { Records }
 import ./jobs { Job, Purchase, State, Swap }
+import ./paging { Count }
+import ./predictions { Prediction }
 import ./turns
 import ./vehicles
 import ./wheels { Reason }
 
 pub fn add_routes(edit router: http.Router<Text>) {
-  router.with(forecast.route_options(), group => group.read("GET /work", show))
+  router.with(turns.forecast_options(), group => group.read("GET /work", show))
 }
 
 data Item is Json {
@@ -40,8 +41,8 @@ fn item_for(job: Job, names: Map<VehicleId, Text>) -> Item {
     vehicle_name: names.get(vehicle_id) else panic("it was loaded in the same snapshot"),
     reason: job.reason,
     state: job.state,
-    tires: job.wheel.tires.map(tire => forecast.shown(tire)),
-    fit: job.swaps.map(swap => forecast.shown(swap.on)),
+    tires: job.wheel.tires.map(tire => predictions.shown(tire)),
+    fit: job.swaps.map(swap => predictions.shown(swap.on)),
     moves: job.swaps.flat_map(swap => moves_for(swap)),
   }
 }
@@ -57,20 +58,23 @@ data Wanted is http.Query {
 
 data WorkList is Json { total: Int, items: List<Item>, to_buy: List<Purchase> }
 
-fn show(_: SignedIn<Text>, request: http.Request, wanted: Wanted) -> WorkList {
-  turns.run(:forecasts, () => {
-    (records, names) = db.snapshot(tx => {
-      if wanted.vehicle_id is some(id) { _ = vehicles.find(edit tx, id) }
-      (forecast_records.load(edit tx, none), vehicles.names(edit tx))
-    })
+// Jobs compete for the storeroom, so the whole fleet is loaded even if one vehicle is asked about.
+fn load(edit tx: Tx, wanted: Wanted) -> (Records, Map<VehicleId, Text>) {
+  if wanted.vehicle_id is some(id) { _ = vehicles.find(edit tx, id) }
+  (forecast_records.load(edit tx, none), vehicles.names(edit tx))
+}
 
-    request.compute(() => {
+fn show(_: SignedIn<Text>, request: http.Request, wanted: Wanted) -> WorkList {
+  turns.run_forecast(
+    request,
+    tx => load(edit tx, wanted),
+    ((records, names)) => {
       last_day = time.date(records.now + 24h * wanted.days)
       var planned = jobs.plan(records.outlooks(), records.limits, last_day)
       to_buy = jobs.to_buy(planned)
       if wanted.vehicle_id is some(id) { planned.retain(job => job.wheel.hub.vehicle_id == id) }
-      items = forecast.page(planned, wanted.offset, wanted.limit).map(job => item_for(job, names))
+      items = paging.page(planned, wanted.offset, wanted.limit).map(job => item_for(job, names))
       WorkList { total: planned.size, items, to_buy }
-    })
-  })
+    },
+  )
 }
