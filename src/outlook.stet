@@ -5,16 +5,14 @@ import ./access { VehicleId }
 import ./mileage { Fleet, Stay }
 import ./odometer { Distance }
 import ./period { Period }
+import ./positions
 import ./tires { Tire }
 import ./vehicles { Kind }
 import ./wear { Basis, Depth, Limits, Measurement, Pool, Tread }
 
 pub data Place is Json { vehicle_id: VehicleId, kind: Kind, position: Text, is_spare: Bool }
 
-// Axle 1 of a truck, by the names that vehicles.stet gives to positions.
-pub fn Place.is_steer(self) -> Bool {
-  @kind == :truck and @position[..] is "1L" | "1R" | "1LO" | "1LI" | "1RI" | "1RO"
-}
+pub fn Place.is_steer(self) -> Bool { @kind == :truck and positions.is_on_first_axle(@position) }
 
 pub fn wear_limit_at(place: Place?, limits: Limits) -> Depth {
   if place?.is_steer() == some(true) { limits.for_steer_tires() } else { limits.wear_limit_mm }

@@ -8,6 +8,7 @@ import server/owned
 import server/row
 import server/verbs { Verbs }
 import ./access { TireId, VehicleId }
+import ./positions { Axle }
 
 pub fn add_routes(edit router: http.Router<Text>) {
   router.change("POST /vehicles", add)
@@ -41,16 +42,6 @@ pub fn find_position(edit tx: Tx, id: VehicleId, name: Str) -> Text {
   ) else fail error.new(404, "Vehicle {id.value} has no such position.")
 }
 
-type Axle = single | dual
-Axle is Json
-
-// Left and right, and on a dual axle outer and inner. wheels.stet and outlook.stet read these
-// names.
-table wheels(axle: Axle) -> List<Text> {
-  :single => ["L", "R"]
-  :dual   => ["LO", "LI", "RI", "RO"]
-}
-
 type Name = Text where not it.is_blank() and it.char_count() <= 100, "must have 1 to 100 characters"
 type Axles = List<Axle> where 1 <= it.size <= 50
 type Spares = Int where 0 <= it <= 50
@@ -58,28 +49,19 @@ type Spares = Int where 0 <= it <= 50
 data NewVehicle is Json { name: Name, kind: Kind, axles: Axles, spares: Spares = 0 }
 data NewPosition is Row { vehicle_id: VehicleId, name: Text, is_spare: Bool }
 
-fn positions_of(vehicle_id: VehicleId, new: NewVehicle) -> List<NewPosition> {
-  var positions = List<NewPosition>()
-  for index, axle in new.axles {
-    for wheel in wheels(axle) {
-      positions.push(NewPosition { vehicle_id, name: "{index + 1}{wheel}", is_spare: false })
-    }
-  }
-
-  for number in 1..=new.spares {
-    positions.push(NewPosition { vehicle_id, name: "S{number}", is_spare: true })
-  }
-
-  positions
-}
-
 fn add(manager: Staff<Text>, edit tx: Tx, new: NewVehicle) -> Created<Vehicle> {
   vehicle = row.required(tx.execute_one<Vehicle>("""
     insert into {access.vehicles_for(manager)} (name, kind) values ({new.name}, {new.kind})
     returning *
     """))
 
-  _ = tx.insert_all(access.positions_for(manager), positions_of(vehicle.id, new))
+  rows = positions.of_vehicle(new.axles, new.spares).map(position => NewPosition {
+    vehicle_id: vehicle.id,
+    name: position.name(),
+    is_spare: position.is_spare(),
+  })
+
+  _ = tx.insert_all(access.positions_for(manager), rows)
   Created(vehicle)
 }
 
@@ -88,22 +70,22 @@ fn list(_: SignedIn<Text>, paging: owned.Wanted<500>) -> Page<Vehicle> {
 }
 
 // With the tire that's in it now.
-data Position is Row { name: Text, is_spare: Bool, tire_id: TireId? }
-Position is Json { writes_null = true }
+data ShownPosition is Row { name: Text, is_spare: Bool, tire_id: TireId? }
+ShownPosition is Json { writes_null = true }
 
-data Layout is Json { vehicle: Vehicle, positions: List<Position> }
+data Layout is Json { vehicle: Vehicle, positions: List<ShownPosition> }
 
 fn show(_: SignedIn<Text>, edit tx: Tx, id: VehicleId) -> Layout {
   vehicle = find(edit tx, id)
-  positions = tx.all<Position>("""
+  var rows = tx.all<ShownPosition>("""
     select name, is_spare, tire_id from {access.positions()}
     left join {access.fittings()} on fitting.vehicle_id = position.vehicle_id
       and fitting.position = position.name and removed_at is null
     where position.vehicle_id = {id}
-    order by is_spare, substring(name from '[0-9]+')::int, name
     """)
 
-  Layout { vehicle, positions }
+  rows.sort_by(each => (each.is_spare, positions.named(each.name).number, each.name[..]))
+  Layout { vehicle, positions: rows }
 }
 
 // This is for a vehicle that was entered wrongly. Foreign keys keep one that has a history.

@@ -2,22 +2,20 @@
 import json { Json }
 import time { Date }
 import ./access { TireId, VehicleId }
-import ./outlook { Outlook, Place }
+import ./outlook { Outlook }
 import ./partners
+import ./positions { Position }
 import ./wear { Limits, Millimeters }
 
 // A single position, a spare, or the two positions on one side of a dual axle.
 pub data Hub { vehicle_id: VehicleId, is_spare: Bool, number: Int, is_right: Bool }
 
-const letters = ascii_set("SLROI")
-
-// This reads the names that vehicles.stet gives to positions, such as 1L, 12RO and S1.
-fn hub_of(place: Place) -> Hub {
+fn hub_of(vehicle_id: VehicleId, position: Position) -> Hub {
   Hub {
-    vehicle_id: place.vehicle_id,
-    is_spare: place.is_spare,
-    number: place.position.trim_chars(letters).to_int() else panic("every position has a number"),
-    is_right: place.position.has('R'),
+    vehicle_id,
+    is_spare: position.is_spare(),
+    number: position.number,
+    is_right: position.slot.is_right,
   }
 }
 
@@ -48,13 +46,10 @@ fn wheels_of(outlooks: [Outlook]) -> List<Wheel> {
     }
 
     place = tire.place else continue
-    hub = hub_of(place)
+    position = positions.named(place.position)
+    hub = hub_of(place.vehicle_id, position)
     if edit by_hub.get(hub) is some(wheel) {
-      if place.position.ends_with("O") {
-        wheel.tires.insert(0, tire)
-      } else {
-        wheel.tires.push(tire)
-      }
+      if position.slot.is_outer { wheel.tires.insert(0, tire) } else { wheel.tires.push(tire) }
     } else {
       by_hub[hub] = Wheel { hub, tires: [tire] }
     }
