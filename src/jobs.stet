@@ -1,12 +1,11 @@
 // Chooses tires from the storeroom for the wheels that need work.
 import json { Json }
-import time { Date }
 import ./access { TireId }
 import ./outlook { Outlook }
-import ./partners
-import ./storeroom { Storeroom }
+import ./requirements { Requirement }
+import ./storeroom { Pick, Storeroom }
 import ./wear { Depth, Limits }
-import ./wheels { Need, Reason, Requirement, Wheel }
+import ./wheels { Criteria, Need, Reason, Wheel }
 
 pub type State = ready | inspect | short
 pub State is Json
@@ -46,7 +45,7 @@ spec fn Job.has_fair_swaps(self) -> Bool {
   (@state == :ready) == (@swaps.size > 0) and every swap in @swaps {
     @wheel.tires.has(swap.off)
       and not swap.off.has_future_move
-      and storeroom.is_fit_to_use(swap.on)
+      and requirements.is_fit_to_use(swap.on)
       and swap.on.tire.size == swap.off.tire.size
   }
 }
@@ -57,16 +56,14 @@ spec fn is_deeper(tire: Outlook, than: Depth, tenths: Int) -> Bool {
 
 // Each tire that's fitted has 2 mm to wear where it's going. In a `due` job, it also has 1 mm more
 // than each due tire on the wheel, so two tires aren't swapped back and forth.
-spec fn Job.is_worth_doing(self, limits: Limits, last_day: Date) -> Bool {
+spec fn Job.is_worth_doing(self, criteria: Criteria) -> Bool {
   every swap in @swaps {
-    is_deeper(swap.on, limits.wear_limit_mm, 20)
-      and (if swap.off.is_steer() and limits.steer_limit_mm is some(limit) {
+    is_deeper(swap.on, criteria.limits.wear_limit_mm, 20)
+      and (if swap.off.is_steer() and criteria.limits.steer_limit_mm is some(limit) {
         is_deeper(swap.on, limit, 20)
       })
       and every tire in @wheel.tires {
-        if @reason == :due
-            and wheels.counts_as_due(tire, limits, last_day)
-            and tire.tread is some(tread) {
+        if @reason == :due and wheels.counts_as_due(tire, criteria) and tire.tread is some(tread) {
           is_deeper(swap.on, tread.estimated, 10)
         }
       }
@@ -75,15 +72,15 @@ spec fn Job.is_worth_doing(self, limits: Limits, last_day: Date) -> Bool {
 
 spec fn Job.times_fitted(self, id: TireId) -> Int { @swaps.count(swap => swap.on.tire.id == id) }
 
-// The tires that come off, and where their replacements are in the storeroom.
-data Choice { off: List<Outlook>, on: List<Size> }
+// The tires that come off, and the storeroom's that replace them. In both, the outer comes first.
+data Choice { off: List<Outlook>, replacements: Pick }
 
-fn keep_one(wheel: Wheel, wanted: Requirement, stock: Storeroom, last_day: Date) -> Choice? {
+// A sound tire stays if it has a match. If both could stay, the deeper does.
+fn keep_one(wheel: Wheel, wanted: Requirement, stock: Storeroom, criteria: Criteria) -> Choice? {
   [a, b] = wheel.tires else return none
-  is_a_deeper = partners.estimated_tenths(a) >= partners.estimated_tenths(b)
-  (deeper, shallower) = if is_a_deeper { (a, b) } else { (b, a) }
-  keep(deeper, shallower, wanted, stock, last_day)
-    else keep(shallower, deeper, wanted, stock, last_day)
+  (deeper, shallower) = if a.tenths() >= b.tenths() { (a, b) } else { (b, a) }
+  keep(deeper, shallower, wanted, stock, criteria)
+    else keep(shallower, deeper, wanted, stock, criteria)
 }
 
 fn keep(
@@ -91,24 +88,23 @@ fn keep(
   other: Outlook,
   wanted: Requirement,
   stock: Storeroom,
-  last_day: Date,
+  criteria: Criteria,
 ) -> Choice? {
-  if staying.status() == :worn_out or wheels.is_due(staying, stock.limits, last_day) { return none }
-  Choice { off: [other], on: [try stock.find_match(wanted, staying)] }
+  if staying.status() == :worn_out or wheels.is_due(staying, criteria) { return none }
+  Choice { off: [other], replacements: try stock.find_match(wanted, staying) }
 }
 
 fn replace_all(need: Need, wanted: Requirement, stock: Storeroom) -> Choice? {
   if need.reason == :mismatched { return none }
   off = need.wheel.tires
-  if off.size == 1 { return Choice { off, on: [try stock.find_deepest(wanted)] } }
-  (outer, inner) = try stock.find_deepest_pair(wanted)
-  Choice { off, on: [outer, inner] }
+  found = if off.size == 1 { stock.find_deepest(wanted) } else { stock.find_deepest_pair(wanted) }
+  Choice { off, replacements: try found }
 }
 
-fn job_for(need: Need, edit stock: Storeroom, last_day: Date) -> Job {
-  claim result.wheel == need.wheel and stock.limits == old stock.limits
-  claim result.mends_wheel(stock.limits) and result.has_fair_swaps()
-  claim result.is_worth_doing(stock.limits, last_day)
+fn job_for(need: Need, edit stock: Storeroom, criteria: Criteria) -> Job {
+  claim result.wheel == need.wheel
+  claim result.mends_wheel(criteria.limits) and result.has_fair_swaps()
+  claim result.is_worth_doing(criteria)
   claim every id: TireId {
     result.times_fitted(id) + stock.count(id) == (old stock).count(id)
   }
@@ -118,26 +114,22 @@ fn job_for(need: Need, edit stock: Storeroom, last_day: Date) -> Job {
     return Job { wheel, reason, state: :inspect }
   }
 
-  wanted = need.requirement(stock.limits, last_day)
-  choice = (keep_one(wheel, wanted, stock, last_day) else replace_all(need, wanted, stock))
+  wanted = Requirement(need, criteria)
+  choice = (keep_one(wheel, wanted, stock, criteria) else replace_all(need, wanted, stock))
     else return Job { wheel, reason, state: :short }
 
   // Its moves would be refused for the next few minutes.
   if choice.off.any(tire => tire.has_future_move) { return Job { wheel, reason, state: :inspect } }
 
-  var swaps: List<Swap> = [Swap { off: choice.off[0], on: stock.remove(choice.on[0]) }]
-  if choice.off is [_, inner] {
-    // Removing the outer tire has moved this one up.
-    swaps.push(Swap { off: inner, on: stock.remove(choice.on[1] - 1) })
-  }
-
+  on = stock.take_out(choice.replacements)
+  swaps = List.filled_by(on.size, i => Swap { off: choice.off[i], on: on[i] })
   Job { wheel, reason, state: :ready, swaps }
 }
 
-// The whole fleet's jobs up to the end of `last_day`, in the order that they chose their tires.
-pub fn plan(outlooks: [Outlook], limits: Limits, last_day: Date) -> List<Job> {
-  claim every job in result { job.mends_wheel(limits) and job.has_fair_swaps() }
-  claim every job in result { job.is_worth_doing(limits, last_day) }
+// The whole fleet's jobs up to the end of the last day, in the order that they chose their tires.
+pub fn plan(outlooks: [Outlook], criteria: Criteria) -> List<Job> {
+  claim every job in result { job.mends_wheel(criteria.limits) and job.has_fair_swaps() }
+  claim every job in result { job.is_worth_doing(criteria) }
 
   // A tire that the forecast lists once is in one job at most, whether on the wheel or to be
   // fitted.
@@ -148,13 +140,13 @@ pub fn plan(outlooks: [Outlook], limits: Limits, last_day: Date) -> List<Job> {
 
   // No tire is left without a job if it's worn out on a vehicle, or nearly so on the road.
   claim every tire in outlooks {
-    if wheels.cannot_wait(tire, limits) {
+    if wheels.cannot_wait(tire, criteria.limits) {
       any job in result { job.wheel.tires.has(tire) }
     }
   }
 
-  var stock = Storeroom(outlooks, limits), jobs = List<Job>()
-  needs = wheels.needs(outlooks, limits, last_day)
+  var stock = Storeroom(outlooks), jobs = List<Job>()
+  needs = wheels.needs(outlooks, criteria)
   for at, need in needs {
     invariant every id: TireId {
       jobs.sum(job => job.wheel.count(id) + job.times_fitted(id)) + stock.count(id)
@@ -162,7 +154,7 @@ pub fn plan(outlooks: [Outlook], limits: Limits, last_day: Date) -> List<Job> {
           + outlooks.count(each => each.tire.id == id and each.place is none)
     }
 
-    jobs.push(job_for(need, edit stock, last_day))
+    jobs.push(job_for(need, edit stock, criteria))
   }
 
   prove every id: TireId {

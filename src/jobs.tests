@@ -1,4 +1,5 @@
 import random { Rng }
+import time
 import ./access { TireId, VehicleId }
 import ./calendar { ago, day }
 import ./model_work
@@ -68,7 +69,7 @@ test "jobs and purchases are the model's, however many choices tie" (seed: u64) 
   too_worn = fleet.filter(tire => tire.is_too_worn_to_steer).map(tire => tire.tire.id.value)
   expected = model_work.work_list(as_read(fleet), shown_limits, ["Red", "Blue"], last_day, too_worn)
 
-  planned = plan(fleet, limits, last_day)
+  planned = plan(fleet, Criteria { limits, last_day })
   expect planned.size == expected.total
   for i, job in planned {
     wanted = expected.items[i]

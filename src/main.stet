@@ -5,7 +5,7 @@
 // and wear are claims in odometer, mileage, wear, outlook and partners, which use no database.
 // tire_history and fleet_history load the records for them, and predictions and forecast carry
 // their claims to the replies.
-// Those about the work list are claims in wheels, storeroom and jobs.
+// Those about the work list are claims in wheels, requirements, storeroom and jobs.
 
 import cores
 import keys

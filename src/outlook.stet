@@ -137,6 +137,13 @@ pub fn Outlook.status(self) -> Status {
 
 pub fn Outlook.due_on(self) -> time.Date? { @due.map(moment => time.date(moment)) }
 
+// Its estimated depth, in tenths of a millimeter.
+pub fn Outlook.tenths(self) -> Int {
+  @tread?.estimated.units else panic("only a tire that has been measured has a depth")
+}
+
+pub fn Outlook.tenths_from(self, other: Outlook) -> Int { (@tenths() - other.tenths()).abs() }
+
 // It's about this tire, where it is, and starts from its latest measurement.
 pub spec fn Outlook.is_of(self, life: Life) -> Bool {
   @tire == life.tire

@@ -27,15 +27,7 @@ fn preference(tire: Outlook, other: Outlook) -> (Int, Int, Int) {
     0
   }
 
-  (effort, tenths_apart(tire, other), other.tire.id.value)
-}
-
-pub fn tenths_apart(tire: Outlook, other: Outlook) -> Int {
-  (estimated_tenths(tire) - estimated_tenths(other)).abs()
-}
-
-pub fn estimated_tenths(each: Outlook) -> Int {
-  each.tread?.estimated.units else panic("partners have been measured")
+  (effort, tire.tenths_from(other), other.tire.id.value)
 }
 
 pub spec fn is_fair_match(tire: Outlook, other: Outlook, limits: Limits) -> Bool {

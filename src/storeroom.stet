@@ -1,42 +1,29 @@
-// The tires that jobs can still choose from.
+// The usable tires that jobs can still choose from, and quick ways to search them.
+// requirements.stet says which will do.
 import ./access { TireId }
 import ./outlook { Outlook }
 import ./partners
-import ./wear { Limits }
-import ./wheels { Requirement }
-
-fn is_usable(tire: Outlook) -> Bool {
-  tread = tire.tread else return false
-  tire.place is none and not tire.has_future_move and not tread.is_worn_out()
-}
-
-// It can be moved now, and has been measured and isn't worn out.
-pub spec fn is_fit_to_use(tire: Outlook) -> Bool {
-  tire.place is none
-    and not tire.has_future_move
-    and tire.tread is some(tread)
-    and tread.miles_left != some(0)
-}
+import ./requirements { Requirement }
 
 // By size, and then deepest first.
-fn shelf(tire: Outlook) -> (Str, Int) { (tire.tire.size, -partners.estimated_tenths(tire)) }
+fn shelf(tire: Outlook) -> (Str, Int) { (tire.tire.size, -tire.tenths()) }
 
 // They're in order of shelf and then of id, so that no job has to look through them all. Being
 // Frozen makes them cheap to move up when one is removed.
-pub type Storeroom { pub readonly tires: List<Frozen<Outlook>>, pub readonly limits: Limits }
-  claim every tire in @tires { is_fit_to_use(tire.value) }
+pub type Storeroom { pub readonly tires: List<Frozen<Outlook>> }
+  claim every tire in @tires { requirements.is_fit_to_use(tire.value) }
 
 pub spec fn Storeroom.count(self, id: TireId) -> Int { @tires.count(each => each.tire.id == id) }
 
-pub fn Storeroom.new(outlooks: [Outlook], limits: Limits) -> Storeroom {
-  claim result.limits == limits
+pub fn Storeroom.new(outlooks: [Outlook]) -> Storeroom {
   claim every id: TireId {
-    result.count(id) == outlooks.count(each => each.tire.id == id and is_fit_to_use(each))
+    result.count(id)
+      == outlooks.count(each => each.tire.id == id and requirements.is_fit_to_use(each))
   }
 
-  var usable = outlooks.filter(tire => is_usable(tire))
+  var usable = outlooks.filter(tire => requirements.is_usable(tire))
   usable.sort_by(tire => (shelf(tire), tire.tire.id.value))
-  Storeroom { tires: usable.map(tire => Frozen.of(tire)), limits }
+  Storeroom { tires: usable.map(tire => Frozen.of(tire)) }
 }
 
 // Where the tires that are just like this one begin, or would.
@@ -74,12 +61,16 @@ fn Storeroom.previous_for(self, wanted: Requirement, before: Size) -> Size? {
   none
 }
 
-// Returns the index of the closest in depth within the tolerance, or the deeper of two.
-pub fn Storeroom.find_match(self, wanted: Requirement, tire: Outlook) -> Size? {
-  claim if result is some(at) {
-    at < @tires.size
+// What a search has found for one wheel. It's only good until something is taken out.
+pub type Pick = one(Size) | pair(outer: Size, inner: Size)
+
+// The closest in depth within the tolerance, or the deeper of two.
+pub fn Storeroom.find_match(self, wanted: Requirement, tire: Outlook) -> Pick? {
+  claim if result is some(pick) {
+    pick is :one(at)
+      and at < @tires.size
       and wanted.is_met_by(@tires[at].value)
-      and partners.is_fair_match(tire, @tires[at].value, @limits)
+      and partners.is_fair_match(tire, @tires[at].value, wanted.limits)
   }
 
   no_deeper = @start_of_shelf(tire)
@@ -90,28 +81,41 @@ pub fn Storeroom.find_match(self, wanted: Requirement, tire: Outlook) -> Size? {
   }
 
   if @next_for(wanted, no_deeper) is some(at) { nearest.push(at) }
-  nearest.retain(at => partners.suits(tire, @tires[at].value, @limits))
-  nearest.min_by(at => partners.tenths_apart(tire, @tires[at].value))
+  nearest.retain(at => wanted.is_match(@tires[at].value, beside: tire))
+  :one(try nearest.min_by(at => tire.tenths_from(@tires[at].value)))
 }
 
-pub fn Storeroom.find_deepest(self, wanted: Requirement) -> Size? { @next_for(wanted, 0) }
+pub fn Storeroom.find_deepest(self, wanted: Requirement) -> Pick? { :one(try @next_for(wanted, 0)) }
 
-// Returns the indexes of the deepest that has a match, and of that match. It's the next that will
-// do, since any before it would have a match too.
-pub fn Storeroom.find_deepest_pair(self, wanted: Requirement) -> (Size, Size)? {
-  claim if result is some((outer, inner)) {
-    outer < inner < @tires.size
+// The deepest that has a match, and that match. It's the next that will do, since any before it
+// would have a match too.
+pub fn Storeroom.find_deepest_pair(self, wanted: Requirement) -> Pick? {
+  claim if result is some(pick) {
+    pick is :pair(outer, inner)
+      and outer < inner < @tires.size
       and wanted.is_met_by(@tires[outer].value)
       and wanted.is_met_by(@tires[inner].value)
-      and partners.is_fair_match(@tires[outer].value, @tires[inner].value, @limits)
+      and partners.is_fair_match(@tires[outer].value, @tires[inner].value, wanted.limits)
   }
 
-  var outer = try @find_deepest(wanted)
+  var outer = try @next_for(wanted, 0)
   loop {
     inner = try @next_for(wanted, outer + 1)
-    if partners.suits(@tires[outer].value, @tires[inner].value, @limits) { return (outer, inner) }
+    if wanted.is_match(@tires[inner].value, beside: @tires[outer].value) {
+      return :pair(outer, inner)
+    }
+
     outer = inner
   }
 }
 
-pub fn Storeroom.remove(edit self, at: Size) -> Outlook { @tires.remove(at).value }
+// The outer tire comes first.
+pub fn Storeroom.take_out(edit self, pick: Pick) -> List<Outlook> {
+  match pick {
+    :one(at) => [@tires.remove(at).value]
+    :pair(outer, inner) => {
+      later = @tires.remove(inner).value  // This way round, the other stays where it is.
+      [@tires.remove(outer).value, later]
+    }
+  }
+}

@@ -69,16 +69,19 @@ fn Wheel.is_uneven(self, limits: Limits) -> Bool {
     and not partners.is_close(one.estimated, other.estimated, limits)
 }
 
+// What a work list goes by: the workshop's limits, and the last day that it looks ahead to.
+pub data Criteria { limits: Limits, last_day: Date }
+
 // A tire on the road with no more than this above its limit is due, whatever its date.
 const nearly_worn_out: Millimeters = 0.5
 
-pub fn is_due(tire: Outlook, limits: Limits, last_day: Date) -> Bool {
-  claim result == counts_as_due(tire, limits, last_day)
+pub fn is_due(tire: Outlook, criteria: Criteria) -> Bool {
+  claim result == counts_as_due(tire, criteria)
 
-  if tire.due_on() is some(day) and day <= last_day { return true }
+  if tire.due_on() is some(day) and day <= criteria.last_day { return true }
   tire.status() == :on_the_road
     and tire.tread is some(tread)
-    and tread.estimated <= outlook.wear_limit_at(tire.place, limits) + nearly_worn_out
+    and tread.estimated <= outlook.wear_limit_at(tire.place, criteria.limits) + nearly_worn_out
 }
 
 // It's on the road, and within half a millimeter of a limit that applies there.
@@ -91,9 +94,9 @@ pub spec fn is_near_limit(tire: Outlook, limits: Limits) -> Bool {
         and tread.estimated.units - limit.units <= 5))
 }
 
-pub spec fn counts_as_due(tire: Outlook, limits: Limits, last_day: Date) -> Bool {
-  (tire.due_on() is some(day) and day <= last_day)
-    or (tire.status() == :on_the_road and is_near_limit(tire, limits))
+pub spec fn counts_as_due(tire: Outlook, criteria: Criteria) -> Bool {
+  (tire.due_on() is some(day) and day <= criteria.last_day)
+    or (tire.status() == :on_the_road and is_near_limit(tire, criteria.limits))
 }
 
 pub spec fn cannot_wait(tire: Outlook, limits: Limits) -> Bool {
@@ -104,49 +107,13 @@ pub spec fn cannot_wait(tire: Outlook, limits: Limits) -> Bool {
 pub type Reason = worn_out | due | mismatched
 pub Reason is Json
 
-fn Wheel.reason(self, limits: Limits, last_day: Date) -> Reason? {
+fn Wheel.reason(self, criteria: Criteria) -> Reason? {
   if @tires.any(tire => tire.status() == :worn_out) { return :worn_out }
-  if @tires.any(tire => is_due(tire, limits, last_day)) { return :due }
-  if @has_two_sizes() or @is_uneven(limits) { :mismatched } else { none }
+  if @tires.any(tire => is_due(tire, criteria)) { return :due }
+  if @has_two_sizes() or @is_uneven(criteria.limits) { :mismatched } else { none }
 }
 
 pub data Need { wheel: Wheel, reason: Reason }
-
-// A tire with less than this above its limit on the wheel isn't worth fitting.
-const least_tread_left: Millimeters = 2.0
-
-// A `due` job's tires have to be this much deeper than those that are due.
-const least_gain: Millimeters = 1.0
-
-// What a job asks of each tire that it fits.
-pub data Requirement { size: Text, least_depth: Millimeters, is_steer: Bool }
-
-pub fn Need.requirement(self, limits: Limits, last_day: Date) -> Requirement {
-  claim every tire in @wheel.tires {
-    if @reason == :due and counts_as_due(tire, limits, last_day) and tire.tread is some(tread) {
-      result.least_depth.units - tread.estimated.units >= 10
-    }
-  }
-
-  is_steer = @wheel.tires.any(tire => tire.is_steer())
-  limit = if is_steer { limits.for_steer_tires() } else { limits.wear_limit_mm }
-  var least_depth: Millimeters = limit + least_tread_left
-  for tire in @wheel.tires {
-    if @reason == :due and is_due(tire, limits, last_day) and tire.tread is some(tread) {
-      least_depth = max(least_depth, tread.estimated + least_gain)
-    }
-  }
-
-  Requirement { size: @wheel.tire_size(), least_depth, is_steer }
-}
-
-// Whatever its depth, a tire that wears fast enough may be worn out as soon as it's a steer tire.
-pub fn Requirement.is_met_by(self, tire: Outlook) -> Bool {
-  tire.tire.size == @size
-    and tire.tread is some(tread)
-    and tread.estimated >= @least_depth
-    and not (@is_steer and tire.is_too_worn_to_steer)
-}
 
 // Only `due` wheels go by date, with those that have none last. The time of day doesn't break a
 // tie.
@@ -157,15 +124,15 @@ fn Need.rank(self) -> ((Bool, Int, Int), (Int, Int, Bool)) {
   ((is_spare, Int(@reason), day), (vehicle_id.value, number, is_right))
 }
 
-// The wheels that need work by the end of `last_day`, with the most urgent first.
-pub fn needs(outlooks: [Outlook], limits: Limits, last_day: Date) -> List<Need> {
+// The wheels that need work by the end of the last day, with the most urgent first.
+pub fn needs(outlooks: [Outlook], criteria: Criteria) -> List<Need> {
   claim every id: TireId {
     result.sum(need => need.wheel.count(id))
       <= outlooks.count(each => each.tire.id == id and each.place is not none)
   }
 
   claim every tire in outlooks {
-    if cannot_wait(tire, limits) {
+    if cannot_wait(tire, criteria.limits) {
       any need in result { need.wheel.tires.has(tire) }
     }
   }
@@ -178,12 +145,12 @@ pub fn needs(outlooks: [Outlook], limits: Limits, last_day: Date) -> List<Need> 
     }
 
     invariant every each in all_wheels[..at] {
-      if each.tires.any(tire => cannot_wait(tire, limits)) {
+      if each.tires.any(tire => cannot_wait(tire, criteria.limits)) {
         any need in found { need.wheel == each }
       }
     }
 
-    if wheel.reason(limits, last_day) is some(reason) { found.push(Need { wheel, reason }) }
+    if wheel.reason(criteria) is some(reason) { found.push(Need { wheel, reason }) }
   }
 
   found.sort_by(need => need.rank())

@@ -12,7 +12,7 @@ import ./paging { Count }
 import ./predictions { Prediction }
 import ./turns
 import ./vehicles
-import ./wheels { Reason }
+import ./wheels { Criteria, Reason }
 
 pub fn add_routes(edit router: http.Router<Text>) {
   router.with(turns.forecast_options(), group => group.read("GET /work", show))
@@ -70,7 +70,7 @@ fn show(_: SignedIn<Text>, request: http.Request, wanted: Wanted) -> WorkList {
     tx => load(edit tx, wanted),
     ((records, names)) => {
       last_day = time.date(records.now + 24h * wanted.days)
-      var planned = jobs.plan(records.outlooks(), records.limits, last_day)
+      var planned = jobs.plan(records.outlooks(), Criteria { limits: records.limits, last_day })
       to_buy = jobs.to_buy(planned)
       if wanted.vehicle_id is some(id) { planned.retain(job => job.wheel.hub.vehicle_id == id) }
       items = paging.page(planned, wanted.offset, wanted.limit).map(job => item_for(job, names))
