@@ -80,10 +80,10 @@ fn remove(mechanic: Mechanic, edit tx: Tx, id: FittingId) {
   tx.must_change("delete from {access.fittings_for(mechanic)} where id = {id}")
 }
 
-pub data Place is Json { vehicle_id: VehicleId, position: Text }
+pub data Destination is Json { vehicle_id: VehicleId, position: Text }
 
 // A tire that goes nowhere goes to the storeroom.
-pub data Move is Json { tire_id: TireId, to: Place? }
+pub data Move is Json { tire_id: TireId, to: Destination? }
 
 type MoveList = List<Move> where 1 <= it.size <= 250
 data Moves is Json { at: Moment?, moves: MoveList }
@@ -102,7 +102,7 @@ fn move_tires(mechanic: Mechanic, edit tx: Tx, job: Moves) -> Moved {
   }
 
   for move in job.moves {
-    Place { vehicle_id, position } = move.to else continue
+    Destination { vehicle_id, position } = move.to else continue
     new = NewFitting {
       tire_id: move.tire_id,
       vehicle_id,

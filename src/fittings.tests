@@ -102,7 +102,7 @@ test "a move that's sent again after a lost reply is made once" {
     (tire, truck) = (added(post_tire("A")), add_vehicle("T1", "truck"))
     move = Move {
       tire_id: TireId(tire),
-      to: Place { vehicle_id: VehicleId(truck), position: "1L" },
+      to: Destination { vehicle_id: VehicleId(truck), position: "1L" },
     }
 
     body = json.object().put("moves", [move]).finish()

@@ -38,7 +38,7 @@ pub fn Records.outlooks(self) -> List<Outlook> {
 // Every stay whose distance these tires' outlooks can ask for: those that give their wear, and
 // those that may give their vehicles' paces.
 fn stays_needed(edit tx: Tx, lives: [Life], now: Moment) -> List<Stay> {
-  places = lives.filter_map(life => life.recent_work(now))
+  places = lives.filter_map(life => life.recent_stay(now))
   recent = Set.of(places.filter(work => not work.is_spare)).keys()
   last_known = last_known_work(edit tx, recent.map(work => work.vehicle), now)
   lives.flat_map(life => life.measured_stays(now)) + recent + last_known

@@ -7,8 +7,8 @@ import server/db { Tx }
 import server/http { SignedIn }
 import server/verbs { Verbs }
 import ./access { VehicleId }
+import ./distances { Mileage, shown }
 import ./fleet_history
-import ./mileage_reports { Mileage, shown }
 import ./odometer { Distance, Odometer }
 import ./period { Period }
 import ./turns

@@ -7,7 +7,7 @@ import ./outlook { Place }
 import ./predictions
 import ./replies { ShownLimits, ShownOutlook }
 import ./tires { Tire }
-import ./wear { Millimeters, Tread }
+import ./wear { Millimeters, ProjectedTread }
 
 const today = day(ago(0))
 
@@ -29,7 +29,11 @@ fn draw_tire(edit rng: Rng, id: Int, place: Place?, limits: Limits) -> Outlook {
   Outlook {
     ..unmeasured,
     is_too_worn_to_steer: is_worn_out or is_at_steer_limit,
-    tread: Tread { measured: 20, estimated: depth, miles_left: if is_worn_out { 0 } else { 9 } },
+    tread: ProjectedTread {
+      measured: 20,
+      estimated: depth,
+      miles_left: if is_worn_out { 0 } else { 9 },
+    },
     due: if has_date { today + 1h * rng.between(-48, 72) } else { none },
   }
 }

@@ -22,9 +22,9 @@ import ./database
 import ./fittings
 import ./forecast
 import ./intervals
-import ./mileage_reports
 import ./readings
 import ./refusals
+import ./tire_mileage
 import ./tires
 import ./treads
 import ./vehicles
@@ -38,7 +38,7 @@ fn add_routes(edit router: http.Router<Text>) {
   fittings.add_routes(edit router)
   couplings.add_routes(edit router)
   readings.add_routes(edit router)
-  mileage_reports.add_routes(edit router)
+  tire_mileage.add_routes(edit router)
   intervals.add_routes(edit router)
   treads.add_routes(edit router)
   workshop.add_routes(edit router)

@@ -10,7 +10,9 @@ pub data Stay { vehicle: VehicleId, kind: Kind, is_spare: Bool, period: Period }
 // A time during which something went wherever this truck did.
 pub data Haul { truck: VehicleId, period: Period }
 
-// A trailer that isn't listed was never coupled, and a truck that isn't was never read.
+// It may be just the part of the records that some stays need, and is then only right about those.
+// A trailer that isn't listed is taken to be parked, and all of an unlisted truck's time is
+// uncounted.
 pub data Fleet {
   couplings: Map<VehicleId, Couplings> = Map(),  // by trailer
   odometers: Map<VehicleId, Odometer> = Map(),   // by truck
@@ -86,7 +88,8 @@ pub fn Fleet.hauls(self, stay: Stay) -> List<Haul> {
   }
 }
 
-// Returns none for a truck, or a trailer that was never coupled.
+// The start of the earliest coupling that's listed. Returns none for a truck, or a trailer with
+// none.
 pub fn Fleet.first_coupled(self, vehicle: VehicleId) -> Moment? {
   (try @couplings.get(vehicle)).hauls.first()?.period.from
 }
@@ -103,7 +106,7 @@ pub fn Fleet.last_counted(self, stay: Stay) -> Moment? {
 pub fn Fleet.hauled(self, haul: Haul) -> Distance {
   claim result.miles >= 0
 
-  // It goes by that truck's own odometer. If that was never read, all of the time is uncounted.
+  // It goes by that truck's own odometer. If that isn't listed, all of the time is uncounted.
   claim if @odometers.get(haul.truck) is some(own) {
     result == own.distance(haul.period)
   } else {

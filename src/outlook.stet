@@ -8,7 +8,7 @@ import ./period { Period }
 import ./positions
 import ./tires { Tire }
 import ./vehicles { Kind }
-import ./wear { Basis, Depth, Limits, Measurement, Pool, Tread }
+import ./wear { Basis, Depth, Limits, Measurement, Pool, ProjectedTread }
 
 pub data Place is Json { vehicle_id: VehicleId, kind: Kind, position: Text, is_spare: Bool }
 
@@ -31,8 +31,10 @@ pub data Life {
 // A pace is taken over 90 days.
 pub fn pace_window(end: Moment) -> Period { Period { from: end - 24h * 90, until: end } }
 
-// The last 90 days of the position that the tire is in now, which show how fast it will gain miles.
-pub fn Life.recent_work(self, now: Moment) -> Stay? {
+// The last 90 days of the position that the tire is in now. They show whether its vehicle has gone
+// unread, and only give its pace if it hasn't. One that's in use nearly always has, since it has
+// been on the road since its last reading.
+pub fn Life.recent_stay(self, now: Moment) -> Stay? {
   place = try @place
   recently = pace_window(now)
   Stay { vehicle: place.vehicle_id, kind: place.kind, is_spare: place.is_spare, period: recently }
@@ -115,7 +117,7 @@ pub data Outlook {
   place: Place?,
   has_future_move: Bool,
   measured_at: Moment? = none,
-  tread: Tread? = none,
+  tread: ProjectedTread? = none,
   basis: Basis? = none,
   due: Moment? = none,
   is_too_worn_to_steer: Bool = false,  // It would be worn out as a steer tire, wherever it is now.
@@ -232,9 +234,15 @@ pub proof fn mark_foretells_status(
   }
 }
 
-fn Life.time_left(self, fleet: Fleet, tread: Tread, uncounted: Duration, now: Moment) -> Duration? {
+fn Life.time_left(
+  self,
+  fleet: Fleet,
+  tread: ProjectedTread,
+  uncounted: Duration,
+  now: Moment,
+) -> Duration? {
   if tread.is_worn_out() { return none }
-  (try pace_of(fleet, try @recent_work(now))).time_for(try tread.miles_left, uncounted)
+  (try pace_of(fleet, try @recent_stay(now))).time_for(try tread.miles_left, uncounted)
 }
 
 // Within a status, tires go by date, then by miles and then by depth. What's unknown goes last.

@@ -82,9 +82,9 @@ test "a tire that was measured once goes by the others of its size" {
     life(3, busy, [(0, 5)], size: "385/65R22.5"),
   ])
 
-  expect outlooks[0].tread == some(Tread { measured: 5, estimated: 4, miles_left: 5000 })
+  expect outlooks[0].tread == some(ProjectedTread { measured: 5, estimated: 4, miles_left: 5000 })
   expect outlooks[0].basis == some(:same_size) and outlooks[0].due == some(day(110))
-  expect outlooks[2].tread == some(Tread { measured: 5, estimated: 5, miles_left: none })
+  expect outlooks[2].tread == some(ProjectedTread { measured: 5, estimated: 5, miles_left: none })
 }
 
 test "worn tires come first, then those on the road, then spares, then the unmeasured" {

@@ -36,7 +36,7 @@ pub fn fittings_of(edit tx: Tx, tire_ids: [TireId]) -> List<Fitting> {
     """)
 }
 
-data Tread is Row { tire_id: TireId, measured_at: Moment, depth_mm: Depth }
+data MeasurementRow is Row { tire_id: TireId, measured_at: Moment, depth_mm: Depth }
 
 pub fn lives_of(edit tx: Tx, wanted: [Tire], now: Moment) -> List<Life> {
   var lives = Map.of(wanted, tire => (tire.id, Life { tire }))
@@ -52,7 +52,7 @@ pub fn lives_of(edit tx: Tx, wanted: [Tire], now: Moment) -> List<Life> {
     }
   }
 
-  treads = tx.all<Tread>("""
+  treads = tx.all<MeasurementRow>("""
     select tire_id, measured_at, depth_mm from {access.treads()} where tire_id = any({ids})
     order by tire_id, measured_at
     """)

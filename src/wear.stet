@@ -108,11 +108,11 @@ pub fn rate(own: Wear, of_size: Pool) -> Rate? {
 }
 
 // A tread as it was last measured, and as it's likely to be after the miles since.
-pub data Tread { measured: Depth, estimated: Depth, miles_left: Int? }
+pub data ProjectedTread { measured: Depth, estimated: Depth, miles_left: Int? }
 
-pub fn Tread.is_worn_out(self) -> Bool { @miles_left == some(0) }
+pub fn ProjectedTread.is_worn_out(self) -> Bool { @miles_left == some(0) }
 
-pub fn project(measured: Depth, miles_since: Int, rate: Rate?, limit: Depth) -> Tread {
+pub fn project(measured: Depth, miles_since: Int, rate: Rate?, limit: Depth) -> ProjectedTread {
   require miles_since >= 0
 
   claim result.measured == measured and result.estimated <= measured
@@ -136,7 +136,7 @@ pub fn project(measured: Depth, miles_since: Int, rate: Rate?, limit: Depth) -> 
     result.estimated == measured
   }
 
-  known = rate else return Tread {
+  known = rate else return ProjectedTread {
     measured,
     estimated: measured,
     miles_left: if measured <= limit { 0 } else { none },
@@ -144,7 +144,7 @@ pub fn project(measured: Depth, miles_since: Int, rate: Rate?, limit: Depth) -> 
 
   worn = miles_since * known.depth.units / known.miles
   miles_to_limit = (measured - limit).units * known.miles / known.depth.units
-  Tread {
+  ProjectedTread {
     measured,
     estimated: Millimeters.units(max(measured.units - worn, 0)),
     miles_left: max(miles_to_limit - miles_since, 0),

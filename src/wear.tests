@@ -59,9 +59,12 @@ test "short runs don't add up between tires, but one tire's gaps do" {
 
 test "the miles since a measurement come off the tread and off the miles left" {
   steady = Rate { depth: 2, miles: 10_000, basis: :this_tire }
-  expect project(10, 5000, steady, 3) == Tread { measured: 10, estimated: 9, miles_left: 30_000 }
-  expect project(10, 35_000, steady, 3) == Tread { measured: 10, estimated: 3, miles_left: 0 }
-  expect project(10, 900_000, steady, 3) == Tread { measured: 10, estimated: 0, miles_left: 0 }
+  expect project(10, 5000, steady, 3)
+    == ProjectedTread { measured: 10, estimated: 9, miles_left: 30_000 }
+  expect project(10, 35_000, steady, 3)
+    == ProjectedTread { measured: 10, estimated: 3, miles_left: 0 }
+  expect project(10, 900_000, steady, 3)
+    == ProjectedTread { measured: 10, estimated: 0, miles_left: 0 }
   expect project(3, 0, none, 3).is_worn_out() and project(3.1, 0, none, 3).miles_left is none
 }
 

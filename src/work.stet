@@ -30,7 +30,7 @@ data Item is Json {
 
 fn moves_for(swap: Swap) -> List<Move> {
   place = swap.off.place else panic("it's on a wheel")
-  to = fittings.Place { vehicle_id: place.vehicle_id, position: place.position }
+  to = fittings.Destination { vehicle_id: place.vehicle_id, position: place.position }
   [Move { tire_id: swap.off.tire.id, to: none }, Move { tire_id: swap.on.tire.id, to }]
 }
 

@@ -121,7 +121,7 @@ def check_work_list():
     print(f"{took:6.2f} s  /work with a full storeroom, against {usual:.2f} s for /forecast", flush=True)
     assert took < 2 * usual + 0.25
 
-    # Each steer wheel looks through the whole storeroom, and can take nothing.
+    # No stored tire is deep enough for a steer wheel, and finding that out mustn't mean trying them all.
     call("/workshop", {**limits, "wear_limit_mm": 13, "steer_limit_mm": 100}, "PUT")
     work = call(path)
     assert work["total"] == 18 * TRUCKS
