@@ -1,11 +1,12 @@
 // Miles on Every Tire: a fleet workshop's service, which works out each tire's mileage from where
 // it was fitted and which trucks pulled it. Any number of copies can share the database.
 //
-// NOTES.md has the rules. Those about records are constraints in database.stet. Those about miles
-// and wear are claims in odometer, mileage, wear, outlook and partners, which use no database.
-// tire_history and fleet_history load the records for them, and predictions and forecast carry
-// their claims to the replies.
-// Those about the work list are claims in wheels, requirements, storeroom and jobs.
+// NOTES.md has the rules that must always hold. Those about records are constraints in
+// database.stet. Those about miles and wear are claims in odometer, mileage, wear, outlook and
+// partners, and those about the work list are claims in wheels, requirements, storeroom and jobs.
+// None of those modules uses the database. tire_history and fleet_history load the records for
+// them, and forecast_records says which a forecast needs. predictions and forecast carry the claims
+// about worn tires and partners to the replies.
 
 import cores
 import keys

@@ -1,5 +1,6 @@
-// A plain model of the workshop's records, written from SPEC.md and NOTES.md. It goes through time
-// a step at a time, and asks where everything was. It must share no code with the server.
+// A plain model of the workshop's records, written from SPEC.md, README.md and NOTES.md. It goes
+// through time a step at a time, and asks where everything was. It must share no code with the
+// server.
 import json { Json }
 
 // Entries are made at ticks, which are ten days apart, so that they often tie. A tick also stands

@@ -1,5 +1,5 @@
-// The model's forecast and partners, by the rules in NOTES.md. Depths are in tenths of a
-// millimeter.
+// The model's forecast and partners, by the rules in README.md and NOTES.md. Depths are in tenths
+// of a millimeter.
 import ./model { Measure, Model, Tick, Tire, sliver, ticks, time_in }
 
 // The ticks on the road, by whether their miles are known, and the miles that are.

@@ -1,5 +1,6 @@
-// The model's work list, by the rules in NOTES.md. It starts from a forecast's figures, and looks
-// through every tire for each choice. No move that it's given is dated in the future.
+// The model's work list, by the rules in README.md and NOTES.md. It starts from a forecast's
+// figures, and looks through every tire for each choice. No move that it's given is dated in the
+// future.
 import time { Date }
 import ./replies {
   ShownJob, ShownLimits, ShownMove, ShownOutlook, ShownPurchase, ShownTarget, ShownWork,
